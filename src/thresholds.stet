@@ -1,0 +1,22 @@
+// What a tester tunes for a line. The defaults suit an ordinary telephone line.
+
+pub type Decibels = Decimal(2)
+
+// In dBFS, where 0 is the loudest sine wave that a recording can hold.
+pub type MinLevel = Decibels where -120 <= it <= 0
+
+// How much louder one tone is than another.
+pub type Difference = Decibels where 0 <= it <= 120
+pub type Percent = Int where 0 <= it <= 100
+
+pub data Thresholds {
+  // Both tones have to be at least this loud.
+  min_level_db: MinLevel = -40,
+  // The twist limits: how much louder the low tone may be than the high one, and the reverse.
+  max_low_twist_db: Difference = 9,
+  max_high_twist_db: Difference = 5,
+  // How much louder each tone has to be than the other three of its group.
+  min_margin_db: Difference = 4,
+  // How much of a block's power the two tones have to hold. Speech and music spread theirs out.
+  min_purity_percent: Percent = 50,
+}
