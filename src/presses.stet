@@ -1,0 +1,81 @@
+// Joins blocks into key presses. Each item of `heard` is the key in one block, if there is one.
+import ./keypad { Key }
+
+// It covers the blocks from `start` up to, but not including, `end`.
+pub data Press { key: Key, start: Size, end: Size }
+
+// Whether every block of `start..end` holds the key.
+pub spec fn is_held(heard: [Key?], key: Key, start: Int, end: Int) -> Bool {
+  0 <= start and end <= heard.size and every at in start..end { heard[at] == some(key) }
+}
+
+// A press begins once a key has been heard in `min_blocks` blocks in a row. It goes on until that
+// key has been missing for `gap_blocks` in a row, or another press begins.
+pub fn find(heard: [Key?], min_blocks: Size, gap_blocks: Size) -> List<Press> {
+  require min_blocks >= 1, gap_blocks >= 1
+
+  // Each press lasted long enough, and ends with a block that holds its key.
+  claim every press in result { is_sound(heard, press, min_blocks) }
+
+  // They're in order, and the same key comes twice running only after a full gap.
+  claim every i in 1..result.size { are_apart(result[i - 1], result[i], gap_blocks) }
+
+  // No key that was held long enough is missed.
+  claim every end in min_blocks..=heard.size { is_covered(heard, result, end - min_blocks, end) }
+
+  // No press reaches across a full gap.
+  claim every press in result { has_no_gap(heard, press, gap_blocks) }
+
+  var presses = List<Press>(), run_start: Size = 0
+  for at, block in heard {
+    invariant run_start <= at
+    invariant every i in run_start..at { heard[i] == heard[run_start] }
+    invariant run_start == 0 or run_start < at and heard[run_start - 1] != heard[run_start]
+    invariant every press in presses { is_sound(heard, press, min_blocks) and press.end <= at }
+    invariant every i in 1..presses.size { are_apart(presses[i - 1], presses[i], gap_blocks) }
+    invariant every end in min_blocks..=at { is_covered(heard, presses, end - min_blocks, end) }
+    invariant every press in presses { has_no_gap(heard, press, gap_blocks) }
+    invariant if presses.last() is some(last) {
+      every i in last.end..at {
+        if i - last.end < gap_blocks { heard[i] != some(last.key) }
+      }
+    }
+
+    if block != heard[run_start] { run_start = at }
+    key = block else continue
+    if presses.last() is some(last) and last.key == key and at - last.end < gap_blocks {
+      presses[presses.size - 1].end = at + 1
+    } else if at + 1 - run_start >= min_blocks {
+      presses.push(Press { key, start: run_start, end: at + 1 })
+    }
+  }
+
+  presses
+}
+
+pub spec fn is_sound(heard: [Key?], press: Press, min_blocks: Int) -> Bool {
+  press.start < press.start + min_blocks <= press.end <= heard.size
+    and is_held(heard, press.key, press.start, press.start + min_blocks)
+    and heard[press.end - 1] == some(press.key)
+}
+
+pub spec fn are_apart(first: Press, second: Press, gap_blocks: Int) -> Bool {
+  second.start - first.end >= if first.key == second.key { gap_blocks } else { 0 }
+}
+
+// If one key is held throughout `start..end`, a press of that key includes those blocks.
+pub spec fn is_covered(heard: [Key?], presses: [Press], start: Int, end: Int) -> Bool {
+  every key: Key {
+    if is_held(heard, key, start, end) {
+      any press in presses {
+        press.key == key and press.start <= start and end <= press.end
+      }
+    }
+  }
+}
+
+spec fn has_no_gap(heard: [Key?], press: Press, gap_blocks: Int) -> Bool {
+  press.end <= heard.size and every at in press.start..press.end {
+    any next in at..press.end { next - at < gap_blocks and heard[next] == some(press.key) }
+  }
+}
