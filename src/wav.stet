@@ -1,0 +1,143 @@
+// Reads WAV files of integer PCM or G.711, which is what telephone systems record.
+import cursor
+
+pub table Encoding | bytes: Size {
+  pcm8             | 1
+  pcm16            | 2
+  pcm24            | 3
+  pcm32            | 4
+  a_law            | 1
+  mu_law           | 1
+}
+
+// Frames a second. Telephones use the lowest.
+pub type SampleRate = Int where 8_000 <= it <= 384_000
+pub type Channel = Int where 1 <= it <= 65_535
+
+pub data Format { encoding: Encoding, channels: Channel, sample_rate: SampleRate }
+
+// A frame has one sample for each channel.
+pub data Audio { format: Format, frames: [u8] }
+
+pub table Unreadable | message: Literal {
+  not_wav            | "isn't a WAV file"
+  cut_short          | "is cut short"
+  damaged            | "has a damaged header"
+  encoding           | "has to be 8, 16, 24 or 32-bit integer PCM, A-law or mu-law"
+  sample_rate        | "has to have a sample rate of 8,000 to 384,000 Hz"
+  empty              | "has no sound in it"
+}
+
+// A recorder that writes to a pipe can't go back to fill in the size, so it leaves a huge one.
+const min_unknown_size = 0x7fff_0000
+
+pub fn parse(file: [u8]) -> Audio {
+  if not file.starts_with("RIFF") or file.slice(8, 12) != some("WAVE".bytes) {
+    fail Unreadable.not_wav
+  }
+
+  audio = read_chunks(file[12..]) catch cursor.Error(_) { fail Unreadable.cut_short }
+  if audio.frame_count() == 0 { fail Unreadable.empty }
+  audio
+}
+
+fn read_chunks(chunks: [u8]) -> Audio {
+  var input = cursor.new(chunks), format: Format? = none
+  loop {
+    name = input.bytes(4)
+    size = Int(input.le32())
+    if name == "data".bytes {
+      frames = input.bytes(if size >= min_unknown_size { input.remaining() } else { size })
+      return Audio { format: format else fail Unreadable.damaged, frames }
+    }
+
+    body = input.bytes(size.round_up(2))  // A chunk of an odd size is padded.
+    if name == "fmt ".bytes { format = read_format(body) }
+  }
+}
+
+const extensible_tag = 0xfffe
+
+fn read_format(chunk: [u8]) -> Format {
+  field = (chunk.le16(0), chunk.le16(2), chunk.le32(4), chunk.le16(12), chunk.le16(14))
+  (some(tag), some(channels), some(rate), some(frame_bytes), some(bits)) =
+    field else fail Unreadable.damaged
+
+  // An extensible header has the real tag at the start of its subformat.
+  real_tag = if tag == extensible_tag { chunk.le16(24) else fail Unreadable.damaged } else { tag }
+  format = Format {
+    encoding: encoding_of(real_tag, bits) else fail Unreadable.encoding,
+    channels: Channel.of(channels) else fail Unreadable.damaged,
+    sample_rate: SampleRate.of(rate) else fail Unreadable.sample_rate,
+  }
+
+  if format.frame_bytes() != frame_bytes { fail Unreadable.damaged }
+  format
+}
+
+table encoding_of(tag: u16, bits: u16) -> Encoding? {
+  1 | 8  => :pcm8
+  1 | 16 => :pcm16
+  1 | 24 => :pcm24
+  1 | 32 => :pcm32
+  6 | 8  => :a_law
+  7 | 8  => :mu_law
+  _ | _  => none
+}
+
+fn Format.frame_bytes(self) -> Size { @channels * @encoding.bytes }
+
+pub fn Audio.frame_count(self) -> Size { @frames.size / @format.frame_bytes() }
+
+// The time at which a frame begins, rounded down.
+pub fn Audio.ms_at(self, frame: Size) -> Int { frame * 1000 / @format.sample_rate }
+
+pub fn Audio.duration_ms(self) -> Int { @ms_at(@frame_count()) }
+
+// Returns one channel's sample, or with none the mean of them all. It's between -1 and 1.
+pub fn Audio.sample(self, frame: Size, channel: Channel?) -> F64 {
+  require frame < @frame_count(), (channel else 1) <= @format.channels
+
+  (encoding, start) = (@format.encoding, frame * @format.frame_bytes())
+  if channel is some(chosen) {
+    return decode(encoding, @frames[start + (chosen - 1) * encoding.bytes..])
+  }
+
+  var total = 0.0
+  for index in 0..@format.channels {
+    total += decode(encoding, @frames[start + index * encoding.bytes..])
+  }
+
+  total / F64(@format.channels)
+}
+
+// Decodes the sample that `bytes` begins with.
+fn decode(encoding: Encoding, bytes: [u8]) -> F64 {
+  match encoding {
+    :pcm8 => F64(Int(bytes[0]) - 128) / 128.0
+    :pcm16 | :pcm24 | :pcm32 => signed_fraction(bytes[..encoding.bytes])
+    :a_law => F64(expand_a_law(bytes[0])) / 32_768.0
+    :mu_law => F64(expand_mu_law(bytes[0])) / 32_768.0
+  }
+}
+
+// Reads a little-endian number in two's complement, as a fraction of its range.
+fn signed_fraction(bytes: [u8]) -> F64 {
+  var unsigned = 0.0
+  for byte in bytes { unsigned = (unsigned + F64(byte)) / 256.0 }
+  2.0 * if unsigned < 0.5 { unsigned } else { unsigned - 1.0 }
+}
+
+// G.711 stores a sign, a three-bit exponent and a four-bit mantissa. These return 16-bit samples.
+fn expand_a_law(stored: u8) -> Int {
+  code = Int(stored ^ 0x55)
+  (exponent, step) = ((code >> 4) & 7, (code & 15) * 16 + 8)
+  magnitude = if exponent == 0 { step } else { (step + 256) << (exponent - 1) }
+  if code >= 128 { magnitude } else { -magnitude }
+}
+
+fn expand_mu_law(stored: u8) -> Int {
+  code = Int(~stored)
+  magnitude = (((code & 15) * 8 + 132) << ((code >> 4) & 7)) - 132
+  if code >= 128 { -magnitude } else { magnitude }
+}
