@@ -1,0 +1,72 @@
+// Measures the eight keypad tones in a block of samples, with a Goertzel filter for each.
+import arrays
+import math { tau }
+import ./hearing { Block, Level }
+import ./keypad
+import ./thresholds { Decibels }
+import ./wav { SampleRate }
+
+// The coefficient of each tone's filter.
+pub type Filters { low: [F64; 4], high: [F64; 4] }
+
+pub fn Filters.new(sample_rate: SampleRate) -> Filters {
+  Filters {
+    low: arrays.map(keypad.row_hertz, hertz => coefficient(hertz, sample_rate)),
+    high: arrays.map(keypad.column_hertz, hertz => coefficient(hertz, sample_rate)),
+  }
+}
+
+fn coefficient(hertz: Int, sample_rate: SampleRate) -> F64 {
+  2.0 * (tau * F64(hertz) / F64(sample_rate)).cos()
+}
+
+// Each sample is between -1 and 1. Powers are relative to that of a full-scale sine wave.
+pub fn Filters.measure(self, samples: [F64]) -> Block {
+  require not samples.is_empty()
+
+  // A constant offset isn't sound, and would count against the tones' purity.
+  offset = samples.sum() / F64(samples.size)
+  centered = samples.map(sample => sample - offset)
+  total_power = 2.0 * centered.sum(sample => sample * sample) / F64(samples.size)
+
+  (low, high) = (tone_powers(centered, @low), tone_powers(centered, @high))
+  Block {
+    low: arrays.map(low, level_of),
+    high: arrays.map(high, level_of),
+    purity_percent: percent_of(strongest(low) + strongest(high), total_power),
+  }
+}
+
+// Runs a group's four filters side by side.
+fn tone_powers(samples: [F64], coefficients: [F64; 4]) -> [F64; 4] {
+  var last = [0.0; 4], before = [0.0; 4]
+  for sample in samples {
+    for tone in 0..4 {
+      next = sample + coefficients[tone] * last[tone] - before[tone]
+      before[tone] = last[tone]
+      last[tone] = next
+    }
+  }
+
+  scale = (2.0 / F64(samples.size)).powi(2)
+  arrays.map([0, 1, 2, 3], tone => {
+    (a, b) = (last[tone], before[tone])
+    (a * a + b * b - coefficients[tone] * a * b) * scale
+  })
+}
+
+fn strongest(powers: [F64; 4]) -> F64 { max(max(powers[0], powers[1]), max(powers[2], powers[3])) }
+
+const silent_power = 1e-20  // hearing.silence, as a power
+
+fn level_of(power: F64) -> Level {
+  if power <= silent_power { return hearing.silence }
+  Decibels.from_float(10.0 * power.log10(), :half_even) else panic("a sample is between -1 and 1")
+}
+
+// Each of the two tones leaks a little into the other's filter, so this may be over 100.
+fn percent_of(part: F64, whole: F64) -> Size {
+  if whole <= silent_power { return 0 }
+  (100.0 * part / whole).round().to_int(0, 400)
+    else panic("a filter finds at most twice the block's power")
+}

@@ -1,0 +1,56 @@
+import ./sounds { Tone, tones }
+
+const all_hertz: List<Int> = [697, 770, 852, 941, 1209, 1336, 1477, 1633]
+
+fn levels_in(block: Block) -> List<F64> {
+  (copy block.low[..] + block.high[..]).map(level => F64(level.units) / 100.0)
+}
+
+// A filter's first sidelobe is 13 dB down.
+test "each filter measures its own tone's level, and little of the others" {
+  (tone, rate) = (each(0..8), each(8_000, 44_100))
+  samples = tones([Tone { hertz: F64(all_hertz[tone]), db: -20.0 }], rate * 51 / 4_000, rate)
+  block = Filters(rate).measure(samples)
+  for at, level in levels_in(block) {
+    expect if at == tone { (level + 20.0).abs() < 0.3 } else { level < -33.0 }
+  }
+
+  expect 95 <= block.purity_percent <= 110
+}
+
+test "silence has no tones, even with an offset" {
+  block = Filters(8_000).measure(List.filled(102, each(0.0, 0.3, -1.0)))
+  expect block == Block { low: [hearing.silence; 4], high: [hearing.silence; 4], purity_percent: 0 }
+}
+
+test "a third tone lowers the purity" {
+  samples = tones([Tone { hertz: 770.0 }, Tone { hertz: 1336.0 }, Tone { hertz: 2500.0 }], 102)
+  expect 63 <= Filters(8_000).measure(samples).purity_percent <= 70
+}
+
+// The amplitude at one frequency, by the definition of the Fourier transform.
+fn plain_amplitude(samples: [F64], hertz: Int, rate: Int) -> F64 {
+  mean = samples.sum() / F64(samples.size)
+  var real = 0.0, imaginary = 0.0
+  for at, sample in samples {
+    angle = tau * F64(hertz * at) / F64(rate)
+    real += (sample - mean) * angle.cos()
+    imaginary += (sample - mean) * angle.sin()
+  }
+
+  2.0 * (real * real + imaginary * imaginary).sqrt() / F64(samples.size)
+}
+
+test "the filters agree with a plain Fourier transform" (
+  first: i16,
+  rest: List<i16>,
+  rate: SampleRate,
+) {
+  samples = ([first] + rest).map(sample => F64(sample) / 32_768.0)
+  for at, level in levels_in(Filters(rate).measure(samples)) {
+    expected = plain_amplitude(samples, all_hertz[at], rate)
+
+    // A level is rounded to 0.01 dB, which is 0.06% either way.
+    expect (10.0.pow(level / 20.0) - expected).abs() <= expected * 0.0006 + 1e-7
+  }
+}
