@@ -20,8 +20,8 @@ test "each direction of twist has its own limit" {
 }
 
 test "a second tone in a group has to be well below the first" {
-  expect heard(Block { ..pair(-10, -10), low: [-14, -10, -90, -90] }) == five
-  expect heard(Block { ..pair(-10, -10), low: [-13.99, -10, -90, -90] }) is none
+  expect heard(Block { ..pair(-10, -10), low: [-13, -10, -90, -90] }) == five
+  expect heard(Block { ..pair(-10, -10), low: [-12.99, -10, -90, -90] }) is none
   expect heard(Block { ..pair(-10, -10), high: [-90, -10, -90, -12] }) is none
 }
 
@@ -31,8 +31,8 @@ test "a tie is no key, even with no margin" {
 }
 
 test "tones that are a small part of the sound are no key" {
-  expect heard(Block { ..pair(-10, -10), purity_percent: 50 }) == five
-  expect heard(Block { ..pair(-10, -10), purity_percent: 49 }) is none
+  expect heard(Block { ..pair(-10, -10), purity_percent: 60 }) == five
+  expect heard(Block { ..pair(-10, -10), purity_percent: 59 }) is none
 }
 
 test "no thresholds make silence a key" (limits: Thresholds) {

@@ -31,3 +31,28 @@ pub fn tones(parts: [Tone], count: Size, rate: Int = 8_000) -> List<F64> {
     10.0.pow(part.db / 20.0) * (tau * part.hertz * F64(at) / F64(rate)).sin()
   }))
 }
+
+pub fn silence(ms: Size, rate: Int = 8_000) -> List<F64> { List.filled(ms * rate / 1_000, 0.0) }
+
+// The keypad is written out here, so that the tests don't lean on the program's.
+pub fn key_tones(symbol: u8, low_db: F64 = -12.0, high_db: F64 = -12.0) -> List<Tone> {
+  at = "147*2580369#ABCD".find(symbol) else panic("that's no key")
+  [
+    Tone { hertz: [697.0, 770.0, 852.0, 941.0][at % 4], db: low_db },
+    Tone { hertz: [1209.0, 1336.0, 1477.0, 1633.0][at / 4], db: high_db },
+  ]
+}
+
+// Each key is held for `ms`, and followed by a pause as long.
+pub fn dialed(symbols: Str, ms: Size = 60, db: F64 = -12.0, rate: Int = 8_000) -> List<F64> {
+  symbols.bytes.flat_map(symbol => tones(key_tones(symbol, db, db), ms * rate / 1_000, rate) + silence(ms, rate))
+}
+
+// Whatever is too loud is clipped.
+pub fn pcm16(samples: [F64]) -> List<u8> {
+  samples.flat_map(sample => copy u16.wrap((sample * 32_768.0).round().to_int_clamped(-32_768, 32_767)).le_bytes()[..])
+}
+
+pub fn mono_file(samples: [F64], rate: Int = 8_000) -> List<u8> {
+  wav_file(format_body(1, 16, rate: u32(rate)), pcm16(samples))
+}

@@ -9,6 +9,10 @@ pub type MinLevel = Decibels where -120 <= it <= 0
 pub type Difference = Decibels where 0 <= it <= 120
 pub type Percent = Int where 0 <= it <= 100
 
+// The longest of each is a minute.
+pub type BlockCount = Int where 1 <= it <= 5_000
+pub type Milliseconds = Int where 0 <= it <= 60_000
+
 pub data Thresholds {
   // Both tones have to be at least this loud.
   min_level_db: MinLevel = -40,
@@ -16,7 +20,11 @@ pub data Thresholds {
   max_low_twist_db: Difference = 9,
   max_high_twist_db: Difference = 5,
   // How much louder each tone has to be than the other three of its group.
-  min_margin_db: Difference = 4,
+  min_margin_db: Difference = 3,
   // How much of a block's power the two tones have to hold. Speech and music spread theirs out.
-  min_purity_percent: Percent = 50,
+  min_purity_percent: Percent = 60,
+  // How many blocks in a row have to hold the pair.
+  min_blocks: BlockCount = 3,
+  // A shorter pause never splits a press.
+  min_gap_ms: Milliseconds = 10,
 }

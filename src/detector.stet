@@ -1,0 +1,120 @@
+// Finds the digits in a recording. It splits the audio into blocks, and joins the steps in
+// goertzel.stet, hearing.stet and presses.stet.
+import ./goertzel
+import ./hearing { Block }
+import ./keypad { Key }
+import ./presses { Press }
+import ./thresholds { Milliseconds, Thresholds }
+import ./wav { Audio, Channel, SampleRate }
+
+pub data Digit { key: Key, start_ms: Int, end_ms: Int }
+
+// Each filter is then deaf at 83 Hz from its tone, which is about where the next low tone lies. A
+// longer block would miss some presses of 40 ms, the shortest that a receiver has to accept.
+const block_ms = 12
+
+fn frames_per_block(sample_rate: SampleRate) -> Size {
+  claim result * 1_000 >= block_ms * sample_rate
+
+  (block_ms * sample_rate).ceil_div(1_000)
+}
+
+// How many blocks have to lack a key before it counts as released. The first and last of them may
+// have been spoiled by just a moment of the pause, so only those between show how long it was.
+fn gap_blocks(min_gap_ms: Milliseconds) -> Size {
+  claim (result - 2) * block_ms >= min_gap_ms > (result - 3) * block_ms
+
+  min_gap_ms.ceil_div(block_ms) + 2
+}
+
+// With no channel, it listens to the mix of them all.
+pub fn detect(audio: Audio, channel: Channel?, limits: Thresholds) -> List<Digit> {
+  require (channel else 1) <= audio.format.channels
+
+  // Every digit lies inside the recording.
+  claim every digit in result { 0 <= digit.start_ms < digit.end_ms <= audio.duration_ms() }
+
+  // Digits are in order, and the same one comes twice running only after the minimum gap.
+  claim every i in 1..result.size {
+    (first, second) = (result[i - 1], result[i])
+    second.start_ms - first.end_ms >= if first.key == second.key { limits.min_gap_ms } else { 0 }
+  }
+
+  // The digits are the keys of the presses, with none added or dropped.
+  claim result.map(digit => digit.key)
+    == presses_in(measure(audio, channel), limits).map(press => press.key)
+
+  found = presses_in(measure(audio, channel), limits)
+  prove every i in 1..found.size {
+    start_ms(audio, found[i].start) - start_ms(audio, found[i - 1].end)
+      >= (found[i].start - found[i - 1].end) * block_ms
+  } by {
+    blocks_take_time(audio, found[i - 1].end, found[i].start)
+  }
+
+  found.map(press => Digit {
+    key: press.key,
+    start_ms: start_ms(audio, press.start),
+    end_ms: start_ms(audio, press.end),
+  })
+}
+
+fn start_ms(audio: Audio, block: Size) -> Int {
+  audio.ms_at(block * frames_per_block(audio.format.sample_rate))
+}
+
+// What's left over after the last whole block is too short to measure.
+fn measure(audio: Audio, channel: Channel?) -> List<Block> {
+  require (channel else 1) <= audio.format.channels
+  claim result.size == audio.frame_count() / frames_per_block(audio.format.sample_rate)
+
+  size = frames_per_block(audio.format.sample_rate)
+  filters = goertzel.Filters(audio.format.sample_rate)
+  List.filled_by(audio.frame_count() / size, block => {
+    filters.measure(List.filled_by(size, at => audio.sample(block * size + at, channel)))
+  })
+}
+
+fn presses_in(blocks: [Block], limits: Thresholds) -> List<Press> {
+  // Each press begins with the minimum number of blocks, all of which meet the rule for its key.
+  claim every press in result {
+    press.start < press.end <= blocks.size and lasts(blocks, press.start, press.key, limits)
+  }
+
+  // Wherever that many blocks meet the rule, there's a press of that key.
+  claim every start in 0..blocks.size {
+    every key: Key {
+      if lasts(blocks, start, key, limits) {
+        any press in result { press.key == key and press.start <= start < press.end }
+      }
+    }
+  }
+
+  claim every i in 1..result.size {
+    presses.are_apart(result[i - 1], result[i], gap_blocks(limits.min_gap_ms))
+  }
+
+  heard = blocks.map(block => hearing.key_in(block, limits))
+  found = presses.find(heard, limits.min_blocks, gap_blocks(limits.min_gap_ms))
+  prove every start in 0..blocks.size {
+    every key: Key {
+      if lasts(blocks, start, key, limits) {
+        presses.is_held(heard, key, start, start + limits.min_blocks)
+          and presses.is_covered(heard, found, start, start + limits.min_blocks)
+      }
+    }
+  }
+
+  found
+}
+
+spec fn lasts(blocks: [Block], start: Int, key: Key, limits: Thresholds) -> Bool {
+  0 <= start
+    and start + limits.min_blocks <= blocks.size
+    and every at in start..start + limits.min_blocks { hearing.holds_key(blocks[at], key, limits) }
+}
+
+proof fn blocks_take_time(audio: Audio, first: Size, last: Size) {
+  require first <= last
+  claim start_ms(audio, last) - start_ms(audio, first) >= (last - first) * block_ms
+}

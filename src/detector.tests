@@ -1,0 +1,127 @@
+import random
+import ./sounds { Tone, dialed, key_tones, mono_file, silence, tones }
+
+const all_keys: Str = "123A456B789C*0#D"
+
+fn digits_in(samples: [F64], limits: Thresholds = Thresholds {}, rate: Int = 8_000) -> List<Digit> {
+  detect(wav.parse(mono_file(samples, rate)), none, limits)
+}
+
+fn heard(samples: [F64], limits: Thresholds = Thresholds {}, rate: Int = 8_000) -> Text {
+  digits_in(samples, limits, rate).map(digit => "{Char(digit.key.symbol())}").join("")
+}
+
+// Returns silence that shifts what follows to each of several places within a block.
+fn any_offset() -> List<F64> { List.filled(each(0..16) * 6, 0.0) }
+
+test "every key is heard at every common sample rate" {
+  rate = each(8_000, 11_025, 16_000, 44_100, 48_000)
+  expect heard(dialed(all_keys, rate: rate), rate: rate) == all_keys
+}
+
+test "a digit's times are within a block of the truth" {
+  lead = silence(100) + any_offset()
+  [digit] = digits_in(lead + dialed("7", ms: 200)) else panic("there's one digit")
+  expect (digit.start_ms - lead.size / 8).abs() <= 12
+  expect (digit.end_ms - lead.size / 8 - 200).abs() <= 12
+}
+
+test "a tone that fills the recording lies inside it" {
+  [digit] = digits_in(tones(key_tones('0'), 768)) else panic("there's one digit")
+  expect (digit.start_ms, digit.end_ms) == (0, 96)
+  expect heard(tones(key_tones('0'), 95), Thresholds { min_blocks: 1 }) == ""
+}
+
+// ITU-T Q.24 has a receiver accept 40 ms of tone or pause, and refuse a tone of 23 ms.
+test "the defaults hear the fastest dialing, and not a blip" {
+  offset = any_offset()
+  twice = all_keys.chars.map(key => "{key}{key}").join("")
+  expect heard(offset + dialed(twice, ms: 40)) == twice
+  expect heard(offset + dialed(all_keys, ms: 23)) == ""
+}
+
+test "a pause that's shorter than the minimum gap doesn't split a press" {
+  (limits, half) = (Thresholds { min_gap_ms: each(1, 10, 12, 25, 48) }, tones(key_tones('5'), 800))
+  first = any_offset() + half
+  expect heard(first + List.filled(limits.min_gap_ms * 8 - 1, 0.0) + half, limits) == "5"
+  expect heard(first + silence(limits.min_gap_ms + 48) + half, limits) == "55"
+}
+
+test "twist within the limits is heard, and twist beyond them isn't" {
+  key = all_keys[each(0..16)]
+  expect heard(tones(key_tones(key, -10.0, -16.0), 800)).size == 1
+  expect heard(tones(key_tones(key, -13.0, -10.0), 800)).size == 1
+  expect heard(tones(key_tones(key, -10.0, -22.0), 800)) == ""
+  expect heard(tones(key_tones(key, -18.0, -10.0), 800)) == ""
+}
+
+test "a quiet line is heard once its threshold is lowered" {
+  quiet = dialed(all_keys, db: -45.0)
+  expect heard(quiet) == ""
+  expect heard(quiet, Thresholds { min_level_db: -50 }) == all_keys
+}
+
+test "tones that are 1.5% off are heard" {
+  (key, low, high) = (all_keys[each(0..16)], each(0.985, 1.015), each(0.985, 1.015))
+  pair = key_tones(key)
+  off = [Tone { hertz: pair[0].hertz * low }, Tone { hertz: pair[1].hertz * high }]
+  expect heard(tones(off, 800)) == "{Char(key)}"
+}
+
+test "keys are heard through noise, and through clipping" {
+  var rng = random.new(1)
+  expect heard(dialed(all_keys).map(sample => sample + (rng.float() - 0.5) * 0.3)) == all_keys
+  expect heard(dialed(all_keys, db: 6.0)) == all_keys
+}
+
+test "one tone is no key, even when it's clipped" {
+  tone = key_tones(all_keys[each(0..16)])[each(0, 1)]
+  expect heard(tones([Tone { ..tone, db: each(-12.0, 20.0) }], 1_600)) == ""
+}
+
+test "two keys of a row or a column that are held at once are no key" {
+  (first, second) = (each(0..16), each(0..16))
+  if first >= second or (first / 4 != second / 4 and first % 4 != second % 4) { return }
+  var both = key_tones(all_keys[first])
+  for tone in key_tones(all_keys[second]) { both.push_unique(tone) }
+  expect heard(tones(both, 1_600)) == ""
+}
+
+test "a chord and noise are no key" {
+  var rng = random.new(2)
+  expect heard(
+    tones([349.2, 440.0, 523.3, 698.5, 1318.5].map(hertz => Tone { hertz, db: -20.0 }), 4_000)
+  ) == ""
+  expect heard(List.filled_by(40_000, _ => rng.float() - 0.5)) == ""
+}
+
+// The "ah" of a voice has its resonances near 730 and 1,090 Hz, among the keypad's tones.
+test "a held vowel is no key" {
+  pitch = F64(each(9..30) * 10)
+  harmonics = List.filled_by(12, at => {
+    hertz = pitch * F64(at + 1)
+    distance = min((hertz - 730.0).abs(), (hertz - 1090.0).abs())
+    Tone { hertz, db: -20.0 - min(distance / 20.0, 12.0) }
+  })
+
+  expect heard(tones(harmonics, 1_600)) == ""
+}
+
+test "a chosen channel is heard apart from a louder one" {
+  (caller, agent) = (dialed("42"), tones([Tone { hertz: 400.0, db: -1.0 }], 1_920))
+  frames = List.filled_by(3_840, at => if at % 2 == 0 { agent[at / 2] } else { caller[at / 2] })
+  file = sounds.wav_file(sounds.format_body(1, 16, channels: 2), sounds.pcm16(frames))
+  expect [none, some(1), some(2)].map(
+    channel => detect(wav.parse(file), channel, Thresholds {}).size
+  ) == [0, 0, 2]
+}
+
+test "any samples in any encoding can be measured" (
+  encoding: wav.Encoding,
+  bytes: List<u8>,
+  limits: Thresholds,
+) {
+  frames = List.filled_by(if bytes.is_empty() { 0 } else { 1_000 }, at => bytes[at % bytes.size])
+  audio = Audio { format: wav.Format { encoding, channels: 1, sample_rate: 8_000 }, frames }
+  expect detect(audio, none, limits).all(digit => digit.end_ms <= audio.duration_ms())
+}
