@@ -14,5 +14,17 @@ pub Migrations is db.Schema {
     idempotency_sql.create_table,
     members_sql.create_table,
     session_sql.create_table,
+    db.step(
+      "create_line",
+      """
+        create table line (
+          id bigserial primary key,
+          tester_id text not null references st_member on delete cascade,
+          name text not null,
+          thresholds jsonb not null,
+          unique (tester_id, id),
+          unique (tester_id, name))
+        """,
+    ),
   ]
 }

@@ -11,9 +11,11 @@ import server/session
 import server/session_sql
 import ./accounts
 import ./database
+import ./lines
 
 fn add_routes(edit router: http.Router<Text>) {
   accounts.add_routes(edit router)
+  lines.add_routes(edit router)
   router.health("/healthz", () => true)
 }
 

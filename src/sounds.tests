@@ -45,12 +45,17 @@ pub fn key_tones(symbol: u8, low_db: F64 = -12.0, high_db: F64 = -12.0) -> List<
 
 // Each key is held for `ms`, and followed by a pause as long.
 pub fn dialed(symbols: Str, ms: Size = 60, db: F64 = -12.0, rate: Int = 8_000) -> List<F64> {
-  symbols.bytes.flat_map(symbol => tones(key_tones(symbol, db, db), ms * rate / 1_000, rate) + silence(ms, rate))
+  symbols.bytes.flat_map(
+    symbol => tones(key_tones(symbol, db, db), ms * rate / 1_000, rate) + silence(ms, rate)
+  )
 }
 
 // Whatever is too loud is clipped.
 pub fn pcm16(samples: [F64]) -> List<u8> {
-  samples.flat_map(sample => copy u16.wrap((sample * 32_768.0).round().to_int_clamped(-32_768, 32_767)).le_bytes()[..])
+  samples.flat_map(
+    sample => copy u16.wrap((sample * 32_768.0).round().to_int_clamped(-32_768, 32_767))
+      .le_bytes()[..]
+  )
 }
 
 pub fn mono_file(samples: [F64], rate: Int = 8_000) -> List<u8> {

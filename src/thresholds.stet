@@ -1,4 +1,5 @@
 // What a tester tunes for a line. The defaults suit an ordinary telephone line.
+import json { Json }
 
 pub type Decibels = Decimal(2)
 
@@ -28,3 +29,5 @@ pub data Thresholds {
   // A shorter pause never splits a press.
   min_gap_ms: Milliseconds = 10,
 }
+
+pub Thresholds is Json { is_saved = true }

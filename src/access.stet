@@ -1,0 +1,21 @@
+// Whose rows each table holds. A statement can name a table only through one of these functions,
+// so it only ever reaches one tester's rows.
+
+import sql
+import server/auth { Owner }
+import server/row_ids
+import server/tables
+
+pub type Lines {}
+
+Lines is tables.OfMember {
+  name = "line"
+  member_column = "tester_id"
+}
+
+pub Lines is row_ids.Table {
+  Key = Int
+  fn column() -> row_ids.Column { Lines.whole().ids_in("id") }
+}
+
+pub fn lines(tester: Owner) -> sql.Writable<Lines> { Lines.writable(tester) }
