@@ -18,4 +18,25 @@ pub Lines is row_ids.Table {
   fn column() -> row_ids.Column { Lines.whole().ids_in("id") }
 }
 
+pub type Recordings {}
+
+Recordings is tables.OfMember {
+  name = "recording"
+  member_column = "tester_id"
+}
+
+pub Recordings is row_ids.Table {
+  Key = Int
+  fn column() -> row_ids.Column { Recordings.whole().ids_in("id") }
+}
+
+pub type AudioFiles {}
+
+AudioFiles is tables.OfMember {
+  name = "audio_file"
+  member_column = "tester_id"
+}
+
 pub fn lines(tester: Owner) -> sql.Writable<Lines> { Lines.writable(tester) }
+pub fn recordings(tester: Owner) -> sql.Writable<Recordings> { Recordings.writable(tester) }
+pub fn audio_files(tester: Owner) -> sql.Writable<AudioFiles> { AudioFiles.writable(tester) }

@@ -26,5 +26,37 @@ pub Migrations is db.Schema {
           unique (tester_id, name))
         """,
     ),
+    db.step(
+      "create_recording",
+      """
+        create table recording (
+          id bigserial primary key,
+          tester_id text not null references st_member on delete cascade,
+          line_id bigint not null,
+          name text not null,
+          uploaded_at timestamptz not null default now(),
+          duration_ms bigint not null,
+          channel bigint,
+          expected text not null,
+          unique (tester_id, id),
+          foreign key (tester_id, line_id) references line (tester_id, id));
+        create index recording_by_line on recording (tester_id, line_id, id)
+        """,
+    ),
+    // These rows are never updated, so adding up their sizes conflicts only with other uploads and
+    // with deletions. Audio hardly compresses, so Postgres is told not to try.
+    db.step(
+      "create_audio_file",
+      """
+        create table audio_file (
+          tester_id text not null,
+          recording_id bigint not null,
+          size_bytes bigint not null,
+          content bytea not null,
+          primary key (tester_id, recording_id),
+          foreign key (tester_id, recording_id) references recording (tester_id, id) on delete cascade);
+        alter table audio_file alter column content set storage external
+        """,
+    ),
   ]
 }

@@ -16,6 +16,13 @@ pub fn Key.symbol(self) -> Ascii {
   symbols[@row * 4 + @column]
 }
 
+// The most digits that one recording may have.
+pub const max_digits = 10_000
+
+pub fn is_sequence(text: Str) -> Bool {
+  text.size <= max_digits and text.bytes.all(byte => symbols.bytes.has(byte))
+}
+
 // The table of ITU-T Q.23, by key. It's written apart from the code, so that a slip fails the
 // proof.
 pub spec fn tones_of(symbol: u8) -> (Int, Int)? {

@@ -76,5 +76,10 @@ fn tune_line(
 }
 
 fn delete_line(tester: SignedIn<Text>, edit tx: Tx, id: Int) {
+  recordings = access.recordings(tester.owner())
+  if tx.one<Int>("select id from {recordings} where line_id = {id} limit 1") is not none {
+    fail error.conflict("this line still has recordings", code: "has_recordings")
+  }
+
   tx.must_change("delete from {access.lines(tester.owner())} where id = {id}")
 }

@@ -12,10 +12,12 @@ import server/session_sql
 import ./accounts
 import ./database
 import ./lines
+import ./recordings
 
 fn add_routes(edit router: http.Router<Text>) {
   accounts.add_routes(edit router)
   lines.add_routes(edit router)
+  recordings.add_routes(edit router)
   router.health("/healthz", () => true)
 }
 

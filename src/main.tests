@@ -1,11 +1,14 @@
 // These tests run the real server beside an empty database, on a simulated network and clock.
 import json
 import keys { FakeKeys }
+import multipart
 import tasks
 import server/access_test { Customer }
 import server/db { Schema }
 import server/scenarios { Reply, TestClient, anonymous, as_user }
 import server/test_db
+import ./access
+import ./sounds { dialed, mono_file }
 import ./thresholds { Thresholds }
 
 with scenarios
@@ -27,9 +30,29 @@ fn log_in(name: Str) -> TestClient {
   as_user(name).with_login(anonymous().post("/login", credentials(name)))
 }
 
+fn id_of(name: Str) -> Text { anonymous().post("/login", credentials(name)).text_at("id") }
+
 // Returns the line's path.
 fn add_line(tester: TestClient, name: Str = "Support") -> Text {
   "/lines/{tester.post("/lines", json.object().put("name", name).finish()).int_at("id")}"
+}
+
+fn send_form(tester: TestClient, line: Str, parts: [multipart.Part]) -> Reply {
+  form = multipart.encode(parts) catch e { panic("the form is well made: {e}") }
+  tester.with_header("content-type", form.content_type)
+    .call_with_bytes("POST", "{line}/recordings", form.body)
+}
+
+fn send_file(tester: TestClient, line: Str, file: [u8], expected: Str) -> Reply {
+  send_form(tester, line, [
+    :file("file", "{tester.name}.wav", "audio/wav", file),
+    :field("expected", expected),
+  ])
+}
+
+// Returns the recording's path.
+fn add_recording(tester: TestClient, line: Str, samples: [F64], expected: Str) -> Text {
+  "/recordings/{send_file(tester, line, mono_file(samples), expected).int_at("id")}"
 }
 
 // ## Accounts
@@ -113,6 +136,68 @@ test "a line's name is unique for its tester" {
   })
 }
 
+// ## Uploads
+
+test "recordings are listed newest first, and are deleted with their audio" {
+  with_server(() => {
+    ann = sign_up("ann")
+    (sales, support) = (add_line(ann, "Sales"), add_line(ann, "Support"))
+    first = add_recording(ann, sales, dialed("12"), "12")
+    _ = add_recording(ann, support, dialed("3"), "")
+    expect ann.get(first).text_at("name") == "ann.wav"
+      and ann.get(first).int_at("duration_ms") == 240
+    expect ann.get("/recordings").text_at("items.1.expected") == "12"
+    expect ann.get("/recordings?line_id={ann.get(sales).int_at("id")}").int_at("items.size") == 1
+
+    expect ann.delete(sales).status() == 409
+    expect ann.delete(first).status() == 204 and ann.get(first).status() == 404
+    expect ann.delete(sales).status() == 204
+    expect test_db.rows("select recording_id from audio_file").size == 1
+  })
+}
+
+test "a bad upload is refused with the reason, and nothing is kept" {
+  with_server(() => {
+    (ann, good) = (sign_up("ann"), mono_file(dialed("1")))
+    line = add_line(ann)
+    (file, label) =
+      (multipart.Part.file("file", "a.wav", "", good), multipart.Part.field("expected", "1"))
+    for (reply, reason) in [
+      (send_form(ann, line, [file]), "expected is needed"),
+      (send_form(ann, line, [label]), "file is needed"),
+      (send_form(ann, line, [file, label, :field("channel", "2")]), "channel has to be"),
+      (send_form(ann, line, [file, label, :field("channel", "0")]), "channel has to be"),
+      (send_form(ann, line, [:file("file", "x".repeat(256), "", good), label]), "file has a name"),
+      (send_file(ann, line, good, "1-2"), "expected has to be"),
+      (send_file(ann, line, good, "1".repeat(10_001)), "expected has to be"),
+      (send_file(ann, line, "not a sound", "1"), "file isn't a WAV file"),
+      (send_file(ann, line, good[..100], "1"), "file is cut short"),
+    ] {
+      expect reply.status() == 400 and reply.contains(reason)
+    }
+
+    expect send_file(sign_up("bob"), line, good, "1").status() == 404
+    expect send_file(anonymous(), line, good, "1").status() == 401
+    expect test_db.rows("select id from recording").is_empty()
+  })
+}
+
+test "two uploads at once can't both take the last of a tester's room" {
+  with_server(() => {
+    (ann, file) = (sign_up("ann"), mono_file(dialed("1")))
+    line = add_line(ann)
+    big = send_file(ann, line, file, "1").int_at("id")
+    with db.Pool = db.new_pool(), db.Db = test_db.of_scene() {
+      files = access.audio_files(test_db.owner(id_of("ann")))
+      _ = db.must_change("update {files} set size_bytes = {(10 << 30) - file.size}")
+    }
+
+    expect tasks.map_index(2, _ => send_file(ann, line, file, "1").status()).sorted() == [201, 409]
+    expect ann.delete("/recordings/{big}").status() == 204
+    expect send_file(ann, line, file, "1").status() == 201
+  })
+}
+
 // ## Access
 
 fn set_up_tester(name: Str) -> Customer {
@@ -121,6 +206,11 @@ fn set_up_tester(name: Str) -> Customer {
   _ = tester.patch(line, `{"thresholds":{"min_blocks":2}}`)
   _ = add_line(tester, "{name} spare")
   _ = tester.get("/lines?after={tester.get("/lines?limit=1").text_at("next")}")
+  for digits in ["1", "2"] {
+    _ = tester.get(add_recording(tester, line, dialed(digits), "1"))
+  }
+
+  _ = tester.get("/recordings?after={tester.get("/recordings?limit=1").text_at("next")}")
   Customer { people: [tester, log_in(name)] }
 }
 

@@ -1,0 +1,98 @@
+// The routes for recordings.
+import error
+import json { Json }
+import multipart
+import sql { Row }
+import server/auth { Owner }
+import server/db { Page, Tx }
+import server/http { Created, SignedIn }
+import server/owned
+import server/row
+import server/row_ids { Id }
+import server/verbs { Verbs }
+import ./access { Recordings }
+import ./lines
+import ./upload
+
+pub fn add_routes(edit router: http.Router<Text>) {
+  router.with(
+    http.Options { max_body: upload.max_form_bytes, memory: 512 << 20, cpu: 2s },
+    group => { group.change("POST /lines/:id/recordings", add_recording) },
+  )
+
+  router.query("GET /recordings", list_recordings)
+  router.query("GET /recordings/:id", show_recording)
+  router.change("DELETE /recordings/:id", delete_recording)
+}
+
+const max_recordings_per_tester = 100_000
+const max_bytes_per_tester = 10 << 30
+
+data Summary is Json, Row {
+  id: Id<Recordings>,
+  line_id: Int,
+  name: Text,
+  uploaded_at: Moment,
+  duration_ms: Int,
+  channel: Int?,
+  expected: Text,
+}
+
+fn add_recording(
+  tester: SignedIn<Text>,
+  edit tx: Tx,
+  id: Int,
+  form: multipart.Form,
+) -> Created<Summary> {
+  line = lines.find(edit tx, tester.owner(), id)
+  new = upload.from_form(form)
+  check_quota(edit tx, tester.owner(), new.file.size)
+
+  added = row.required(tx.execute_one<Summary>("""
+    insert into {access.recordings(tester.owner())} (line_id, name, duration_ms, channel, expected)
+    values ({line.id}, {new.name}, {new.duration_ms}, {new.channel}, {new.expected})
+    returning *
+    """))
+  tx.execute("""
+    insert into {access.audio_files(tester.owner())} (recording_id, size_bytes, content)
+    values ({added.id}, {new.file.size}, {new.file})
+    """)
+  Created(added)
+}
+
+data Usage is Row { files: Int, bytes: Int }
+
+fn check_quota(edit tx: Tx, tester: Owner, more_bytes: Size) {
+  used = row.required(tx.one<Usage>("""
+    select count(*) as files, coalesce(sum(size_bytes), 0) as bytes from {access.audio_files(tester)}
+    """))
+  if used.files >= max_recordings_per_tester or used.bytes + more_bytes > max_bytes_per_tester {
+    fail error.conflict(
+      "you have no room for this recording, so delete some first",
+      code: "over_quota",
+    )
+  }
+}
+
+data Filter is http.Query { line_id: Int? = none }
+
+// The newest come first.
+fn list_recordings(
+  tester: SignedIn<Text>,
+  edit tx: Tx,
+  filter: Filter,
+  wanted: owned.Wanted<100>,
+) -> Page<Summary> {
+  var rows = access.recordings(tester.owner()).read_only()
+  if filter.line_id is some(line_id) { rows = rows.where("line_id = {line_id}") }
+  tx.page<Summary>(rows, "id desc", wanted.page())
+}
+
+fn show_recording(tester: SignedIn<Text>, edit tx: Tx, id: Int) -> Summary {
+  error.found(tx.find<Summary>(access.recordings(tester.owner()), id))
+}
+
+// The foreign key deletes its audio too.
+fn delete_recording(tester: SignedIn<Text>, edit tx: Tx, id: Int) {
+  tx.must_change("delete from {access.recordings(tester.owner())} where id = {id}")
+}

@@ -1,0 +1,41 @@
+// Checks the form that a recording is uploaded in.
+import error
+import multipart
+import ./keypad
+import ./wav { Channel }
+
+// That's over an hour of 16-bit telephone audio.
+pub const max_form_bytes = 64 << 20
+
+pub data Upload { name: Str, file: [u8], duration_ms: Int, channel: Channel?, expected: Str }
+
+pub fn from_form(form: multipart.Form) -> Upload {
+  expected =
+    form.fields.get("expected") else fail refusal("expected", "is needed, but may be empty")
+  if not keypad.is_sequence(expected) {
+    fail refusal("expected", "has to be at most 10,000 of 0 to 9, *, # and A to D")
+  }
+
+  file = form.file("file") else fail refusal("file", "is needed")
+  name = file.header.client_file_name[..]
+  if name.char_count() > 255 { fail refusal("file", "has a name of over 255 characters") }
+  audio = wav.parse(file.content) catch e { fail refusal("file", e.message) }
+
+  Upload {
+    name,
+    file: file.content,
+    duration_ms: audio.duration_ms(),
+    channel: chosen_channel(form.fields.get("channel") else "", audio.format),
+    expected,
+  }
+}
+
+fn chosen_channel(field: Str, format: wav.Format) -> Channel? {
+  if field.is_empty() { return none }
+  if field.to_int() is some(number) and 1 <= number <= format.channels { return number }
+  fail refusal("channel", "has to be one of the file's channels, counted from 1")
+}
+
+fn refusal(field: Literal, reason: Literal) -> error.Error {
+  error.with_field(error.bad_request("{field} {reason}"), field)
+}
