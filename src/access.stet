@@ -3,6 +3,7 @@
 
 import sql
 import server/auth { Owner }
+import server/owned
 import server/row_ids
 import server/tables
 
@@ -40,3 +41,8 @@ AudioFiles is tables.OfMember {
 pub fn lines(tester: Owner) -> sql.Writable<Lines> { Lines.writable(tester) }
 pub fn recordings(tester: Owner) -> sql.Writable<Recordings> { Recordings.writable(tester) }
 pub fn audio_files(tester: Owner) -> sql.Writable<AudioFiles> { AudioFiles.writable(tester) }
+
+// Every tester's. package.stet lets only runs.stet call this.
+pub fn waiting_recordings() -> owned.Due<Recordings, auth.MemberMarker> {
+  Recordings.whole().due_when("status = 'waiting'")
+}

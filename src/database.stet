@@ -1,6 +1,7 @@
 // The tables.
 import server/db
 import server/idempotency_sql
+import server/jobs_sql
 import server/members_sql
 import server/session_sql
 
@@ -12,6 +13,7 @@ pub Migrations is db.Schema {
   steps = [
     db.app_id("765533d12de1e127"),
     idempotency_sql.create_table,
+    jobs_sql.create_calls_table,
     members_sql.create_table,
     session_sql.create_table,
     db.step(
@@ -26,6 +28,8 @@ pub Migrations is db.Schema {
           unique (tester_id, name))
         """,
     ),
+    // The columns from `run` on describe the latest run. The database works out the flag, so no
+    // statement can leave it wrong. A run that ends with no digits to compare is flagged too.
     db.step(
       "create_recording",
       """
@@ -38,9 +42,20 @@ pub Migrations is db.Schema {
           duration_ms bigint not null,
           channel bigint,
           expected text not null,
+          run bigint not null default 1,
+          thresholds jsonb not null,
+          status text not null default 'waiting',
+          tries bigint not null default 0,
+          heard text,
+          digits jsonb,
+          is_flagged boolean generated always as (
+            case when status <> 'waiting' then heard is distinct from expected end) stored,
+          constraint has_digits_if_done check (
+            (heard is not null) = (status = 'done') and (digits is not null) = (status = 'done')),
           unique (tester_id, id),
           foreign key (tester_id, line_id) references line (tester_id, id));
-        create index recording_by_line on recording (tester_id, line_id, id)
+        create index recording_by_line on recording (tester_id, line_id, id);
+        create index waiting_recording on recording (tester_id, id) where status = 'waiting'
         """,
     ),
     // These rows are never updated, so adding up their sizes conflicts only with other uploads and

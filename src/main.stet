@@ -13,11 +13,13 @@ import ./accounts
 import ./database
 import ./lines
 import ./recordings
+import ./runs
 
 fn add_routes(edit router: http.Router<Text>) {
   accounts.add_routes(edit router)
   lines.add_routes(edit router)
   recordings.add_routes(edit router)
+  router.background(runs.work)
   router.health("/healthz", () => true)
 }
 

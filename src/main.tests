@@ -5,10 +5,10 @@ import multipart
 import tasks
 import server/access_test { Customer }
 import server/db { Schema }
-import server/scenarios { Reply, TestClient, anonymous, as_user }
+import server/scenarios { Reply, TestClient, anonymous, as_user, becomes_true, kill, start, wait }
 import server/test_db
 import ./access
-import ./sounds { dialed, mono_file }
+import ./sounds { dialed, mono_file, silence }
 import ./thresholds { Thresholds }
 
 with scenarios
@@ -37,10 +37,17 @@ fn add_line(tester: TestClient, name: Str = "Support") -> Text {
   "/lines/{tester.post("/lines", json.object().put("name", name).finish()).int_at("id")}"
 }
 
-fn send_form(tester: TestClient, line: Str, parts: [multipart.Part]) -> Reply {
-  form = multipart.encode(parts) catch e { panic("the form is well made: {e}") }
+fn form_of(parts: [multipart.Part]) -> multipart.EncodedForm {
+  multipart.encode(parts) catch e { panic("the form is well made: {e}") }
+}
+
+fn post_form(tester: TestClient, line: Str, form: multipart.EncodedForm) -> Reply {
   tester.with_header("content-type", form.content_type)
     .call_with_bytes("POST", "{line}/recordings", form.body)
+}
+
+fn send_form(tester: TestClient, line: Str, parts: [multipart.Part]) -> Reply {
+  post_form(tester, line, form_of(parts))
 }
 
 fn send_file(tester: TestClient, line: Str, file: [u8], expected: Str) -> Reply {
@@ -53,6 +60,12 @@ fn send_file(tester: TestClient, line: Str, file: [u8], expected: Str) -> Reply 
 // Returns the recording's path.
 fn add_recording(tester: TestClient, line: Str, samples: [F64], expected: Str) -> Text {
   "/recordings/{send_file(tester, line, mono_file(samples), expected).int_at("id")}"
+}
+
+// Waits for the recording's run to end, and returns its report.
+fn result_of(tester: TestClient, recording: Str) -> Reply {
+  expect becomes_true(2m, () => tester.get(recording).text_at("status") != "waiting")
+  tester.get(recording)
 }
 
 // ## Accounts
@@ -198,6 +211,109 @@ test "two uploads at once can't both take the last of a tester's room" {
   })
 }
 
+// ## Detection
+
+test "a recording's digits are reported with their times" {
+  with_server(() => {
+    ann = sign_up("ann")
+    added = send_file(ann, add_line(ann), mono_file(silence(120) + dialed("4#")), "4#")
+    expect added.text_at("status") == "waiting" and added.json_at("is_flagged") == "null"
+
+    report = result_of(ann, "/recordings/{added.int_at("id")}")
+    expect report.text_at("status") == "done" and report.text_at("heard") == "4#"
+    expect report.json_at("digits")
+      == `[{"digit":"4","start_ms":120,"end_ms":180},{"digit":"#","start_ms":240,"end_ms":300}]`
+  })
+}
+
+test "a recording is flagged exactly when its digits differ" {
+  with_server(() => {
+    ann = sign_up("ann")
+    line = add_line(ann)
+    for (keys, expected) in [
+      ("12", "12"),
+      ("", ""),
+      ("12", "21"),
+      ("12", "1"),
+      ("1", "11"),
+      ("", "1"),
+      ("1", ""),
+    ] {
+      report = result_of(ann, add_recording(ann, line, silence(50) + dialed(keys), expected))
+      expect report.text_at("heard") == keys
+        and report.json_at("is_flagged") == "{keys != expected}"
+    }
+
+    expect ann.get("/recordings?is_flagged=true").int_at("items.size") == 5
+    expect ann.get("/recordings?is_flagged=false").int_at("items.size") == 2
+    expect ann.get("/recordings").int_at("items.size") == 7
+    expect ann.get("/recordings?status=waiting").int_at("items.size") == 0
+  })
+}
+
+test "a run uses its line's thresholds and its upload's channel" {
+  with_server(() => {
+    ann = sign_up("ann")
+    line = add_line(ann)
+    _ = ann.patch(line, `{"thresholds":{"min_level_db":-55}}`)
+    (left, right) = (dialed("1"), dialed("2", db: -50.0))
+    frames =
+      List.filled_by(left.size * 2, at => if at % 2 == 0 { left[at / 2] } else { right[at / 2] })
+    file = sounds.wav_file(sounds.format_body(1, 16, channels: 2), sounds.pcm16(frames))
+    added = send_form(ann, line, [
+      :field("channel", "2"),
+      :field("expected", "2"),
+      :file("file", "a", "", file),
+    ])
+
+    report = result_of(ann, "/recordings/{added.int_at("id")}")
+    expect report.text_at("heard") == "2" and report.json_at("thresholds.min_level_db") == "-55.00"
+  })
+}
+
+test "whatever fails, an upload that's retried is kept once and gets its result" {
+  set_time_limit(5m)
+  with_server(() => {
+    ann = sign_up("ann")
+    (line, with_key) = (add_line(ann), ann.with_header("idempotency-key", "k"))
+    form = form_of([:file("file", "a.wav", "", mono_file(dialed("7"))), :field("expected", "7")])
+    first = simulate(() => {
+      reply = post_form(with_key, line, form)
+      wait(1s)
+      reply
+    })
+
+    // The library doesn't keep its reply to a form, so a repeat is only told that it was done.
+    expect becomes_true(2m, () => ann.get("/recordings").end is :status(200))
+    was_saved = ann.get("/recordings").int_at("items.size") == 1
+    expect was_saved or first.end is not :status(201)
+    again = post_form(with_key, line, form)
+    expect if was_saved { again.text_at("code") == "already_done" } else { again.status() == 201 }
+    expect ann.get("/recordings").int_at("items.size") == 1
+    report = result_of(ann, "/recordings/{ann.get("/recordings").int_at("items.0.id")}")
+    expect report.text_at("heard") == "7"
+  })
+}
+
+test "a recording that has used up its tries is flagged as failed" {
+  with_server(() => {
+    ann = sign_up("ann")
+    (recording, owner) =
+      (add_recording(ann, add_line(ann), dialed("7"), "7"), test_db.owner(id_of("ann")))
+    kill()
+    with db.Pool = db.new_pool(), db.Db = test_db.of_scene() {
+      _ = db.must_change("""
+        update {access.recordings(owner)}
+        set run = run + 1, status = 'waiting', tries = 10, heard = null, digits = null
+        """)
+    }
+
+    start([])
+    report = result_of(ann, recording)
+    expect report.text_at("status") == "failed" and report.json_at("is_flagged") == "true"
+  })
+}
+
 // ## Access
 
 fn set_up_tester(name: Str) -> Customer {
@@ -207,7 +323,9 @@ fn set_up_tester(name: Str) -> Customer {
   _ = add_line(tester, "{name} spare")
   _ = tester.get("/lines?after={tester.get("/lines?limit=1").text_at("next")}")
   for digits in ["1", "2"] {
-    _ = tester.get(add_recording(tester, line, dialed(digits), "1"))
+    recording = add_recording(tester, line, dialed(digits), "1")
+    wait(2s)
+    _ = tester.get(recording)
   }
 
   _ = tester.get("/recordings?after={tester.get("/recordings?limit=1").text_at("next")}")

@@ -1,5 +1,6 @@
 // The routes for recordings.
 import error
+import format
 import json { Json }
 import multipart
 import sql { Row }
@@ -12,6 +13,8 @@ import server/row_ids { Id }
 import server/verbs { Verbs }
 import ./access { Recordings }
 import ./lines
+import ./runs { HeardDigit, Status }
+import ./thresholds { Thresholds }
 import ./upload
 
 pub fn add_routes(edit router: http.Router<Text>) {
@@ -28,7 +31,7 @@ pub fn add_routes(edit router: http.Router<Text>) {
 const max_recordings_per_tester = 100_000
 const max_bytes_per_tester = 10 << 30
 
-data Summary is Json, Row {
+data Summary is Row {
   id: Id<Recordings>,
   line_id: Int,
   name: Text,
@@ -36,7 +39,22 @@ data Summary is Json, Row {
   duration_ms: Int,
   channel: Int?,
   expected: Text,
+  run: Int,
+  status: Status,
+  heard: Text?,
+  is_flagged: Bool?,
 }
+
+Summary is Json { writes_null = true }
+
+data Recording is Row {
+  summary: Summary,
+  thresholds: json.AsText<Thresholds>,
+  digits: json.AsText<List<HeardDigit>>?,
+}
+
+data Report { summary: format.Flat<Summary>, thresholds: Thresholds, digits: List<HeardDigit>? }
+Report is Json { writes_null = true }
 
 fn add_recording(
   tester: SignedIn<Text>,
@@ -49,8 +67,9 @@ fn add_recording(
   check_quota(edit tx, tester.owner(), new.file.size)
 
   added = row.required(tx.execute_one<Summary>("""
-    insert into {access.recordings(tester.owner())} (line_id, name, duration_ms, channel, expected)
-    values ({line.id}, {new.name}, {new.duration_ms}, {new.channel}, {new.expected})
+    insert into {access.recordings(tester.owner())}
+      (line_id, name, duration_ms, channel, expected, thresholds)
+    values ({line.id}, {new.name}, {new.duration_ms}, {new.channel}, {new.expected}, {line.thresholds})
     returning *
     """))
   tx.execute("""
@@ -74,7 +93,7 @@ fn check_quota(edit tx: Tx, tester: Owner, more_bytes: Size) {
   }
 }
 
-data Filter is http.Query { line_id: Int? = none }
+data Filter is http.Query { line_id: Int? = none, status: Status? = none, is_flagged: Bool? = none }
 
 // The newest come first.
 fn list_recordings(
@@ -85,11 +104,18 @@ fn list_recordings(
 ) -> Page<Summary> {
   var rows = access.recordings(tester.owner()).read_only()
   if filter.line_id is some(line_id) { rows = rows.where("line_id = {line_id}") }
+  if filter.status is some(status) { rows = rows.where("status = {status}") }
+  if filter.is_flagged is some(is_flagged) { rows = rows.where("is_flagged = {is_flagged}") }
   tx.page<Summary>(rows, "id desc", wanted.page())
 }
 
-fn show_recording(tester: SignedIn<Text>, edit tx: Tx, id: Int) -> Summary {
-  error.found(tx.find<Summary>(access.recordings(tester.owner()), id))
+fn show_recording(tester: SignedIn<Text>, edit tx: Tx, id: Int) -> Report {
+  found = error.found(tx.find<Recording>(access.recordings(tester.owner()), id))
+  Report {
+    summary: format.Flat(found.summary),
+    thresholds: found.thresholds.value,
+    digits: found.digits?.value,
+  }
 }
 
 // The foreign key deletes its audio too.
