@@ -295,7 +295,7 @@ test "whatever fails, an upload that's retried is kept once and gets its result"
   })
 }
 
-test "a recording that has used up its tries is flagged as failed" {
+test "a recording that has used up its tries is flagged as failed, until it's rerun" {
   with_server(() => {
     ann = sign_up("ann")
     (recording, owner) =
@@ -311,6 +311,99 @@ test "a recording that has used up its tries is flagged as failed" {
     start([])
     report = result_of(ann, recording)
     expect report.text_at("status") == "failed" and report.json_at("is_flagged") == "true"
+
+    _ = ann.post("{recording}/rerun", "")
+    expect result_of(ann, recording).text_at("heard") == "7"
+  })
+}
+
+// ## Reruns
+
+const lower_threshold: Str = `{"thresholds":{"min_level_db":-55}}`
+
+// The default thresholds miss its digit.
+fn add_quiet_recording(tester: TestClient, line: Str) -> Text {
+  add_recording(tester, line, dialed("9", db: -50.0), "9")
+}
+
+test "tuning changes an old result only once that recording is rerun" {
+  with_server(() => {
+    ann = sign_up("ann")
+    line = add_line(ann)
+    (first, second) = (add_quiet_recording(ann, line), add_quiet_recording(ann, line))
+    _ = ann.patch(line, lower_threshold)
+    expect result_of(ann, first).json_at("is_flagged") == "true"
+
+    expect ann.post("{first}/rerun", "").status() == 202
+    report = result_of(ann, first)
+    expect report.text_at("heard") == "9" and report.json_at("is_flagged") == "false"
+    expect report.int_at("run") == 2 and report.json_at("thresholds.min_level_db") == "-55.00"
+    expect result_of(ann, second).text_at("heard") == ""
+  })
+}
+
+test "a line's rerun covers its recordings and no others, and outlasts a kill" {
+  with_server(() => {
+    ann = sign_up("ann")
+    (sales, support) = (add_line(ann, "Sales"), add_line(ann, "Support"))
+    recordings = List.filled_by(8, _ => add_quiet_recording(ann, sales))
+    other = add_quiet_recording(ann, support)
+    for line in [sales, support] { _ = ann.patch(line, lower_threshold) }
+    expect ann.post("{sales}/rerun", "").int_at("recordings") == 8
+
+    kill()
+    expect not test_db.rows("select id from recording where status = 'waiting'").is_empty()
+    start([])
+    for recording in recordings { expect result_of(ann, recording).text_at("heard") == "9" }
+    expect result_of(ann, other).int_at("run") == 1
+  })
+}
+
+// Returns as soon as a run has begun and has yet to save its answer.
+fn wait_for_run_under_way() {
+  for _ in 0..2_000 {
+    if not test_db.rows("select id from recording where status = 'waiting' and tries > 0")
+        .is_empty() {
+      return
+    }
+
+    wait(1ms)
+  }
+
+  panic("no run began")
+}
+
+test "a run that's under way doesn't overwrite a later one" {
+  with_server(() => {
+    ann = sign_up("ann")
+    line = add_line(ann)
+    recording = add_quiet_recording(ann, line)
+    _ = ann.patch(line, lower_threshold)
+
+    // The first run begins at the next poll. Some of these delays put the rerun between its steps.
+    wait(1ms * each(0..100) * 6)
+    expect ann.post("{line}/rerun", "").status() == 202
+    expect result_of(ann, recording).text_at("heard") == "9"
+  })
+}
+
+test "reruns, an upload and a deletion at once leave every recording with its result" {
+  with_server(() => {
+    ann = sign_up("ann")
+    line = add_line(ann)
+    (kept, deleted) = (add_quiet_recording(ann, line), add_quiet_recording(ann, line))
+    _ = ann.patch(line, lower_threshold)
+    wait_for_run_under_way()
+    statuses = tasks.map_index(4, i => match i {
+      0 => ann.post("{line}/rerun", "").status()
+      1 => ann.post("{kept}/rerun", "").status()
+      2 => ann.delete(deleted).status()
+      else => send_file(ann, line, mono_file(dialed("1")), "1").status()
+    })
+
+    expect statuses == [202, 202, 204, 201]
+    expect becomes_true(1m, () => ann.get("/recordings?is_flagged=false").int_at("items.size") == 2)
+    expect ann.get(kept).int_at("run") == 3 and ann.get("/recordings").int_at("items.size") == 2
   })
 }
 

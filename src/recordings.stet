@@ -6,7 +6,7 @@ import multipart
 import sql { Row }
 import server/auth { Owner }
 import server/db { Page, Tx }
-import server/http { Created, SignedIn }
+import server/http { Accepted, Created, SignedIn }
 import server/owned
 import server/row
 import server/row_ids { Id }
@@ -26,6 +26,8 @@ pub fn add_routes(edit router: http.Router<Text>) {
   router.query("GET /recordings", list_recordings)
   router.query("GET /recordings/:id", show_recording)
   router.change("DELETE /recordings/:id", delete_recording)
+  router.change("POST /recordings/:id/rerun", rerun_recording)
+  router.change("POST /lines/:id/rerun", rerun_line)
 }
 
 const max_recordings_per_tester = 100_000
@@ -121,4 +123,20 @@ fn show_recording(tester: SignedIn<Text>, edit tx: Tx, id: Int) -> Report {
 // The foreign key deletes its audio too.
 fn delete_recording(tester: SignedIn<Text>, edit tx: Tx, id: Int) {
   tx.must_change("delete from {access.recordings(tester.owner())} where id = {id}")
+}
+
+data Queued is Json { recordings: Int }
+
+// A rerun uses the thresholds that the line has when it's asked for.
+fn rerun_recording(tester: SignedIn<Text>, edit tx: Tx, id: Int) -> Accepted<Queued> {
+  recordings = access.recordings(tester.owner())
+  line_id = error.found(tx.one<Int>("select line_id from {recordings} where id = {id}"))
+  limits = lines.find(edit tx, tester.owner(), line_id).thresholds.value
+  Accepted(Queued { recordings: runs.rerun(edit tx, recordings.where("id = {id}"), limits) })
+}
+
+fn rerun_line(tester: SignedIn<Text>, edit tx: Tx, id: Int) -> Accepted<Queued> {
+  limits = lines.find(edit tx, tester.owner(), id).thresholds.value
+  on_line = access.recordings(tester.owner()).where("line_id = {id}")
+  Accepted(Queued { recordings: runs.rerun(edit tx, on_line, limits) })
 }

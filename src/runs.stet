@@ -34,6 +34,17 @@ data Run is Row {
 
 data Outcome { run: Int, digits: List<HeardDigit>? }
 
+// Begins a new run of each of these recordings, in place of any that's under way, and returns how
+// many there are. The old result goes at once, so a result always belongs to the thresholds beside
+// it.
+pub fn rerun(edit tx: Tx, recordings: sql.Writable<access.Recordings>, limits: Thresholds) -> Int {
+  tx.execute_and_count("""
+    update {recordings}
+    set run = run + 1, thresholds = {json.AsText(limits)}, status = {Status.waiting}, tries = 0,
+      heard = null, digits = null
+    """)
+}
+
 // A recording that crashes the detector, or the server, mustn't be tried forever.
 const max_tries = 10
 
