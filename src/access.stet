@@ -3,9 +3,24 @@
 
 import sql
 import server/auth { Owner }
+import server/db { Tx }
+import server/http { SignedIn }
 import server/owned
 import server/row_ids
 import server/tables
+import server/verbs
+
+// The caller of every route that writes rows. One tester's writes take turns, so what a handler has
+// checked, such as a quota, is still true when it commits.
+pub check Writer { pub readonly owner: Owner }
+
+pub Writer is verbs.Caller<Text> {
+  checks = []
+  fn admit(take by: SignedIn<Text>, _given: (), edit tx: Tx) -> Writer {
+    tx.lock(by.owner())
+    Writer { owner: by.owner() }
+  }
+}
 
 pub type Lines {}
 

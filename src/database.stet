@@ -58,8 +58,7 @@ pub Migrations is db.Schema {
         create index waiting_recording on recording (tester_id, id) where status = 'waiting'
         """,
     ),
-    // These rows are never updated, so adding up their sizes conflicts only with other uploads and
-    // with deletions. Audio hardly compresses, so Postgres is told not to try.
+    // Audio hardly compresses, so Postgres is told not to try.
     db.step(
       "create_audio_file",
       """

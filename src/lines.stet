@@ -9,7 +9,7 @@ import server/owned
 import server/row
 import server/row_ids { Id }
 import server/verbs { Verbs }
-import ./access { Lines }
+import ./access { Lines, Writer }
 import ./thresholds { Thresholds }
 
 pub fn add_routes(edit router: http.Router<Text>) {
@@ -44,8 +44,8 @@ fn list_lines(tester: SignedIn<Text>, edit tx: Tx, wanted: owned.Wanted<100>) ->
   Page { items: page.items.map(line => line.view()), next: page.next }
 }
 
-fn add_line(tester: SignedIn<Text>, edit tx: Tx, new: Settings) -> Created<LineView> {
-  lines = access.lines(tester.owner())
+fn add_line(tester: Writer, edit tx: Tx, new: Settings) -> Created<LineView> {
+  lines = access.lines(tester.owner)
   if row.required(tx.one<Int>("select count(*) from {lines}")) >= max_lines_per_tester {
     fail error.conflict("you have too many lines, so delete one first", code: "over_quota")
   }
@@ -62,24 +62,19 @@ fn show_line(tester: SignedIn<Text>, edit tx: Tx, id: Int) -> LineView {
 }
 
 // Whatever the body leaves out stays as it is.
-fn tune_line(
-  tester: SignedIn<Text>,
-  edit tx: Tx,
-  id: Int,
-  patch: http.Patch<Settings>,
-) -> LineView {
-  line = find(edit tx, tester.owner(), id)
+fn tune_line(tester: Writer, edit tx: Tx, id: Int, patch: http.Patch<Settings>) -> LineView {
+  line = find(edit tx, tester.owner, id)
   wanted = patch.applied_to(Settings { name: line.name, thresholds: line.thresholds.value })
   tuned = Line { id: line.id, name: wanted.name, thresholds: json.AsText(wanted.thresholds) }
-  tx.save(access.lines(tester.owner()), line, tuned)
+  tx.save(access.lines(tester.owner), line, tuned)
   tuned.view()
 }
 
-fn delete_line(tester: SignedIn<Text>, edit tx: Tx, id: Int) {
-  recordings = access.recordings(tester.owner())
+fn delete_line(tester: Writer, edit tx: Tx, id: Int) {
+  recordings = access.recordings(tester.owner)
   if tx.one<Int>("select id from {recordings} where line_id = {id} limit 1") is not none {
     fail error.conflict("this line still has recordings", code: "has_recordings")
   }
 
-  tx.must_change("delete from {access.lines(tester.owner())} where id = {id}")
+  tx.must_change("delete from {access.lines(tester.owner)} where id = {id}")
 }

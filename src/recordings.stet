@@ -11,7 +11,7 @@ import server/owned
 import server/row
 import server/row_ids { Id }
 import server/verbs { Verbs }
-import ./access { Recordings }
+import ./access { Recordings, Writer }
 import ./lines
 import ./runs { HeardDigit, Status }
 import ./thresholds { Thresholds }
@@ -58,24 +58,19 @@ data Recording is Row {
 data Report { summary: format.Flat<Summary>, thresholds: Thresholds, digits: List<HeardDigit>? }
 Report is Json { writes_null = true }
 
-fn add_recording(
-  tester: SignedIn<Text>,
-  edit tx: Tx,
-  id: Int,
-  form: multipart.Form,
-) -> Created<Summary> {
-  line = lines.find(edit tx, tester.owner(), id)
+fn add_recording(tester: Writer, edit tx: Tx, id: Int, form: multipart.Form) -> Created<Summary> {
+  line = lines.find(edit tx, tester.owner, id)
   new = upload.from_form(form)
-  check_quota(edit tx, tester.owner(), new.file.size)
+  check_quota(edit tx, tester.owner, new.file.size)
 
   added = row.required(tx.execute_one<Summary>("""
-    insert into {access.recordings(tester.owner())}
+    insert into {access.recordings(tester.owner)}
       (line_id, name, duration_ms, channel, expected, thresholds)
     values ({line.id}, {new.name}, {new.duration_ms}, {new.channel}, {new.expected}, {line.thresholds})
     returning *
     """))
   tx.execute("""
-    insert into {access.audio_files(tester.owner())} (recording_id, size_bytes, content)
+    insert into {access.audio_files(tester.owner)} (recording_id, size_bytes, content)
     values ({added.id}, {new.file.size}, {new.file})
     """)
   Created(added)
@@ -121,22 +116,22 @@ fn show_recording(tester: SignedIn<Text>, edit tx: Tx, id: Int) -> Report {
 }
 
 // The foreign key deletes its audio too.
-fn delete_recording(tester: SignedIn<Text>, edit tx: Tx, id: Int) {
-  tx.must_change("delete from {access.recordings(tester.owner())} where id = {id}")
+fn delete_recording(tester: Writer, edit tx: Tx, id: Int) {
+  tx.must_change("delete from {access.recordings(tester.owner)} where id = {id}")
 }
 
 data Queued is Json { recordings: Int }
 
 // A rerun uses the thresholds that the line has when it's asked for.
-fn rerun_recording(tester: SignedIn<Text>, edit tx: Tx, id: Int) -> Accepted<Queued> {
-  recordings = access.recordings(tester.owner())
+fn rerun_recording(tester: Writer, edit tx: Tx, id: Int) -> Accepted<Queued> {
+  recordings = access.recordings(tester.owner)
   line_id = error.found(tx.one<Int>("select line_id from {recordings} where id = {id}"))
-  limits = lines.find(edit tx, tester.owner(), line_id).thresholds.value
+  limits = lines.find(edit tx, tester.owner, line_id).thresholds.value
   Accepted(Queued { recordings: runs.rerun(edit tx, recordings.where("id = {id}"), limits) })
 }
 
-fn rerun_line(tester: SignedIn<Text>, edit tx: Tx, id: Int) -> Accepted<Queued> {
-  limits = lines.find(edit tx, tester.owner(), id).thresholds.value
-  on_line = access.recordings(tester.owner()).where("line_id = {id}")
+fn rerun_line(tester: Writer, edit tx: Tx, id: Int) -> Accepted<Queued> {
+  limits = lines.find(edit tx, tester.owner, id).thresholds.value
+  on_line = access.recordings(tester.owner).where("line_id = {id}")
   Accepted(Queued { recordings: runs.rerun(edit tx, on_line, limits) })
 }
