@@ -7,5 +7,4 @@ limits src/main.stet
 
   // One file says which rows a statement can reach.
   only src/access may use server/tables
-  only src/runs may use src/access.waiting_recordings
   nobody may use db.unchecked

@@ -5,7 +5,6 @@ import sql
 import server/auth { Owner }
 import server/db { Tx }
 import server/http { SignedIn }
-import server/owned
 import server/row_ids
 import server/tables
 import server/verbs
@@ -56,8 +55,3 @@ AudioFiles is tables.OfMember {
 pub fn lines(tester: Owner) -> sql.Writable<Lines> { Lines.writable(tester) }
 pub fn recordings(tester: Owner) -> sql.Writable<Recordings> { Recordings.writable(tester) }
 pub fn audio_files(tester: Owner) -> sql.Writable<AudioFiles> { AudioFiles.writable(tester) }
-
-// Every tester's. package.stet lets only runs.stet call this.
-pub fn waiting_recordings() -> owned.Due<Recordings, auth.MemberMarker> {
-  Recordings.whole().due_when("status = 'waiting'")
-}

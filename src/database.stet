@@ -45,7 +45,6 @@ pub Migrations is db.Schema {
           run bigint not null default 1,
           thresholds jsonb not null,
           status text not null default 'waiting',
-          tries bigint not null default 0,
           heard text,
           digits jsonb,
           is_flagged boolean generated always as (
@@ -54,8 +53,7 @@ pub Migrations is db.Schema {
             (heard is not null) = (status = 'done') and (digits is not null) = (status = 'done')),
           unique (tester_id, id),
           foreign key (tester_id, line_id) references line (tester_id, id));
-        create index recording_by_line on recording (tester_id, line_id, id);
-        create index waiting_recording on recording (tester_id, id) where status = 'waiting'
+        create index recording_by_line on recording (tester_id, line_id, id)
         """,
     ),
     // Audio hardly compresses, so Postgres is told not to try.

@@ -295,23 +295,24 @@ test "whatever fails, an upload that's retried is kept once and gets its result"
   })
 }
 
-test "a recording that has used up its tries is flagged as failed, until it's rerun" {
+fn replace_stored_audio(name: Str, content: [u8]) {
+  with db.Pool = db.new_pool(), db.Db = test_db.of_scene() {
+    _ = db.must_change(
+      "update {access.audio_files(test_db.owner(id_of(name)))} set content = {content}"
+    )
+  }
+}
+
+test "a recording whose run is given up is flagged as failed, until a rerun works" {
   with_server(() => {
     ann = sign_up("ann")
-    (recording, owner) =
-      (add_recording(ann, add_line(ann), dialed("7"), "7"), test_db.owner(id_of("ann")))
-    kill()
-    with db.Pool = db.new_pool(), db.Db = test_db.of_scene() {
-      _ = db.must_change("""
-        update {access.recordings(owner)}
-        set run = run + 1, status = 'waiting', tries = 10, heard = null, digits = null
-        """)
-    }
-
-    start([])
+    recording = add_recording(ann, add_line(ann), dialed("7"), "7")
+    replace_stored_audio("ann", "damaged")
+    _ = ann.post("{recording}/rerun", "")
     report = result_of(ann, recording)
     expect report.text_at("status") == "failed" and report.json_at("is_flagged") == "true"
 
+    replace_stored_audio("ann", mono_file(dialed("7")))
     _ = ann.post("{recording}/rerun", "")
     expect result_of(ann, recording).text_at("heard") == "7"
   })
@@ -359,31 +360,19 @@ test "a line's rerun covers its recordings and no others, and outlasts a kill" {
   })
 }
 
-// Returns as soon as a run has begun and has yet to save its answer.
-fn wait_for_run_under_way() {
-  for _ in 0..2_000 {
-    if not test_db.rows("select id from recording where status = 'waiting' and tries > 0")
-        .is_empty() {
-      return
-    }
-
-    wait(1ms)
-  }
-
-  panic("no run began")
-}
-
 test "a run that's under way doesn't overwrite a later one" {
   with_server(() => {
     ann = sign_up("ann")
     line = add_line(ann)
-    recording = add_quiet_recording(ann, line)
-    _ = ann.patch(line, lower_threshold)
+    recordings = List.filled_by(12, _ => add_quiet_recording(ann, line))
 
-    // The first run begins at the next poll. Some of these delays put the rerun between its steps.
-    wait(1ms * each(0..100) * 6)
+    // The first rerun is still going when the second comes, and each delay finds it at another
+    // step.
+    _ = ann.post("{line}/rerun", "")
+    _ = ann.patch(line, lower_threshold)
+    wait(1ms * each(0..8))
     expect ann.post("{line}/rerun", "").status() == 202
-    expect result_of(ann, recording).text_at("heard") == "9"
+    for recording in recordings { expect result_of(ann, recording).text_at("heard") == "9" }
   })
 }
 
@@ -393,7 +382,6 @@ test "reruns, an upload and a deletion at once leave every recording with its re
     line = add_line(ann)
     (kept, deleted) = (add_quiet_recording(ann, line), add_quiet_recording(ann, line))
     _ = ann.patch(line, lower_threshold)
-    wait_for_run_under_way()
     statuses = tasks.map_index(4, i => match i {
       0 => ann.post("{line}/rerun", "").status()
       1 => ann.post("{kept}/rerun", "").status()

@@ -73,6 +73,7 @@ fn add_recording(tester: Writer, edit tx: Tx, id: Int, form: multipart.Form) -> 
     insert into {access.audio_files(tester.owner)} (recording_id, size_bytes, content)
     values ({added.id}, {new.file.size}, {new.file})
     """)
+  runs.begin_first(edit tx, tester.owner, added.id.value)
   Created(added)
 }
 
@@ -127,11 +128,13 @@ fn rerun_recording(tester: Writer, edit tx: Tx, id: Int) -> Accepted<Queued> {
   recordings = access.recordings(tester.owner)
   line_id = error.found(tx.one<Int>("select line_id from {recordings} where id = {id}"))
   limits = lines.find(edit tx, tester.owner, line_id).thresholds.value
-  Accepted(Queued { recordings: runs.rerun(edit tx, recordings.where("id = {id}"), limits) })
+  Accepted(Queued {
+    recordings: runs.rerun(edit tx, tester.owner, recordings.where("id = {id}"), limits),
+  })
 }
 
 fn rerun_line(tester: Writer, edit tx: Tx, id: Int) -> Accepted<Queued> {
   limits = lines.find(edit tx, tester.owner, id).thresholds.value
   on_line = access.recordings(tester.owner).where("line_id = {id}")
-  Accepted(Queued { recordings: runs.rerun(edit tx, on_line, limits) })
+  Accepted(Queued { recordings: runs.rerun(edit tx, tester.owner, on_line, limits) })
 }

@@ -1,5 +1,5 @@
-// Runs the detector in the background, on each recording that's waiting. The recording's row is the
-// job, so it survives a restart, and any copy of the server can take it.
+// Runs the detector in the background. A recording that's waiting has exactly one job, which is
+// saved with it, so it survives a restart and any copy of the server can take it.
 import cores
 import error
 import json { Json }
@@ -9,7 +9,7 @@ import server/auth { Owner }
 import server/db { Tx }
 import server/jobs
 import server/jobs_sql
-import ./access
+import ./access { Recordings }
 import ./detector
 import ./keypad
 import ./thresholds { Thresholds }
@@ -23,90 +23,130 @@ pub Status is Row
 pub data HeardDigit { digit: Text, start_ms: Int, end_ms: Int }
 pub HeardDigit is Json { is_saved = true }
 
-// A recording's latest run. `run` counts them from 1.
-data Run is Row {
-  id: Int,
-  run: Int,
-  tries: Int,
-  channel: Channel?,
-  thresholds: json.AsText<Thresholds>,
+// A recording's runs are counted from 1.
+data Run { recording_id: Int, number: Int }
+Run is Json { is_saved = true }
+
+// Testers take turns in the queue, so one's large rerun doesn't hold up another's upload.
+data Runs {}
+
+Runs is jobs_sql.Queue<Owner> {
+  name = "detection"
+  Value = Run
 }
 
-data Outcome { run: Int, digits: List<HeardDigit>? }
+pub fn begin_first(edit tx: Tx, tester: Owner, recording_id: Int) {
+  Runs {}.add(edit tx, tester, Run { recording_id, number: 1 })
+}
 
-// Begins a new run of each of these recordings, in place of any that's under way, and returns how
-// many there are. The old result goes at once, so a result always belongs to the thresholds beside
-// it.
-pub fn rerun(edit tx: Tx, recordings: sql.Writable<access.Recordings>, limits: Thresholds) -> Int {
-  tx.execute_and_count("""
+data Progress is Row { id: Int, run: Int, status: Status }
+
+// Begins a new run of each of these recordings, and returns how many there are. The old result goes
+// at once, so a result always belongs to the thresholds beside it.
+pub fn rerun(
+  edit tx: Tx,
+  tester: Owner,
+  recordings: sql.Writable<Recordings>,
+  limits: Thresholds,
+) -> Int {
+  // The lock keeps `save` from ending a job that this is counting on.
+  before =
+    tx.all<Progress>("select id, run, status from {recordings} order by id for no key update")
+  tx.execute("""
     update {recordings}
-    set run = run + 1, thresholds = {json.AsText(limits)}, status = {Status.waiting}, tries = 0,
+    set run = run + 1, thresholds = {json.AsText(limits)}, status = {Status.waiting},
       heard = null, digits = null
     """)
-}
 
-// A recording that crashes the detector, or the server, mustn't be tried forever.
-const max_tries = 10
-
-pub fn work() {
-  jobs_sql.run_due_as_owner(
-    "detection",
-    access.waiting_recordings,
-    none,
-    once_per: "run",
-    begin,
-    listen,
-    save,
-    // Each holds a whole recording in memory.
-    jobs.Options { max_concurrent: 3, try_timeout: 5m, limits: tasks.Limits { cpu: :total(1m) } },
-  )
-}
-
-fn begin(tester: Owner, edit tx: Tx, waiting: Run, _was_cut_short: Bool) -> Run? {
-  recordings = access.recordings(tester)
-  if waiting.tries >= max_tries {
-    tx.must_change("update {recordings} set status = {Status.failed} where id = {waiting.id}")
-    return none
+  // One that was already waiting has a job, which will go on to the new run.
+  for recording in before {
+    if recording.status != :waiting {
+      Runs {}.add(edit tx, tester, Run { recording_id: recording.id, number: recording.run + 1 })
+    }
   }
 
-  tx.must_change("update {recordings} set tries = tries + 1 where id = {waiting.id}")
-  waiting
+  before.size
 }
 
-// Returns none if the recording has been deleted.
-fn listen(tester: Owner, job: jobs.Job<Run>) -> Outcome? {
-  wanted = job.value
-  file = try db.one<List<u8>>(
-    "select content from {access.audio_files(tester)} where recording_id = {wanted.id}"
+pub fn work() {
+  // A recording that crashes the detector, or the server, mustn't be tried forever.
+  patience = jobs.Options { give_up: :after_tries(10) }
+  Runs {}.run(
+    :exact,
+    (tester: Owner, job: jobs.Job<Run>) => {
+      jobs_sql.unless_given_up(job, patience, () => listen(tester, job.value.recording_id))
+    },
+    save,
+    jobs.Options {
+      give_up: :not_ever,  // so that `save` can mark the recording as failed
+      max_concurrent: 3,   // Each holds a whole recording in memory.
+      try_timeout: 5m,
+      limits: tasks.Limits { cpu: :total(1m) },
+    },
   )
-  cores.compute(() => Outcome { run: wanted.run, digits: digits_in(file, wanted) })
-    else fail error.unavailable("the detection was interrupted")
 }
 
-// Returns none if there are too many.
-fn digits_in(file: [u8], wanted: Run) -> List<HeardDigit>? {
-  audio = wav.parse(file) catch e { panic("an upload was checked, but now it {e.message}") }
-  found = detector.detect(audio, wanted.channel, wanted.thresholds.value)
-  if found.size > keypad.max_digits { return none }
-  found.map(digit => HeardDigit {
+data Source is Row {
+  run: Int,
+  channel: Channel?,
+  thresholds: json.AsText<Thresholds>,
+  content: List<u8>,
+}
+
+type Finding = digits(List<HeardDigit>) | too_many_digits | failed
+data Answer { run: Int, finding: Finding }
+
+// Does the recording's latest run, which may be later than the job's. Returns none if it was
+// deleted.
+fn listen(tester: Owner, recording_id: Int) -> Answer? {
+  source = try db.one<Source>("""
+    select recording.run, recording.channel, recording.thresholds, file.content
+    from {access.recordings(tester)} recording
+    join {access.audio_files(tester)} file on file.recording_id = recording.id
+    where recording.id = {recording_id}
+    """)
+
+  finding = cores.compute(() => examine(source)) catch e {
+    fail jobs.give_up(error.other("the stored audio of recording {recording_id} {e.message}"))
+  }
+
+  Answer { run: source.run, finding: finding else fail error.unavailable("it was interrupted") }
+}
+
+fn examine(source: Source) -> Finding {
+  found = detector.detect(wav.parse(source.content), source.channel, source.thresholds.value)
+  if found.size > keypad.max_digits { return :too_many_digits }
+  :digits(found.map(digit => HeardDigit {
     digit: "{Char(digit.key.symbol())}",
     start_ms: digit.start_ms,
     end_ms: digit.end_ms,
-  })
+  }))
 }
 
-fn save(tester: Owner, edit tx: Tx, latest: Run?, answer: Outcome?) {
-  (some(recording), some(outcome)) = (latest, answer) else return
-
-  // If a rerun was asked for meanwhile, this answer is out of date, and the row is still waiting.
-  if recording.run != outcome.run { return }
-
-  result: sql.Assign<access.Recordings> = if outcome.digits is some(digits) {
-    heard = digits.map(each => each.digit).join("")
-    "status = {Status.done}, heard = {heard}, digits = {json.AsText(digits)}"
-  } else {
-    "status = {Status.too_many_digits}"
+fn save(tester: Owner, edit tx: Tx, job: Run, outcome: jobs_sql.Outcome<Answer?>) {
+  answer = match outcome {
+    :answered(found) => found else return
+    :unknown => Answer { run: job.number, finding: :failed }
   }
 
-  tx.must_change("update {access.recordings(tester)} set {result} where id = {recording.id}")
+  recordings = access.recordings(tester)
+
+  // It was deleted.
+  latest = tx.find_for_update<Progress>(recordings, job.recording_id) else return
+
+  // If a rerun was asked for meanwhile, this answer is out of date.
+  if latest.run != answer.run {
+    return Runs {}.add(edit tx, tester, Run { ..job, number: latest.run })
+  }
+
+  changes: sql.Assign<Recordings> = match answer.finding {
+    :digits(digits) => {
+      heard = digits.map(each => each.digit).join("")
+      "status = {Status.done}, heard = {heard}, digits = {json.AsText(digits)}"
+    }
+    :too_many_digits => "status = {Status.too_many_digits}"
+    :failed => "status = {Status.failed}"
+  }
+
+  tx.must_change("update {recordings} set {changes} where id = {latest.id}")
 }
