@@ -87,12 +87,23 @@ table encoding_of(tag: u16, bits: u16) -> Encoding? {
 
 fn Format.frame_bytes(self) -> Size { @channels * @encoding.bytes }
 
-pub fn Audio.frame_count(self) -> Size { @frames.size / @format.frame_bytes() }
+pub fn Audio.frame_count(self) -> Size {
+  claim 0
+    <= @frames.size - result * @format.channels * @format.encoding.bytes
+    < @format.channels * @format.encoding.bytes
+
+  @frames.size / @format.frame_bytes()
+}
 
 // The time at which a frame begins, rounded down.
 pub fn Audio.ms_at(self, frame: Size) -> Int { frame * 1000 / @format.sample_rate }
 
-pub fn Audio.duration_ms(self) -> Int { @ms_at(@frame_count()) }
+pub fn Audio.duration_ms(self) -> Int {
+  // It's the length of the sound, less any part of a millisecond.
+  claim 0 <= @frame_count() * 1000 - result * @format.sample_rate < @format.sample_rate
+
+  @ms_at(@frame_count())
+}
 
 // Returns one channel's sample, or with none the mean of them all. It's between -1 and 1.
 pub fn Audio.sample(self, frame: Size, channel: Channel?) -> F64 {
