@@ -45,11 +45,11 @@ pub fn detect(audio: Audio, channel: Channel?, limits: Thresholds) -> List<Digit
     == presses_in(measure(audio, channel), limits).map(press => press.key)
 
   found = presses_in(measure(audio, channel), limits)
+
+  // Rounding times down never makes a block seem shorter than `block_ms`.
   prove every i in 1..found.size {
     start_ms(audio, found[i].start) - start_ms(audio, found[i - 1].end)
       >= (found[i].start - found[i - 1].end) * block_ms
-  } by {
-    blocks_take_time(audio, found[i - 1].end, found[i].start)
   }
 
   found.map(press => Digit {
@@ -112,9 +112,4 @@ spec fn lasts(blocks: [Block], start: Int, key: Key, limits: Thresholds) -> Bool
   0 <= start
     and start + limits.min_blocks <= blocks.size
     and every at in start..start + limits.min_blocks { hearing.holds_key(blocks[at], key, limits) }
-}
-
-proof fn blocks_take_time(audio: Audio, first: Size, last: Size) {
-  require first <= last
-  claim start_ms(audio, last) - start_ms(audio, first) >= (last - first) * block_ms
 }

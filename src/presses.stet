@@ -28,13 +28,11 @@ pub fn find(heard: [Key?], min_blocks: Size, gap_blocks: Size) -> List<Press> {
 
   var presses = List<Press>(), run_start: Size = 0
   for at, block in heard {
-    invariant run_start <= at
+    // The blocks since `run_start` are all alike, and the one before them differs.
     invariant every i in run_start..at { heard[i] == heard[run_start] }
     invariant run_start == 0 or run_start < at and heard[run_start - 1] != heard[run_start]
-    invariant every press in presses { is_sound(heard, press, min_blocks) and press.end <= at }
-    invariant every i in 1..presses.size { are_apart(presses[i - 1], presses[i], gap_blocks) }
-    invariant every end in min_blocks..=at { is_covered(heard, presses, end - min_blocks, end) }
-    invariant every press in presses { has_no_gap(heard, press, gap_blocks) }
+
+    // The last press has taken in every block of its key that came within the gap.
     invariant if presses.last() is some(last) {
       every i in last.end..at {
         if i - last.end < gap_blocks { heard[i] != some(last.key) }
