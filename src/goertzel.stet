@@ -1,5 +1,4 @@
 // Measures the eight keypad tones in a block of samples, with a Goertzel filter for each.
-import arrays
 import math { tau }
 import ./hearing { Block, Level }
 import ./keypad
@@ -11,8 +10,8 @@ pub type Filters { low: [F64; 4], high: [F64; 4] }
 
 pub fn Filters.new(sample_rate: SampleRate) -> Filters {
   Filters {
-    low: arrays.map(keypad.row_hertz, hertz => coefficient(hertz, sample_rate)),
-    high: arrays.map(keypad.column_hertz, hertz => coefficient(hertz, sample_rate)),
+    low: map_group(keypad.row_hertz, hertz => coefficient(hertz, sample_rate)),
+    high: map_group(keypad.column_hertz, hertz => coefficient(hertz, sample_rate)),
   }
 }
 
@@ -31,8 +30,8 @@ pub fn Filters.measure(self, samples: [F64]) -> Block {
 
   (low, high) = (tone_powers(centered, @low), tone_powers(centered, @high))
   Block {
-    low: arrays.map(low, level_of),
-    high: arrays.map(high, level_of),
+    low: map_group(low, level_of),
+    high: map_group(high, level_of),
     purity_percent: percent_of(strongest(low) + strongest(high), total_power),
   }
 }
@@ -49,10 +48,14 @@ fn tone_powers(samples: [F64], coefficients: [F64; 4]) -> [F64; 4] {
   }
 
   scale = (2.0 / F64(samples.size)).powi(2)
-  arrays.map([0, 1, 2, 3], tone => {
+  map_group([0, 1, 2, 3], tone => {
     (a, b) = (last[tone], before[tone])
     (a * a + b * b - coefficients[tone] * a * b) * scale
   })
+}
+
+fn map_group<T, R>(group: [T; 4], f: fn(T) -> R) -> [R; 4] {
+  [f(group[0]), f(group[1]), f(group[2]), f(group[3])]
 }
 
 fn strongest(powers: [F64; 4]) -> F64 { max(max(powers[0], powers[1]), max(powers[2], powers[3])) }
