@@ -13,3 +13,16 @@
 5. A recording whose digits differ from the ones I expected is always flagged.
 6. Every upload and rerun that was accepted gets its result, even if the server restarts, and an earlier run never overwrites a later one.
 7. No other tester can see or change my lines and recordings.
+
+## Other rules
+- A file is a WAV of 8, 16, 24 or 32-bit integer PCM, A-law or mu-law, at 8,000 to 384,000 Hz. Any other is refused at upload, as is one that's empty or shorter than its header says. A streamed file, whose header has a placeholder for its size, is read to its end.
+- `expected` has only 0 to 9, `*`, `#` and A to D, and has to match exactly. If it's empty, no digits are expected.
+- A press starts with its first `min_blocks` blocks in a row. Audio after the last whole block isn't measured.
+- To split two presses of one key, a pause may have to be up to 48 ms longer than `min_gap_ms`. With the defaults, 40 ms is enough.
+- A moment of another key counts as a pause. A full press of another key ends the first, whatever the gap.
+- A run uses the thresholds that its line had when the upload or rerun was asked for. Tuning a line changes no result by itself.
+- A recording keeps only its latest run. A rerun clears the old result at once, and `is_flagged` is null while the `status` is `waiting`.
+- A run ends as `too_many_digits` if it hears over 10,000, and as `failed` after ten tries or if the stored audio is damaged. Both are flagged and have no digits.
+- An upload may be 64 MiB, with a file name of 255 characters and 10,000 expected digits. A tester may keep 1,000 lines, 100,000 recordings and 10 GiB of audio, and past that gets 409 `over_quota`.
+- A line's name has 1 to 100 characters, and is unique for its tester. A line that has recordings can't be deleted.
+- An upload that's repeated with the same `idempotency-key` and body is kept once, and the repeat gets 409 `already_done`.
