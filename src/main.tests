@@ -176,15 +176,15 @@ test "a bad upload is refused with the reason, and nothing is kept" {
     (file, label) =
       (multipart.Part.file("file", "a.wav", "", good), multipart.Part.field("expected", "1"))
     for (reply, reason) in [
-      (send_form(ann, line, [file]), "expected is needed"),
-      (send_form(ann, line, [label]), "file is needed"),
-      (send_form(ann, line, [file, label, :field("channel", "2")]), "channel has to be"),
-      (send_form(ann, line, [file, label, :field("channel", "0")]), "channel has to be"),
-      (send_form(ann, line, [:file("file", "x".repeat(256), "", good), label]), "file has a name"),
-      (send_file(ann, line, good, "1-2"), "expected has to be"),
-      (send_file(ann, line, good, "1".repeat(10_001)), "expected has to be"),
-      (send_file(ann, line, "not a sound", "1"), "file isn't a WAV file"),
-      (send_file(ann, line, good[..100], "1"), "file is cut short"),
+      (send_form(ann, line, [file]), "expected: is needed"),
+      (send_form(ann, line, [label]), "file: is needed"),
+      (send_form(ann, line, [file, label, :field("channel", "2")]), "channel: has to be"),
+      (send_form(ann, line, [file, label, :field("channel", "0")]), "channel: has to be"),
+      (send_form(ann, line, [:file("file", "x".repeat(256), "", good), label]), "file: has a name"),
+      (send_file(ann, line, good, "1-2"), "expected: has to be"),
+      (send_file(ann, line, good, "1".repeat(10_001)), "expected: has to be"),
+      (send_file(ann, line, "not a sound", "1"), "file: isn't a WAV file"),
+      (send_file(ann, line, good[..100], "1"), "file: is cut short"),
     ] {
       expect reply.status() == 400 and reply.contains(reason)
     }

@@ -37,5 +37,5 @@ fn chosen_channel(field: Str, format: wav.Format) -> Channel? {
 }
 
 fn refusal(field: Literal, reason: Literal) -> error.Error {
-  error.with_field(error.bad_request("{field} {reason}"), field)
+  error.with_field(error.bad_request("{reason}"), field)
 }
