@@ -8,7 +8,7 @@ import server/db { Schema }
 import server/scenarios { Reply, TestClient, anonymous, as_user, becomes_true, kill, start, wait }
 import server/test_db
 import ./access
-import ./sounds { dialed, mono_file, silence }
+import ./sounds { Tone, dialed, key_tones, mono_file, silence, tones, with_dropout }
 import ./thresholds { Thresholds }
 
 with scenarios
@@ -248,6 +248,28 @@ test "a recording is flagged exactly when its digits differ" {
     expect ann.get("/recordings?is_flagged=false").int_at("items.size") == 2
     expect ann.get("/recordings").int_at("items.size") == 7
     expect ann.get("/recordings?status=waiting").int_at("items.size") == 0
+  })
+}
+
+test "a press that's near a limit is reported once, and a real repeat twice" {
+  (star, five) = (tones(key_tones('*', -10.0, -18.0), 1_600), tones(key_tones('5'), 800))
+  flat_four = [Tone { hertz: 770.0, db: -10.0 }, Tone { hertz: 1194.0, db: -18.0 }]
+  dial_tone = [Tone { hertz: 350.0, db: -20.0 }, Tone { hertz: 440.0, db: -20.0 }]
+  (samples, keys) = each(
+    (with_dropout(star, 98 * 8, 8 * 8), "*"),
+    (tones(flat_four, 2_400), "4"),
+    (tones(key_tones('1', -39.9, -39.9), 4_000), "1"),
+    (star + silence(40) + star, "**"),
+    (five + tones(key_tones('5', -50.0, -50.0), 800) + five, "55"),
+    (five + tones(dial_tone, 480) + five, "55"),
+    (tones(key_tones('5', -10.0, -22.0), 2_400), ""),
+    (tones(key_tones('5', -41.0, -41.0), 2_400), ""),
+  )
+
+  with_server(() => {
+    ann = sign_up("ann")
+    report = result_of(ann, add_recording(ann, add_line(ann), samples, keys))
+    expect report.text_at("heard") == keys and report.json_at("is_flagged") == "false"
   })
 }
 

@@ -34,6 +34,11 @@ pub fn tones(parts: [Tone], count: Size, rate: Int = 8_000) -> List<F64> {
 
 pub fn silence(ms: Size, rate: Int = 8_000) -> List<F64> { List.filled(ms * rate / 1_000, 0.0) }
 
+// Returns the samples with `count` of them set to zero.
+pub fn with_dropout(samples: [F64], start: Size, count: Size) -> List<F64> {
+  List.filled_by(samples.size, at => if start <= at < start + count { 0.0 } else { samples[at] })
+}
+
 // The keypad is written out here, so that the tests don't lean on the program's.
 pub fn key_tones(symbol: u8, low_db: F64 = -12.0, high_db: F64 = -12.0) -> List<Tone> {
   at = "147*2580369#ABCD".find(symbol) else panic("that's no key")
