@@ -47,6 +47,99 @@ test "a pause that's shorter than the minimum gap doesn't split a press" {
   expect heard(first + silence(limits.min_gap_ms + 48) + half, limits) == "55"
 }
 
+// A press of any key, whose tones are up to 2% off and have up to 16 dB of twist.
+data SteadyPress {
+  key: Key,
+  rate: Rate,
+  lead_ms: Lead,
+  db: Loudness,
+  twist_db: Twist,
+  low_off: PerMille,
+  high_off: PerMille,
+}
+
+type Rate = Int where 8_000 <= it <= 48_000
+type Lead = Int where 0 <= it < 12
+type Loudness = Int where -50 <= it <= -8
+type Twist = Int where -16 <= it <= 16
+type PerMille = Int where -20 <= it <= 20
+
+fn SteadyPress.sound(self, ms: Size) -> List<F64> {
+  pair = key_tones(@key.symbol(), F64(@db + min(@twist_db, 0)), F64(@db - max(@twist_db, 0)))
+  low = Tone { ..pair[0], hertz: pair[0].hertz * F64(1_000 + @low_off) / 1_000.0 }
+  high = Tone { ..pair[1], hertz: pair[1].hertz * F64(1_000 + @high_off) / 1_000.0 }
+  tones([low, high], ms * @rate / 1_000, @rate)
+}
+
+type Limit = level | twist | margin | purity
+
+// Returns thresholds that the press meets with ease, but for one. That's set to what the press
+// measures halfway through, so that some of its blocks meet it and others don't.
+fn SteadyPress.at_limit(self, limit: Limit) -> Thresholds {
+  block = measure(wav.parse(mono_file(@sound(120), @rate)), none)[5]
+  (low, high) = (block.low[@key.row], block.high[@key.column])
+  easy = Thresholds { min_level_db: -80, max_low_twist_db: 30, max_high_twist_db: 30 }
+  match limit {
+    :level => Thresholds { ..easy, min_level_db: min(low, high) }
+    :twist => Thresholds {
+      ..easy,
+      max_low_twist_db: max(low - high, 0),
+      max_high_twist_db: max(high - low, 0),
+    }
+    :margin => Thresholds { ..easy, min_margin_db: min(lead_of(block.low), lead_of(block.high)) }
+    :purity => Thresholds { ..easy, min_purity_percent: min(block.purity_percent, 100) }
+  }
+}
+
+// How far the strongest tone of a group is above the next.
+fn lead_of(levels: [hearing.Level]) -> thresholds.Decibels {
+  rising = levels.sorted()
+  rising[3] - rising[2]
+}
+
+type MinBlocks = Int where 2 <= it <= 4
+type MinGap = Int where 0 <= it <= 60
+
+// The dropout is `short_by` samples less than the longest that's under the minimum gap.
+data Dropout { start_ms: DropoutStart, short_by: u8, restarts_tones: Bool }
+type DropoutStart = Int where 0 <= it <= 240
+
+fn SteadyPress.broken(self, dropout: Dropout, min_gap_ms: MinGap) -> List<F64> {
+  count = max((min_gap_ms * @rate).ceil_div(1_000) - 1 - dropout.short_by, 0)
+  if count > 0 and dropout.restarts_tones {
+    return @sound(dropout.start_ms) + List.filled(count, 0.0) + @sound(240 - dropout.start_ms)
+  }
+
+  sounds.with_dropout(@sound(240), dropout.start_ms * @rate / 1_000, count)
+}
+
+test "a press is never reported twice, at any limit and with any dropout under the minimum gap" (
+  press: SteadyPress,
+  limit: Limit,
+  min_blocks: MinBlocks,
+  min_gap_ms: MinGap,
+  dropout: Dropout?,
+) {
+  limits = Thresholds { ..press.at_limit(limit), min_blocks, min_gap_ms }
+  sound = if dropout is some(gap) { press.broken(gap, min_gap_ms) } else { press.sound(240) }
+  expect heard(silence(press.lead_ms, press.rate) + sound, limits, press.rate).size <= 1
+}
+
+test "a repeat is reported as its two presses are alone, at any limit" (
+  press: SteadyPress,
+  second_db: Loudness,
+  limit: Limit,
+  own_gap_ms: MinGap,
+) {
+  (min_gap_ms, pause_ms) = each((Thresholds {}.min_gap_ms, 40), (own_gap_ms, own_gap_ms + 48))
+  limits = Thresholds { ..press.at_limit(limit), min_gap_ms }
+  first = silence(press.lead_ms, press.rate) + press.sound(120) + silence(pause_ms, press.rate)
+  second = SteadyPress { ..press, db: second_db }.sound(120)
+  expect heard(first + second, limits, press.rate)
+    == heard(first, limits, press.rate)
+      + heard(List.filled(first.size, 0.0) + second, limits, press.rate)
+}
+
 test "twist within the limits is heard, and twist beyond them isn't" {
   key = all_keys[each(0..16)]
   expect heard(tones(key_tones(key, -10.0, -16.0), 800)).size == 1
