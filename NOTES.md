@@ -7,7 +7,7 @@
 
 ## Rules that must always hold
 1. I'm never told of a digit unless one low tone and one high tone both passed my threshold, within my twist limits, for my minimum number of blocks in a row.
-2. A pause shorter than my minimum gap never turns one key press into two.
+2. One key press is never reported as two, unless it has a pause of at least my minimum gap. That holds however near it is to a limit.
 3. Each digit is the keypad's key for the two tones that were heard.
 4. Each digit starts and ends inside the recording.
 5. A recording whose digits differ from the ones I expected is always flagged.
@@ -17,9 +17,9 @@
 ## Other rules
 - A file is a WAV of 8, 16, 24 or 32-bit integer PCM, A-law or mu-law, at 8,000 to 384,000 Hz. Any other is refused at upload, as is one that's empty or shorter than its header says. A streamed file, whose header has a placeholder for its size, is read to its end.
 - `expected` has only 0 to 9, `*`, `#` and A to D, and has to match exactly. If it's empty, no digits are expected.
-- A press starts with its first `min_blocks` blocks in a row. Audio after the last whole block isn't measured.
+- A press starts with its first `min_blocks` blocks in a row, and ends with its last block that meets the thresholds. Audio after the last whole block isn't measured.
 - To split two presses of one key, a pause may have to be up to 48 ms longer than `min_gap_ms`. With the defaults, 40 ms is enough.
-- A moment of another key counts as a pause. A full press of another key ends the first, whatever the gap.
+- A moment of another key counts as a pause if the first key's tones fade during it. A full press of another key ends the first, whatever the gap.
 - A run uses the thresholds that its line had when the upload or rerun was asked for. Tuning a line changes no result by itself.
 - A recording keeps only its latest run. A rerun clears the old result at once, and `is_flagged` is null while the `status` is `waiting`.
 - A run ends as `too_many_digits` if it hears over 10,000, and as `failed` after ten tries or if the stored audio is damaged. Both are flagged and have no digits.

@@ -48,16 +48,20 @@ A list has up to 100 `items`. For more, pass its `next` as `after`.
 | `min_blocks` | 3 | 1 to 5,000 | How many blocks in a row have to hold the pair |
 | `min_gap_ms` | 10 | 0 to 60,000 | A shorter pause never splits a press |
 
+## One press or two
+The thresholds decide whether a key is reported, but not when it's let go. A key is let go once either of its tones has stayed **more than 12 dB below its level in the quieter of the two presses** for the minimum gap. A smaller fade leaves it one press, as does any stretch that still meets the thresholds. Those levels are averaged over 24 ms, so a run of dropouts that leaves less than a third of the sound can count as a fade.
+
 ## What's proved, and what's tested
 These are proved of the detector, for any thresholds and any levels measured in the blocks:
-- A digit is found only if its low and high tones both met the level, twist, margin and purity thresholds for `min_blocks` blocks in a row. Wherever they did, that key is found.
-- Digits are in order and don't overlap, and the same digit comes twice running only with at least `min_gap_ms` between the two.
+- A digit is found only if its low and high tones both met the level, twist, margin and purity thresholds for `min_blocks` blocks in a row. Wherever they did, a press of that key is found.
+- Digits are in order and don't overlap, and the same digit comes twice running only with at least `min_gap_ms` between the two, and only if the search for a pause found one there.
 - The symbol for a row and a column is the standard keypad's for their two frequencies.
 - Each digit starts and ends inside the recording's audio.
 
 The rest is only tested:
 - Reading WAV files, and measuring the levels, which are compared with a plain Fourier transform.
-- That a real silence shorter than `min_gap_ms` doesn't split a press, and that a digit's times are within a block of the truth.
+- The search for a pause: that a steady press at any limit is reported at most once, even with a silence shorter than `min_gap_ms`, and that real repeats stay apart.
+- That a digit's times are within a block of the truth.
 - That the defaults hear presses of 40 ms, and keys that are noisy or clipped, and that they refuse 23 ms blips, single tones, two keys at once, a chord, vowels and noise. All of that audio is synthetic, and none is from real calls.
 - Flagging, which the database works out from the heard and expected digits.
 - That accepted uploads and reruns get their results through crashes, and that an earlier run doesn't overwrite a later one.

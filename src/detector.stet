@@ -1,8 +1,9 @@
 // Finds the digits in a recording. It splits the audio into blocks, and joins the steps in
-// goertzel.stet, hearing.stet and presses.stet.
+// goertzel.stet, hearing.stet, presses.stet and pauses.stet.
 import ./goertzel
 import ./hearing { Block }
 import ./keypad { Key }
+import ./pauses
 import ./presses { Press }
 import ./thresholds { Milliseconds, Thresholds }
 import ./wav { Audio, Channel, SampleRate }
@@ -41,10 +42,9 @@ pub fn detect(audio: Audio, channel: Channel?, limits: Thresholds) -> List<Digit
   }
 
   // The digits are the keys of the presses, with none added or dropped.
-  claim result.map(digit => digit.key)
-    == presses_in(measure(audio, channel), limits).map(press => press.key)
+  claim result.map(digit => digit.key) == presses_in(audio, channel, limits).map(press => press.key)
 
-  found = presses_in(measure(audio, channel), limits)
+  found = presses_in(audio, channel, limits)
 
   // Rounding times down never makes a block seem shorter than `block_ms`.
   prove every i in 1..found.size {
@@ -75,7 +75,11 @@ fn measure(audio: Audio, channel: Channel?) -> List<Block> {
   })
 }
 
-fn presses_in(blocks: [Block], limits: Thresholds) -> List<Press> {
+fn presses_in(audio: Audio, channel: Channel?, limits: Thresholds) -> List<Press> {
+  require (channel else 1) <= audio.format.channels
+
+  spec blocks = measure(audio, channel)
+
   // Each press begins with the minimum number of blocks, all of which meet the rule for its key.
   claim every press in result {
     press.start < press.end <= blocks.size and lasts(blocks, press.start, press.key, limits)
@@ -94,18 +98,43 @@ fn presses_in(blocks: [Block], limits: Thresholds) -> List<Press> {
     presses.are_apart(result[i - 1], result[i], gap_blocks(limits.min_gap_ms))
   }
 
-  heard = blocks.map(block => hearing.key_in(block, limits))
-  found = presses.find(heard, limits.min_blocks, gap_blocks(limits.min_gap_ms))
+  // Blocks that miss a limit never split a press by themselves.
+  claim every i in 1..result.size {
+    if result[i - 1].key == result[i].key {
+      is_let_go(audio, channel, limits, result[i - 1], result[i].start)
+    }
+  }
+
+  heard = measure(audio, channel).map(block => hearing.key_in(block, limits))
+  pieces = presses.find(heard, limits.min_blocks, gap_blocks(limits.min_gap_ms))
   prove every start in 0..blocks.size {
     every key: Key {
       if lasts(blocks, start, key, limits) {
         presses.is_held(heard, key, start, start + limits.min_blocks)
-          and presses.is_covered(heard, found, start, start + limits.min_blocks)
+          and presses.is_covered(heard, pieces, start, start + limits.min_blocks)
       }
     }
   }
 
-  found
+  presses.join(pieces, (press, next_start) => is_let_go(audio, channel, limits, press, next_start))
+}
+
+// Whether there's a pause between the press and the block at which its key is next heard.
+fn is_let_go(
+  audio: Audio,
+  channel: Channel?,
+  limits: Thresholds,
+  press: Press,
+  next_start: Size,
+) -> Bool {
+  size = frames_per_block(audio.format.sample_rate)
+  edges = pauses.Edges {
+    start: press.start * size,
+    end: press.end * size,
+    next_start: next_start * size,
+  }
+
+  pauses.has_pause(audio, channel, press.key, edges, limits.min_gap_ms)
 }
 
 spec fn lasts(blocks: [Block], start: Int, key: Key, limits: Thresholds) -> Bool {

@@ -140,6 +140,50 @@ test "a repeat is reported as its two presses are alone, at any limit" (
       + heard(List.filled(first.size, 0.0) + second, limits, press.rate)
 }
 
+test "a press at a limit is one press at the highest rates" {
+  rate = each(96_000, 384_000)
+  samples = tones(key_tones('1', -39.9, -39.9), rate / 2, rate)
+  expect heard(sounds.with_dropout(samples, rate / 4, rate / 100 - 1), rate: rate) == "1"
+}
+
+test "dropouts that come one after another don't add up to a pause" {
+  half = tones(key_tones(all_keys[each(0..16)], -10.0, -18.0), 800)
+  choppy = List.filled_by(800, at => if at % 120 < 79 { 0.0 } else { half[at] })
+  expect heard(any_offset() + half + choppy + half).size == 1
+}
+
+test "a key is let go once either tone is over 12 dB below the quieter press" {
+  (before, after) = each((-36.0, -36.0), (-12.0, -36.0), (-36.0, -12.0))
+  (low_share, high_share) = each((1.0, 1.0), (1.0, 0.0), (0.0, 1.0))
+  for (fade, keys) in [(11.0, "5"), (13.0, "55")] {
+    faded = tones(key_tones('5', -36.0 - fade * low_share, -36.0 - fade * high_share), 800)
+    expect heard(
+      tones(key_tones('5', before, before), 800) + faded + tones(key_tones('5', after, after), 800)
+    ) == keys
+  }
+}
+
+test "other sounds in a pause of 40 ms don't hide it" {
+  key = all_keys[each(0..16)]
+  pair = key_tones(key, -30.0, -36.0)
+  dial_tone = [Tone { hertz: 350.0, db: -20.0 }, Tone { hertz: 440.0, db: -20.0 }]
+  between = each(tones(dial_tone, 320), tones(pair[..1], 320), List.filled(320, 0.3))
+  expect heard(any_offset() + tones(pair, 480) + between + tones(pair, 480)).size == 2
+}
+
+test "a pause of 40 ms parts presses that swell or die away" {
+  (quiet, loud) = (tones(key_tones('5', -39.0, -39.0), 480), tones(key_tones('5', -7.0, -7.0), 480))
+  (first, second) = (each(quiet + loud, loud + quiet), each(quiet + loud, loud + quiet))
+  expect heard(any_offset() + first + silence(40) + second) == "55"
+}
+
+test "a loud sound over a held key doesn't split it" {
+  (held, shout) = (tones(key_tones('5', -30.0, -30.0), 2_400), tones([Tone { hertz: 400.0 }], 800))
+  expect heard(
+    List.filled_by(2_400, at => held[at] + if at / 800 == 1 { shout[at - 800] } else { 0.0 })
+  ) == "5"
+}
+
 test "twist within the limits is heard, and twist beyond them isn't" {
   key = all_keys[each(0..16)]
   expect heard(tones(key_tones(key, -10.0, -16.0), 800)).size == 1

@@ -1,7 +1,7 @@
 // Measures the eight keypad tones in a block of samples, with a Goertzel filter for each.
 import math { tau }
 import ./hearing { Block, Level }
-import ./keypad
+import ./keypad { Key }
 import ./thresholds { Decibels }
 import ./wav { SampleRate }
 
@@ -24,7 +24,7 @@ pub fn Filters.measure(self, samples: [F64]) -> Block {
   require not samples.is_empty()
 
   // A constant offset isn't sound, and would count against the tones' purity.
-  offset = samples.sum() / F64(samples.size)
+  offset = mean(samples)
   centered = samples.map(sample => sample - offset)
   total_power = 2.0 * centered.sum(sample => sample * sample) / F64(samples.size)
 
@@ -36,11 +36,40 @@ pub fn Filters.measure(self, samples: [F64]) -> Block {
   }
 }
 
-// Runs a group's four filters side by side.
-fn tone_powers(samples: [F64], coefficients: [F64; 4]) -> [F64; 4] {
-  var last = [0.0; 4], before = [0.0; 4]
+// Measures just one key's tones. Its window is tapered at both ends, so other sounds, such as a
+// dial tone or the louder of the two, leak into it far less than into a block.
+pub type PairFilter { coefficients: [F64; 2], taper: List<F64> }
+pub data Pair { low: Level, high: Level }
+
+pub fn PairFilter.new(key: Key, sample_rate: SampleRate, size: Size) -> PairFilter {
+  PairFilter {
+    coefficients: [
+      coefficient(keypad.row_hertz[key.row], sample_rate),
+      coefficient(keypad.column_hertz[key.column], sample_rate),
+    ],
+    // A Hann window, scaled so that a steady tone keeps its level.
+    taper: List.filled_by(size, at => 1.0 - (tau * F64(at) / F64(size)).cos()),
+  }
+}
+
+pub fn PairFilter.size(self) -> Size { @taper.size }
+
+pub fn PairFilter.measure(self, samples: [F64]) -> Pair {
+  require samples.size == @size() > 0
+
+  offset = mean(samples)
+  tapered = List.filled_by(samples.size, at => (samples[at] - offset) * @taper[at])
+  [low, high] = tone_powers(tapered, @coefficients)
+  Pair { low: level_of(low), high: level_of(high) }
+}
+
+fn mean(samples: [F64]) -> F64 { samples.sum() / F64(samples.size) }
+
+// Runs the filters side by side.
+fn tone_powers<n>(samples: [F64], coefficients: [F64; n]) -> [F64; n] {
+  var last = [0.0; n], before = [0.0; n]
   for sample in samples {
-    for tone in 0..4 {
+    for tone in 0..n {
       next = sample + coefficients[tone] * last[tone] - before[tone]
       before[tone] = last[tone]
       last[tone] = next
@@ -48,10 +77,13 @@ fn tone_powers(samples: [F64], coefficients: [F64; 4]) -> [F64; 4] {
   }
 
   scale = (2.0 / F64(samples.size)).powi(2)
-  map_group([0, 1, 2, 3], tone => {
+  var powers = [0.0; n]
+  for tone in 0..n {
     (a, b) = (last[tone], before[tone])
-    (a * a + b * b - coefficients[tone] * a * b) * scale
-  })
+    powers[tone] = (a * a + b * b - coefficients[tone] * a * b) * scale
+  }
+
+  powers
 }
 
 fn map_group<T, R>(group: [T; 4], f: fn(T) -> R) -> [R; 4] {

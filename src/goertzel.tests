@@ -28,6 +28,13 @@ test "a third tone lowers the purity" {
   expect 63 <= Filters(8_000).measure(samples).purity_percent <= 70
 }
 
+test "a pair filter measures a faint tone beside a loud one, and with an offset" {
+  (key, rate) = (Key { row: each(0..4), column: each(0..4) }, each(8_000, 44_100))
+  samples = tones(sounds.key_tones(key.symbol(), -10.0, -40.0), rate * 24 / 1_000, rate)
+  pair = PairFilter(key, rate, samples.size).measure(samples.map(sample => sample + 0.3))
+  expect -10.1 <= pair.low <= -9.9 and -40.5 <= pair.high <= -39.5
+}
+
 // The amplitude at one frequency, by the definition of the Fourier transform.
 fn plain_amplitude(samples: [F64], hertz: Int, rate: Int) -> F64 {
   mean = samples.sum() / F64(samples.size)

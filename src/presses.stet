@@ -51,6 +51,58 @@ pub fn find(heard: [Key?], min_blocks: Size, gap_blocks: Size) -> List<Press> {
   presses
 }
 
+// A key that's near a limit is missing from some blocks though it's still held, so `find` may give
+// one press in several pieces. This joins them, unless the key was let go before the later's start.
+pub fn join(pieces: [Press], is_let_go: fn(Press, Size) -> Bool) -> List<Press> {
+  proved require every piece in pieces { piece.start < piece.end }
+  proved require every i in 1..pieces.size { pieces[i - 1].end <= pieces[i].start }
+
+  // The same key comes twice running only if it was let go.
+  claim every i in 1..result.size {
+    if result[i - 1].key == result[i].key { is_let_go(result[i - 1], result[i].start) }
+  }
+
+  // Each press begins with a piece of its key, and ends with one.
+  claim every press in result {
+    any piece in pieces {
+      press.key == piece.key and press.start == piece.start and piece.end <= press.end
+    }
+  }
+
+  claim every press in result {
+    any piece in pieces { press.end == piece.end }
+  }
+
+  // Presses are parted only where pieces were.
+  claim every i in 1..result.size {
+    any j in 1..pieces.size {
+      (result[i - 1].key, result[i - 1].end) == (pieces[j - 1].key, pieces[j - 1].end)
+        and (result[i].key, result[i].start) == (pieces[j].key, pieces[j].start)
+    }
+  }
+
+  // No piece is lost.
+  claim every piece in pieces {
+    any press in result {
+      press.key == piece.key and press.start <= piece.start and piece.end <= press.end
+    }
+  }
+
+  var presses = List<Press>()
+  for at, piece in pieces {
+    invariant presses.last().map(last => (last.key, last.end))
+      == pieces[..at].last().map(last => (last.key, last.end))
+
+    if presses.last() is some(last) and last.key == piece.key and not is_let_go(last, piece.start) {
+      presses[presses.size - 1].end = piece.end
+    } else {
+      presses.push(piece)
+    }
+  }
+
+  presses
+}
+
 pub spec fn is_sound(heard: [Key?], press: Press, min_blocks: Int) -> Bool {
   press.start < press.start + min_blocks <= press.end <= heard.size
     and is_held(heard, press.key, press.start, press.start + min_blocks)

@@ -1,9 +1,11 @@
 // Each character of `blocks` is a block: 1, 2 or 3 for that key, and a dot for none.
 fn presses_in(blocks: Str, min_blocks: Size, gap_blocks: Size) -> Text {
   heard = blocks.bytes.map(byte => key_of(byte))
-  find(heard, min_blocks, gap_blocks)
-    .map(press => "{press.key.column + 1}@{press.start}..{press.end}")
-    .join(" ")
+  shown(find(heard, min_blocks, gap_blocks))
+}
+
+fn shown(presses: [Press]) -> Text {
+  presses.map(press => "{press.key.column + 1}@{press.start}..{press.end}").join(" ")
 }
 
 fn key_of(byte: u8) -> Key? { Key { row: 0, column: try "123".find(byte) } }
@@ -26,6 +28,19 @@ test "only a full gap splits a key into two presses" {
 
 test "a moment of another key doesn't split a press" {
   expect presses_in("11122111", 3, 3) == "1@0..8"
+}
+
+// Here a key counts as let go wherever there's a space among the blocks.
+fn joined_in(blocks: Str, min_blocks: Size) -> Text {
+  pieces = find(blocks.bytes.map(byte => key_of(byte)), min_blocks, 3)
+  shown(join(pieces, (press, next_start) => blocks[press.end..next_start].has(' ')))
+}
+
+test "the pieces of a press are joined, unless its key was let go" {
+  expect joined_in("", 3) == ""
+  expect joined_in("111...111....111", 3) == "1@0..16"
+  expect joined_in("111...111. .111", 3) == "1@0..9 1@12..15"
+  expect joined_in("111...222...111", 3) == "1@0..3 2@6..9 1@12..15"
 }
 
 test "another press ends a press, however long the gap is set" {

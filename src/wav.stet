@@ -98,6 +98,9 @@ pub fn Audio.frame_count(self) -> Size {
 // The time at which a frame begins, rounded down.
 pub fn Audio.ms_at(self, frame: Size) -> Int { frame * 1000 / @format.sample_rate }
 
+// How many frames it takes to last that long.
+pub fn Audio.frames_in(self, ms: Size) -> Size { (ms * @format.sample_rate).ceil_div(1000) }
+
 pub fn Audio.duration_ms(self) -> Int {
   // It's the length of the sound, less any part of a millisecond.
   claim 0 <= @frame_count() * 1000 - result * @format.sample_rate < @format.sample_rate
