@@ -152,6 +152,12 @@ test "dropouts that come one after another don't add up to a pause" {
   expect heard(any_offset() + half + choppy + half).size == 1
 }
 
+// The tones come back out of step, which can make that block sound like the next row's key.
+test "a short dropout doesn't split a press on a line that takes one block for a digit" {
+  (first, second) = (tones(key_tones('1'), 800 + each(0..96)), tones(key_tones('1'), 800))
+  expect heard(first + silence(1) + second, Thresholds { min_blocks: 1 }) == "1"
+}
+
 test "a key is let go once either tone is over 12 dB below the quieter press" {
   (before, after) = each((-36.0, -36.0), (-12.0, -36.0), (-36.0, -12.0))
   (low_share, high_share) = each((1.0, 1.0), (1.0, 0.0), (0.0, 1.0))
