@@ -98,10 +98,12 @@ fn presses_in(audio: Audio, channel: Channel?, limits: Thresholds) -> List<Press
     presses.are_apart(result[i - 1], result[i], gap_blocks(limits.min_gap_ms))
   }
 
-  // Blocks that miss a limit never split a press by themselves.
-  claim every i in 1..result.size {
-    if result[i - 1].key == result[i].key {
-      is_let_go(audio, channel, limits, result[i - 1], result[i].start)
+  // Blocks that miss a limit, or pass for another key, never split a press by themselves.
+  claim every later in 0..result.size {
+    every earlier in 0..later {
+      if presses.is_repeat(result, earlier, later) {
+        is_let_go(audio, channel, limits, result[earlier], result[later].start)
+      }
     }
   }
 

@@ -97,7 +97,7 @@ fn lead_of(levels: [hearing.Level]) -> thresholds.Decibels {
   rising[3] - rising[2]
 }
 
-type MinBlocks = Int where 2 <= it <= 4
+type MinBlocks = Int where 1 <= it <= 4
 type MinGap = Int where 0 <= it <= 60
 
 // The dropout is `short_by` samples less than the longest that's under the minimum gap.
@@ -122,7 +122,11 @@ test "a press is never reported twice, at any limit and with any dropout under t
 ) {
   limits = Thresholds { ..press.at_limit(limit), min_blocks, min_gap_ms }
   sound = if dropout is some(gap) { press.broken(gap, min_gap_ms) } else { press.sound(240) }
-  expect heard(silence(press.lead_ms, press.rate) + sound, limits, press.rate).size <= 1
+  found = digits_in(silence(press.lead_ms, press.rate) + sound, limits, press.rate)
+  expect found.count(digit => digit.key == press.key) <= 1
+
+  // Where one block is enough for a digit, a spoiled one at either end may pass for another key.
+  expect min_blocks == 1 or found.size <= 1
 }
 
 test "a repeat is reported as its two presses are alone, at any limit" (

@@ -113,6 +113,15 @@ pub spec fn are_apart(first: Press, second: Press, gap_blocks: Int) -> Bool {
   second.start - first.end >= if first.key == second.key { gap_blocks } else { 0 }
 }
 
+// Whether the two presses are of one key, with at most single blocks of other keys between them.
+pub spec fn is_repeat(presses: [Press], earlier: Int, later: Int) -> Bool {
+  0 <= earlier < later < presses.size
+    and presses[earlier].key == presses[later].key
+    and every i in earlier + 1..later {
+      presses[i].key != presses[later].key and presses[i].end - presses[i].start == 1
+    }
+}
+
 // If one key is held throughout `start..end`, a press of that key includes those blocks.
 pub spec fn is_covered(heard: [Key?], presses: [Press], start: Int, end: Int) -> Bool {
   every key: Key {
