@@ -1,6 +1,7 @@
 # Notes
 
 ## Open questions about the spec
+- **If one press is misheard for a moment as another key, which rule gives way?** A press mustn't be reported as two, but a key that meets the thresholds is a digit. Here a single block of another key in the midst of a press is dropped, and anything more is reported. So loose thresholds can still add digits to one press. README.md says when.
 - **Does "one low tone and one high tone" mean that no other tone may pass the threshold?** A loud tone leaks into its neighbors' filters, so that reading would refuse every loud key. Here the strongest tone of each group has to pass, and has to stand clear of the rest of its group by a margin that testers can tune.
 - **Do the testers of a team share their lines and recordings?** The spec names teams but gives them no rules. Call audio is private, so here each tester sees only their own, and anyone who can reach the service may sign up.
 - **Is the minimum gap counted in blocks?** The spec gives it no unit. A pause also spoils the blocks at its edges, so a count of blocks would let a shorter pause split a press. Here it's in milliseconds of audio, and errs toward joining.
@@ -19,7 +20,7 @@
 - `expected` has only 0 to 9, `*`, `#` and A to D, and has to match exactly. If it's empty, no digits are expected.
 - A press starts with its first `min_blocks` blocks in a row, and ends with its last block that meets the thresholds. Audio after the last whole block isn't measured.
 - To split two presses of one key, a pause may have to be up to 48 ms longer than `min_gap_ms`. With the defaults, 40 ms is enough.
-- A moment of another key counts as a pause if the first key's tones fade during it. A full press of another key ends the first, whatever the gap.
+- A moment of another key counts as a pause if the first key's tones fade during it. A full press of another key ends the first, whatever the gap, unless it's a single block.
 - A run uses the thresholds that its line had when the upload or rerun was asked for. Tuning a line changes no result by itself.
 - A recording keeps only its latest run. A rerun clears the old result at once, and `is_flagged` is null while the `status` is `waiting`.
 - A run ends as `too_many_digits` if it hears over 10,000, and as `failed` after ten tries or if the stored audio is damaged. Both are flagged and have no digits.

@@ -85,11 +85,15 @@ fn presses_in(audio: Audio, channel: Channel?, limits: Thresholds) -> List<Press
     press.start < press.end <= blocks.size and lasts(blocks, press.start, press.key, limits)
   }
 
-  // Wherever that many blocks meet the rule, there's a press of that key.
+  // Wherever that many blocks meet the rule, there's a press of that key. Only a single block
+  // can be taken into a press of another.
   claim every start in 0..blocks.size {
     every key: Key {
       if lasts(blocks, start, key, limits) {
-        any press in result { press.key == key and press.start <= start < press.end }
+        any press in result {
+          press.start <= start < press.end
+            and (press.key == key or is_alone(blocks, start, key, limits))
+        }
       }
     }
   }
@@ -143,4 +147,10 @@ spec fn lasts(blocks: [Block], start: Int, key: Key, limits: Thresholds) -> Bool
   0 <= start
     and start + limits.min_blocks <= blocks.size
     and every at in start..start + limits.min_blocks { hearing.holds_key(blocks[at], key, limits) }
+}
+
+spec fn is_alone(blocks: [Block], at: Int, key: Key, limits: Thresholds) -> Bool {
+  limits.min_blocks == 1
+    and not lasts(blocks, at - 1, key, limits)
+    and not lasts(blocks, at + 1, key, limits)
 }

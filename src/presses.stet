@@ -4,6 +4,8 @@ import ./keypad { Key }
 // It covers the blocks from `start` up to, but not including, `end`.
 pub data Press { key: Key, start: Size, end: Size }
 
+fn Press.is_one_block(self) -> Bool { @end - @start == 1 }
+
 // Whether every block of `start..end` holds the key.
 pub spec fn is_held(heard: [Key?], key: Key, start: Int, end: Int) -> Bool {
   0 <= start and end <= heard.size and every at in start..end { heard[at] == some(key) }
@@ -23,6 +25,12 @@ pub fn find(heard: [Key?], min_blocks: Size, gap_blocks: Size) -> List<Press> {
   // No key that was held long enough is missed.
   claim every end in min_blocks..=heard.size { is_covered(heard, result, end - min_blocks, end) }
 
+  // No press starts or ends partway through a run of its key.
+  claim every press in result {
+    (press.start == 0 or heard[press.start - 1] != some(press.key))
+      and (press.end == heard.size or heard[press.end] != some(press.key))
+  }
+
   // No press reaches across a full gap.
   claim every press in result { has_no_gap(heard, press, gap_blocks) }
 
@@ -39,6 +47,12 @@ pub fn find(heard: [Key?], min_blocks: Size, gap_blocks: Size) -> List<Press> {
       }
     }
 
+    invariant every i in 0..presses.size - 1 { presses[i].end < at }
+    invariant every press in presses {
+      (press.start == 0 or heard[press.start - 1] != some(press.key))
+        and (press.end == at or heard[press.end] != some(press.key))
+    }
+
     if block != heard[run_start] { run_start = at }
     key = block else continue
     if presses.last() is some(last) and last.key == key and at - last.end < gap_blocks {
@@ -53,13 +67,16 @@ pub fn find(heard: [Key?], min_blocks: Size, gap_blocks: Size) -> List<Press> {
 
 // A key that's near a limit is missing from some blocks though it's still held, so `find` may give
 // one press in several pieces. This joins them, unless the key was let go before the later's start.
+// A dropout can make a block pass for another key, so a single block between them doesn't count.
 pub fn join(pieces: [Press], is_let_go: fn(Press, Size) -> Bool) -> List<Press> {
   proved require every piece in pieces { piece.start < piece.end }
   proved require every i in 1..pieces.size { pieces[i - 1].end <= pieces[i].start }
 
-  // The same key comes twice running only if it was let go.
-  claim every i in 1..result.size {
-    if result[i - 1].key == result[i].key { is_let_go(result[i - 1], result[i].start) }
+  // A key is repeated only if it was let go.
+  claim every later in 0..result.size {
+    every earlier in 0..later {
+      if is_repeat(result, earlier, later) { is_let_go(result[earlier], result[later].start) }
+    }
   }
 
   // Each press begins with a piece of its key, and ends with one.
@@ -81,20 +98,33 @@ pub fn join(pieces: [Press], is_let_go: fn(Press, Size) -> Bool) -> List<Press> 
     }
   }
 
-  // No piece is lost.
+  // No piece is lost, but for a single block inside a press of another key.
   claim every piece in pieces {
-    any press in result {
-      press.key == piece.key and press.start <= piece.start and piece.end <= press.end
-    }
+    any press in result { takes_in(press, piece) }
   }
 
   var presses = List<Press>()
   for at, piece in pieces {
     invariant presses.last().map(last => (last.key, last.end))
       == pieces[..at].last().map(last => (last.key, last.end))
+    invariant every press in presses { press.start < press.end <= pieces[at - 1].end }
+    invariant every later in 0..presses.size {
+      every earlier in 0..later { presses[earlier].end <= presses[later].start }
+    }
 
-    if presses.last() is some(last) and last.key == piece.key and not is_let_go(last, piece.start) {
-      presses[presses.size - 1].end = piece.end
+    invariant every done in 0..at {
+      any press in presses { takes_in(press, pieces[done]) }
+    }
+
+    latest = presses.find_last_where(press => press.key == piece.key or not press.is_one_block())
+    if latest is some(i)
+        and presses[i].key == piece.key
+        and not is_let_go(presses[i], piece.start) {
+      presses.truncate(i + 1)
+      presses[i].end = piece.end
+      prove every done in 0..=at {
+        takes_in(presses[i], pieces[done]) or any j in 0..i { takes_in(presses[j], pieces[done]) }
+      }
     } else {
       presses.push(piece)
     }
@@ -118,8 +148,13 @@ pub spec fn is_repeat(presses: [Press], earlier: Int, later: Int) -> Bool {
   0 <= earlier < later < presses.size
     and presses[earlier].key == presses[later].key
     and every i in earlier + 1..later {
-      presses[i].key != presses[later].key and presses[i].end - presses[i].start == 1
+      presses[i].key != presses[later].key and presses[i].is_one_block()
     }
+}
+
+spec fn takes_in(press: Press, piece: Press) -> Bool {
+  press.start <= piece.start < piece.end <= press.end
+    and (press.key == piece.key or piece.is_one_block())
 }
 
 // If one key is held throughout `start..end`, a press of that key includes those blocks.

@@ -43,6 +43,14 @@ test "the pieces of a press are joined, unless its key was let go" {
   expect joined_in("111...222...111", 3) == "1@0..3 2@6..9 1@12..15"
 }
 
+test "a single block of another key is taken into a press that wasn't let go" {
+  expect joined_in("1112111", 1) == "1@0..7"
+  expect joined_in("1112.3111", 1) == "1@0..9"
+  expect joined_in("1112 111", 1) == "1@0..3 2@3..4 1@5..8"
+  expect joined_in("11122111", 1) == "1@0..3 2@3..5 1@5..8"
+  expect joined_in("21113", 1) == "2@0..1 1@1..4 3@4..5"
+}
+
 test "another press ends a press, however long the gap is set" {
   expect presses_in("111222111", 3, 50) == "1@0..3 2@3..6 1@6..9"
 }
