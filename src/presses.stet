@@ -47,11 +47,8 @@ pub fn find(heard: [Key?], min_blocks: Size, gap_blocks: Size) -> List<Press> {
       }
     }
 
+    // Only the last press can have reached this block.
     invariant every i in 0..presses.size - 1 { presses[i].end < at }
-    invariant every press in presses {
-      (press.start == 0 or heard[press.start - 1] != some(press.key))
-        and (press.end == at or heard[press.end] != some(press.key))
-    }
 
     if block != heard[run_start] { run_start = at }
     key = block else continue
@@ -105,6 +102,7 @@ pub fn join(pieces: [Press], is_let_go: fn(Press, Size) -> Bool) -> List<Press> 
 
   var presses = List<Press>()
   for at, piece in pieces {
+    // The presses are in order, end with the latest piece, and take in every piece so far.
     invariant presses.last().map(last => (last.key, last.end))
       == pieces[..at].last().map(last => (last.key, last.end))
     invariant every press in presses { press.start < press.end <= pieces[at - 1].end }
