@@ -144,6 +144,20 @@ test "a repeat is reported as its two presses are alone, at any limit" (
       + heard(List.filled(first.size, 0.0) + second, limits, press.rate)
 }
 
+test "a press with 8 dB of twist is reported at most once, with its tones up to 1.5% off" {
+  press = SteadyPress {
+    key: Key { row: each(0..4), column: each(0..4) },
+    rate: 8_000,
+    lead_ms: 0,
+    db: -10,
+    twist_db: 8,
+    low_off: each(-15, -7, 0, 7, 15),
+    high_off: each(-15, -7, 0, 7, 15),
+  }
+
+  expect heard(press.sound(300)).size <= 1
+}
+
 test "a press at a limit is one press at the highest rates" {
   rate = each(96_000, 384_000)
   samples = tones(key_tones('1', -39.9, -39.9), rate / 2, rate)

@@ -122,6 +122,16 @@ try:
     report = result_of(longest)
     assert (report["run"], report["heard"]) == (2, most)
 
+    # The search for a pause covers the most audio when a key is held just outside the twist limit.
+    def held(high, samples):
+        return bytes(round(128 + 40 * math.sin(math.tau * 770 * at / 8000) + high * math.sin(math.tau * 1336 * at / 8000)) for at in range(samples))
+
+    began = time.monotonic()
+    inside, outside = held(16, 4000), held(10, 4000)
+    report = result_of(must(201, upload(line, inside + outside * (MAX_FORM_BYTES // 4000 - 3) + inside, "5")))
+    print(f"the longest press took {time.monotonic() - began:.1f} s")
+    assert (report["heard"], report["is_flagged"]) == ("5", False)
+
     for number in range(999):
         must(201, call("POST", "/lines", {"name": f"Line {number}"}))
     assert must(409, call("POST", "/lines", {"name": "One too many"}))["code"] == "over_quota"
