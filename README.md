@@ -49,7 +49,7 @@ A list has up to 100 `items`. For more, pass its `next` as `after`.
 | `min_gap_ms` | 10 | 0 to 60,000 | A shorter pause never splits a press |
 
 ## One press or two
-The thresholds decide whether a key is reported, but not when it's let go. A key is let go once either of its tones has stayed **more than 12 dB below its level in the quieter of the two presses** for the minimum gap. A smaller fade leaves it one press, as does any stretch that still meets the thresholds. Those levels are averaged over 24 ms, so a run of dropouts that leaves less than a third of the sound can count as a fade.
+The thresholds decide whether a key is reported, but not when it's let go. A key is let go once either of its tones has stayed **more than 12 dB below its level in the quieter of the two presses** for a little longer than the minimum gap. A smaller fade leaves it one press, as does any stretch that still meets the thresholds. Those levels are averaged over 24 ms, so a run of dropouts that leaves less than a third of the sound can count as a fade.
 
 Another key that meets the thresholds also ends a press, unless it's a single block in the midst of it. So a line with loose thresholds can mishear part of one press as another key, and report both: if it accepts more than 16 dB of twist, where the louder tone drowns the other, or if `min_blocks` is below 3, where a block that holds only a scrap of the press can be enough.
 
@@ -63,7 +63,7 @@ These are proved of the detector, for any thresholds and any levels measured in 
 The rest is only tested:
 - Reading WAV files, and measuring the levels, which are compared with a plain Fourier transform.
 - The search for a pause: that a steady press at any limit, with up to 16 dB of twist, is reported at most once, even with a silence shorter than `min_gap_ms`, and that real repeats stay apart.
-- That a digit's times are within a block of the truth.
+- That a digit's times are within a block of the truth, if it's well inside the limits. Near one, they cover only its first to its last block that counts.
 - That the defaults hear presses of 40 ms, and keys that are noisy or clipped, and that they refuse 23 ms blips, single tones, two keys at once, a chord, vowels and noise. All of that audio is synthetic, and none is from real calls.
 - Flagging, which the database works out from the heard and expected digits.
 - That accepted uploads and reruns get their results through crashes, and that an earlier run doesn't overwrite a later one.
