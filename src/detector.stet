@@ -15,7 +15,8 @@ pub data Digit { key: Key, start_ms: Int, end_ms: Int }
 const block_ms = 12
 
 fn frames_per_block(sample_rate: SampleRate) -> Size {
-  claim result * 1_000 >= block_ms * sample_rate
+  // It's the fewest that last 12 ms.
+  claim 0 <= result * 1_000 - 12 * sample_rate < 1_000
 
   (block_ms * sample_rate).ceil_div(1_000)
 }
@@ -66,12 +67,21 @@ fn start_ms(audio: Audio, block: Size) -> Int {
 // What's left over after the last whole block is too short to measure.
 fn measure(audio: Audio, channel: Channel?) -> List<Block> {
   require (channel else 1) <= audio.format.channels
-  claim result.size == audio.frame_count() / frames_per_block(audio.format.sample_rate)
+
+  spec rate = audio.format.sample_rate
+  spec frames = frames_per_block(rate)
+
+  // The blocks lie end to end from the first frame, and each is measured from its own samples of
+  // the chosen channel, at the recording's rate.
+  claim result.size == audio.frame_count() / frames
+  claim every at, block in result {
+    block == goertzel.Filters(rate).measure(audio.samples(at * frames, frames, channel))
+  }
 
   size = frames_per_block(audio.format.sample_rate)
   filters = goertzel.Filters(audio.format.sample_rate)
   List.filled_by(audio.frame_count() / size, block => {
-    filters.measure(List.filled_by(size, at => audio.sample(block * size + at, channel)))
+    filters.measure(audio.samples(block * size, size, channel))
   })
 }
 

@@ -19,6 +19,15 @@ test "every key is heard at every common sample rate" {
   expect heard(dialed(all_keys, rate: rate), rate: rate) == all_keys
 }
 
+// At this rate 12 ms is 132.3 frames, so a block has 133.
+test "a click is measured in its own block and no other" {
+  click = each(0, 132, 133, 265, 266, 398, 399)
+  samples = List.filled_by(400, at => if at == click { 0.5 } else { 0.0 })
+  blocks = measure(wav.parse(mono_file(samples, 11_025)), none)
+  expect blocks.map(block => block.low[0] > hearing.silence)
+    == [0, 1, 2].map(at => at == click / 133)
+}
+
 test "a digit's times are within a block of the truth" {
   lead = silence(100) + any_offset()
   [digit] = digits_in(lead + dialed("7", ms: 200)) else panic("there's one digit")

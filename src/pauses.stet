@@ -57,5 +57,5 @@ pub fn has_pause(
 // A window that would run past an end of the recording is moved to fit.
 fn levels_from(start: Int, audio: Audio, channel: Channel?, filter: PairFilter) -> Pair {
   from = start.clamp(0, audio.frame_count() - filter.size())
-  filter.measure(List.filled_by(filter.size(), at => audio.sample(from + at, channel)))
+  filter.measure(audio.samples(from, filter.size(), channel))
 }

@@ -99,7 +99,11 @@ pub fn Audio.frame_count(self) -> Size {
 pub fn Audio.ms_at(self, frame: Size) -> Int { frame * 1000 / @format.sample_rate }
 
 // How many frames it takes to last that long.
-pub fn Audio.frames_in(self, ms: Size) -> Size { (ms * @format.sample_rate).ceil_div(1000) }
+pub fn Audio.frames_in(self, ms: Size) -> Size {
+  claim 0 <= result * 1000 - ms * @format.sample_rate < 1000
+
+  (ms * @format.sample_rate).ceil_div(1000)
+}
 
 pub fn Audio.duration_ms(self) -> Int {
   // It's the length of the sound, less any part of a millisecond.
@@ -108,9 +112,24 @@ pub fn Audio.duration_ms(self) -> Int {
   @ms_at(@frame_count())
 }
 
+// Returns `count` samples in a row, from the frame `start` on.
+pub fn Audio.samples(self, start: Size, count: Size, channel: Channel?) -> List<F64> {
+  require start + count <= @frame_count(), (channel else 1) <= @format.channels
+  claim result.size == count
+  claim every at in 0..count { identical(result[at], @sample(start + at, channel)) }
+
+  List.filled_by(count, at => @sample(start + at, channel))
+}
+
 // Returns one channel's sample, or with none the mean of them all. It's between -1 and 1.
 pub fn Audio.sample(self, frame: Size, channel: Channel?) -> F64 {
   require frame < @frame_count(), (channel else 1) <= @format.channels
+
+  // The channels take turns within each frame.
+  claim if channel is some(chosen) {
+    position = frame * @format.channels + chosen - 1
+    identical(result, decode(@format.encoding, @frames[position * @format.encoding.bytes..]))
+  }
 
   (encoding, start) = (@format.encoding, frame * @format.frame_bytes())
   if channel is some(chosen) {
