@@ -143,6 +143,20 @@ fn is_let_go(
   press: Press,
   next_start: Size,
 ) -> Bool {
+  // The search is for this press's key, over just the audio between the two, with the line's gap.
+  spec frames = frames_per_block(audio.format.sample_rate)
+  claim result == pauses.is_pause(
+    audio,
+    channel,
+    press.key,
+    pauses.Edges {
+      start: press.start * frames,
+      end: press.end * frames,
+      next_start: next_start * frames,
+    },
+    limits.min_gap_ms,
+  )
+
   size = frames_per_block(audio.format.sample_rate)
   edges = pauses.Edges {
     start: press.start * size,
