@@ -23,10 +23,12 @@ fn frames_per_block(sample_rate: SampleRate) -> Size {
 
 // How many blocks have to lack a key before it counts as released. The first and last of them may
 // have been spoiled by just a moment of the pause, so only those between show how long it was.
-fn gap_blocks(min_gap_ms: Milliseconds) -> Size {
-  claim (result - 2) * block_ms >= min_gap_ms > (result - 3) * block_ms
+fn gap_blocks(sample_rate: SampleRate, min_gap_ms: Milliseconds) -> Size {
+  // It's the fewest that show the gap. At some rates a block is a little over 12 ms.
+  spec frames = frames_per_block(sample_rate)
+  claim (result - 2) * frames * 1_000 >= min_gap_ms * sample_rate > (result - 3) * frames * 1_000
 
-  min_gap_ms.ceil_div(block_ms) + 2
+  (min_gap_ms * sample_rate).ceil_div(frames_per_block(sample_rate) * 1_000) + 2
 }
 
 // With no channel, it listens to the mix of them all.
@@ -47,10 +49,10 @@ pub fn detect(audio: Audio, channel: Channel?, limits: Thresholds) -> List<Digit
 
   found = presses_in(audio, channel, limits)
 
-  // Rounding times down never makes a block seem shorter than `block_ms`.
+  // Rounding times down never makes a full gap seem shorter than the minimum.
   prove every i in 1..found.size {
     start_ms(audio, found[i].start) - start_ms(audio, found[i - 1].end)
-      >= (found[i].start - found[i - 1].end) * block_ms
+      >= if found[i - 1].key == found[i].key { limits.min_gap_ms } else { 0 }
   }
 
   found.map(press => Digit {
@@ -109,7 +111,11 @@ fn presses_in(audio: Audio, channel: Channel?, limits: Thresholds) -> List<Press
   }
 
   claim every i in 1..result.size {
-    presses.are_apart(result[i - 1], result[i], gap_blocks(limits.min_gap_ms))
+    presses.are_apart(
+      result[i - 1],
+      result[i],
+      gap_blocks(audio.format.sample_rate, limits.min_gap_ms),
+    )
   }
 
   // Blocks that miss a limit, or pass for another key, never split a press by themselves.
@@ -122,7 +128,8 @@ fn presses_in(audio: Audio, channel: Channel?, limits: Thresholds) -> List<Press
   }
 
   heard = measure(audio, channel).map(block => hearing.key_in(block, limits))
-  pieces = presses.find(heard, limits.min_blocks, gap_blocks(limits.min_gap_ms))
+  pieces =
+    presses.find(heard, limits.min_blocks, gap_blocks(audio.format.sample_rate, limits.min_gap_ms))
   prove every start in 0..blocks.size {
     every key: Key {
       if lasts(blocks, start, key, limits) {

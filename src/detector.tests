@@ -56,6 +56,15 @@ test "a pause that's shorter than the minimum gap doesn't split a press" {
   expect heard(first + silence(limits.min_gap_ms + 48) + half, limits) == "55"
 }
 
+// At these rates a block is a little over 12 ms, which adds up over a long gap.
+test "a long minimum gap is as exact as a short one" {
+  (rate, min_gap_ms) = each((11_025, 6_000), (8_001, 2_400), (8_001, 60_000))
+  (limits, half) = (Thresholds { min_gap_ms }, tones(key_tones('5'), rate / 10, rate))
+  first = silence(each(0, 4, 8), rate) + half
+  expect heard(first + silence(min_gap_ms - 1, rate) + half, limits, rate) == "5"
+  expect heard(first + silence(min_gap_ms + 48, rate) + half, limits, rate) == "55"
+}
+
 // A press of any key, whose tones are up to 2% off and have up to 16 dB of twist.
 data SteadyPress {
   key: Key,
