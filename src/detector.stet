@@ -127,6 +127,9 @@ fn presses_in(audio: Audio, channel: Channel?, limits: Thresholds) -> List<Press
     }
   }
 
+  // No press reaches across a pause.
+  claim every press in result { is_unbroken(audio, channel, limits, press) }
+
   heard = measure(audio, channel).map(block => hearing.key_in(block, limits))
   pieces =
     presses.find(heard, limits.min_blocks, gap_blocks(audio.format.sample_rate, limits.min_gap_ms))
@@ -139,7 +142,34 @@ fn presses_in(audio: Audio, channel: Channel?, limits: Thresholds) -> List<Press
     }
   }
 
-  presses.join(pieces, (press, next_start) => is_let_go(audio, channel, limits, press, next_start))
+  prove every piece in pieces {
+    lasts(blocks, piece.start, piece.key, limits)
+      and holds_at(blocks, piece.end - 1, piece.key, limits)
+  }
+
+  prove every piece in pieces {
+    every at in piece.start..piece.end {
+      any next in at..piece.end {
+        next - at < gap_blocks(audio.format.sample_rate, limits.min_gap_ms)
+          and holds_at(blocks, next, piece.key, limits)
+      }
+    }
+  }
+
+  joined = presses.join(
+    pieces,
+    (press, next_start) => is_let_go(audio, channel, limits, press, next_start),
+  )
+
+  prove every press in joined {
+    every at in press.start..press.end {
+      if not presses.is_in_piece(pieces, press, at) {
+        is_held_through(audio, channel, limits, press, at)
+      }
+    }
+  }
+
+  joined
 }
 
 // Whether there's a pause between the press and the block at which its key is next heard.
@@ -172,6 +202,59 @@ fn is_let_go(
   }
 
   pauses.has_pause(audio, channel, press.key, edges, limits.min_gap_ms)
+}
+
+// Whether the press's key is heard at this block, or before a full gap has passed.
+spec fn is_heard_soon(
+  audio: Audio,
+  channel: Channel?,
+  limits: Thresholds,
+  press: Press,
+  at: Int,
+) -> Bool {
+  any next in at..press.end {
+    next - at < gap_blocks(audio.format.sample_rate, limits.min_gap_ms)
+      and holds_at(measure(audio, channel), next, press.key, limits)
+  }
+}
+
+// Whether the block lies in a stretch of the press that was searched, and had no pause.
+spec fn is_held_through(
+  audio: Audio,
+  channel: Channel?,
+  limits: Thresholds,
+  press: Press,
+  at: Int,
+) -> Bool {
+  any end in press.start + 1..=at {
+    any next in at + 1..press.end { is_bridge(audio, channel, limits, press, end, next) }
+  }
+}
+
+// Whether the key is heard just before `end`, and in full from `next`, with no pause found between.
+spec fn is_bridge(
+  audio: Audio,
+  channel: Channel?,
+  limits: Thresholds,
+  press: Press,
+  end: Size,
+  next: Size,
+) -> Bool {
+  blocks = measure(audio, channel)
+  holds_at(blocks, end - 1, press.key, limits)
+    and lasts(blocks, next, press.key, limits)
+    and not is_let_go(audio, channel, limits, Press { ..press, end }, next)
+}
+
+spec fn is_unbroken(audio: Audio, channel: Channel?, limits: Thresholds, press: Press) -> Bool {
+  every at in press.start..press.end {
+    is_heard_soon(audio, channel, limits, press, at)
+      or is_held_through(audio, channel, limits, press, at)
+  }
+}
+
+spec fn holds_at(blocks: [Block], at: Int, key: Key, limits: Thresholds) -> Bool {
+  0 <= at < blocks.size and hearing.holds_key(blocks[at], key, limits)
 }
 
 spec fn lasts(blocks: [Block], start: Int, key: Key, limits: Thresholds) -> Bool {

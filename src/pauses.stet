@@ -96,6 +96,7 @@ pub spec fn is_pause(
   edges: Edges,
   min_gap_ms: Int,
 ) -> Bool {
+  opaque
   any last in 0..=(edges.next_start - edges.end).floor_div(audio.frames_in(4)) {
     ends_long_fade(audio, channel, key, edges, min_gap_ms, last)
   }

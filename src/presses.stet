@@ -76,6 +76,14 @@ pub fn join(pieces: [Press], is_let_go: fn(Press, Size) -> Bool) -> List<Press> 
     }
   }
 
+  // Pieces are joined only if it wasn't. So whatever part of a press lies outside its key's pieces
+  // is between two of them, where the key wasn't let go.
+  claim every press in result {
+    every at in press.start..press.end {
+      is_in_piece(pieces, press, at) or is_bridged(pieces, press, at, is_let_go)
+    }
+  }
+
   // Each press begins with a piece of its key, and ends with one.
   claim every press in result {
     any piece in pieces {
@@ -84,7 +92,7 @@ pub fn join(pieces: [Press], is_let_go: fn(Press, Size) -> Bool) -> List<Press> 
   }
 
   claim every press in result {
-    any piece in pieces { press.end == piece.end }
+    any piece in pieces { is_piece_of(press, piece) and press.end == piece.end }
   }
 
   // Presses are parted only where pieces were.
@@ -114,12 +122,32 @@ pub fn join(pieces: [Press], is_let_go: fn(Press, Size) -> Bool) -> List<Press> 
       any press in presses { takes_in(press, pieces[done]) }
     }
 
+    invariant every press in presses {
+      any earlier in pieces { is_piece_of(press, earlier) and press.end == earlier.end }
+    }
+
+    invariant every press in presses {
+      every block in press.start..press.end {
+        is_in_piece(pieces, press, block) or is_bridged(pieces, press, block, is_let_go)
+      }
+    }
+
     latest = presses.find_last_where(press => press.key == piece.key or not press.is_one_block())
     if latest is some(i)
         and presses[i].key == piece.key
         and not is_let_go(presses[i], piece.start) {
+      spec before = presses[i]
       presses.truncate(i + 1)
       presses[i].end = piece.end
+      prove every block in before.start..before.end {
+        is_in_piece(pieces, presses[i], block) or is_bridged(pieces, presses[i], block, is_let_go)
+      }
+
+      prove every block in before.end..piece.start {
+        is_bridged(pieces, presses[i], block, is_let_go)
+      }
+
+      prove every block in piece.start..piece.end { is_in_piece(pieces, presses[i], block) }
       prove every done in 0..=at {
         takes_in(presses[i], pieces[done]) or any j in 0..i { takes_in(presses[j], pieces[done]) }
       }
@@ -150,9 +178,35 @@ pub spec fn is_repeat(presses: [Press], earlier: Int, later: Int) -> Bool {
     }
 }
 
+spec fn is_piece_of(press: Press, piece: Press) -> Bool {
+  press.key == piece.key and press.start <= piece.start and piece.end <= press.end
+}
+
+pub spec fn is_in_piece(pieces: [Press], press: Press, at: Int) -> Bool {
+  any piece in pieces { is_piece_of(press, piece) and piece.start <= at < piece.end }
+}
+
+// Whether the block lies between two pieces of the press, and the key wasn't let go between them.
+spec fn is_bridged(
+  pieces: [Press],
+  press: Press,
+  at: Int,
+  is_let_go: fn(Press, Size) -> Bool,
+) -> Bool {
+  any earlier in pieces {
+    any later in pieces {
+      is_piece_of(press, earlier)
+        and is_piece_of(press, later)
+        and earlier.end <= at < later.start
+        and not is_let_go(Press { ..press, end: earlier.end }, later.start)
+    }
+  }
+}
+
 spec fn takes_in(press: Press, piece: Press) -> Bool {
   press.start <= piece.start < piece.end <= press.end
-    and (press.key == piece.key or piece.is_one_block())
+    and (press.key == piece.key
+      or piece.is_one_block() and press.start < piece.start and piece.end < press.end)
 }
 
 // If one key is held throughout `start..end`, a press of that key includes those blocks.
