@@ -45,7 +45,17 @@ pub fn detect(audio: Audio, channel: Channel?, limits: Thresholds) -> List<Digit
   }
 
   // The digits are the keys of the presses, with none added or dropped.
-  claim result.map(digit => digit.key) == presses_in(audio, channel, limits).map(press => press.key)
+  spec pressed = presses_in(audio, channel, limits)
+  claim result.map(digit => digit.key) == pressed.map(press => press.key)
+
+  // A digit's times are those of the blocks in which its key was held, and no pause lies between
+  // them.
+  claim every i, digit in result {
+    is_time_of(audio, pressed[i].start, digit.start_ms)
+      and is_time_of(audio, pressed[i].end, digit.end_ms)
+      and is_held_for(measure(audio, channel), pressed[i], limits)
+      and is_unbroken(audio, channel, limits, pressed[i])
+  }
 
   found = presses_in(audio, channel, limits)
 
@@ -92,10 +102,7 @@ fn presses_in(audio: Audio, channel: Channel?, limits: Thresholds) -> List<Press
 
   spec blocks = measure(audio, channel)
 
-  // Each press begins with the minimum number of blocks, all of which meet the rule for its key.
-  claim every press in result {
-    press.start < press.end <= blocks.size and lasts(blocks, press.start, press.key, limits)
-  }
+  claim every press in result { is_held_for(blocks, press, limits) }
 
   // Wherever that many blocks meet the rule, there's a press of that key. Only a single block
   // can be taken into a press of another.
@@ -103,7 +110,8 @@ fn presses_in(audio: Audio, channel: Channel?, limits: Thresholds) -> List<Press
     every key: Key {
       if lasts(blocks, start, key, limits) {
         any press in result {
-          press.start <= start < press.end
+          press.start <= start
+            and start + limits.min_blocks <= press.end
             and (press.key == key or is_alone(blocks, start, key, limits))
         }
       }
@@ -202,6 +210,22 @@ fn is_let_go(
   }
 
   pauses.has_pause(audio, channel, press.key, edges, limits.min_gap_ms)
+}
+
+// Whether the block begins in that millisecond.
+spec fn is_time_of(audio: Audio, block: Int, ms: Int) -> Bool {
+  rate = audio.format.sample_rate
+  ms * rate <= block * frames_per_block(rate) * 1_000 < (ms + 1) * rate
+}
+
+// The press begins with the minimum number of blocks, all of which meet the rule for its key, and
+// ends with one that does. The blocks on either side of it don't.
+spec fn is_held_for(blocks: [Block], press: Press, limits: Thresholds) -> Bool {
+  press.start + limits.min_blocks <= press.end <= blocks.size
+    and lasts(blocks, press.start, press.key, limits)
+    and holds_at(blocks, press.end - 1, press.key, limits)
+    and not holds_at(blocks, press.start - 1, press.key, limits)
+    and not holds_at(blocks, press.end, press.key, limits)
 }
 
 // Whether the press's key is heard at this block, or before a full gap has passed.
