@@ -114,6 +114,21 @@ fn listen(tester: Owner, recording_id: Int) -> Answer? {
 }
 
 fn examine(source: Source) -> Finding {
+  // Only audio that can't be read fails. Up to 10,000 digits are all reported, and more never are.
+  claim if wav.parse(source.content) returns audio {
+    detected = detector.detect(audio, source.channel, source.thresholds.value)
+    succeeds
+      and if detected.size > 10_000 {
+        result is :too_many_digits
+      } else {
+        result is :digits(digits)
+          and digits.size == detected.size
+          and every i, digit in digits { reports(digit, detected[i]) }
+      }
+  } else {
+    fails
+  }
+
   found = detector.detect(wav.parse(source.content), source.channel, source.thresholds.value)
   if found.size > keypad.max_digits { return :too_many_digits }
   :digits(found.map(digit => HeardDigit {
@@ -121,6 +136,14 @@ fn examine(source: Source) -> Finding {
     start_ms: digit.start_ms,
     end_ms: digit.end_ms,
   }))
+}
+
+// Whether it has the detected digit's times, and the standard keypad's symbol for its two tones.
+spec fn reports(heard: HeardDigit, detected: detector.Digit) -> Bool {
+  tones = (keypad.row_hertz[detected.key.row], keypad.column_hertz[detected.key.column])
+  heard.digit.size == 1
+    and keypad.tones_of(heard.digit[0]) == some(tones)
+    and (heard.start_ms, heard.end_ms) == (detected.start_ms, detected.end_ms)
 }
 
 fn save(tester: Owner, edit tx: Tx, job: Run, outcome: jobs_sql.Outcome<Answer?>) {
