@@ -15,6 +15,9 @@ import ./lines
 import ./recordings
 import ./runs
 
+// A result is stored only by `save`, which checks that its run is still the latest.
+claim never uses runs.store except [runs.save]
+
 fn add_routes(edit router: http.Router<Text>) {
   accounts.add_routes(edit router)
   lines.add_routes(edit router)

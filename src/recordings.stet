@@ -59,6 +59,11 @@ data Report { summary: format.Flat<Summary>, thresholds: Thresholds, digits: Lis
 Report is Json { writes_null = true }
 
 fn add_recording(tester: Writer, edit tx: Tx, id: Int, form: multipart.Form) -> Created<Summary> {
+  // An upload that's accepted has a job, in the same transaction.
+  claim if succeeds {
+    runs.begin_first(_, tester.owner, result.value.id.value) called
+  }
+
   line = lines.find(edit tx, tester.owner, id)
   new = upload.from_form(form)
   check_quota(edit tx, tester.owner, new.file.size)
@@ -125,6 +130,8 @@ data Queued is Json { recordings: Int }
 
 // A rerun uses the thresholds that the line has when it's asked for.
 fn rerun_recording(tester: Writer, edit tx: Tx, id: Int) -> Accepted<Queued> {
+  claim if succeeds { runs.rerun(_, tester.owner, _, _) returned _ }
+
   recordings = access.recordings(tester.owner)
   line_id = error.found(tx.one<Int>("select line_id from {recordings} where id = {id}"))
   limits = lines.find(edit tx, tester.owner, line_id).thresholds.value
@@ -134,6 +141,8 @@ fn rerun_recording(tester: Writer, edit tx: Tx, id: Int) -> Accepted<Queued> {
 }
 
 fn rerun_line(tester: Writer, edit tx: Tx, id: Int) -> Accepted<Queued> {
+  claim if succeeds { runs.rerun(_, tester.owner, _, _) returned _ }
+
   limits = lines.find(edit tx, tester.owner, id).thresholds.value
   on_line = access.recordings(tester.owner).where("line_id = {id}")
   Accepted(Queued { recordings: runs.rerun(edit tx, tester.owner, on_line, limits) })

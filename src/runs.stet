@@ -36,7 +36,9 @@ Runs is jobs_sql.Queue<Owner> {
 }
 
 pub fn begin_first(edit tx: Tx, tester: Owner, recording_id: Int) {
-  Runs {}.add(edit tx, tester, Run { recording_id, number: 1 })
+  claim queue(_, tester, Run { recording_id, number: 1 }) called
+
+  queue(edit tx, tester, Run { recording_id, number: 1 })
 }
 
 data Progress is Row { id: Int, run: Int, status: Status }
@@ -49,6 +51,19 @@ pub fn rerun(
   recordings: sql.Writable<Recordings>,
   limits: Thresholds,
 ) -> Int {
+  // Each recording whose last run had ended gets a job for its next, and no other does.
+  claim if succeeds {
+    any Tx.all<Progress>(_, _) returned rows {
+      result == rows.size
+        and queue.calls.size == rows.count(row => row.status != :waiting)
+        and every row in rows {
+          if row.status != :waiting {
+            any queue(_, owner, run) returned _ { owner == tester and run.recording_id == row.id }
+          }
+        }
+    }
+  }
+
   // The lock keeps `save` from ending a job that this is counting on.
   before =
     tx.all<Progress>("select id, run, status from {recordings} order by id for no key update")
@@ -59,9 +74,16 @@ pub fn rerun(
     """)
 
   // One that was already waiting has a job, which will go on to the new run.
-  for recording in before {
+  for at, recording in before {
+    invariant queue.calls.size == before[..at].count(row => row.status != :waiting)
+    invariant every row in before[..at] {
+      if row.status != :waiting {
+        any queue(_, owner, run) returned _ { owner == tester and run.recording_id == row.id }
+      }
+    }
+
     if recording.status != :waiting {
-      Runs {}.add(edit tx, tester, Run { recording_id: recording.id, number: recording.run + 1 })
+      queue(edit tx, tester, Run { recording_id: recording.id, number: recording.run + 1 })
     }
   }
 
@@ -99,6 +121,18 @@ data Answer { run: Int, finding: Finding }
 // Does the recording's latest run, which may be later than the job's. Returns none if it was
 // deleted.
 fn listen(tester: Owner, recording_id: Int) -> Answer? {
+  // The answer is labeled with the run whose audio and thresholds were examined.
+  claim before examine(given) { last db.one<Source>(_) returned row and row == some(given) }
+  claim if succeeds {
+    any db.one<Source>(_) returned row {
+      if row is some(stored) {
+        result is some(answer) and answer.run == stored.run
+      } else {
+        result is none
+      }
+    }
+  }
+
   source = try db.one<Source>("""
     select recording.run, recording.channel, recording.thresholds, file.content
     from {access.recordings(tester)} recording
@@ -147,22 +181,53 @@ spec fn reports(heard: HeardDigit, detected: detector.Digit) -> Bool {
 }
 
 fn save(tester: Owner, edit tx: Tx, job: Run, outcome: jobs_sql.Outcome<Answer?>) {
+  // An answer is stored only in the job's recording, while that's locked and still at the answer's
+  // run. So an earlier run never overwrites a later one.
+  claim before store(_, owner, id, finding) {
+    owner == tester
+      and (any lock(_, _, locked_id) returned some(latest) {
+        locked_id == job.recording_id and id == latest.id and match outcome {
+          :answered(found) => found == some(Answer { run: latest.run, finding })
+          :unknown => latest.run == job.number and finding is :failed
+        }
+      })
+  }
+
+  // Unless the recording was deleted, it gets its result or else another job, and never both.
+  claim if succeeds {
+    if outcome is :answered(none) or (lock returned none) {
+      store never called and queue never called
+    } else {
+      store.calls.size + queue.calls.size == 1
+    }
+  }
+
+  claim before queue(_, owner, run) { owner == tester and run.recording_id == job.recording_id }
+
   answer = match outcome {
     :answered(found) => found else return
     :unknown => Answer { run: job.number, finding: :failed }
   }
 
-  recordings = access.recordings(tester)
-
   // It was deleted.
-  latest = tx.find_for_update<Progress>(recordings, job.recording_id) else return
+  latest = lock(edit tx, tester, job.recording_id) else return
 
   // If a rerun was asked for meanwhile, this answer is out of date.
   if latest.run != answer.run {
-    return Runs {}.add(edit tx, tester, Run { ..job, number: latest.run })
+    return queue(edit tx, tester, Run { ..job, number: latest.run })
   }
 
-  changes: sql.Assign<Recordings> = match answer.finding {
+  store(edit tx, tester, latest.id, answer.finding)
+}
+
+fn lock(edit tx: Tx, tester: Owner, recording_id: Int) -> Progress? {
+  tx.find_for_update<Progress>(access.recordings(tester), recording_id)
+}
+
+fn queue(edit tx: Tx, tester: Owner, run: Run) { Runs {}.add(edit tx, tester, run) }
+
+fn store(edit tx: Tx, tester: Owner, recording_id: Int, finding: Finding) {
+  changes: sql.Assign<Recordings> = match finding {
     :digits(digits) => {
       heard = digits.map(each => each.digit).join("")
       "status = {Status.done}, heard = {heard}, digits = {json.AsText(digits)}"
@@ -171,5 +236,5 @@ fn save(tester: Owner, edit tx: Tx, job: Run, outcome: jobs_sql.Outcome<Answer?>
     :failed => "status = {Status.failed}"
   }
 
-  tx.must_change("update {recordings} set {changes} where id = {latest.id}")
+  tx.must_change("update {access.recordings(tester)} set {changes} where id = {recording_id}")
 }
