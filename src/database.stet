@@ -1,5 +1,6 @@
 // The tables.
 import server/db
+import server/db_rules
 import server/idempotency_sql
 import server/jobs_sql
 import server/members_sql
@@ -68,6 +69,41 @@ pub Migrations is db.Schema {
           primary key (tester_id, recording_id),
           foreign key (tester_id, recording_id) references recording (tester_id, id) on delete cascade);
         alter table audio_file alter column content set storage external
+        """,
+    ),
+    // The flag goes by `heard`, so that has to spell the digits that the tester is shown.
+    db.step(
+      "check_results",
+      """
+        alter table recording
+          add constraint heard_spells_digits check (
+            heard = translate(jsonb_path_query_array(digits, '$[*].digit')::text, '[]", ', '')) not valid,
+          add constraint digits_lie_inside check (not jsonb_path_exists(
+            digits,
+            '$[*] ? (!(0 <= @.start_ms && @.start_ms < @.end_ms && @.end_ms <= $duration))',
+            jsonb_build_object('duration', duration_ms))) not valid
+        """,
+    ),
+    db.step(
+      "validate_results",
+      "alter table recording validate constraint heard_spells_digits, validate constraint digits_lie_inside",
+    ),
+    // A change either ends the run that's waiting, or begins the next. So a run keeps its
+    // thresholds, and a result is never overwritten.
+    db_rules.on_update(
+      "runs_only_advance",
+      "recording",
+      """
+        case when new.run = old.run then old.status = 'waiting' and new.thresholds = old.thresholds
+        else new.run = old.run + 1 and new.status = 'waiting' end
+        """,
+    ),
+    db_rules.on_update(
+      "upload_is_final",
+      "recording",
+      """
+        (new.tester_id, new.expected, new.channel, new.duration_ms)
+          is not distinct from (old.tester_id, old.expected, old.channel, old.duration_ms)
         """,
     ),
   ]

@@ -2,6 +2,7 @@
 import json
 import keys { FakeKeys }
 import multipart
+import sql
 import tasks
 import server/access_test { Customer }
 import server/db { Schema }
@@ -414,6 +415,61 @@ test "reruns, an upload and a deletion at once leave every recording with its re
     expect statuses == [202, 202, 204, 201]
     expect becomes_true(1m, () => ann.get("/recordings?is_flagged=false").int_at("items.size") == 2)
     expect ann.get(kept).int_at("run") == 3 and ann.get("/recordings").int_at("items.size") == 2
+  })
+}
+
+// ## The database's rules
+
+// Makes a change to Ann's recordings that no route would, and says whether the database took it.
+fn is_taken(changes: sql.Assign<access.Recordings>) -> Bool {
+  recordings = access.recordings(test_db.owner(id_of("ann")))
+  with db.Pool = db.new_pool(), db.Db = test_db.of_scene() {
+    _ = db.must_change("update {recordings} set {changes}") catch _ { return false }
+  }
+
+  true
+}
+
+// Leaves her recording of 120 ms waiting for a run that has no job.
+fn is_restarted() -> Bool {
+  is_taken("run = run + 1, status = 'waiting', heard = null, digits = null")
+}
+
+fn is_result_taken(heard: Str, digits: [(Str, Int, Int)]) -> Bool {
+  expect is_restarted()
+  listed = digits.map(((digit, start_ms, end_ms)) => runs.HeardDigit { digit, start_ms, end_ms })
+  is_taken("status = 'done', heard = {heard}, digits = {json.AsText(listed)}")
+}
+
+test "the database refuses a result that misspells its digits, or has one outside the recording" {
+  with_server(() => {
+    ann = sign_up("ann")
+    _ = result_of(ann, add_recording(ann, add_line(ann), dialed("7"), "7"))
+    expect is_result_taken("*#", [("*", 0, 60), ("#", 60, 120)]) and is_result_taken("", [])
+
+    expect not is_result_taken("7", [("8", 0, 60)])
+    expect not is_result_taken("7", [("7", 0, 30), ("7", 60, 90)])
+    expect not is_result_taken("7", [])
+    expect not is_result_taken("7", [("7", -1, 60)])
+    expect not is_result_taken("7", [("7", 60, 60)])
+    expect not is_result_taken("77", [("7", 0, 30), ("7", 60, 121)])
+  })
+}
+
+test "the database refuses to overwrite a result, to go back a run, or to change what was uploaded" {
+  with_server(() => {
+    ann = sign_up("ann")
+    _ = result_of(ann, add_recording(ann, add_line(ann), dialed("7"), "8"))
+    expect not is_taken("status = 'failed', heard = null, digits = null")
+    expect not is_taken("run = run + 1")
+
+    expect is_restarted()
+    expect not is_taken("run = run - 1")
+    expect not is_taken("thresholds = {json.AsText(Thresholds { min_blocks: 9 })}")
+    expect not is_taken("expected = '7'")
+    expect not is_taken("channel = 1")
+    expect not is_taken("duration_ms = 121")
+    expect is_taken("status = 'failed'")
   })
 }
 
