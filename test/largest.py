@@ -1,58 +1,14 @@
 #!/usr/bin/env python3
 """Runs the built server at its limits, with WAV files from Python's own writer."""
-import io
-import json
 import math
-import os
-import subprocess
 import time
-import urllib.error
-import urllib.request
-import wave
 from concurrent.futures import ThreadPoolExecutor
 
-URL = os.environ["URL"]
+from client import call, is_up, must, result_of, sign_up, start, upload, wait_for
+
 MAX_FORM_BYTES = 64 << 20
 KEYS = "123A456B789C*0#D"
 SILENCE = b"\x80"
-token = None
-
-
-def call(method, path, body=None, content_type="application/json"):
-    if isinstance(body, dict):
-        body = json.dumps(body).encode()
-    headers = {"content-type": content_type}
-    if token:
-        headers["authorization"] = f"Bearer {token}"
-    request = urllib.request.Request(URL + path, body, headers, method=method)
-    try:
-        with urllib.request.urlopen(request, timeout=120) as reply:
-            return reply.status, json.load(reply)
-    except urllib.error.HTTPError as refusal:
-        return refusal.code, json.load(refusal)
-
-
-def must(status, reply):
-    assert reply[0] == status, reply
-    return reply[1]
-
-
-def wait_for(what, is_ready):
-    deadline = time.monotonic() + 120
-    while not is_ready():
-        assert time.monotonic() < deadline, f"gave up waiting for {what}"
-        time.sleep(0.05)
-
-
-def is_up():
-    try:
-        return urllib.request.urlopen(URL + "/healthz", timeout=5).status == 200
-    except OSError:
-        return False
-
-
-def start():
-    return subprocess.Popen([os.environ["PROGRAM"]])
 
 
 def press(key):
@@ -66,32 +22,14 @@ def press(key):
 PRESSES = {key: press(key) for key in KEYS}
 
 
-def upload(line, samples, expected):
-    file = io.BytesIO()
-    with wave.open(file, "wb") as writer:
-        writer.setparams((1, 1, 8000, 0, "NONE", ""))
-        writer.writeframes(samples)
-    part = '--boundary\r\ncontent-disposition: form-data; name="{}"{}\r\n\r\n'
-    before = part.format("expected", "") + expected + "\r\n" + part.format("file", '; filename="a.wav"')
-    body = before.encode() + file.getvalue() + b"\r\n--boundary--\r\n"
-    return call("POST", f"{line}/recordings", body, "multipart/form-data; boundary=boundary")
-
-
 def dialed(keys):
     return b"".join(PRESSES[key] for key in keys)
-
-
-def result_of(added):
-    path = f"/recordings/{added['id']}"
-    wait_for(path, lambda: must(200, call("GET", path))["status"] != "waiting")
-    return must(200, call("GET", path))
 
 
 server = start()
 try:
     wait_for("the server", is_up)
-    token = must(200, call("POST", "/signup", {"name": "ann", "password": "a long password"}))["token"]
-    line = f"/lines/{must(201, call('POST', '/lines', {'name': 'Support'}))['id']}"
+    line = sign_up("ann")
 
     # The longest recording has over two hours, and here ends with the most digits allowed.
     most = (KEYS * 625)[:10_000]
