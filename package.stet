@@ -8,3 +8,7 @@ limits src/main.stet
   // One file says which rows a statement can reach.
   only src/access may use server/tables
   nobody may use db.unchecked
+
+  // No code can make itself some other tester's Owner, or reach every tester's rows.
+  only src/main may use db.all_read_committed
+  nobody may use other opt-outs

@@ -15,10 +15,27 @@ import ./lines
 import ./recordings
 import ./runs
 
+// Only these write rows. Each route here takes an `access.Writer`, and a new one has to as well.
+claim never uses Db.write except [
+  lines.add_line,
+  lines.tune_line,
+  lines.delete_line,
+  recordings.add_recording,
+  recordings.delete_recording,
+  recordings.rerun_recording,
+  recordings.rerun_line,
+  runs.save,
+]
+
 // A result is stored only by `save`, which checks that its run is still the latest.
 claim never uses runs.store except [runs.save]
 
 fn add_routes(edit router: http.Router<Text>) {
+  // Any other route takes a tester who's signed in.
+  claim before http.Router.adds(_, route, _) {
+    route.entry is :credential or route.text is "POST /signup" | "POST /login" | "GET /healthz"
+  }
+
   accounts.add_routes(edit router)
   lines.add_routes(edit router)
   recordings.add_routes(edit router)

@@ -6,8 +6,10 @@ import sql
 import tasks
 import server/access_test { Customer }
 import server/db { Schema }
+import server/request_search
 import server/scenarios { Reply, TestClient, anonymous, as_user, becomes_true, kill, start, wait }
 import server/test_db
+import server/two_worlds
 import ./access
 import ./sounds { Tone, dialed, key_tones, mono_file, silence, tones, with_dropout }
 import ./thresholds { Thresholds }
@@ -498,4 +500,47 @@ test "each route keeps testers apart" {
     // Two testers may give their own lines the same name.
     :shared_input("POST /lines", "name"),
   ])
+}
+
+test "nothing that Bob is sent depends on what Ann's line and recording hold" {
+  set_time_limit(5m)
+  two_worlds.run(with_server, worlds => {
+    (ann, bob) = (sign_up("ann"), sign_up("bob"))
+    _ = add_recording(bob, add_line(bob, "Sales"), dialed("1"), "1")
+    _ = worlds.secretly_either(
+      owner: ann,
+      outsiders: [bob, anonymous()],
+      () => result_of(ann, add_recording(ann, add_line(ann, "Sales"), dialed("1"), "1")),
+      () => {
+        line = add_line(ann, "Fraud desk")
+        _ = ann.patch(line, lower_threshold)
+        result_of(ann, add_recording(ann, line, dialed("4321"), "99"))
+      },
+    )
+    worlds.also_get(["/recordings?is_flagged=true", "/recordings?limit=1", "/lines?limit=1"])
+  })
+}
+
+// Ids are counted across all testers, so he can tell how many things others have added (NOTES.md).
+test "Bob can't tell that Ann has a line or a recording, but for the ids of his next ones" {
+  set_time_limit(5m)
+  two_worlds.run(
+    with_server,
+    worlds => {
+      (ann, bob) = (sign_up("ann"), sign_up("bob"))
+      _ = result_of(bob, add_recording(bob, add_line(bob, "Sales"), dialed("1"), "1"))
+      _ = worlds.secretly(
+        owner: ann,
+        outsiders: [bob, anonymous()],
+        () => result_of(ann, add_recording(ann, add_line(ann), dialed("42"), "1")),
+      )
+      worlds.also_get(["/recordings?is_flagged=true", "/recordings?limit=1", "/lines?limit=1"])
+    },
+    except: ["POST /lines", "POST /lines/:id/recordings"],
+  )
+}
+
+test "no request gets a 500, or breaks one of the database's rules" (seed: request_search.Seed) {
+  set_time_limit(5m)
+  request_search.run(with_server, seed, set_up_tester)
 }
