@@ -352,6 +352,16 @@ fn add_quiet_recording(tester: TestClient, line: Str) -> Text {
   add_recording(tester, line, dialed("9", db: -50.0), "9")
 }
 
+// A recording that has its result has no job.
+fn has_one_job_for_each_waiting() -> Bool {
+  test_db.rows("""
+    select id from recording
+    where (status = 'waiting')::int
+      <> (select count(*) from st_jobs where (value::jsonb ->> 'recording_id')::bigint = recording.id)
+    """)
+    .is_empty()
+}
+
 test "tuning changes an old result only once that recording is rerun" {
   with_server(() => {
     ann = sign_up("ann")
@@ -401,6 +411,28 @@ test "a run that's under way doesn't overwrite a later one" {
   })
 }
 
+test "whatever fails, a rerun that was accepted gets its result" {
+  set_time_limit(5m)
+  with_server(() => {
+    ann = sign_up("ann")
+    line = add_line(ann)
+    recording = add_quiet_recording(ann, line)
+    _ = ann.patch(line, lower_threshold)
+    asked = simulate(() => {
+      reply = ann.post("{recording}/rerun", "")
+      wait(1s)
+      reply
+    })
+
+    expect becomes_true(2m, () => ann.get(recording).end is :status(200))
+    expect has_one_job_for_each_waiting()
+    report = result_of(ann, recording)
+    was_saved = report.int_at("run") == 2
+    expect was_saved or asked.end is not :status(202)
+    expect report.text_at("heard") == if was_saved { "9" } else { "" }
+  })
+}
+
 test "reruns, an upload and a deletion at once leave every recording with its result" {
   with_server(() => {
     ann = sign_up("ann")
@@ -417,6 +449,118 @@ test "reruns, an upload and a deletion at once leave every recording with its re
     expect statuses == [202, 202, 204, 201]
     expect becomes_true(1m, () => ann.get("/recordings?is_flagged=false").int_at("items.size") == 2)
     expect ann.get(kept).int_at("run") == 3 and ann.get("/recordings").int_at("items.size") == 2
+  })
+}
+
+// ## Against a model
+
+type Tester = ann | bob
+type Pick = Int where 0 <= it < 3
+
+// The keys that are dialed, and those that are expected.
+table Sequence | text: Str {
+  nothing      | ""
+  one          | "1"
+  twice        | "11"
+  two          | "1#"
+}
+
+// A quiet recording is heard only by a line that's been tuned to be sensitive.
+data Call { dialed: Sequence, expected: Sequence, is_quiet: Bool }
+
+// A `Pick` may name the other tester's recording.
+type Action =
+  | upload(Tester, Call)
+  | tune(Tester, is_sensitive: Bool)
+  | rerun(Tester, Pick)
+  | rerun_line(Tester)
+  | delete(Tester, Pick)
+  | crash
+  | pause
+
+type Actions = List<Action> where it.size <= 12
+
+data Kept { path: Text, owner: Tester, call: Call, run: Int, is_sensitive: Bool }
+
+fn Kept.heard(self) -> Str {
+  if @call.is_quiet and not @is_sensitive { "" } else { @call.dialed.text }
+}
+
+fn Kept.begin_run(edit self, is_sensitive: Bool) {
+  @run += 1
+  @is_sensitive = is_sensitive
+}
+
+// Whenever it's read, a report is of the latest run, and has that run's result or none.
+fn Kept.check(self, report: Reply) {
+  expect report.int_at("run") == @run
+  expect report.json_at("thresholds.min_level_db")
+    == if @is_sensitive { "-55.00" } else { "-40.00" }
+  if report.text_at("status") == "waiting" {
+    expect report.json_at("heard") == "null" and report.json_at("is_flagged") == "null"
+  } else {
+    expect report.text_at("status") == "done" and report.text_at("heard") == @heard()
+    expect report.json_at("is_flagged") == "{@heard() != @call.expected.text}"
+  }
+}
+
+test "the server agrees with a plain list of recordings" (first: [Call; 2], actions: Actions) {
+  set_time_limit(5m)
+  with_server(() => {
+    clients = [sign_up("ann"), sign_up("bob")]
+    lines_of = clients[..].map(client => add_line(client))
+    var model = List<Kept>(), is_sensitive = [false, false]
+    openers: List<Action> = [:upload(:ann, first[0]), :upload(:bob, first[1])]
+    for action in openers + actions {
+      match action {
+        :upload(owner, call) => {
+          sound =
+            silence(50) + dialed(call.dialed.text, db: if call.is_quiet { -50.0 } else { -12.0 })
+          path = add_recording(clients[Int(owner)], lines_of[Int(owner)], sound, call.expected.text)
+          model.push(Kept { path, owner, call, run: 1, is_sensitive: is_sensitive[Int(owner)] })
+        }
+        :tune(who, wanted) => {
+          body = if wanted { lower_threshold } else { `{"thresholds":{"min_level_db":-40}}` }
+          expect clients[Int(who)].patch(lines_of[Int(who)], body).status() == 200
+          is_sensitive[Int(who)] = wanted
+        }
+        :rerun(who, pick) => if edit model.get(pick) is some(kept) {
+          status = clients[Int(who)].post("{kept.path}/rerun", "").status()
+          expect status == if kept.owner == who { 202 } else { 404 }
+          if kept.owner == who { kept.begin_run(is_sensitive[Int(who)]) }
+        }
+        :rerun_line(who) => {
+          expect clients[Int(who)].post("{lines_of[Int(who)]}/rerun", "").int_at("recordings")
+            == model.count(kept => kept.owner == who)
+          for edit kept in model {
+            if kept.owner == who { kept.begin_run(is_sensitive[Int(who)]) }
+          }
+        }
+        :delete(who, pick) => if model.get(pick) is some(kept) {
+          expect clients[Int(who)].delete(kept.path).status()
+            == if kept.owner == who { 204 } else { 404 }
+          if kept.owner == who { model.remove(pick) }
+        }
+        :crash => {
+          kill()
+          start([])
+        }
+        :pause => wait(1s)
+      }
+
+      expect has_one_job_for_each_waiting()
+      if action is :pause | :crash {
+        for kept in model { kept.check(clients[Int(kept.owner)].get(kept.path)) }
+      }
+    }
+
+    for kept in model { kept.check(result_of(clients[Int(kept.owner)], kept.path)) }
+    for who in Tester.all {
+      own = model.filter(kept => kept.owner == who)
+      expect clients[Int(who)].get("/recordings").int_at("items.size") == own.size
+      expect clients[Int(who)].get("/recordings?is_flagged=true").int_at("items.size")
+        == own.count(kept => kept.heard() != kept.call.expected.text)
+    }
   })
 }
 
