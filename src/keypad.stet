@@ -20,6 +20,8 @@ pub fn Key.symbol(self) -> Ascii {
 pub const max_digits = 10_000
 
 pub fn is_sequence(text: Str) -> Bool {
+  claim result == (text.size <= 10_000 and every byte in text.bytes { tones_of(byte) is not none })
+
   text.size <= max_digits and text.bytes.all(byte => symbols.bytes.has(byte))
 }
 

@@ -10,6 +10,18 @@ pub const max_form_bytes = 64 << 20
 pub data Upload { name: Str, file: [u8], duration_ms: Int, channel: Channel?, expected: Str }
 
 pub fn from_form(form: multipart.Form) -> Upload {
+  // What's kept is the tester's own label, and a file that a run can read, with its length and one
+  // of its channels.
+  claim if succeeds {
+    form.fields.get("expected") is some(sent) and result.expected == sent
+  }
+
+  claim if succeeds {
+    wav.parse(result.file) returns kept
+      and result.duration_ms == kept.duration_ms()
+      and (result.channel else 1) <= kept.format.channels
+  }
+
   expected =
     form.fields.get("expected") else fail refusal("expected", "is needed, but may be empty")
   if not keypad.is_sequence(expected) {

@@ -32,6 +32,9 @@ pub table Unreadable | message: Literal {
 const min_unknown_size = 0x7fff_0000
 
 pub fn parse(file: [u8]) -> Audio {
+  // A file is whatever a tester sent.
+  claim never panics
+
   if not file.starts_with("RIFF") or file.slice(8, 12) != some("WAVE".bytes) {
     fail Unreadable.not_wav
   }
