@@ -202,7 +202,16 @@ fn save(tester: Owner, edit tx: Tx, job: Run, outcome: jobs_sql.Outcome<Answer?>
     }
   }
 
-  claim before queue(_, owner, run) { owner == tester and run.recording_id == job.recording_id }
+  // It gets another job only if the answer is out of date, and that job is for its latest run.
+  claim before queue(_, owner, next) {
+    owner == tester
+      and (any lock(_, _, _) returned some(latest) {
+        next == Run { ..job, number: latest.run } and match outcome {
+          :answered(found) => found is some(stale) and stale.run != latest.run
+          :unknown => job.number != latest.run
+        }
+      })
+  }
 
   answer = match outcome {
     :answered(found) => found else return
