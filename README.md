@@ -54,17 +54,36 @@ The thresholds decide whether a key is reported, but not when it's let go. A key
 Another key that meets the thresholds also ends a press, unless it's a single block in the midst of it. So a line with loose thresholds can mishear part of one press as another key, and report both: if it accepts more than 16 dB of twist, where the louder tone drowns the other, or if `min_blocks` is below 3, where a block that holds only a scrap of the press can be enough.
 
 ## What's proved, and what's tested
-These are proved of the detector, for any thresholds and any levels measured in the blocks:
+### Proved of the detector
+These hold for any audio and any thresholds, whenever a detection finishes. They take the filters' levels as they come, so that a level is that of its tone is only tested.
+- Blocks of 12 ms, rounded up to a whole sample, lie end to end from the recording's start. Each is measured from its own samples.
 - A digit is found only if its low and high tones both met the level, twist, margin and purity thresholds for `min_blocks` blocks in a row. Wherever they did, a press of that key is found, except that with a `min_blocks` of 1, a lone block may be taken into another key's press.
-- Digits are in order and don't overlap, and the same digit comes twice running only with at least `min_gap_ms` between the two, and only if the search for a pause found one there. That last part holds too when single blocks of other keys lie between them.
-- The symbol for a row and a column is the standard keypad's for their two frequencies.
-- Each digit starts and ends inside the recording's audio.
+- A digit starts where such a run of blocks does, and ends where a block that held its key does, to the millisecond. Both times are inside the recording's audio.
+- Digits are in order and don't overlap. The same digit comes twice running only with at least `min_gap_ms` between the two, and only if there's a pause there. That last part holds too when single blocks of other keys lie between them.
+- There's a pause exactly when one or the other of the key's tones measures over 12 dB below the quieter press in every window of a stretch that's 8 ms longer than `min_gap_ms`.
+- A digit reaches across a stretch that lacks its key only if that's short, or was searched and had no pause. Short means fewer blocks than it takes to cover `min_gap_ms`, plus two.
+- A run reports every digit that was found, with its times and the standard keypad's symbol for its two frequencies. If there are over 10,000, it reports none.
 
-The rest is only tested:
-- Reading WAV files, and measuring the levels, which are compared with a plain Fourier transform.
-- The search for a pause: that a steady press at any limit, with up to 16 dB of twist, is reported at most once, even with a silence shorter than `min_gap_ms`, and that real repeats stay apart.
+### Proved of the server
+A proof sees which functions are called, and with what. What their SQL does, and the libraries for sessions and jobs, are only tested.
+- No file makes the reader of WAV headers panic. An upload passes its checks only with a file that can be read and a channel that it has, and its `expected` is passed on unchanged.
+- An accepted upload queues a job, and a rerun queues one for each recording that it finds isn't already waiting.
+- An answer is stored only after its recording has been locked and found to be at the answer's run. Otherwise a job is queued for the later run, unless the recording was deleted.
+- Every route but signing up, logging in and `/healthz` needs a tester who's signed in.
+
+### Checked by the compiler
+- A statement reaches lines, recordings and audio only as one tester's rows, and no code may opt out of that. Only the functions listed in src/main.stet write them.
+
+### Checked by the database, at each write
+- It works out the flag itself, from `heard` and `expected`. `heard` has to spell the listed digits, and each of those has to lie inside the recording.
+- A run's result is written once, and its thresholds never change. Runs only count up, and a recording's tester, expected digits, channel and length never change.
+
+### Only tested
+- Decoding WAV files, mixing channels, and measuring the levels, which are compared with a plain Fourier transform. That detection never panics. If it did, the run would end as `failed`.
+- That the rule for a pause suits real sound: a steady press at any limit, with up to 16 dB of twist, is reported at most once, even with a silence shorter than `min_gap_ms`, and real repeats stay apart.
 - That a digit's times are within a block of the truth, if it's well inside the limits. Near one, they cover only its first to its last block that counts.
 - That the defaults hear presses of 40 ms, and keys that are noisy or clipped, and that they refuse 23 ms blips, single tones, two keys at once, a chord, vowels and noise. All of that audio is synthetic, and none is from real calls.
-- Flagging, which the database works out from the heard and expected digits.
-- That accepted uploads and reruns get their results through crashes, and that an earlier run doesn't overwrite a later one.
-- Signing in, quotas, and that testers can't reach each other's data.
+- That the routes show each recording's latest run, with the right thresholds, digits and flag. They're compared with a plain list, through drawn sequences of uploads, tuning, reruns, deletions and crashes.
+- That accepted uploads and reruns get their results through simulated faults, and that each waiting recording has exactly one job, even on a line of 100,000.
+- Signing in, quotas, and that no generated request gets a 500.
+- That testers can't reach each other's data, and that no reply to one depends on what another keeps. The exception is the id of a new line or recording, which shows how many there have been in all. How long a reply takes isn't tested.
