@@ -686,5 +686,5 @@ test "Bob can't tell that Ann has a line or a recording, but for the ids of his 
 
 test "no request gets a 500, or breaks one of the database's rules" (seed: request_search.Seed) {
   set_time_limit(5m)
-  request_search.run(with_server, seed, set_up_tester)
+  request_search.run(with_server, seed, set_up_tester, requests: 200)
 }
