@@ -62,7 +62,7 @@ These hold for any audio and any thresholds, whenever a detection finishes. They
 - Digits are in order and don't overlap. The same digit comes twice running only with at least `min_gap_ms` between the two, and only if there's a pause there. That last part holds too when single blocks of other keys lie between them.
 - There's a pause exactly when one or the other of the key's tones measures over 12 dB below the quieter press in every window of a stretch that's 8 ms longer than `min_gap_ms`.
 - A digit reaches across a stretch that lacks its key only if that's short, or was searched and had no pause. Short means fewer blocks than it takes to cover `min_gap_ms`, plus two.
-- A run reports every digit that was found, with its times and the standard keypad's symbol for its two frequencies. If there are over 10,000, it reports none.
+- A run's answer has every digit that was found, with its times and the standard keypad's symbol for its two frequencies. If there are over 10,000, it has none. Its way from there to the database and the reply is only tested.
 
 ### Proved of the server
 A proof sees which functions are called, and with what. What their SQL does, and the libraries for sessions and jobs, are only tested.
@@ -79,7 +79,7 @@ A proof sees which functions are called, and with what. What their SQL does, and
 - A run's result is written once, and its thresholds never change. Runs only count up, and a recording's tester, expected digits, channel and length never change.
 
 ### Only tested
-- Decoding WAV files, mixing channels, and measuring the levels, which are compared with a plain Fourier transform. That detection never panics. If it did, the run would end as `failed`.
+- Decoding WAV files, mixing channels, and measuring the levels, which are compared with a plain Fourier transform. That detection never panics.
 - That the rule for a pause suits real sound: a steady press at any limit, with up to 16 dB of twist, is reported at most once, even with a silence shorter than `min_gap_ms`, and real repeats stay apart.
 - That a digit's times are within a block of the truth, if it's well inside the limits. Near one, they cover only its first to its last block that counts.
 - That the defaults hear presses of 40 ms, and keys that are noisy or clipped, and that they refuse 23 ms blips, single tones, two keys at once, a chord, vowels and noise. All of that audio is synthetic, and none is from real calls.
