@@ -452,6 +452,45 @@ test "reruns, an upload and a deletion at once leave every recording with its re
   })
 }
 
+// ## Sharing the server
+
+// Holds Ann's lock for two seconds, as a rerun of a large line does.
+fn hold_up_writes(ann_id: Str) {
+  with db.Pool = db.new_pool(), db.Db = test_db.of_scene() {
+    db.transaction_no_retry(tx => {
+      tx.lock(test_db.owner(ann_id))
+      _ = tx.one<Int>("select 1")
+      wait(2s)
+    })
+  }
+}
+
+// Returns how long Bob takes to read and to write, when he begins as Ann's writes are held up.
+fn time_to_tune(bob: TestClient, line: Str) -> Duration {
+  wait(500ms)
+  began = Clock.monotonic()
+  expect bob.get(line).status() == 200 and bob.patch(line, lower_threshold).status() == 200
+  Clock.monotonic() - began
+}
+
+test "one tester's queue of writes doesn't hold up another tester" {
+  with_server(() => {
+    (ann, bob, ann_id) = (sign_up("ann"), sign_up("bob"), id_of("ann"))
+    (line, bobs_line) = (add_line(ann), add_line(bob))
+    (_, statuses, taken) = tasks.all(
+      () => hold_up_writes(ann_id),
+      () => tasks.map_index(24, _ => {
+        wait(100ms)
+        ann.post("{line}/rerun", "").status()
+      }),
+      () => time_to_tune(bob, bobs_line),
+    )
+
+    expect taken < 500ms
+    expect statuses.all(status => status == 202)
+  })
+}
+
 // ## Against a model
 
 type Tester = ann | bob
