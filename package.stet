@@ -9,6 +9,9 @@ limits src/main.stet
   only src/access may use server/tables
   nobody may use db.unchecked
 
+  // These take a connection before the tester's turn has come, so a queue of them would use up the pool.
+  nobody may use verbs.Verbs.change, verbs.Verbs.change_after, verbs.Verbs.change_then
+
   // No code can make itself some other tester's Owner, or reach every tester's rows.
   only src/main may use db.all_read_committed
   nobody may use other opt-outs

@@ -473,21 +473,42 @@ fn time_to_tune(bob: TestClient, line: Str) -> Duration {
   Clock.monotonic() - began
 }
 
+type Write = add_line | tune_line | delete_line | upload | delete_recording | rerun | rerun_line
+
+// There are more of them than the server has connections to the database.
 test "one tester's queue of writes doesn't hold up another tester" {
+  write = each(Write.all)
   with_server(() => {
     (ann, bob, ann_id) = (sign_up("ann"), sign_up("bob"), id_of("ann"))
-    (line, bobs_line) = (add_line(ann), add_line(bob))
+    (line, spare, bobs_line) = (add_line(ann), add_line(ann, "Spare"), add_line(bob))
+    recording = add_recording(ann, line, silence(12), "")
     (_, statuses, taken) = tasks.all(
       () => hold_up_writes(ann_id),
-      () => tasks.map_index(24, _ => {
+      () => tasks.map_index(24, i => {
         wait(100ms)
-        ann.post("{line}/rerun", "").status()
+        reply = match write {
+          :add_line => ann.post("/lines", json.object().put("name", "Line {i}").finish())
+          :tune_line => ann.patch(line, lower_threshold)
+          :delete_line => ann.delete(spare)
+          :upload => send_file(ann, line, mono_file(silence(12)), "")
+          :delete_recording => ann.delete(recording)
+          :rerun => ann.post("{recording}/rerun", "")
+          :rerun_line => ann.post("{line}/rerun", "")
+        }
+
+        reply.status()
       }),
       () => time_to_tune(bob, bobs_line),
     )
 
     expect taken < 500ms
-    expect statuses.all(status => status == 202)
+
+    // Her own writes only wait, and none is turned away.
+    if write is :delete_line | :delete_recording {
+      expect statuses.sorted() == List.filled(1, 204) + List.filled(23, 404)
+    } else {
+      expect statuses.all(status => 200 <= status <= 202)
+    }
   })
 }
 
