@@ -9,7 +9,7 @@ limits src/main.stet
   only src/access may use server/tables
   nobody may use db.unchecked
 
-  // These take a connection before the tester's turn has come, so a queue of them would use up the pool.
+  // These take a connection before the tester's turn has come. Use `writes.add`.
   nobody may use verbs.Verbs.change, verbs.Verbs.change_after, verbs.Verbs.change_then
 
   // No code can make itself some other tester's Owner, or reach every tester's rows.

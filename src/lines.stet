@@ -11,13 +11,14 @@ import server/row_ids { Id }
 import server/verbs { Verbs }
 import ./access { Lines, Writer }
 import ./thresholds { Thresholds }
+import ./writes
 
 pub fn add_routes(edit router: http.Router<Text>) {
   router.query("GET /lines", list_lines)
-  router.change("POST /lines", add_line)
+  writes.add(edit router, "POST /lines", add_line)
   router.query("GET /lines/:id", show_line)
-  router.change("PATCH /lines/:id", tune_line)
-  router.change("DELETE /lines/:id", delete_line)
+  writes.add(edit router, "PATCH /lines/:id", tune_line)
+  writes.add(edit router, "DELETE /lines/:id", delete_line)
 }
 
 const max_lines_per_tester = 1_000

@@ -15,7 +15,7 @@ import ./lines
 import ./recordings
 import ./runs
 
-// Only these write rows. Each route here takes an `access.Writer`, and a new one has to as well.
+// Only these write rows. Each route here is added by `writes.add`, and a new one has to be as well.
 claim never uses Db.write except [
   lines.add_line,
   lines.tune_line,

@@ -16,18 +16,21 @@ import ./lines
 import ./runs { HeardDigit, Status }
 import ./thresholds { Thresholds }
 import ./upload
+import ./writes
 
 pub fn add_routes(edit router: http.Router<Text>) {
   router.with(
     http.Options { max_body: upload.max_form_bytes, memory: 512 << 20, cpu: 2s },
-    group => { group.change("POST /lines/:id/recordings", add_recording) },
+    group => {
+      writes.add(edit group, "POST /lines/:id/recordings", add_recording)
+    },
   )
 
   router.query("GET /recordings", list_recordings)
   router.query("GET /recordings/:id", show_recording)
-  router.change("DELETE /recordings/:id", delete_recording)
-  router.change("POST /recordings/:id/rerun", rerun_recording)
-  router.change("POST /lines/:id/rerun", rerun_line)
+  writes.add(edit router, "DELETE /recordings/:id", delete_recording)
+  writes.add(edit router, "POST /recordings/:id/rerun", rerun_recording)
+  writes.add(edit router, "POST /lines/:id/rerun", rerun_line)
 }
 
 const max_recordings_per_tester = 100_000
