@@ -194,6 +194,19 @@ test "a short dropout doesn't split a press on a line that takes one block for a
   expect heard(first + silence(1) + second, Thresholds { min_blocks: 1 }) == "1"
 }
 
+// The blocks at the dropout's two edges each have a scrap of the 4, and both sound more like a 1.
+test "a short dropout doesn't split a press on a line with no margin or purity" {
+  limits = Thresholds { min_blocks: 2, min_margin_db: 0, min_purity_percent: 0, min_gap_ms: 20 }
+  half = tones(key_tones('4'), 800)
+  expect heard(half + silence(16) + half, limits) == "4"
+}
+
+test "a loud tone's leak isn't a second tone on a line that allows much twist" {
+  limits = Thresholds { max_low_twist_db: 30, min_margin_db: 0 }
+  expect heard(tones(key_tones('0', -6.0, -34.0), 8_000), limits) == "0"
+  expect heard(tones([Tone { hertz: 941.0, db: -6.0 }], 1_600), limits) == ""
+}
+
 test "a key is let go once either tone is over 12 dB below the quieter press" {
   (before, after) = each((-36.0, -36.0), (-12.0, -36.0), (-36.0, -12.0))
   (low_share, high_share) = each((1.0, 1.0), (1.0, 0.0), (0.0, 1.0))
