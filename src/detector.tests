@@ -1,5 +1,6 @@
 import random
 import ./sounds { Tone, dialed, key_tones, mono_file, silence, tones }
+import ./thresholds { Decibels }
 
 const all_keys: Str = "123A456B789C*0#D"
 
@@ -82,12 +83,14 @@ type Loudness = Int where -50 <= it <= -8
 type Twist = Int where -16 <= it <= 16
 type PerMille = Int where -20 <= it <= 20
 
-fn SteadyPress.sound(self, ms: Size) -> List<F64> {
+fn SteadyPress.tones(self) -> List<Tone> {
   pair = key_tones(@key.symbol(), F64(@db + min(@twist_db, 0)), F64(@db - max(@twist_db, 0)))
   low = Tone { ..pair[0], hertz: pair[0].hertz * F64(1_000 + @low_off) / 1_000.0 }
   high = Tone { ..pair[1], hertz: pair[1].hertz * F64(1_000 + @high_off) / 1_000.0 }
-  tones([low, high], ms * @rate / 1_000, @rate)
+  [low, high]
 }
+
+fn SteadyPress.sound(self, ms: Size) -> List<F64> { tones(@tones(), ms * @rate / 1_000, @rate) }
 
 type Limit = level | twist | margin | purity
 
@@ -110,7 +113,7 @@ fn SteadyPress.at_limit(self, limit: Limit) -> Thresholds {
 }
 
 // How far the strongest tone of a group is above the next.
-fn lead_of(levels: [hearing.Level]) -> thresholds.Decibels {
+fn lead_of(levels: [hearing.Level]) -> Decibels {
   rising = levels.sorted()
   rising[3] - rising[2]
 }
@@ -145,6 +148,58 @@ test "a press is never reported twice, at any limit and with any dropout under t
 
   // Where one block is enough for a digit, a spoiled one at either end may pass for another key.
   expect min_blocks == 1 or found.size <= 1
+}
+
+// Each of these is at its default, or as loose as it can be, or somewhere between.
+type Looseness = Int where 0 <= it <= 3
+data Loosened { twist: Looseness, margin: Looseness, purity: Looseness, min_blocks: MinBlocks }
+
+fn Loosened.limits(self) -> Thresholds {
+  Thresholds {
+    min_level_db: -80,
+    max_low_twist_db: Decibels([9, 20, 30, 120][@twist]),
+    max_high_twist_db: Decibels([5, 20, 30, 120][@twist]),
+    min_margin_db: Decibels(3 - @margin),
+    min_purity_percent: 60 - 20 * @purity,
+    min_blocks: @min_blocks,
+  }
+}
+
+// The blocks at a dropout's edges have only scraps of the press, so this tries many sizes of those.
+test "however loose the thresholds are, a dropout under the minimum gap never splits a press" (
+  press: SteadyPress,
+  drawn: Loosened,
+) {
+  loosest = Loosened { twist: 3, margin: 3, purity: 3, min_blocks: 2 }
+  limits = Thresholds { ..each(drawn, loosest).limits(), min_gap_ms: 24 }
+  half = press.sound(60)
+  for lead_ms in 0..12 by 2 {
+    for dropout_ms in 8..24 by 3 {
+      sound = silence(lead_ms, press.rate) + half + silence(dropout_ms, press.rate) + half
+      found = digits_in(sound, limits, press.rate)
+      expect found.count(digit => digit.key == press.key) <= 1
+      expect limits.min_blocks == 1 or found.all(digit => digit.key == press.key)
+    }
+  }
+}
+
+test "however loose the thresholds are, a key's low or high tone alone is no key" (
+  press: SteadyPress,
+  loosened: Loosened,
+) {
+  tone = press.tones()[each(0, 1)]
+  expect heard(tones([tone], press.rate / 5, press.rate), loosened.limits(), press.rate) == ""
+}
+
+test "a steady press with up to 30 dB of twist is its own key once, or nothing" (
+  press: SteadyPress,
+  loosened: Loosened,
+) {
+  pair = press.tones()
+  (weak, drop) = (each(0, 1), each(20.0, 25.0, 30.0))
+  twisted = [Tone { ..pair[1 - weak], db: -6.0 }, Tone { ..pair[weak], db: -6.0 - drop }]
+  found = digits_in(tones(twisted, press.rate / 4, press.rate), loosened.limits(), press.rate)
+  expect found.size <= 1 and found.all(digit => digit.key == press.key)
 }
 
 test "a repeat is reported as its two presses are alone, at any limit" (
