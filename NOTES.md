@@ -1,7 +1,7 @@
 # Notes
 
 ## Open questions about the spec
-- **If one press is misheard for a moment as another key, which rule gives way?** A press mustn't be reported as two, but a key that meets the thresholds is a digit. Here a single block of another key in the midst of a press is dropped, and anything more is reported. So loose thresholds can still add digits to one press. README.md says when.
+- **If one press is misheard for a moment as another key, which rule gives way?** A press mustn't be reported as two, but a key that meets the thresholds is a digit. Here a block that only loose thresholds accept gets a second look, a single block of another key in the midst of a press is dropped, and anything else is reported. With `min_blocks` at 1 and a low purity or a high twist limit, a tone's opening or closing click can still add a digit, and very rarely split a press. Refusing a `min_blocks` of 1 would close that, but lines may already use it.
 - **Does "one low tone and one high tone" mean that no other tone may pass the threshold?** A loud tone leaks into its neighbors' filters, so that reading would refuse every loud key. Here the strongest tone of each group has to pass, and has to stand clear of the rest of its group by a margin that testers can tune.
 - **Do the testers of a team share their lines and recordings?** The spec names teams but gives them no rules. Call audio is private, so here each tester sees only their own, and anyone who can reach the service may sign up.
 - **May a tester learn how busy the others are?** Ids are counted across all testers, so a gap in mine shows how many lines or recordings others have added, though not who did or what they hold. Here that's allowed, since hiding it would change the ids that clients see.

@@ -51,13 +51,19 @@ A list has up to 100 `items`. For more, pass its `next` as `after`.
 ## One press or two
 The thresholds decide whether a key is reported, but not when it's let go. A key is let go once either of its tones has stayed **more than 12 dB below its level in the quieter of the two presses** for a little longer than the minimum gap. A smaller fade leaves it one press, as does any stretch that still meets the thresholds. Those levels are averaged over 24 ms, so a run of dropouts that leaves less than a third of the sound can count as a fade.
 
-Another key that meets the thresholds also ends a press, unless it's a single block in the midst of it. So a line with loose thresholds can mishear part of one press as another key, and report both: if it accepts more than 16 dB of twist, where the louder tone drowns the other, or if `min_blocks` is below 3, where a block that holds only a scrap of the press can be enough.
+Another key that meets the thresholds also ends a press, unless it's a single block in the midst of it.
+
+## Loose thresholds
+A scrap of a press, or a loud tone that leaks into the other group's filters, can pass for the wrong key. So a block that the default twist, margin and purity would refuse gets a **second look**, and counts only if the audio on either side bears out its key. Past 16 dB of twist, that can cost a press its first and last block.
+
+Keep `min_blocks` at 2 or more if you loosen those. At 1, the click as a tone starts or stops can still be reported as a digit.
 
 ## What's proved, and what's tested
 ### Proved of the detector
 These hold for any audio and any thresholds, whenever a detection finishes. They take the filters' levels as they come, so that a level is that of its tone is only tested.
 - Blocks of 12 ms, rounded up to a whole sample, lie end to end from the recording's start. Each is measured from its own samples.
-- A digit is found only if its low and high tones both met the level, twist, margin and purity thresholds for `min_blocks` blocks in a row. Wherever they did, a press of that key is found, except that with a `min_blocks` of 1, a lone block may be taken into another key's press.
+- A digit is found only if its low and high tones both met the level, twist, margin and purity thresholds for `min_blocks` blocks in a row. Wherever they did, and a second look refused none of those blocks, a press of that key is found. The exception is that with a `min_blocks` of 1, a lone block may be taken into another key's press.
+- A second look never refuses a block that meets the default twist, margin and purity. Which of the others it refuses is only tested. Below, a refused block counts as lacking its key.
 - A digit starts where such a run of blocks does, and ends where a block that held its key does, to the millisecond. Both times are inside the recording's audio.
 - Digits are in order and don't overlap. The same digit comes twice running only with at least `min_gap_ms` between the two, and only if there's a pause there. That last part holds too when single blocks of other keys lie between them.
 - There's a pause exactly when one or the other of the key's tones measures over 12 dB below the quieter press in every window of a stretch that's 8 ms longer than `min_gap_ms`.
@@ -81,6 +87,7 @@ A proof sees which functions are called, and with what. What their SQL does, and
 ### Only tested
 - Decoding WAV files, mixing channels, and measuring the levels, which are compared with a plain Fourier transform. That detection never panics.
 - That the rule for a pause suits real sound: a steady press at any limit, with up to 16 dB of twist, is reported at most once, even with a silence shorter than `min_gap_ms`, and real repeats stay apart.
+- That however loose the thresholds are, one short dropout doesn't repeat a key that has up to 16 dB of twist, an unbroken press with up to 30 dB gains no other key, and a steady lone tone is no key. That noisy and twisted lines are heard once they're loosened.
 - That a digit's times are within a block of the truth, if it's well inside the limits. Near one, they cover only its first to its last block that counts.
 - That the defaults hear presses of 40 ms, and keys that are noisy or clipped, and that they refuse 23 ms blips, single tones, two keys at once, a chord, vowels and noise. All of that audio is synthetic, and none is from real calls.
 - That the routes show each recording's latest run, with the right thresholds, digits and flag. They're compared with a plain list, through drawn sequences of uploads, tuning, reruns, deletions and crashes.

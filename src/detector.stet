@@ -53,7 +53,7 @@ pub fn detect(audio: Audio, channel: Channel?, limits: Thresholds) -> List<Digit
   claim every i, digit in result {
     is_time_of(audio, pressed[i].start, digit.start_ms)
       and is_time_of(audio, pressed[i].end, digit.end_ms)
-      and is_held_for(measure(audio, channel), pressed[i], limits)
+      and is_held_for(measure(audio, channel, limits), pressed[i], limits)
       and is_unbroken(audio, channel, limits, pressed[i])
   }
 
@@ -77,7 +77,7 @@ fn start_ms(audio: Audio, block: Size) -> Int {
 }
 
 // What's left over after the last whole block is too short to measure.
-fn measure(audio: Audio, channel: Channel?) -> List<Block> {
+fn measure(audio: Audio, channel: Channel?, limits: Thresholds) -> List<Block> {
   require (channel else 1) <= audio.format.channels
 
   spec rate = audio.format.sample_rate
@@ -87,20 +87,47 @@ fn measure(audio: Audio, channel: Channel?) -> List<Block> {
   // the chosen channel, at the recording's rate.
   claim result.size == audio.frame_count() / frames
   claim every at, block in result {
-    block == goertzel.Filters(rate).measure(audio.samples(at * frames, frames, channel))
+    alone = goertzel.Filters(rate).measure(audio.samples(at * frames, frames, channel))
+    block == Block { ..alone, is_misheard: block.is_misheard }
+  }
+
+  // A key that the default twist, margin and purity would accept is never doubted.
+  claim every block in result {
+    every key: Key {
+      if hearing.is_plain(Block { ..block, is_misheard: false }, key) { not block.is_misheard }
+    }
   }
 
   size = frames_per_block(audio.format.sample_rate)
   filters = goertzel.Filters(audio.format.sample_rate)
-  List.filled_by(audio.frame_count() / size, block => {
-    filters.measure(audio.samples(block * size, size, channel))
+  taper = goertzel.Taper(min(2 * size, audio.frame_count()))
+  List.filled_by(audio.frame_count() / size, at => {
+    block = filters.measure(audio.samples(at * size, size, channel))
+    is_misheard = hearing.doubtful_key_in(block, limits) is some(key)
+      and not hearing.is_borne_out(block, key, [
+        window_from((at - 1) * size, audio, channel, filters, taper),
+        window_from(at * size, audio, channel, filters, taper),
+      ])
+    Block { ..block, is_misheard }
   })
+}
+
+// A window that would run past an end of the recording is moved to fit.
+fn window_from(
+  start: Int,
+  audio: Audio,
+  channel: Channel?,
+  filters: goertzel.Filters,
+  taper: goertzel.Taper,
+) -> hearing.Window {
+  from = start.clamp(0, audio.frame_count() - taper.size())
+  filters.measure_tapered(audio.samples(from, taper.size(), channel), taper)
 }
 
 fn presses_in(audio: Audio, channel: Channel?, limits: Thresholds) -> List<Press> {
   require (channel else 1) <= audio.format.channels
 
-  spec blocks = measure(audio, channel)
+  spec blocks = measure(audio, channel, limits)
 
   claim every press in result { is_held_for(blocks, press, limits) }
 
@@ -138,7 +165,7 @@ fn presses_in(audio: Audio, channel: Channel?, limits: Thresholds) -> List<Press
   // No press reaches across a pause.
   claim every press in result { is_unbroken(audio, channel, limits, press) }
 
-  heard = measure(audio, channel).map(block => hearing.key_in(block, limits))
+  heard = measure(audio, channel, limits).map(block => hearing.key_in(block, limits))
   pieces =
     presses.find(heard, limits.min_blocks, gap_blocks(audio.format.sample_rate, limits.min_gap_ms))
   prove every start in 0..blocks.size {
@@ -238,7 +265,7 @@ spec fn is_heard_soon(
 ) -> Bool {
   any next in at..press.end {
     next - at < gap_blocks(audio.format.sample_rate, limits.min_gap_ms)
-      and holds_at(measure(audio, channel), next, press.key, limits)
+      and holds_at(measure(audio, channel, limits), next, press.key, limits)
   }
 }
 
@@ -264,7 +291,7 @@ spec fn is_bridge(
   end: Size,
   next: Size,
 ) -> Bool {
-  blocks = measure(audio, channel)
+  blocks = measure(audio, channel, limits)
   holds_at(blocks, end - 1, press.key, limits)
     and lasts(blocks, next, press.key, limits)
     and not is_let_go(audio, channel, limits, Press { ..press, end }, next)

@@ -24,7 +24,7 @@ test "every key is heard at every common sample rate" {
 test "a click is measured in its own block and no other" {
   click = each(0, 132, 133, 265, 266, 398, 399)
   samples = List.filled_by(400, at => if at == click { 0.5 } else { 0.0 })
-  blocks = measure(wav.parse(mono_file(samples, 11_025)), none)
+  blocks = measure(wav.parse(mono_file(samples, 11_025)), none, Thresholds {})
   expect blocks.map(block => block.low[0] > hearing.silence)
     == [0, 1, 2].map(at => at == click / 133)
 }
@@ -97,7 +97,7 @@ type Limit = level | twist | margin | purity
 // Returns thresholds that the press meets with ease, but for one. That's set to what the press
 // measures halfway through, so that some of its blocks meet it and others don't.
 fn SteadyPress.at_limit(self, limit: Limit) -> Thresholds {
-  block = measure(wav.parse(mono_file(@sound(120), @rate)), none)[5]
+  block = measure(wav.parse(mono_file(@sound(120), @rate)), none, Thresholds {})[5]
   (low, high) = (block.low[@key.row], block.high[@key.column])
   easy = Thresholds { min_level_db: -80, max_low_twist_db: 30, max_high_twist_db: 30 }
   match limit {
@@ -187,8 +187,13 @@ test "however loose the thresholds are, a key's low or high tone alone is no key
   press: SteadyPress,
   loosened: Loosened,
 ) {
-  tone = press.tones()[each(0, 1)]
-  expect heard(tones([tone], press.rate / 5, press.rate), loosened.limits(), press.rate) == ""
+  (tone, limits) =
+    (tones([press.tones()[each(0, 1)]], press.rate / 5, press.rate), loosened.limits())
+  expect heard(tone, limits, press.rate) == ""
+
+  // The click as it starts or stops has every frequency, so that may pass for a key in one block.
+  quiet = silence(24 + press.lead_ms, press.rate)
+  expect limits.min_blocks == 1 or heard(quiet + tone + quiet, limits, press.rate) == ""
 }
 
 test "a steady press with up to 30 dB of twist is its own key once, or nothing" (
@@ -306,6 +311,29 @@ test "a quiet line is heard once its threshold is lowered" {
   quiet = dialed(all_keys, db: -45.0)
   expect heard(quiet) == ""
   expect heard(quiet, Thresholds { min_level_db: -50 }) == all_keys
+}
+
+test "a noisy or a twisted line is heard once its thresholds are loosened" {
+  var rng = random.new(3)
+  noisy = any_offset() + dialed(all_keys, db: -20.0)
+  (samples, limits) = each(
+    (
+      noisy.map(sample => sample + (rng.float() - 0.5) * 0.35),
+      Thresholds { min_purity_percent: 25, min_margin_db: 0, max_high_twist_db: 9 },
+    ),
+    (
+      all_keys.bytes.flat_map(key => tones(key_tones(key, -10.0, -28.0), 800) + silence(60)),
+      Thresholds { max_low_twist_db: 30, min_margin_db: 0 },
+    ),
+  )
+
+  expect heard(samples).size < 4
+  expect heard(samples, limits) == all_keys
+}
+
+test "a doubtful key is checked in a recording of just one or two blocks" {
+  limits = Thresholds { max_low_twist_db: 20, min_blocks: 1 }
+  expect heard(tones(key_tones('3', -10.0, -22.0), each(96, 191, 192)), limits) == "3"
 }
 
 test "tones that are 1.5% off are heard" {

@@ -1,6 +1,6 @@
 // Measures the eight keypad tones in a block of samples, with a Goertzel filter for each.
 import math { tau }
-import ./hearing { Block, Level }
+import ./hearing { Block, Level, Window }
 import ./keypad { Key }
 import ./thresholds { Decibels }
 import ./wav { SampleRate }
@@ -36,9 +36,34 @@ pub fn Filters.measure(self, samples: [F64]) -> Block {
   }
 }
 
-// Measures just one key's tones. Its window is tapered at both ends, so other sounds, such as a
-// dial tone or the louder of the two, leak into it far less than into a block.
-pub type PairFilter { coefficients: [F64; 2], taper: List<F64> }
+// A window that's tapered at both ends. Other sounds, such as a dial tone or the louder of a key's
+// two, leak into its filters far less than into a block's.
+pub type Taper { weights: List<F64> }
+
+// It's a Hann window, scaled so that a steady tone keeps its level.
+pub fn Taper.new(size: Size) -> Taper {
+  Taper { weights: List.filled_by(size, at => 1.0 - (tau * F64(at) / F64(size)).cos()) }
+}
+
+pub fn Taper.size(self) -> Size { @weights.size }
+
+fn Taper.applied_to(self, samples: [F64]) -> List<F64> {
+  require samples.size == @size() > 0
+
+  offset = mean(samples)
+  List.filled_by(samples.size, at => (samples[at] - offset) * @weights[at])
+}
+
+pub fn Filters.measure_tapered(self, samples: [F64], taper: Taper) -> Window {
+  tapered = taper.applied_to(samples)
+  Window {
+    low: map_group(tone_powers(tapered, @low), level_of),
+    high: map_group(tone_powers(tapered, @high), level_of),
+  }
+}
+
+// Measures just one key's tones, in a tapered window.
+pub type PairFilter { coefficients: [F64; 2], taper: Taper }
 pub data Pair { low: Level, high: Level }
 
 pub fn PairFilter.new(key: Key, sample_rate: SampleRate, size: Size) -> PairFilter {
@@ -47,19 +72,16 @@ pub fn PairFilter.new(key: Key, sample_rate: SampleRate, size: Size) -> PairFilt
       coefficient(keypad.row_hertz[key.row], sample_rate),
       coefficient(keypad.column_hertz[key.column], sample_rate),
     ],
-    // A Hann window, scaled so that a steady tone keeps its level.
-    taper: List.filled_by(size, at => 1.0 - (tau * F64(at) / F64(size)).cos()),
+    taper: Taper(size),
   }
 }
 
-pub fn PairFilter.size(self) -> Size { @taper.size }
+pub fn PairFilter.size(self) -> Size { @taper.size() }
 
 pub fn PairFilter.measure(self, samples: [F64]) -> Pair {
   require samples.size == @size() > 0
 
-  offset = mean(samples)
-  tapered = List.filled_by(samples.size, at => (samples[at] - offset) * @taper[at])
-  [low, high] = tone_powers(tapered, @coefficients)
+  [low, high] = tone_powers(@taper.applied_to(samples), @coefficients)
   Pair { low: level_of(low), high: level_of(high) }
 }
 

@@ -8,7 +8,13 @@ pub const silence: Level = -200
 
 // What was measured in a block: the level of each row's and each column's tone, and how much of the
 // block's power is in the strongest tone of each.
-pub data Block { low: [Level; 4], high: [Level; 4], purity_percent: Size }
+pub data Block {
+  low: [Level; 4],
+  high: [Level; 4],
+  purity_percent: Size,
+  // Its key was in doubt, and the audio around it didn't bear that out.
+  is_misheard: Bool = false,
+}
 
 // The rule for a block, as the claims use it.
 pub spec fn holds_key(block: Block, key: Key, limits: Thresholds) -> Bool {
@@ -20,6 +26,7 @@ pub spec fn holds_key(block: Block, key: Key, limits: Thresholds) -> Bool {
     and stands_out(block.low, key.row, limits.min_margin_db)
     and stands_out(block.high, key.column, limits.min_margin_db)
     and block.purity_percent >= limits.min_purity_percent
+    and not block.is_misheard
 }
 
 spec fn stands_out(levels: [Level; 4], at: Position, margin: Decibels) -> Bool {
@@ -39,8 +46,56 @@ pub fn key_in(block: Block, limits: Thresholds) -> Key? {
   (low, high) = (block.low[row], block.high[column])
   if min(low, high) < limits.min_level_db { return none }
   if not (-limits.max_high_twist_db <= low - high <= limits.max_low_twist_db) { return none }
-  if block.purity_percent < limits.min_purity_percent { return none }
+  if block.purity_percent < limits.min_purity_percent or block.is_misheard { return none }
   Key { row, column }
+}
+
+// Loose thresholds also let in a block that has only a scrap of a press, or in which a loud tone
+// has leaked into the other group's filters. Either can pass for the wrong key. So a block's key is
+// in doubt if the default twist, margin and purity would have refused it.
+pub fn doubtful_key_in(block: Block, limits: Thresholds) -> Key? {
+  claim every key: Key {
+    (result == some(key)) == (holds_key(block, key, limits) and not is_plain(block, key))
+  }
+
+  key = try key_in(block, limits)
+  if key_in(block, Thresholds { min_level_db: limits.min_level_db }) is none { key } else { none }
+}
+
+pub spec fn is_plain(block: Block, key: Key) -> Bool {
+  holds_key(block, key, Thresholds { min_level_db: -120 })
+}
+
+// The levels in a tapered window of two blocks, which leaks far less than a block does.
+pub data Window { low: [Level; 4], high: [Level; 4] }
+
+// A tone that's this much weaker in a window than in the block was only a leak.
+const max_drop_db: Decibels = 12
+
+// Past this much twist, the louder tone's start or end can pass for the other tone.
+const max_safe_twist_db: Decibels = 16
+
+// One window has the block and the one before it, and the other has it and the one after. A press
+// may begin or end in the block, so one of them may have too little of the key to show it.
+pub fn is_borne_out(block: Block, key: Key, sides: [Window; 2]) -> Bool {
+  if (block.low[key.row] - block.high[key.column]).abs() > max_safe_twist_db {
+    return sides.all(side => side.shows(key, block))
+  }
+
+  sides.any(side => side.shows(key, block)) and not sides.any(side => side.has_rival(key, block))
+}
+
+fn Window.shows(self, key: Key, block: Block) -> Bool {
+  clear_strongest(@low, 0) == some(key.row)
+    and clear_strongest(@high, 0) == some(key.column)
+    and block.low[key.row] - @low[key.row] <= max_drop_db
+    and block.high[key.column] - @high[key.column] <= max_drop_db
+}
+
+// Whether another tone is louder than the key's, both as that is here and as it is in the block.
+fn Window.has_rival(self, key: Key, block: Block) -> Bool {
+  @low.any(level => level > max(@low[key.row], block.low[key.row]))
+    or @high.any(level => level > max(@high[key.column], block.high[key.column]))
 }
 
 // Returns the strongest tone of a group, unless another ties with it or is within the margin.
