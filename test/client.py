@@ -62,9 +62,13 @@ def upload(line, samples, expected):
     with wave.open(file, "wb") as writer:
         writer.setparams((1, 1, 8000, 0, "NONE", ""))
         writer.writeframes(samples)
+    return upload_file(line, file.getvalue(), expected)
+
+
+def upload_file(line, file, expected):
     part = '--boundary\r\ncontent-disposition: form-data; name="{}"{}\r\n\r\n'
     before = part.format("expected", "") + expected + "\r\n" + part.format("file", '; filename="a.wav"')
-    body = before.encode() + file.getvalue() + b"\r\n--boundary--\r\n"
+    body = before.encode() + file + b"\r\n--boundary--\r\n"
     return call("POST", f"{line}/recordings", body, "multipart/form-data; boundary=boundary")
 
 
