@@ -11,14 +11,14 @@ DATABASE_URL:
 """
 import math
 import random
+import resource
 import struct
-import time
 
 from client import call, is_up, must, result_of, sign_up, start, upload_file, wait_for
 
 MAX_AUDIO_BYTES = (64 << 20) - 11_000
 # A run may use a minute, and a busy machine takes about twice as long.
-MAX_SECONDS = 30
+MAX_CPU_SECONDS = 30
 KEYS = "123A456B789C*0#D"
 THRESHOLDS = {"min_blocks": 1, "min_gap_ms": 60_000}
 
@@ -27,6 +27,26 @@ def mu_law(sample):
     biased = abs(sample) + 132
     exponent = biased.bit_length() - 8
     return bytes([~((sample < 0) << 7 | exponent << 4 | biased >> exponent + 3 & 15) & 255])
+
+
+def a_law(sample):
+    exponent = max(abs(sample).bit_length() - 8, 0)
+    return bytes([((sample >= 0) << 7 | exponent << 4 | abs(sample) >> max(exponent + 3, 4) & 15) ^ 0x55])
+
+
+def pcm(width):
+    return lambda sample: (sample << 8 * (width - 2)).to_bytes(width, "little", signed=True)
+
+
+# Each has its tag in a WAV file, and its encoder.
+ENCODINGS = {
+    "32-bit PCM": (1, pcm(4)),
+    "24-bit PCM": (1, pcm(3)),
+    "16-bit PCM": (1, pcm(2)),
+    "8-bit PCM": (1, lambda sample: bytes([128 + (sample >> 8)])),
+    "A-law": (6, a_law),
+    "mu-law": (7, mu_law),
+}
 
 
 def one_round():
@@ -41,19 +61,26 @@ def wav_file(tag, width, frames):
     return b"RIFF" + struct.pack("<I", len(header) + len(frames)) + header + frames
 
 
-server = start()
-try:
-    wait_for("the server", is_up)
-    line = sign_up("ann")
-    must(200, call("PATCH", line, {"thresholds": THRESHOLDS}))
-    frames = b"".join(map(mu_law, one_round()))
+def cpu_seconds_for(name, file, expected):
+    """Returns the CPU time of a new server, from its start until it has detected the file's digits."""
+    before = resource.getrusage(resource.RUSAGE_CHILDREN).ru_utime
+    server = start()
+    try:
+        wait_for("the server", is_up)
+        line = sign_up(name)
+        must(200, call("PATCH", line, {"thresholds": THRESHOLDS}))
+        report = result_of(must(201, upload_file(line, file, expected)))
+        assert (report["status"], report["is_flagged"]) == ("done", False)
+    finally:
+        server.terminate()
+        server.wait()
+    return resource.getrusage(resource.RUSAGE_CHILDREN).ru_utime - before
+
+
+for number, (name, (tag, encode)) in enumerate(ENCODINGS.items()):
+    frames = b"".join(map(encode, one_round()))
     rounds = MAX_AUDIO_BYTES // len(frames)
-    began = time.monotonic()
-    report = result_of(must(201, upload_file(line, wav_file(7, 1, frames * rounds), KEYS * rounds)))
-    seconds = time.monotonic() - began
-    print(f"the hardest recording took {seconds:.1f} s")
-    assert seconds < MAX_SECONDS
-    assert (report["status"], report["is_flagged"]) == ("done", False)
-finally:
-    server.terminate()
-    server.wait()
+    file = wav_file(tag, len(encode(0)), frames * rounds)
+    seconds = cpu_seconds_for(f"tester{number}", file, KEYS * rounds)
+    print(f"the hardest recording in {name} takes {seconds:.0f} s of CPU time", flush=True)
+    assert seconds < MAX_CPU_SECONDS
