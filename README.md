@@ -92,5 +92,6 @@ A proof sees which functions are called, and with what. What their SQL does, and
 - That the defaults hear presses of 40 ms, and keys that are noisy or clipped, and that they refuse 23 ms blips, single tones, two keys at once, a chord, vowels and noise. All of that audio is synthetic, and none is from real calls.
 - That the routes show each recording's latest run, with the right thresholds, digits and flag. They're compared with a plain list, through drawn sequences of uploads, tuning, reruns, deletions and crashes.
 - That accepted uploads and reruns get their results through simulated faults, and that each waiting recording has exactly one job, even on a line of 100,000.
+- That the largest recording, made to take the most work, needs less than half of the minute of CPU time that a run may use. That's in slow/hardest.py, which is run by hand.
 - Signing in, quotas, and that no generated request gets a 500.
 - That testers can't reach each other's data, and that no reply to one depends on what another keeps. The exception is the id of a new line or recording, which shows how many there have been in all. How long a reply takes isn't tested.

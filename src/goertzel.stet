@@ -62,27 +62,45 @@ pub fn Filters.measure_tapered(self, samples: [F64], taper: Taper) -> Window {
   }
 }
 
-// Measures just one key's tones, in a tapered window.
-pub type PairFilter { coefficients: [F64; 2], taper: Taper }
+// Measures just one key's tones, in a tapered window. The search for a pause can run this on each
+// sample a hundred times, so all that doesn't depend on the audio is worked out beforehand.
+pub type PairFilter {
+  // What each sample is multiplied by: the cosine and sine of the low tone, and those of the high.
+  waves: List<[F64; 4]>,
+}
+
 pub data Pair { low: Level, high: Level }
 
 pub fn PairFilter.new(key: Key, sample_rate: SampleRate, size: Size) -> PairFilter {
-  PairFilter {
-    coefficients: [
-      coefficient(keypad.row_hertz[key.row], sample_rate),
-      coefficient(keypad.column_hertz[key.column], sample_rate),
-    ],
-    taper: Taper(size),
-  }
+  low_step = tau * F64(keypad.row_hertz[key.row]) / F64(sample_rate)
+  high_step = tau * F64(keypad.column_hertz[key.column]) / F64(sample_rate)
+  taper = Taper(size)
+  tapered = List.filled_by(size, at => {
+    (low, high) = (low_step * F64(at), high_step * F64(at))
+    scale = taper.weights[at] * 2.0 / F64(size)
+    map_group([low.cos(), low.sin(), high.cos(), high.sin()], wave => wave * scale)
+  })
+
+  // A wave whose mean is zero is deaf to a constant offset.
+  means = map_group([0, 1, 2, 3], i => tapered.sum(waves => waves[i]) / F64(size))
+  PairFilter { waves: tapered.map(waves => map_group([0, 1, 2, 3], i => waves[i] - means[i])) }
 }
 
-pub fn PairFilter.size(self) -> Size { @taper.size() }
+pub fn PairFilter.size(self) -> Size { @waves.size }
 
 pub fn PairFilter.measure(self, samples: [F64]) -> Pair {
   require samples.size == @size() > 0
 
-  [low, high] = tone_powers(@taper.applied_to(samples), @coefficients)
-  Pair { low: level_of(low), high: level_of(high) }
+  var sums = [0.0; 4]
+  for at, sample in samples {
+    for i in 0..4 { sums[i] += sample * @waves[at][i] }
+  }
+
+  [low_cos, low_sin, high_cos, high_sin] = sums
+  Pair {
+    low: level_of(low_cos * low_cos + low_sin * low_sin),
+    high: level_of(high_cos * high_cos + high_sin * high_sin),
+  }
 }
 
 fn mean(samples: [F64]) -> F64 { samples.sum() / F64(samples.size) }
@@ -118,7 +136,8 @@ const silent_power = 1e-20  // hearing.silence, as a power
 
 fn level_of(power: F64) -> Level {
   if power <= silent_power { return hearing.silence }
-  Decibels.from_float(10.0 * power.log10(), :half_even) else panic("a sample is between -1 and 1")
+  hundredths = (1_000.0 * power.log10()).round().to_int(-20_000, 2_000)
+  Decibels.units(hundredths else panic("a sample is between -1 and 1"))
 }
 
 // Each of the two tones leaks a little into the other's filter, so this may be over 100.

@@ -37,15 +37,24 @@ test "a pair filter measures a faint tone beside a loud one, and with an offset"
 
 // The amplitude at one frequency, by the definition of the Fourier transform.
 fn plain_amplitude(samples: [F64], hertz: Int, rate: Int) -> F64 {
-  mean = samples.sum() / F64(samples.size)
   var real = 0.0, imaginary = 0.0
   for at, sample in samples {
     angle = tau * F64(hertz * at) / F64(rate)
-    real += (sample - mean) * angle.cos()
-    imaginary += (sample - mean) * angle.sin()
+    real += sample * angle.cos()
+    imaginary += sample * angle.sin()
   }
 
   2.0 * (real * real + imaginary * imaginary).sqrt() / F64(samples.size)
+}
+
+fn centered(samples: [F64]) -> List<F64> {
+  mean = samples.sum() / F64(samples.size)
+  samples.map(sample => sample - mean)
+}
+
+// A level is rounded to 0.01 dB, which is 0.06% either way.
+fn is_level_of(level: Level, amplitude: F64) -> Bool {
+  (10.0.pow(F64(level.units) / 2_000.0) - amplitude).abs() <= amplitude * 0.0006 + 1e-7
 }
 
 test "the filters agree with a plain Fourier transform" (
@@ -54,10 +63,25 @@ test "the filters agree with a plain Fourier transform" (
   rate: SampleRate,
 ) {
   samples = ([first] + rest).map(sample => F64(sample) / 32_768.0)
-  for at, level in levels_in(Filters(rate).measure(samples)) {
-    expected = plain_amplitude(samples, all_hertz[at], rate)
-
-    // A level is rounded to 0.01 dB, which is 0.06% either way.
-    expect (10.0.pow(level / 20.0) - expected).abs() <= expected * 0.0006 + 1e-7
+  block = Filters(rate).measure(samples)
+  for at, level in copy block.low[..] + block.high[..] {
+    expect is_level_of(level, plain_amplitude(centered(samples), all_hertz[at], rate))
   }
+}
+
+test "a pair filter agrees with a plain Fourier transform of the tapered samples" (
+  first: i16,
+  rest: List<i16>,
+  key: Key,
+  rate: SampleRate,
+) {
+  samples = ([first] + rest).map(sample => F64(sample) / 32_768.0)
+  var tapered = centered(samples)
+  for at in 0..samples.size {
+    tapered[at] *= 2.0 * (tau / 2.0 * F64(at) / F64(samples.size)).sin().powi(2)
+  }
+
+  pair = PairFilter(key, rate, samples.size).measure(samples)
+  expect is_level_of(pair.low, plain_amplitude(tapered, all_hertz[key.row], rate))
+  expect is_level_of(pair.high, plain_amplitude(tapered, all_hertz[4 + key.column], rate))
 }

@@ -121,6 +121,12 @@ pub fn Audio.samples(self, start: Size, count: Size, channel: Channel?) -> List<
   claim result.size == count
   claim every at in 0..count { identical(result[at], @sample(start + at, channel)) }
 
+  // A file of one byte a frame has the most samples, so it gets a faster loop of its own.
+  if @format.frame_bytes() == 1 {
+    values = byte_values(@format.encoding)
+    return @frames[start..start + count].map(byte => values[byte])
+  }
+
   List.filled_by(count, at => @sample(start + at, channel))
 }
 
@@ -129,14 +135,14 @@ pub fn Audio.sample(self, frame: Size, channel: Channel?) -> F64 {
   require frame < @frame_count(), (channel else 1) <= @format.channels
 
   // The channels take turns within each frame.
-  claim if channel is some(chosen) {
-    position = frame * @format.channels + chosen - 1
+  claim if channel is not none or @format.channels == 1 {
+    position = frame * @format.channels + (channel else 1) - 1
     identical(result, decode(@format.encoding, @frames[position * @format.encoding.bytes..]))
   }
 
   (encoding, start) = (@format.encoding, frame * @format.frame_bytes())
-  if channel is some(chosen) {
-    return decode(encoding, @frames[start + (chosen - 1) * encoding.bytes..])
+  if channel is not none or @format.channels == 1 {
+    return decode(encoding, @frames[start + ((channel else 1) - 1) * encoding.bytes..])
   }
 
   var total = 0.0
@@ -149,11 +155,21 @@ pub fn Audio.sample(self, frame: Size, channel: Channel?) -> F64 {
 
 // Decodes the sample that `bytes` begins with.
 fn decode(encoding: Encoding, bytes: [u8]) -> F64 {
+  if encoding.bytes == 1 { return byte_values(encoding)[bytes[0]] }
+  signed_fraction(bytes[..encoding.bytes])
+}
+
+const pcm8_values = List.filled_by(256, byte => F64(byte - 128) / 128.0)
+const a_law_values = List.filled_by(256, byte => F64(expand_a_law(u8(byte))) / 32_768.0)
+const mu_law_values = List.filled_by(256, byte => F64(expand_mu_law(u8(byte))) / 32_768.0)
+
+// The sample that each byte stands for.
+fn byte_values(encoding: Encoding) -> [F64] {
   match encoding {
-    :pcm8 => F64(Int(bytes[0]) - 128) / 128.0
-    :pcm16 | :pcm24 | :pcm32 => signed_fraction(bytes[..encoding.bytes])
-    :a_law => F64(expand_a_law(bytes[0])) / 32_768.0
-    :mu_law => F64(expand_mu_law(bytes[0])) / 32_768.0
+    :pcm8 => pcm8_values
+    :a_law => a_law_values
+    :mu_law => mu_law_values
+    :pcm16 | :pcm24 | :pcm32 => panic("a sample is one byte")
   }
 }
 
