@@ -34,7 +34,7 @@ Once its `status` is `done`, that reply has `heard`, `is_flagged`, the `threshol
 | `GET /recordings` | Newest first. Filter by `line_id`, `status` or `is_flagged` |
 | `GET`, `DELETE /recordings/:id` | |
 | `POST /recordings/:id/rerun`, `/lines/:id/rerun` | Detects again, with the line's current thresholds |
-| `GET /healthz` | Whether the server is ready |
+| `GET /healthz` | Whether the server is up. It doesn't ask the database |
 
 A list has up to 100 `items`. For more, pass its `next` as `after`.
 
@@ -79,6 +79,7 @@ A proof sees which functions are called, and with what. What their SQL does, and
 
 ### Checked by the compiler
 - A statement reaches lines, recordings and audio only as one tester's rows, and no code may opt out of that. Only the functions listed in src/main.stet write them.
+- No route uses the library's `change` verbs, which would take a connection before the tester's turn to write has come.
 
 ### Checked by the database, at each write
 - It works out the flag itself, from `heard` and `expected`. `heard` has to spell the listed digits, and each of those has to lie inside the recording.
@@ -92,6 +93,7 @@ A proof sees which functions are called, and with what. What their SQL does, and
 - That the defaults hear presses of 40 ms, and keys that are noisy or clipped, and that they refuse 23 ms blips, single tones, two keys at once, a chord, vowels and noise. All of that audio is synthetic, and none is from real calls.
 - That the routes show each recording's latest run, with the right thresholds, digits and flag. They're compared with a plain list, through drawn sequences of uploads, tuning, reruns, deletions and crashes.
 - That accepted uploads and reruns get their results through simulated faults, and that each waiting recording has exactly one job, even on a line of 100,000.
+- That one tester's queue of writes, of any kind, doesn't hold up another tester.
 - That the largest recording, made to take the most work, needs less than half of the minute of CPU time that a run may use. That's in slow/hardest.py, which is run by hand.
 - Signing in, quotas, and that no generated request gets a 500.
 - That testers can't reach each other's data, and that no reply to one depends on what another keeps. The exception is the id of a new line or recording, which shows how many there have been in all. How long a reply takes isn't tested.
