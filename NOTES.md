@@ -20,7 +20,7 @@
 7. No other tester can see or change my lines and recordings.
 
 ## Other rules
-- A file is a WAV of 8, 16, 24 or 32-bit integer PCM, A-law or mu-law, at 8,000 to 384,000 Hz. Any other is refused at upload, as is one that's empty or shorter than its header says. A streamed file, whose header has a placeholder for its size, is read to its end. Any other is read only as far as its header says.
+- A file is a WAV of 8, 16, 24 or 32-bit integer PCM, A-law or mu-law, at 8,000 to 384,000 Hz. Any other is refused at upload, as is one that's empty or shorter than its header says. A streamed file, whose header has a placeholder for its size, is read to its end. Otherwise, audio past the size in the header is ignored.
 - `expected` has only 0 to 9, `*`, `#` and A to D, and has to match exactly. If it's empty, no digits are expected.
 - A press starts with its first `min_blocks` blocks in a row, and ends with its last block that meets the thresholds. After a full gap of blocks that don't, it takes `min_blocks` in a row to extend it. Audio after the last whole block isn't measured.
 - To split two presses of one key, a pause may have to be up to 48 ms longer than `min_gap_ms`. With the defaults, 40 ms is enough.
