@@ -48,6 +48,8 @@ A list has up to 100 `items`. For more, pass its `next` as `after`.
 | `min_blocks` | 3 | 1 to 5,000 | How many blocks in a row have to hold the pair |
 | `min_gap_ms` | 10 | 0 to 60,000 | A shorter pause never splits a press |
 
+There's no limit on how far off frequency a tone may be. It counts whenever its filter's level meets the thresholds, so a low tone that's 3.5% flat is usually heard, though a telephone exchange would refuse it.
+
 ## One press or two
 The thresholds decide whether a key is reported, but not when it's let go. A key is let go once either of its tones has stayed **more than 12 dB below its level in the quieter of the two presses** for a little longer than the minimum gap. A smaller fade leaves it one press, as does any stretch that still meets the thresholds. Those levels are averaged over 24 ms, so a run of dropouts that leaves less than a third of the sound can count as a fade.
 
