@@ -56,7 +56,11 @@ The thresholds decide whether a key is reported, but not when it's let go. A key
 Another key that meets the thresholds also ends a press, unless it's a single block in the midst of it.
 
 ## Loose thresholds
-A scrap of a press, or a loud tone that leaks into the other group's filters, can pass for the wrong key. So a block that the default twist, margin and purity would refuse gets a **second look**, and counts only if the audio on either side bears out its key. Past 16 dB of twist, that can cost a press its first and last block.
+A scrap of a press, or a loud tone that leaks into the other group's filters, can pass for the wrong key. So a block that the default twist, margin and purity would refuse gets a **second look**. That measures two tapered windows, one over the block and the one before it, and the other over the block and the one after. At an end of the recording, a window is moved to fit.
+- A window *shows* the key if each of its two tones is louder there than the rest of its group, and at most 12 dB weaker than in the block.
+- A window has a *rival* if another tone there is louder than the key's tone of that group is, both in the window and in the block.
+
+With up to 16 dB of twist either way, the block counts if one window shows its key and neither has a rival. With more, it counts if both show its key, which can cost a press its first and last block. No other block is refused.
 
 Keep `min_blocks` at 2 or more if you loosen those. At 1, the click as a tone starts or stops can still be reported as a digit.
 
@@ -65,7 +69,7 @@ Keep `min_blocks` at 2 or more if you loosen those. At 1, the click as a tone st
 These hold for any audio and any thresholds, whenever a detection finishes. They take the filters' levels as they come, so that a level is that of its tone is only tested.
 - Blocks of 12 ms, rounded up to a whole sample, lie end to end from the recording's start. Each is measured from its own samples.
 - A digit is found only if its low and high tones both met the level, twist, margin and purity thresholds for `min_blocks` blocks in a row. Wherever they did, and a second look refused none of those blocks, a press of that key is found. The exception is that with a `min_blocks` of 1, a lone block may be taken into another key's press.
-- A second look never refuses a block that meets the default twist, margin and purity. Which of the others it refuses is only tested. Below, a refused block counts as lacking its key.
+- A second look refuses exactly the blocks that the rule under "Loose thresholds" does, and so never one that meets the default twist, margin and purity. Below, a refused block counts as lacking its key.
 - A digit starts where such a run of blocks does, and ends where a block that held its key does, to the millisecond. Both times are inside the recording's audio.
 - Digits are in order and don't overlap. The same digit comes twice running only with at least `min_gap_ms` between the two, and only if there's a pause there. That last part holds too when single blocks of other keys lie between them.
 - There's a pause exactly when one or the other of the key's tones measures over 12 dB below the quieter press in every window of a stretch that's 8 ms longer than `min_gap_ms`.

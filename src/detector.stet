@@ -57,6 +57,21 @@ pub fn detect(audio: Audio, channel: Channel?, limits: Thresholds) -> List<Digit
       and is_unbroken(audio, channel, limits, pressed[i])
   }
 
+  // A press that meets the thresholds is reported, unless the second look's rule refuses it.
+  spec block_count = audio.frame_count() / frames_per_block(audio.format.sample_rate)
+  claim every start in 0..=block_count - limits.min_blocks {
+    every key: Key {
+      if every at in start..start + limits.min_blocks { counts(audio, channel, limits, at, key) } {
+        any i in 0..result.size {
+          pressed[i].start <= start
+            and start + limits.min_blocks <= pressed[i].end
+            and (result[i].key == key
+              or is_alone(measure(audio, channel, limits), start, key, limits))
+        }
+      }
+    }
+  }
+
   found = presses_in(audio, channel, limits)
 
   // Rounding times down never makes a full gap seem shorter than the minimum.
@@ -94,7 +109,14 @@ fn measure(audio: Audio, channel: Channel?, limits: Thresholds) -> List<Block> {
   // A key that the default twist, margin and purity would accept is never doubted.
   claim every block in result {
     every key: Key {
-      if hearing.is_plain(Block { ..block, is_misheard: false }, key) { not block.is_misheard }
+      if hearing.is_plain(block, key) { not block.is_misheard }
+    }
+  }
+
+  // The second look refuses just the blocks that its rule names.
+  claim every at, block in result {
+    every key: Key {
+      hearing.holds_key(block, key, limits) == counts(audio, channel, limits, at, key)
     }
   }
 
@@ -237,6 +259,29 @@ fn is_let_go(
   }
 
   pauses.has_pause(audio, channel, press.key, edges, limits.min_gap_ms)
+}
+
+// Whether the block's own samples meet the thresholds, and the second look's rule lets it stand.
+spec fn counts(audio: Audio, channel: Channel?, limits: Thresholds, at: Int, key: Key) -> Bool {
+  frames = frames_per_block(audio.format.sample_rate)
+  alone =
+    goertzel.Filters(audio.format.sample_rate).measure(audio.samples(at * frames, frames, channel))
+  hearing.holds_key(Block { ..alone, is_misheard: false }, key, limits)
+    and not hearing.is_refused(
+      alone,
+      key,
+      two_blocks(audio, channel, at - 1),
+      two_blocks(audio, channel, at),
+    )
+}
+
+// The tapered window over this block and the next, or the nearest to that which the audio has.
+spec fn two_blocks(audio: Audio, channel: Channel?, first: Int) -> hearing.Window {
+  frames = frames_per_block(audio.format.sample_rate)
+  size = min(2 * frames, audio.frame_count())
+  start = max(min(first * frames, audio.frame_count() - size), 0)
+  goertzel.Filters(audio.format.sample_rate)
+    .measure_tapered(audio.samples(start, size, channel), goertzel.Taper(size))
 }
 
 // Whether the block begins in that millisecond.

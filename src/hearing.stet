@@ -62,8 +62,44 @@ pub fn doubtful_key_in(block: Block, limits: Thresholds) -> Key? {
   if key_in(block, Thresholds { min_level_db: limits.min_level_db }) is none { key } else { none }
 }
 
+// The rule for the second look, as the claims use it. Its numbers are written apart from the
+// code's, so that a slip fails the proof.
+pub spec fn is_refused(block: Block, key: Key, before: Window, after: Window) -> Bool {
+  not is_plain(block, key) and not is_confirmed(block, key, before, after)
+}
+
 pub spec fn is_plain(block: Block, key: Key) -> Bool {
-  holds_key(block, key, Thresholds { min_level_db: -120 })
+  -5 <= block.low[key.row] - block.high[key.column] <= 9
+    and stands_out(block.low, key.row, 3)
+    and stands_out(block.high, key.column, 3)
+    and block.purity_percent >= 60
+}
+
+spec fn is_confirmed(block: Block, key: Key, before: Window, after: Window) -> Bool {
+  if -16 <= block.low[key.row] - block.high[key.column] <= 16 {
+    (is_shown(block, key, before) or is_shown(block, key, after))
+      and is_unrivaled(block, key, before)
+      and is_unrivaled(block, key, after)
+  } else {
+    is_shown(block, key, before) and is_shown(block, key, after)
+  }
+}
+
+// Each of the key's tones is the strongest of its group, and at most 12 dB weaker than in the
+// block.
+spec fn is_shown(block: Block, key: Key, window: Window) -> Bool {
+  stands_out(window.low, key.row, 0)
+    and stands_out(window.high, key.column, 0)
+    and window.low[key.row] >= block.low[key.row] - 12
+    and window.high[key.column] >= block.high[key.column] - 12
+}
+
+// No tone is louder than the key's tone of its group is both in the window and in the block.
+spec fn is_unrivaled(block: Block, key: Key, window: Window) -> Bool {
+  every at in 0..4 {
+    (window.low[at] <= window.low[key.row] or window.low[at] <= block.low[key.row])
+      and (window.high[at] <= window.high[key.column] or window.high[at] <= block.high[key.column])
+  }
 }
 
 // The levels in a tapered window of two blocks, which leaks far less than a block does.
@@ -78,6 +114,8 @@ const max_safe_twist_db: Decibels = 16
 // One window has the block and the one before it, and the other has it and the one after. A press
 // may begin or end in the block, so one of them may have too little of the key to show it.
 pub fn is_borne_out(block: Block, key: Key, sides: [Window; 2]) -> Bool {
+  claim result == is_confirmed(block, key, sides[0], sides[1])
+
   if (block.low[key.row] - block.high[key.column]).abs() > max_safe_twist_db {
     return sides.all(side => side.shows(key, block))
   }

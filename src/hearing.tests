@@ -38,3 +38,27 @@ test "tones that are a small part of the sound are no key" {
 test "no thresholds make silence a key" (limits: Thresholds) {
   expect key_in(Block { ..pair(-10, -10), low: [silence; 4] }, limits) is none
 }
+
+fn window(low: Level, high: Level) -> Window {
+  Window { low: [-90, low, -90, -90], high: [-90, high, -90, -90] }
+}
+
+test "a second look takes one window that has both tones within 12 dB" {
+  (block, quiet) = (pair(-10, -26), window(-90, -90))
+  expect is_borne_out(block, five, [window(-22, -38), quiet])
+  expect is_borne_out(block, five, [quiet, window(-22, -38)])
+  expect not is_borne_out(block, five, [window(-22.01, -38), window(-22, -38.01)])
+}
+
+test "past 16 dB of twist, a second look takes both windows" {
+  (low, high): (Level, Level) = each((-10, -26.01), (-26.01, -10))
+  expect is_borne_out(pair(low, high), five, [window(low, high), window(low, high)])
+  expect not is_borne_out(pair(low, high), five, [window(low, high), window(-90, -90)])
+}
+
+test "a second look refuses a key that has a louder rival in either window" {
+  (block, steady) = (pair(-10, -20), window(-10, -20))
+  expect is_borne_out(block, five, [steady, Window { ..steady, low: [-10, -30, -90, -90] }])
+  expect not is_borne_out(block, five, [steady, Window { ..steady, low: [-9.99, -30, -90, -90] }])
+  expect not is_borne_out(block, five, [Window { ..steady, high: [-90, -30, -90, -19.99] }, steady])
+}
