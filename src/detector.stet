@@ -3,12 +3,13 @@
 import ./goertzel
 import ./hearing { Block }
 import ./keypad { Key }
+import ./measurements { Measurements }
 import ./pauses
 import ./presses { Press }
 import ./thresholds { Milliseconds, Thresholds }
 import ./wav { Audio, Channel, SampleRate }
 
-pub data Digit { key: Key, start_ms: Int, end_ms: Int }
+pub data Digit { key: Key, start_ms: Int, end_ms: Int, measured: Measurements }
 
 // Each filter is then deaf at 83 Hz from its tone, which is about where the next low tone lies. A
 // longer block would miss some presses of 40 ms, the shortest that a receiver has to accept.
@@ -45,7 +46,7 @@ pub fn detect(audio: Audio, channel: Channel?, limits: Thresholds) -> List<Digit
   }
 
   // The digits are the keys of the presses, with none added or dropped.
-  spec pressed = presses_in(audio, channel, limits)
+  spec pressed = presses_in(measure(audio, channel, limits), audio, channel, limits)
   claim result.map(digit => digit.key) == pressed.map(press => press.key)
 
   // A digit's times are those of the blocks in which its key was held, and no pause lies between
@@ -72,7 +73,8 @@ pub fn detect(audio: Audio, channel: Channel?, limits: Thresholds) -> List<Digit
     }
   }
 
-  found = presses_in(audio, channel, limits)
+  blocks = measure(audio, channel, limits)
+  found = presses_in(blocks, audio, channel, limits)
 
   // Rounding times down never makes a full gap seem shorter than the minimum.
   prove every i in 1..found.size {
@@ -80,11 +82,16 @@ pub fn detect(audio: Audio, channel: Channel?, limits: Thresholds) -> List<Digit
       >= if found[i - 1].key == found[i].key { limits.min_gap_ms } else { 0 }
   }
 
-  found.map(press => Digit {
+  found.map(press => digit_of(press, blocks, audio, limits))
+}
+
+fn digit_of(press: Press, blocks: [Block], audio: Audio, limits: Thresholds) -> Digit {
+  Digit {
     key: press.key,
     start_ms: start_ms(audio, press.start),
     end_ms: start_ms(audio, press.end),
-  })
+    measured: measurements.of_press(blocks[press.start..press.end], press.key, limits),
+  }
 }
 
 fn start_ms(audio: Audio, block: Size) -> Int {
@@ -146,10 +153,9 @@ fn window_from(
   filters.measure_tapered(audio.samples(from, taper.size(), channel), taper)
 }
 
-fn presses_in(audio: Audio, channel: Channel?, limits: Thresholds) -> List<Press> {
+fn presses_in(blocks: [Block], audio: Audio, channel: Channel?, limits: Thresholds) -> List<Press> {
   require (channel else 1) <= audio.format.channels
-
-  spec blocks = measure(audio, channel, limits)
+  proved require blocks == measure(audio, channel, limits)
 
   claim every press in result { is_held_for(blocks, press, limits) }
 
@@ -187,7 +193,7 @@ fn presses_in(audio: Audio, channel: Channel?, limits: Thresholds) -> List<Press
   // No press reaches across a pause.
   claim every press in result { is_unbroken(audio, channel, limits, press) }
 
-  heard = measure(audio, channel, limits).map(block => hearing.key_in(block, limits))
+  heard = blocks.map(block => hearing.key_in(block, limits))
   pieces =
     presses.find(heard, limits.min_blocks, gap_blocks(audio.format.sample_rate, limits.min_gap_ms))
   prove every start in 0..blocks.size {

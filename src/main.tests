@@ -216,6 +216,10 @@ test "two uploads at once can't both take the last of a tester's room" {
 
 // ## Detection
 
+fn timed(report: Reply, path: Str) -> (Text, Int, Int) {
+  (report.text_at("{path}.digit"), report.int_at("{path}.start_ms"), report.int_at("{path}.end_ms"))
+}
+
 test "a recording's digits are reported with their times" {
   with_server(() => {
     ann = sign_up("ann")
@@ -224,8 +228,9 @@ test "a recording's digits are reported with their times" {
 
     report = result_of(ann, "/recordings/{added.int_at("id")}")
     expect report.text_at("status") == "done" and report.text_at("heard") == "4#"
-    expect report.json_at("digits")
-      == `[{"digit":"4","start_ms":120,"end_ms":180},{"digit":"#","start_ms":240,"end_ms":300}]`
+    expect report.int_at("digits.size") == 2
+    expect timed(report, "digits.0") == ("4", 120, 180)
+      and timed(report, "digits.1") == ("#", 240, 300)
   })
 }
 
@@ -449,6 +454,28 @@ test "reruns, an upload and a deletion at once leave every recording with its re
     expect statuses == [202, 202, 204, 201]
     expect becomes_true(1m, () => ann.get("/recordings?is_flagged=false").int_at("items.size") == 2)
     expect ann.get(kept).int_at("run") == 3 and ann.get("/recordings").int_at("items.size") == 2
+  })
+}
+
+// ## Explanations
+
+// A press of 120 ms, and as much silence.
+fn press(key: u8, db: F64 = -12.0) -> List<F64> { dialed("{Char(key)}", ms: 120, db) }
+
+// Returns the report on these presses, after 120 ms of silence, on a new line.
+fn report_on(tester: TestClient, presses: [F64], expected: Str) -> Reply {
+  line = add_line(tester, "Line {tester.get("/lines").int_at("items.size")}")
+  result_of(tester, add_recording(tester, line, silence(120) + presses, expected))
+}
+
+test "each digit has its levels and its purity" {
+  with_server(() => {
+    ann = sign_up("ann")
+    expect report_on(ann, dialed("42#", ms: 120), "42#").json_at("digits.0")
+      == `{"digit":"4","start_ms":120,"end_ms":240,"low_db":-12.23,"high_db":-12.09,"purity_percent":98}`
+
+    echoed = report_on(ann, press('4') + press('4', -32.0) + press('2'), "42")
+    expect echoed.text_at("heard") == "442" and echoed.json_at("digits.1.low_db") == "-32.23"
   })
 }
 

@@ -12,7 +12,7 @@ import server/jobs_sql
 import ./access { Recordings }
 import ./detector
 import ./keypad
-import ./thresholds { Thresholds }
+import ./thresholds { Decibels, Thresholds }
 import ./wav { Channel }
 
 // Only a run that's `done` has digits.
@@ -20,8 +20,20 @@ pub type Status = waiting | done | too_many_digits | failed
 pub Status is Json
 pub Status is Row
 
-pub data HeardDigit { digit: Text, start_ms: Int, end_ms: Int }
-pub HeardDigit is Json { is_saved = true }
+pub data HeardDigit {
+  digit: Text,
+  start_ms: Int,
+  end_ms: Int,
+  // A result from before digits were measured has none of these.
+  low_db: Decibels? = none,
+  high_db: Decibels? = none,
+  purity_percent: Int? = none,
+}
+
+pub HeardDigit is Json {
+  is_saved = true
+  writes_null = true
+}
 
 // A recording's runs are counted from 1.
 data Run { recording_id: Int, number: Int }
@@ -165,11 +177,18 @@ fn examine(source: Source) -> Finding {
 
   found = detector.detect(wav.parse(source.content), source.channel, source.thresholds.value)
   if found.size > keypad.max_digits { return :too_many_digits }
-  :digits(found.map(digit => HeardDigit {
+  :digits(found.map(digit => as_heard(digit)))
+}
+
+fn as_heard(digit: detector.Digit) -> HeardDigit {
+  HeardDigit {
     digit: "{Char(digit.key.symbol())}",
     start_ms: digit.start_ms,
     end_ms: digit.end_ms,
-  }))
+    low_db: digit.measured.low_db,
+    high_db: digit.measured.high_db,
+    purity_percent: digit.measured.purity_percent,
+  }
 }
 
 // Whether it has the detected digit's times, and the standard keypad's symbol for its two tones.
