@@ -56,6 +56,24 @@ pub spec fn applied(changes: [Change], expected: [u8], heard: [u8], count: Int) 
   before + [try heard.get(last.heard_at)] + expected[rest_from..count]
 }
 
+// For each place among the heard digits, from before the first to after the last, returns the
+// digits that would leave fewer changes if one were put there.
+pub fn helpful_digits(expected: [u8], heard: [u8]) -> List<List<u8>> {
+  var left = Distances(expected, heard), so_far = first_column(expected)
+  fewest = left.from(0, 0)
+  List.filled_by(heard.size + 1, heard_at => {
+    if heard_at > 0 { so_far = next_column(so_far, expected, heard[heard_at - 1]) }
+
+    // A new digit only helps by matching an expected one.
+    var helpful = List<u8>()
+    for at, digit in expected {
+      if so_far[at] + left.from(at + 1, heard_at) < fewest { helpful.push_unique(digit) }
+    }
+
+    helpful
+  })
+}
+
 // Item `i` is how many changes it takes to turn the first `i` digits of some text into those that
 // have been read so far.
 type Column = List<Int>

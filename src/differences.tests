@@ -70,3 +70,15 @@ test "a long sequence has just the changes that were made to it" {
   expect shown(expected, "{expected[..at]}{expected[at + 1..310]}1{expected[310..]}")
     == "missing {at} {at}, extra 310 309"
 }
+
+test "a digit is helpful exactly where it leaves fewer changes" (first: Dialed, second: Dialed) {
+  (expected, heard) = (bytes_of(first), bytes_of(second))
+  helpful = helpful_digits(expected, heard)
+  expect helpful.size == heard.size + 1
+  for at, digits in helpful {
+    for digit in "1234".bytes {
+      added = concat([heard[..at], [digit], heard[at..]])
+      expect digits.has(digit) == (between(expected, added).size < between(expected, heard).size)
+    }
+  }
+}
