@@ -24,7 +24,7 @@ fn frames_per_block(sample_rate: SampleRate) -> Size {
 
 // How many blocks have to lack a key before it counts as released. The first and last of them may
 // have been spoiled by just a moment of the pause, so only those between show how long it was.
-fn gap_blocks(sample_rate: SampleRate, min_gap_ms: Milliseconds) -> Size {
+pub fn gap_blocks(sample_rate: SampleRate, min_gap_ms: Milliseconds) -> Size {
   // It's the fewest that show the gap. At some rates a block is a little over 12 ms.
   spec frames = frames_per_block(sample_rate)
   claim (result - 2) * frames * 1_000 >= min_gap_ms * sample_rate > (result - 3) * frames * 1_000
@@ -85,7 +85,7 @@ pub fn detect(audio: Audio, channel: Channel?, limits: Thresholds) -> List<Digit
   found.map(press => digit_of(press, blocks, audio, limits))
 }
 
-fn digit_of(press: Press, blocks: [Block], audio: Audio, limits: Thresholds) -> Digit {
+pub fn digit_of(press: Press, blocks: [Block], audio: Audio, limits: Thresholds) -> Digit {
   Digit {
     key: press.key,
     start_ms: start_ms(audio, press.start),
@@ -99,7 +99,7 @@ fn start_ms(audio: Audio, block: Size) -> Int {
 }
 
 // What's left over after the last whole block is too short to measure.
-fn measure(audio: Audio, channel: Channel?, limits: Thresholds) -> List<Block> {
+pub fn measure(audio: Audio, channel: Channel?, limits: Thresholds) -> List<Block> {
   require (channel else 1) <= audio.format.channels
 
   spec rate = audio.format.sample_rate
@@ -153,7 +153,12 @@ fn window_from(
   filters.measure_tapered(audio.samples(from, taper.size(), channel), taper)
 }
 
-fn presses_in(blocks: [Block], audio: Audio, channel: Channel?, limits: Thresholds) -> List<Press> {
+pub fn presses_in(
+  blocks: [Block],
+  audio: Audio,
+  channel: Channel?,
+  limits: Thresholds,
+) -> List<Press> {
   require (channel else 1) <= audio.format.channels
   proved require blocks == measure(audio, channel, limits)
 
@@ -257,6 +262,16 @@ fn is_let_go(
     limits.min_gap_ms,
   )
 
+  search_after(audio, channel, limits, press, next_start).has_pause
+}
+
+pub fn search_after(
+  audio: Audio,
+  channel: Channel?,
+  limits: Thresholds,
+  press: Press,
+  next_start: Size,
+) -> pauses.Search {
   size = frames_per_block(audio.format.sample_rate)
   edges = pauses.Edges {
     start: press.start * size,
@@ -264,7 +279,7 @@ fn is_let_go(
     next_start: next_start * size,
   }
 
-  pauses.has_pause(audio, channel, press.key, edges, limits.min_gap_ms)
+  pauses.search(audio, channel, press.key, edges, limits.min_gap_ms)
 }
 
 // Whether the block's own samples meet the thresholds, and the second look's rule lets it stand.

@@ -10,7 +10,7 @@ import ./wav { Audio, Channel }
 const fade_db: Decibels = 12
 
 // A tapered window has to be two blocks long to tell the low tones apart as well as a block does.
-const window_ms = 24
+pub const window_ms = 24
 const step_ms = 4
 
 // A window that's centered just outside a silence holds part of it, and may seem faded too. So the
@@ -20,18 +20,21 @@ const blur_ms = 8
 // The frame at which one press starts, the one at which it ends, and the start of the next.
 pub data Edges { start: Size, end: Size, next_start: Size }
 
-// Whether one tone or the other is faded throughout the minimum gap.
-pub fn has_pause(
+// `windows` is how many were measured along the way.
+pub data Search { has_pause: Bool, windows: Int }
+
+// Looks for a stretch in which one tone or the other is faded throughout the minimum gap.
+pub fn search(
   audio: Audio,
   channel: Channel?,
   key: Key,
   edges: Edges,
   min_gap_ms: Milliseconds,
-) -> Bool {
-  claim result == is_pause(audio, channel, key, edges, min_gap_ms)
+) -> Search {
+  claim result.has_pause == is_pause(audio, channel, key, edges, min_gap_ms)
 
   // Whatever is measured, presses that are no more than the minimum gap apart are never parted.
-  claim if result {
+  claim if result.has_pause {
     (edges.next_start - edges.end) * 1_000 > min_gap_ms * audio.format.sample_rate
   }
 
@@ -48,8 +51,9 @@ pub fn has_pause(
   }
 
   step = audio.frames_in(step_ms)
+  windows = (edges.next_start - edges.end).floor_div(step) + 1
   var in_a_row = 0
-  for at in 0..(edges.next_start - edges.end).floor_div(step) + 1 {
+  for at in 0..windows {
     // The last `in_a_row` windows are faded, the one before them isn't, and no fade has been long
     // enough.
     invariant 0 <= in_a_row <= at
@@ -65,7 +69,7 @@ pub fn has_pause(
     if has_faded {
       if in_a_row * step >= audio.frames_in(min_gap_ms + blur_ms) {
         prove ends_long_fade(audio, channel, key, edges, min_gap_ms, at)
-        return true
+        return Search { has_pause: true, windows: at + 1 }
       }
 
       in_a_row += 1
@@ -74,7 +78,7 @@ pub fn has_pause(
     }
   }
 
-  false
+  Search { has_pause: false, windows }
 }
 
 // A window that would run past an end of the recording is moved to fit.

@@ -4,7 +4,9 @@ import ./keypad { Key }
 // It covers the blocks from `start` up to, but not including, `end`.
 pub data Press { key: Key, start: Size, end: Size }
 
-fn Press.is_one_block(self) -> Bool { @end - @start == 1 }
+pub fn Press.is_one_block(self) -> Bool { @end - @start == 1 }
+
+pub fn Press.overlaps(self, other: Press) -> Bool { @start < other.end and other.start < @end }
 
 // Whether every block of `start..end` holds the key.
 pub spec fn is_held(heard: [Key?], key: Key, start: Int, end: Int) -> Bool {

@@ -1,5 +1,6 @@
 // Helpers that make sounds and WAV files for the other tests.
 import math { tau }
+import ./thresholds { Thresholds }
 
 pub fn chunk(name: Str, body: [u8]) -> List<u8> {
   concat([name, u32(body.size).le_bytes(), body, List.filled(body.size % 2, u8(0))])
@@ -53,6 +54,34 @@ pub fn dialed(symbols: Str, ms: Size = 60, db: F64 = -12.0, rate: Int = 8_000) -
   symbols.bytes.flat_map(
     symbol => tones(key_tones(symbol, db, db), ms * rate / 1_000, rate) + silence(ms, rate)
   )
+}
+
+// A call whose presses are near the default thresholds, and often repeat a key or run together.
+pub data Call { presses: List<FaintPress> } where presses.size <= 7
+pub data FaintPress { key: Pick, loudness: Pick, twist: Pick, length: Pick, pause: Pick, hum: Pick }
+pub type Pick = Int where 0 <= it < 6
+
+pub fn FaintPress.symbol(self) -> u8 { "224455"[@key] }
+
+pub fn Call.samples(self) -> List<F64> {
+  silence(24) + @presses.flat_map(press => {
+    db = [-46.0, -20.0, -41.0, -44.0, -46.0, -52.0][press.loudness]
+    twist = [0.0, 0.0, 0.0, 9.0, 12.0, -7.0][press.twist]
+    var parts = key_tones(press.symbol(), db + max(twist, 0.0), db - min(twist, 0.0))
+    if press.hum == 5 { parts.push(Tone { hertz: 2_500.0, db: db + 3.0 }) }
+    if press.hum == 4 { parts.push(Tone { hertz: 941.0, db: db - 2.0 }) }
+    tones(parts, 8 * [60, 14, 24, 31, 48, 120][press.length])
+      + silence([60, 0, 0, 5, 24, 130][press.pause])
+  })
+}
+
+pub data Line { blocks: Pick, gap: Pick }
+
+pub fn Line.limits(self) -> Thresholds {
+  Thresholds {
+    min_blocks: [3, 1, 1, 2, 3, 6][@blocks],
+    min_gap_ms: [10, 0, 10, 40, 100, 500][@gap],
+  }
 }
 
 // Whatever is too loud is clipped.

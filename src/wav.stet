@@ -88,7 +88,7 @@ table encoding_of(tag: u16, bits: u16) -> Encoding? {
   _ | _  => none
 }
 
-fn Format.frame_bytes(self) -> Size { @channels * @encoding.bytes }
+pub fn Format.frame_bytes(self) -> Size { @channels * @encoding.bytes }
 
 pub fn Audio.frame_count(self) -> Size {
   claim 0

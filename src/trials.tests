@@ -1,0 +1,70 @@
+import ./keypad { Key }
+import ./needs
+import ./sounds { dialed, key_tones, mono_file, silence, tones }
+
+fn presses_under(audio: Audio, limits: Thresholds) -> List<Press> {
+  detector.presses_in(detector.measure(audio, none, limits), audio, none, limits)
+}
+
+fn trials_of(audio: Audio, blocks: [Block], own: Thresholds, work: Int = max_work) -> Trials {
+  Trials(audio, none, blocks, presses_under(audio, own), work)
+}
+
+type Drop = Int where 0 <= it <= 15
+type Easing = Int where 0 <= it <= 3
+
+test "each trial finds the presses that a rerun does" (
+  call: sounds.Call,
+  line: sounds.Line,
+  tried: [(Drop, Easing); 4],
+) {
+  (file, own) = (mono_file(call.samples()), line.limits())
+  audio = wav.parse(file)
+  blocks = detector.measure(audio, none, needs.wide(own))
+  var trials = trials_of(audio, blocks, own)
+  for (drop, easing) in tried {
+    limits = Thresholds {
+      ..own,
+      min_level_db: own.min_level_db - thresholds.Decibels(drop),
+      max_low_twist_db: own.max_low_twist_db + thresholds.Decibels(2 * easing),
+      min_margin_db: own.min_margin_db - thresholds.Decibels(easing),
+      min_purity_percent: own.min_purity_percent - 6 * easing,
+    }
+
+    expect trials.run(limits) == some(presses_under(audio, limits))
+  }
+}
+
+const two = Key { row: 0, column: 1 }
+
+// The 2 has one block that's louder than its others, and the 4s are heard only at -50 dB.
+test "a single block is reported unless another key's press takes it in" {
+  (four, weak) = (tones(key_tones('4', -48.0, -48.0), 480), tones(key_tones('2', -53.0, -53.0), 96))
+  file = mono_file(four + weak + tones(key_tones('2', -44.0, -44.0), 96) + weak + four)
+  (audio, own) = (wav.parse(file), Thresholds { min_blocks: 1, min_gap_ms: 100 })
+  blocks = detector.measure(audio, none, needs.wide(own))
+  wanted = Press { key: two, start: 5, end: 8 }
+  levels: List<thresholds.MinLevel> = [-40, -45, -50, -55]
+
+  var trials = trials_of(audio, blocks, own)
+  expect levels.map(min_level_db => trials.would_report(wanted, Thresholds { ..own, min_level_db }))
+    == [false, true, false, true]
+
+  // Without the work for a trial, only two blocks in a row are certain.
+  var spent = trials_of(audio, blocks, own, work: 0)
+  expect levels.map(min_level_db => spent.would_report(wanted, Thresholds { ..own, min_level_db }))
+    == [false, false, false, true]
+}
+
+test "a trial that runs out of work has no answer, and an answer is never searched for twice" {
+  (file, own) = (mono_file(dialed("222", db: -46.0)), Thresholds {})
+  (audio, limits) = (wav.parse(file), needs.wide(own))
+  blocks = detector.measure(audio, none, limits)
+  var short = trials_of(audio, blocks, own, work: 1_000)
+  expect short.run(limits) is none
+
+  var trials = trials_of(audio, blocks, own)
+  expect trials.run(limits)?.size == 3
+  before = trials.work_left
+  expect trials.run(limits)?.size == 3 and before - trials.work_left == blocks.size * work_per_block
+}
