@@ -9,7 +9,7 @@ import ./presses { Press }
 import ./thresholds { Milliseconds, Thresholds }
 import ./wav { Audio, Channel, SampleRate }
 
-pub data Digit { key: Key, start_ms: Int, end_ms: Int, measured: Measurements }
+pub data Digit { key: Key, start_ms: Int, end_ms: Int, measured: Measurements, press: Press }
 
 // Each filter is then deaf at 83 Hz from its tone, which is about where the next low tone lies. A
 // longer block would miss some presses of 40 ms, the shortest that a receiver has to accept.
@@ -91,6 +91,7 @@ pub fn digit_of(press: Press, blocks: [Block], audio: Audio, limits: Thresholds)
     start_ms: start_ms(audio, press.start),
     end_ms: start_ms(audio, press.end),
     measured: measurements.of_press(blocks[press.start..press.end], press.key, limits),
+    press,
   }
 }
 

@@ -1,0 +1,59 @@
+// Finds the presses that just failed a run's thresholds, and that would have helped.
+import ./detector { Digit }
+import ./differences
+import ./needs { Needs }
+import ./presses { Press }
+import ./thresholds { Thresholds }
+import ./trials { Trials }
+import ./wav { Audio, Channel }
+
+pub data NearMiss { digit: Digit, needs: Needs }
+
+const max_near_misses = 100
+
+// `reported` is what the run detected. The near misses are in order of time.
+pub fn find(
+  audio: Audio,
+  channel: Channel?,
+  own: Thresholds,
+  expected: [u8],
+  reported: [Digit],
+) -> List<NearMiss> {
+  require (channel else 1) <= audio.format.channels
+
+  heard = reported.map(digit => u8(digit.key.symbol()))
+  if heard == expected { return [] }
+  helpful = differences.helpful_digits(expected, heard)
+  if helpful.all(digits => digits.is_empty()) { return [] }
+
+  wide = needs.wide(own)
+  blocks = detector.measure(audio, channel, wide)
+  candidates = detector.presses_in(blocks, audio, channel, wide)
+    .filter(
+      press => place_among(reported, press) is some(at) and helpful[at].has(press.key.symbol())
+    )
+    .map(press => detector.digit_of(press, blocks, audio, wide))
+
+  var reruns = Trials(audio, channel, blocks, reported.map(digit => digit.press))
+  var found = List<NearMiss>()
+  for digit in candidates
+      .sorted_by(digit => digit.start_ms - digit.end_ms)
+      .first_items(max_near_misses) {
+    wanted = needs.least(
+      own,
+      limits => trials.is_held_in(blocks, digit.press, limits),
+      limits => reruns.would_report(digit.press, limits),
+    ) else panic("the wide thresholds report it")
+
+    // A rerun that hears too many digits reports none, so then no thresholds would do.
+    if reruns.would_finish(wanted.over(own)) { found.push(NearMiss { digit, needs: wanted }) }
+  }
+
+  found.sorted_by(miss => miss.digit.start_ms)
+}
+
+// Returns how many of the digits come before the press, or none if one overlaps it.
+fn place_among(digits: [Digit], press: Press) -> Size? {
+  before = digits.partition_point(digit => digit.press.end <= press.start)
+  if digits.get(before) is some(next) and next.press.overlaps(press) { none } else { before }
+}

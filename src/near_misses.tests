@@ -1,0 +1,157 @@
+import json
+import ./sounds { dialed, key_tones, mono_file, silence, tones }
+
+fn misses_in(audio: Audio, expected: Str, own: Thresholds = Thresholds {}) -> List<NearMiss> {
+  find(audio, none, own, expected.bytes, detector.detect(audio, none, own))
+}
+
+// The presses come after 120 ms of silence.
+fn shown(presses: [F64], expected: Str, own: Thresholds = Thresholds {}) -> Text {
+  misses_in(wav.parse(mono_file(silence(120) + presses)), expected, own)
+    .map(
+      miss => "{Char(miss.digit.key.symbol())} {miss.digit.start_ms}..{miss.digit.end_ms} {json.encode(miss.needs)}"
+    )
+    .join(", ")
+}
+
+fn press(key: u8, low_db: F64 = -12.0, high_db: F64 = -12.0, ms: Size = 120) -> List<F64> {
+  tones(key_tones(key, low_db, high_db), ms * 8) + silence(120)
+}
+
+fn between_4_and_hash(middle: [F64]) -> List<F64> { press('4') + middle + press('#') }
+
+test "a near miss names the thresholds that it failed" {
+  expect shown(between_4_and_hash(press('2', -46.0, -46.0)), "42#")
+    == `2 360..480 {"min_level_db":-46.32}`
+  expect shown(between_4_and_hash(press('2', -33.0, -45.0)), "42#")
+    == `2 360..480 {"min_level_db":-45.73,"max_low_twist_db":12.57}`
+  expect shown(between_4_and_hash(press('2', ms: 24)), "42#") == `2 360..384 {"min_blocks":2}`
+  expect shown(between_4_and_hash(press('2', -60.0, -60.0)), "42#") == ""
+}
+
+test "a press is a near miss only where it would leave fewer differences" {
+  expect shown(between_4_and_hash(press('2', -46.0, -46.0)), each("45#", "4#2", "4#")) == ""
+  expect shown(press('1') + press('1', -46.0, -46.0) + press('1'), "111")
+    == `1 360..480 {"min_level_db":-46.02}`
+}
+
+test "a press that overlaps a reported digit is no near miss, and one that touches it is" {
+  loud = tones(key_tones('4'), 960)
+  expect shown(loud + press('4', -46.0, -46.0), "44") == ""
+  expect shown(loud + press('2', -46.0, -46.0), "42").starts_with("2 240..360 ")
+}
+
+test "the 100 longest are listed in order of time, and a tie goes to the earliest" {
+  samples = dialed("1".repeat(110), ms: 48, db: -46.0) + dialed("11111", ms: 60, db: -46.0)
+  expect misses_in(wav.parse(mono_file(samples)), "1").map(miss => miss.digit.start_ms)
+    == List.filled_by(95, at => at * 96) + List.filled_by(5, at => 110 * 96 + at * 120)
+}
+
+test "a near miss is left out if its rerun would hear too many digits" {
+  set_time_limit(2m)
+  (count, pair) = (each(5_000, 5_001), sounds.pcm16(dialed("12", ms: 36, db: -46.0)))
+  frames = List.filled(count, pair).flat_map(bytes => bytes)
+  file = sounds.wav_file(sounds.format_body(1, 16), frames)
+
+  // The 2 measures lower than the 1, so a level that lets it in lets in them all.
+  expect misses_in(wav.parse(file), "2").size == if count == 5_000 { 100 } else { 0 }
+}
+
+// ## Against reruns
+
+fn overlap(first: Digit, second: Digit) -> Bool {
+  first.start_ms < second.end_ms and second.start_ms < first.end_ms
+}
+
+fn is_reported(audio: Audio, limits: Thresholds, wanted: Digit) -> Bool {
+  detector.detect(audio, none, limits)
+    .any(digit => digit.key == wanted.key and overlap(digit, wanted))
+}
+
+fn spelled(digits: [Digit]) -> List<u8> { digits.map(digit => u8(digit.key.symbol())) }
+
+fn plain_near_misses(audio: Audio, expected: [u8], own: Thresholds) -> List<Digit> {
+  reported = detector.detect(audio, none, own)
+  detector.detect(audio, none, needs.wide(own)).filter(digit => {
+    added = (reported + [digit]).sorted_by(each => each.start_ms)
+    not reported.any(other => overlap(digit, other))
+      and differences.between(expected, spelled(added)).size
+        < differences.between(expected, spelled(reported)).size
+  })
+}
+
+// The thresholds that are named, each by its place in the order of preference.
+fn named_in(wanted: Needs) -> List<Int> {
+  is_named = [
+    wanted.min_level_db is not none,
+    wanted.max_low_twist_db is not none,
+    wanted.max_high_twist_db is not none,
+    wanted.min_blocks is not none,
+    wanted.min_margin_db is not none,
+    wanted.min_purity_percent is not none,
+  ]
+
+  List.filled_by(6, at => at).filter(at => is_named[at])
+}
+
+// Takes the named thresholds from `other`.
+fn mixed(limits: Thresholds, named: [Int], other: Thresholds) -> Thresholds {
+  from = List.filled_by(6, at => if named.has(at) { other } else { limits })
+  Thresholds {
+    min_level_db: from[0].min_level_db,
+    max_low_twist_db: from[1].max_low_twist_db,
+    max_high_twist_db: from[2].max_high_twist_db,
+    min_blocks: from[3].min_blocks,
+    min_margin_db: from[4].min_margin_db,
+    min_purity_percent: from[5].min_purity_percent,
+    min_gap_ms: limits.min_gap_ms,
+  }
+}
+
+fn one_step_stricter(limits: Thresholds) -> Thresholds {
+  Thresholds {
+    min_level_db: limits.min_level_db + 0.01,
+    max_low_twist_db: limits.max_low_twist_db - 0.01,
+    max_high_twist_db: limits.max_high_twist_db - 0.01,
+    min_blocks: limits.min_blocks + 1,
+    min_margin_db: limits.min_margin_db + 0.01,
+    min_purity_percent: limits.min_purity_percent + 1,
+  }
+}
+
+fn check_needs(audio: Audio, own: Thresholds, miss: NearMiss) {
+  (limits, named) = (miss.needs.over(own), named_in(miss.needs))
+  expect is_reported(audio, limits, miss.digit)
+  for at in named {
+    expect not is_reported(audio, mixed(limits, [at], one_step_stricter(limits)), miss.digit)
+  }
+
+  for bits in 0..64 {
+    others = List.filled_by(6, at => at).filter(at => ((bits >> at) & 1) == 1)
+    if (others.size, others) < (named.size, named) and (own.min_blocks > 1 or not others.has(3)) {
+      expect not is_reported(audio, mixed(own, others, needs.wide(own)), miss.digit)
+    }
+  }
+}
+
+test "each near miss's needs make a rerun report it, and nothing less would" (
+  call: sounds.Call,
+  line: sounds.Line,
+) {
+  set_time_limit(2m)
+  (file, own) = (mono_file(call.samples()), line.limits())
+  (audio, expected) = (wav.parse(file), call.presses.map(each => each.symbol()))
+  found = find(audio, none, own, expected, detector.detect(audio, none, own))
+  expect found.map(miss => miss.digit) == plain_near_misses(audio, expected, own)
+  for miss in found { check_needs(audio, own, miss) }
+}
+
+// Its loudest block alone would be taken into a 4 that reaches across it.
+test "where one block is enough for a digit, a near miss may still need two" {
+  quiet = dialed("4", db: -44.0) + dialed("2", db: -46.0) + dialed("4", db: -44.0)
+  (file, own) = (mono_file(quiet), Thresholds { min_blocks: 1, min_gap_ms: 500 })
+  audio = wav.parse(file)
+  [miss] = misses_in(audio, "2", own) else panic("there's one near miss")
+  check_needs(audio, own, miss)
+  expect miss.needs != misses_in(audio, "2", Thresholds { min_blocks: 1 })[0].needs
+}
