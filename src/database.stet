@@ -106,5 +106,22 @@ pub Migrations is db.Schema {
           is not distinct from (old.tester_id, old.expected, old.channel, old.duration_ms)
         """,
     ),
+    // A result from before this step has no explanation, until it's rerun.
+    db.step(
+      "add_explanations",
+      """
+        alter table recording
+          add column differences jsonb,
+          add column near_misses jsonb,
+          add constraint explained_only_if_done check (
+            (differences is null) = (near_misses is null)
+              and (differences is null or status = 'done')) not valid,
+          add constraint differs_if_flagged check ((differences = '[]') = (heard = expected)) not valid
+        """,
+    ),
+    db.step(
+      "validate_explanations",
+      "alter table recording validate constraint explained_only_if_done, validate constraint differs_if_flagged",
+    ),
   ]
 }

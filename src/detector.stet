@@ -85,6 +85,8 @@ pub fn detect(audio: Audio, channel: Channel?, limits: Thresholds) -> List<Digit
   found.map(press => digit_of(press, blocks, audio, limits))
 }
 
+pub fn spelled(digits: [Digit]) -> List<u8> { digits.map(digit => u8(digit.key.symbol())) }
+
 pub fn digit_of(press: Press, blocks: [Block], audio: Audio, limits: Thresholds) -> Digit {
   Digit {
     key: press.key,

@@ -341,6 +341,7 @@ test "a recording whose run is given up is flagged as failed, until a rerun work
     _ = ann.post("{recording}/rerun", "")
     report = result_of(ann, recording)
     expect report.text_at("status") == "failed" and report.json_at("is_flagged") == "true"
+    expect has_no_lists(report)
 
     replace_stored_audio("ann", mono_file(dialed("7")))
     _ = ann.post("{recording}/rerun", "")
@@ -479,6 +480,101 @@ test "each digit has its levels and its purity" {
   })
 }
 
+fn quiet_two() -> List<F64> { press('4') + press('2', -46.0) + press('#') }
+
+fn has_empty_lists(report: Reply) -> Bool {
+  report.json_at("differences") == "[]" and report.json_at("near_misses") == "[]"
+}
+
+fn has_no_lists(report: Reply) -> Bool {
+  report.json_at("differences") == "null" and report.json_at("near_misses") == "null"
+}
+
+fn differences_in(report: Reply) -> Text {
+  List
+    .filled_by(report.int_at("differences.size"), at => {
+      fields = ["kind", "position", "expected", "heard", "at_ms"]
+      "({fields[..].map(field => report.json_at("differences.{at}.{field}").replace("\"", "")).join(", ")})"
+    })
+    .join(" ")
+}
+
+test "a flagged recording is mended by sending its near miss's needs" {
+  with_server(() => {
+    ann = sign_up("ann")
+    line = add_line(ann)
+    recording = add_recording(ann, line, silence(120) + quiet_two(), "42#")
+    flagged = result_of(ann, recording)
+    expect flagged.text_at("heard") == "4#"
+    expect flagged.json_at("differences")
+      == `[{"kind":"missing","position":2,"expected":"2","heard":null,"at_ms":240}]`
+    expect flagged.int_at("near_misses.size") == 1
+    expect timed(flagged, "near_misses.0") == ("2", 360, 480)
+    expect flagged.json_at("near_misses.0.low_db") == "-46.09"
+    expect flagged.json_at("near_misses.0.high_db") == "-46.11"
+    needs = flagged.json_at("near_misses.0.needs")
+    expect needs == `{"min_level_db":-46.32}`
+
+    expect ann.patch(line, "\{\"thresholds\":{needs}}").status() == 200
+    expect ann.get(recording).body == flagged.body
+    _ = ann.post("{recording}/rerun", "")
+    mended = result_of(ann, recording)
+    expect mended.text_at("heard") == "42#" and mended.json_at("is_flagged") == "false"
+    expect has_empty_lists(mended)
+
+    _ = ann.patch(line, `{"thresholds":{"min_level_db":-46.31}}`)
+    _ = ann.post("{recording}/rerun", "")
+    expect result_of(ann, recording).text_at("heard") == "4#"
+    expect ann.get(recording).json_at("near_misses.0.needs") == needs
+    expect not ann.get("/recordings").contains("differences")
+  })
+}
+
+test "each difference has its place, its digits and its time" {
+  with_server(() => {
+    ann = sign_up("ann")
+    expect has_empty_lists(report_on(ann, dialed("42#", ms: 120), "42#"))
+    expect has_empty_lists(report_on(ann, quiet_two(), "4#"))
+    swapped = dialed("213", ms: 120)
+    for (presses, expected, listed, near_misses) in [
+      (quiet_two(), "45#", "(missing, 2, 5, null, 240)", 0),
+      (quiet_two(), "4#2", "(missing, 3, 2, null, 720)", 0),
+      (quiet_two(), "14#", "(missing, 1, 1, null, 0)", 0),
+      (press('4') + press('2', -60.0) + press('#'), "42#", "(missing, 2, 2, null, 240)", 0),
+      (press('4') + press('4', -32.0) + press('2'), "42", "(extra, 2, null, 4, 360)", 0),
+      (press('1') + press('1', -46.0) + press('1'), "111", "(missing, 3, 1, null, 720)", 1),
+      (swapped, "123", "(wrong, 1, 1, 2, 120) (wrong, 2, 2, 1, 360)", 0),
+      (
+        swapped,
+        "",
+        "(extra, 1, null, 2, 120) (extra, 1, null, 1, 360) (extra, 1, null, 3, 600)",
+        0,
+      ),
+    ] {
+      report = report_on(ann, presses, expected)
+      expect differences_in(report) == listed and report.int_at("near_misses.size") == near_misses
+    }
+  })
+}
+
+test "a near miss is looked for in its upload's channel" {
+  with_server(() => {
+    ann = sign_up("ann")
+    (left, right) = (dialed("1"), dialed("2", db: -46.0))
+    frames =
+      List.filled_by(left.size * 2, at => if at % 2 == 0 { left[at / 2] } else { right[at / 2] })
+    file = sounds.wav_file(sounds.format_body(1, 16, channels: 2), sounds.pcm16(frames))
+    added = send_form(ann, add_line(ann), [
+      :field("channel", "2"),
+      :field("expected", "2"),
+      :file("file", "a", "", file),
+    ])
+
+    expect timed(result_of(ann, "/recordings/{added.int_at("id")}"), "near_misses.0")
+      == ("2", 0, 60)
+  })
+}
+
 // ## Sharing the server
 
 // Holds Ann's lock for two seconds, as a rerun of a large line does.
@@ -585,9 +681,11 @@ fn Kept.check(self, report: Reply) {
     == if @is_sensitive { "-55.00" } else { "-40.00" }
   if report.text_at("status") == "waiting" {
     expect report.json_at("heard") == "null" and report.json_at("is_flagged") == "null"
+    expect has_no_lists(report)
   } else {
     expect report.text_at("status") == "done" and report.text_at("heard") == @heard()
     expect report.json_at("is_flagged") == "{@heard() != @call.expected.text}"
+    expect has_empty_lists(report) == (@heard() == @call.expected.text) and not has_no_lists(report)
   }
 }
 
@@ -665,7 +763,9 @@ fn is_taken(changes: sql.Assign<access.Recordings>) -> Bool {
 
 // Leaves her recording of 120 ms waiting for a run that has no job.
 fn is_restarted() -> Bool {
-  is_taken("run = run + 1, status = 'waiting', heard = null, digits = null")
+  is_taken("""
+    run = run + 1, status = 'waiting', heard = null, digits = null, differences = null, near_misses = null
+    """)
 }
 
 fn is_result_taken(heard: Str, digits: [(Str, Int, Int)]) -> Bool {
@@ -693,7 +793,9 @@ test "the database refuses to overwrite a result, to go back a run, or to change
   with_server(() => {
     ann = sign_up("ann")
     _ = result_of(ann, add_recording(ann, add_line(ann), dialed("7"), "8"))
-    expect not is_taken("status = 'failed', heard = null, digits = null")
+    expect not is_taken(
+      "status = 'failed', heard = null, digits = null, differences = null, near_misses = null"
+    )
     expect not is_taken("run = run + 1")
 
     expect is_restarted()
@@ -703,6 +805,41 @@ test "the database refuses to overwrite a result, to go back a run, or to change
     expect not is_taken("channel = 1")
     expect not is_taken("duration_ms = 121")
     expect is_taken("status = 'failed'")
+  })
+}
+
+test "the database refuses an explanation that outlasts its run, or disagrees with the flag" {
+  with_server(() => {
+    ann = sign_up("ann")
+    _ = result_of(ann, add_recording(ann, add_line(ann), dialed("7"), "7"))
+    expect not is_taken("run = run + 1, status = 'waiting', heard = null, digits = null")
+
+    expect is_restarted()
+    expect not is_taken(
+      "status = 'done', heard = '', digits = '[]', differences = '[]', near_misses = '[]'"
+    )
+    expect not is_taken("status = 'done', heard = '', digits = '[]', differences = '[1]'")
+    expect is_taken(
+      "status = 'done', heard = '', digits = '[]', differences = '[1]', near_misses = '[]'"
+    )
+  })
+}
+
+test "a result from before there were explanations has nulls for them, until it's rerun" {
+  with_server(() => {
+    ann = sign_up("ann")
+    recording = add_recording(ann, add_line(ann), dialed("7"), "8")
+    _ = result_of(ann, recording)
+    old_digits: Str = `[{"digit":"7","start_ms":0,"end_ms":60}]`
+    expect is_restarted() and is_taken("status = 'done', heard = '7', digits = {old_digits}::jsonb")
+
+    report = ann.get(recording)
+    expect has_no_lists(report) and report.json_at("is_flagged") == "true"
+    expect report.json_at("digits")
+      == `[{"digit":"7","start_ms":0,"end_ms":60,"low_db":null,"high_db":null,"purity_percent":null}]`
+
+    _ = ann.post("{recording}/rerun", "")
+    expect differences_in(result_of(ann, recording)) == "(wrong, 1, 8, 7, 0)"
   })
 }
 

@@ -21,7 +21,7 @@ pub fn find(
 ) -> List<NearMiss> {
   require (channel else 1) <= audio.format.channels
 
-  heard = reported.map(digit => u8(digit.key.symbol()))
+  heard = detector.spelled(reported)
   if heard == expected { return [] }
   helpful = differences.helpful_digits(expected, heard)
   if helpful.all(digits => digits.is_empty()) { return [] }

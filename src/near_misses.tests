@@ -1,4 +1,5 @@
 import json
+import ./detector { spelled }
 import ./sounds { dialed, key_tones, mono_file, silence, tones }
 
 fn misses_in(audio: Audio, expected: Str, own: Thresholds = Thresholds {}) -> List<NearMiss> {
@@ -67,8 +68,6 @@ fn is_reported(audio: Audio, limits: Thresholds, wanted: Digit) -> Bool {
   detector.detect(audio, none, limits)
     .any(digit => digit.key == wanted.key and overlap(digit, wanted))
 }
-
-fn spelled(digits: [Digit]) -> List<u8> { digits.map(digit => u8(digit.key.symbol())) }
 
 fn plain_near_misses(audio: Audio, expected: [u8], own: Thresholds) -> List<Digit> {
   reported = detector.detect(audio, none, own)

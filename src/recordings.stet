@@ -13,7 +13,7 @@ import server/row_ids { Id }
 import server/verbs { Verbs }
 import ./access { Recordings, Writer }
 import ./lines
-import ./runs { HeardDigit, Status }
+import ./runs { Difference, HeardDigit, NearMiss, Status }
 import ./thresholds { Thresholds }
 import ./upload
 import ./writes
@@ -56,9 +56,18 @@ data Recording is Row {
   summary: Summary,
   thresholds: json.AsText<Thresholds>,
   digits: json.AsText<List<HeardDigit>>?,
+  differences: json.AsText<List<Difference>>?,
+  near_misses: json.AsText<List<NearMiss>>?,
 }
 
-data Report { summary: format.Flat<Summary>, thresholds: Thresholds, digits: List<HeardDigit>? }
+data Report {
+  summary: format.Flat<Summary>,
+  thresholds: Thresholds,
+  digits: List<HeardDigit>?,
+  differences: List<Difference>?,
+  near_misses: List<NearMiss>?,
+}
+
 Report is Json { writes_null = true }
 
 fn add_recording(tester: Writer, edit tx: Tx, id: Int, form: multipart.Form) -> Created<Summary> {
@@ -121,6 +130,8 @@ fn show_recording(tester: SignedIn<Text>, edit tx: Tx, id: Int) -> Report {
     summary: format.Flat(found.summary),
     thresholds: found.thresholds.value,
     digits: found.digits?.value,
+    differences: found.differences?.value,
+    near_misses: found.near_misses?.value,
   }
 }
 

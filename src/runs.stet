@@ -2,6 +2,7 @@
 // saved with it, so it survives a restart and any copy of the server can take it.
 import cores
 import error
+import format
 import json { Json }
 import sql { Row }
 import tasks
@@ -11,7 +12,10 @@ import server/jobs
 import server/jobs_sql
 import ./access { Recordings }
 import ./detector
+import ./differences { Change }
 import ./keypad
+import ./near_misses
+import ./needs { Needs }
 import ./thresholds { Decibels, Thresholds }
 import ./wav { Channel }
 
@@ -34,6 +38,23 @@ pub HeardDigit is Json {
   is_saved = true
   writes_null = true
 }
+
+// `position` is in the expected digits, counted from 1.
+pub data Difference {
+  kind: differences.Kind,
+  position: Int,
+  expected: Text?,
+  heard: Text?,
+  at_ms: Int,
+}
+
+pub Difference is Json {
+  is_saved = true
+  writes_null = true
+}
+
+pub data NearMiss { digit: format.Flat<HeardDigit>, needs: Needs }
+pub NearMiss is Json { is_saved = true }
 
 // A recording's runs are counted from 1.
 data Run { recording_id: Int, number: Int }
@@ -82,7 +103,7 @@ pub fn rerun(
   tx.execute("""
     update {recordings}
     set run = run + 1, thresholds = {json.AsText(limits)}, status = {Status.waiting},
-      heard = null, digits = null
+      heard = null, digits = null, differences = null, near_misses = null
     """)
 
   // One that was already waiting has a job, which will go on to the new run.
@@ -123,11 +144,13 @@ pub fn work() {
 data Source is Row {
   run: Int,
   channel: Channel?,
+  expected: Text,
   thresholds: json.AsText<Thresholds>,
   content: List<u8>,
 }
 
-type Finding = digits(List<HeardDigit>) | too_many_digits | failed
+data Explanation { differences: List<Difference>, near_misses: List<NearMiss> }
+type Finding = digits(List<HeardDigit>, Explanation) | too_many_digits | failed
 data Answer { run: Int, finding: Finding }
 
 // Does the recording's latest run, which may be later than the job's. Returns none if it was
@@ -146,7 +169,7 @@ fn listen(tester: Owner, recording_id: Int) -> Answer? {
   }
 
   source = try db.one<Source>("""
-    select recording.run, recording.channel, recording.thresholds, file.content
+    select recording.run, recording.channel, recording.expected, recording.thresholds, file.content
     from {access.recordings(tester)} recording
     join {access.audio_files(tester)} file on file.recording_id = recording.id
     where recording.id = {recording_id}
@@ -167,7 +190,7 @@ fn examine(source: Source) -> Finding {
       and if detected.size > 10_000 {
         result is :too_many_digits
       } else {
-        result is :digits(digits)
+        result is :digits(digits, _)
           and digits.size == detected.size
           and every i, digit in digits { reports(digit, detected[i]) }
       }
@@ -175,9 +198,34 @@ fn examine(source: Source) -> Finding {
     fails
   }
 
-  found = detector.detect(wav.parse(source.content), source.channel, source.thresholds.value)
+  sound = wav.parse(source.content)
+  found = detector.detect(sound, source.channel, source.thresholds.value)
   if found.size > keypad.max_digits { return :too_many_digits }
-  :digits(found.map(digit => as_heard(digit)))
+  :digits(found.map(digit => as_heard(digit)), explain(source, sound, found))
+}
+
+fn explain(source: Source, audio: wav.Audio, found: [detector.Digit]) -> Explanation {
+  expected = source.expected.bytes
+  changes = differences.between(expected, detector.spelled(found))
+  misses = near_misses.find(audio, source.channel, source.thresholds.value, expected, found)
+  Explanation {
+    differences: changes.map(change => as_difference(change, expected, found)),
+    near_misses: misses.map(miss => NearMiss {
+      digit: format.Flat(as_heard(miss.digit)),
+      needs: miss.needs,
+    }),
+  }
+}
+
+fn as_difference(change: Change, expected: [u8], found: [detector.Digit]) -> Difference {
+  (kind, at) = (change.kind, change.heard_at)
+  Difference {
+    kind,
+    position: change.expected_at + 1,
+    expected: if kind is :extra { none } else { "{Char(expected[change.expected_at])}" },
+    heard: if kind is :missing { none } else { "{Char(found[at].key.symbol())}" },
+    at_ms: if kind is :missing { found[..at].last()?.end_ms else 0 } else { found[at].start_ms },
+  }
 }
 
 fn as_heard(digit: detector.Digit) -> HeardDigit {
@@ -256,9 +304,13 @@ fn queue(edit tx: Tx, tester: Owner, run: Run) { Runs {}.add(edit tx, tester, ru
 
 fn store(edit tx: Tx, tester: Owner, recording_id: Int, finding: Finding) {
   changes: sql.Assign<Recordings> = match finding {
-    :digits(digits) => {
+    :digits(digits, explanation) => {
       heard = digits.map(each => each.digit).join("")
-      "status = {Status.done}, heard = {heard}, digits = {json.AsText(digits)}"
+      """
+        status = {Status.done}, heard = {heard}, digits = {json.AsText(digits)},
+          differences = {json.AsText(explanation.differences)},
+          near_misses = {json.AsText(explanation.near_misses)}
+        """
     }
     :too_many_digits => "status = {Status.too_many_digits}"
     :failed => "status = {Status.failed}"
