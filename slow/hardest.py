@@ -4,6 +4,10 @@
 It has one block of each key and then a minute of faint noise, over and over, on a line whose minimum
 gap is a minute. So each of the sixteen keys has to search all of the audio for a pause.
 
+It's then made as hard to explain: over a hundred presses just fail the level, each by its own amount,
+so that the trials of their thresholds have new pauses to search for. And the minute between rounds
+is filled with a key that only the wide thresholds accept, so each block gets a second look.
+
 The gate's build isn't optimized, so run this by hand after `stet build`, with an empty database in
 DATABASE_URL:
 
@@ -56,12 +60,32 @@ def one_round():
     return keys + random.Random(1).choices([-8, 8], k=96 * 5_010)
 
 
+def tones(key, low_db, high_db, blocks):
+    row, column = divmod(KEYS.index(key), 4)
+    pair = ((697, 770, 852, 941)[row], low_db), ((1209, 1336, 1477, 1633)[column], high_db)
+    return [round(sum(32_768 * 10 ** (db / 20) * math.sin(math.tau * hertz * at / 8000) for hertz, db in pair)) for at in range(96 * blocks)]
+
+
+def hardest_to_explain():
+    """Returns mu-law frames, and the digits that are expected."""
+    def encoded(samples):
+        return b"".join(map(mu_law, samples))
+
+    keys = encoded(one_round()[:96 * 16])
+    doubtful = encoded(tones("D", -34, -46, 250)) * 20
+    rounds = [
+        keys + encoded(tones("1", -41 - at / 20, -41 - at / 20, 10)) + encoded([0] * 96) + doubtful
+        for at in range(138)
+    ]
+    return b"".join(rounds), (KEYS + "1") * len(rounds)
+
+
 def wav_file(tag, width, frames):
     header = struct.pack("<4s4sIHHIIHH4sI", b"WAVE", b"fmt ", 16, tag, 1, 8000, 8000 * width, width, 8 * width, b"data", len(frames))
     return b"RIFF" + struct.pack("<I", len(header) + len(frames)) + header + frames
 
 
-def cpu_seconds_for(name, file, expected):
+def cpu_seconds_for(name, file, expected, near_misses=0):
     """Returns the CPU time of a new server, from its start until it has detected the file's digits."""
     before = resource.getrusage(resource.RUSAGE_CHILDREN).ru_utime
     server = start()
@@ -70,7 +94,8 @@ def cpu_seconds_for(name, file, expected):
         line = sign_up(name)
         must(200, call("PATCH", line, {"thresholds": THRESHOLDS}))
         report = result_of(must(201, upload_file(line, file, expected)))
-        assert (report["status"], report["is_flagged"]) == ("done", False)
+        assert (report["status"], report["is_flagged"]) == ("done", near_misses > 0)
+        assert len(report["near_misses"]) == near_misses
     finally:
         server.terminate()
         server.wait()
@@ -84,3 +109,8 @@ for number, (name, (tag, encode)) in enumerate(ENCODINGS.items()):
     seconds = cpu_seconds_for(f"tester{number}", file, KEYS * rounds)
     print(f"the hardest recording in {name} takes {seconds:.0f} s of CPU time", flush=True)
     assert seconds < MAX_CPU_SECONDS
+
+frames, expected = hardest_to_explain()
+seconds = cpu_seconds_for("explainer", wav_file(7, 1, frames), expected, near_misses=100)
+print(f"the hardest recording to explain takes {seconds:.0f} s of CPU time", flush=True)
+assert seconds < MAX_CPU_SECONDS

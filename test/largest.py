@@ -11,12 +11,12 @@ KEYS = "123A456B789C*0#D"
 SILENCE = b"\x80"
 
 
-def press(key):
+def press(key, amplitude=40):
     """60 ms of the key and 60 ms of silence, as 8-bit samples at 8 kHz."""
     row, column = divmod(KEYS.index(key), 4)
     pair = [697, 770, 852, 941][row], [1209, 1336, 1477, 1633][column]
     waves = (sum(math.sin(math.tau * hertz * at / 8000) for hertz in pair) for at in range(480))
-    return bytes(round(128 + 40 * value) for value in waves) + SILENCE * 480
+    return bytes(round(128 + amplitude * value) for value in waves) + SILENCE * 480
 
 
 PRESSES = {key: press(key) for key in KEYS}
@@ -40,9 +40,11 @@ try:
     print(f"the longest recording took {time.monotonic() - began:.1f} s")
     assert (report["status"], report["heard"], report["is_flagged"]) == ("done", most, False)
     assert [digit["start_ms"] for digit in report["digits"]] == [lead // 8 + 120 * at for at in range(10_000)]
+    assert (report["differences"], report["near_misses"]) == ([], [])
 
     report = result_of(must(201, upload(line, dialed(most + "1"), most)))
     assert (report["status"], report["heard"], report["is_flagged"]) == ("too_many_digits", None, True)
+    assert (report["differences"], report["near_misses"]) == (None, None)
 
     # A rerun that's killed as it works is finished by the next server.
     assert must(202, call("POST", f"{line}/rerun", {})) == {"recordings": 2}
@@ -69,6 +71,27 @@ try:
     report = result_of(must(201, upload(line, inside + outside * (MAX_FORM_BYTES // 4000 - 3) + inside, "5")))
     print(f"the longest press took {time.monotonic() - began:.1f} s")
     assert (report["heard"], report["is_flagged"]) == ("5", False)
+
+    # The most digits differ from as many others.
+    began = time.monotonic()
+    report = result_of(must(201, upload(line, dialed("12" * 5_000), "3" * 10_000)))
+    print(f"the most differences took {time.monotonic() - began:.1f} s")
+    assert [(each["kind"], each["position"]) for each in report["differences"]] == [("wrong", at + 1) for at in range(10_000)]
+
+    # The longest recording has the most digits again, and all but its first are too faint.
+    began = time.monotonic()
+    faint = {key: press(key, 20) for key in KEYS}
+    must(200, call("PATCH", line, {"thresholds": {"min_level_db": -13}}))
+    added = must(201, upload(line, SILENCE * lead + dialed(most[0]) + b"".join(faint[key] for key in most[1:]), most))
+    report = result_of(added)
+    print(f"the most near misses took {time.monotonic() - began:.1f} s")
+    assert (report["heard"], len(report["differences"])) == (most[0], 9_999)
+    assert "".join(miss["digit"] for miss in report["near_misses"]) == most[1:101]
+
+    miss = report["near_misses"][-1]
+    must(200, call("PATCH", line, {"thresholds": miss["needs"]}))
+    must(202, call("POST", f"/recordings/{added['id']}/rerun", {}))
+    assert any(digit["digit"] == miss["digit"] and digit["start_ms"] < miss["end_ms"] and miss["start_ms"] < digit["end_ms"] for digit in result_of(added)["digits"])
 
     for number in range(999):
         must(201, call("POST", "/lines", {"name": f"Line {number}"}))
