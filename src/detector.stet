@@ -24,7 +24,7 @@ fn frames_per_block(sample_rate: SampleRate) -> Size {
 
 // How many blocks have to lack a key before it counts as released. The first and last of them may
 // have been spoiled by just a moment of the pause, so only those between show how long it was.
-pub fn gap_blocks(sample_rate: SampleRate, min_gap_ms: Milliseconds) -> Size {
+fn gap_blocks(sample_rate: SampleRate, min_gap_ms: Milliseconds) -> Size {
   // It's the fewest that show the gap. At some rates a block is a little over 12 ms.
   spec frames = frames_per_block(sample_rate)
   claim (result - 2) * frames * 1_000 >= min_gap_ms * sample_rate > (result - 3) * frames * 1_000
@@ -48,6 +48,7 @@ pub fn detect(audio: Audio, channel: Channel?, limits: Thresholds) -> List<Digit
   // The digits are the keys of the presses, with none added or dropped.
   spec pressed = presses_in(measure(audio, channel, limits), audio, channel, limits)
   claim result.map(digit => digit.key) == pressed.map(press => press.key)
+  claim result.map(digit => digit.press) == pressed
 
   // A digit's times are those of the blocks in which its key was held, and no pause lies between
   // them.
@@ -201,9 +202,10 @@ pub fn presses_in(
   // No press reaches across a pause.
   claim every press in result { is_unbroken(audio, channel, limits, press) }
 
-  heard = blocks.map(block => hearing.key_in(block, limits))
-  pieces =
-    presses.find(heard, limits.min_blocks, gap_blocks(audio.format.sample_rate, limits.min_gap_ms))
+  claim result == presses_for(keys_in(blocks, limits), audio, channel, limits)
+
+  heard = keys_in(blocks, limits)
+  spec pieces = pieces_for(heard, audio, limits)
   prove every start in 0..blocks.size {
     every key: Key {
       if lasts(blocks, start, key, limits) {
@@ -227,11 +229,7 @@ pub fn presses_in(
     }
   }
 
-  joined = presses.join(
-    pieces,
-    (press, next_start) => is_let_go(audio, channel, limits, press, next_start),
-  )
-
+  joined = presses_for(heard, audio, channel, limits)
   prove every press in joined {
     every at in press.start..press.end {
       if not presses.is_in_piece(pieces, press, at) {
@@ -243,8 +241,33 @@ pub fn presses_in(
   joined
 }
 
+pub fn keys_in(blocks: [Block], limits: Thresholds) -> List<Key?> {
+  blocks.map(block => hearing.key_in(block, limits))
+}
+
+pub fn pieces_for(heard: [Key?], audio: Audio, limits: Thresholds) -> List<Press> {
+  presses.find(heard, limits.min_blocks, gap_blocks(audio.format.sample_rate, limits.min_gap_ms))
+}
+
+pub fn presses_for(
+  heard: [Key?],
+  audio: Audio,
+  channel: Channel?,
+  limits: Thresholds,
+) -> List<Press> {
+  // Enough blocks in a row, and at least two, are always in a press of their key.
+  claim every start in 0..heard.size {
+    presses.is_covered(heard, result, start, start + max(limits.min_blocks, 2))
+  }
+
+  presses.join(
+    pieces_for(heard, audio, limits),
+    (press, next_start) => is_let_go(audio, channel, limits, press, next_start),
+  )
+}
+
 // Whether there's a pause between the press and the block at which its key is next heard.
-fn is_let_go(
+pub fn is_let_go(
   audio: Audio,
   channel: Channel?,
   limits: Thresholds,
@@ -377,7 +400,7 @@ spec fn holds_at(blocks: [Block], at: Int, key: Key, limits: Thresholds) -> Bool
   0 <= at < blocks.size and hearing.holds_key(blocks[at], key, limits)
 }
 
-spec fn lasts(blocks: [Block], start: Int, key: Key, limits: Thresholds) -> Bool {
+pub spec fn lasts(blocks: [Block], start: Int, key: Key, limits: Thresholds) -> Bool {
   0 <= start
     and start + limits.min_blocks <= blocks.size
     and every at in start..start + limits.min_blocks { hearing.holds_key(blocks[at], key, limits) }

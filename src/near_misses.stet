@@ -20,6 +20,12 @@ pub fn find(
   reported: [Digit],
 ) -> List<NearMiss> {
   require (channel else 1) <= audio.format.channels
+  proved require reported == detector.detect(audio, channel, own)
+
+  // With a near miss's needs, a rerun reports its key there.
+  claim every miss in result {
+    trials.is_rerun_good(audio, channel, miss.needs.over(own), miss.digit.press)
+  }
 
   heard = detector.spelled(reported)
   if heard == expected { return [] }
@@ -34,19 +40,25 @@ pub fn find(
     )
     .map(press => detector.digit_of(press, blocks, audio, wide))
 
-  var reruns = Trials(audio, channel, blocks, reported.map(digit => digit.press))
+  var reruns = Trials(audio, channel, wide, blocks, reported.map(digit => digit.press))
   var found = List<NearMiss>()
   for digit in candidates
       .sorted_by(digit => digit.start_ms - digit.end_ms)
       .first_items(max_near_misses) {
+    invariant reruns.audio == audio and reruns.channel == channel
+    invariant every miss in found {
+      trials.is_rerun_good(audio, channel, miss.needs.over(own), miss.digit.press)
+    }
+
     wanted = needs.least(
       own,
       limits => trials.is_held_in(blocks, digit.press, limits),
       limits => reruns.would_report(digit.press, limits),
     ) else panic("the wide thresholds report it")
 
-    // A rerun that hears too many digits reports none, so then no thresholds would do.
-    if reruns.would_finish(wanted.over(own)) { found.push(NearMiss { digit, needs: wanted }) }
+    if reruns.confirms(digit.press, wanted.over(own)) {
+      found.push(NearMiss { digit, needs: wanted })
+    }
   }
 
   found.sorted_by(miss => miss.digit.start_ms)

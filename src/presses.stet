@@ -110,6 +110,8 @@ pub fn join(pieces: [Press], is_let_go: fn(Press, Size) -> Bool) -> List<Press> 
     any press in result { takes_in(press, piece) }
   }
 
+  claim result.size <= pieces.size
+
   var presses = List<Press>()
   for at, piece in pieces {
     // The presses are in order, end with the latest piece, and take in every piece so far.

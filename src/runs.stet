@@ -205,6 +205,9 @@ fn examine(source: Source) -> Finding {
 }
 
 fn explain(source: Source, audio: wav.Audio, found: [detector.Digit]) -> Explanation {
+  require (source.channel else 1) <= audio.format.channels
+  proved require found == detector.detect(audio, source.channel, source.thresholds.value)
+
   expected = source.expected.bytes
   changes = differences.between(expected, detector.spelled(found))
   misses = near_misses.find(audio, source.channel, source.thresholds.value, expected, found)

@@ -1,7 +1,7 @@
 // Tells what a rerun with other thresholds would report, without measuring the audio again.
 import ./detector
 import ./hearing { Block }
-import ./keypad
+import ./keypad { Key }
 import ./pauses
 import ./presses { Press }
 import ./thresholds { Thresholds }
@@ -15,95 +15,296 @@ const work_per_block = 8
 // Setting up a search for a pause costs as much as this many windows.
 const windows_per_search = 80
 
+// Whether a press was let go before some block.
+type Answers = Map<(Press, Size), Bool>
+
 // The blocks were measured under the wide thresholds. A second look doesn't depend on those, so
-// they serve for any that are stricter and have the same gap.
+// they serve for any that are stricter.
 pub type Trials {
-  audio: Audio,
-  channel: Channel?,
+  pub readonly audio: Audio,
+  pub readonly channel: Channel?,
+  wide: Thresholds,
   blocks: [Block],
-  // Whether a press was let go before some block. Most trials ask about the same ones.
-  is_let_go: Map<(Press, Size), Bool>,
+  // Most trials search for the same pauses.
+  known: Answers,
   work_left: Int,
+}
+  claim (@channel else 1) <= @audio.format.channels
+  claim @blocks == detector.measure(@audio, @channel, @wide)
+  claim are_right(@known, @audio, @channel, @wide)
+
+spec fn are_right(known: Answers, audio: Audio, channel: Channel?, limits: Thresholds) -> Bool {
+  every asked, answer in known {
+    answer == detector.is_let_go(audio, channel, limits, asked.0, asked.1)
+  }
 }
 
 pub fn Trials.new(
   audio: Audio,
   channel: Channel?,
+  wide: Thresholds,
   blocks: [Block],
   reported: [Press],
   work: Int = max_work,
 ) -> Trials {
   from audio, blocks
-
-  // The run has already found a pause between each two presses that repeat a key.
-  var is_let_go = Map<(Press, Size), Bool>()
-  for at, later in reported {
-    latest = reported[..at].last_where(press => press.key == later.key or not press.is_one_block())
-    if latest is some(earlier) and earlier.key == later.key {
-      is_let_go[(earlier, later.start)] = true
+  require (channel else 1) <= audio.format.channels
+  proved require blocks == detector.measure(audio, channel, wide)
+  proved require every later in 0..reported.size {
+    every earlier in 0..later {
+      if presses.is_repeat(reported, earlier, later) {
+        detector.is_let_go(audio, channel, wide, reported[earlier], reported[later].start)
+      }
     }
   }
 
-  Trials { audio, channel, blocks, is_let_go, work_left: work }
+  claim result.audio == audio and result.channel == channel
+
+  // The run has already found a pause between each two presses that repeat a key.
+  var known = Answers()
+  for at, later in reported {
+    invariant are_right(known, audio, channel, wide)
+
+    latest =
+      reported[..at].find_last_where(press => press.key == later.key or not press.is_one_block())
+    if latest is some(i) and reported[i].key == later.key {
+      prove presses.is_repeat(reported, i, at)
+      known[(reported[i], later.start)] = true
+    }
+  }
+
+  Trials { audio, channel, wide, blocks, known, work_left: work }
 }
 
 // Whether the press's key would be reported, overlapping it. Once the work has run out, this only
 // says yes where that's certain without a trial.
 pub fn Trials.would_report(edit self, wanted: Press, limits: Thresholds) -> Bool {
-  // A single block may be taken into another key's press, but two in a row never are.
-  if is_held_in(@blocks, wanted, Thresholds { ..limits, min_blocks: max(limits.min_blocks, 2) }) {
-    return true
+  if is_certain(@blocks, wanted, limits) { return true }
+  if @work_left <= 0 { return false }
+  @work_left -= @blocks.size * work_per_block
+  @run(limits) is some(found) and has_key_at(found, wanted)
+}
+
+// The last word on some thresholds. A rerun that hears too many digits reports none, so it also
+// counts those.
+pub fn Trials.confirms(edit self, wanted: Press, limits: Thresholds) -> Bool {
+  require is_within(limits, @wide)
+  claim if result { is_rerun_good(@audio, @channel, limits, wanted) }
+
+  heard = detector.keys_in(@blocks, limits)
+  if is_certain(@blocks, wanted, limits)
+      and detector.pieces_for(heard, @audio, limits).size <= keypad.max_digits {
+    proof two_blocks_are_reported(@audio, @channel, limits, @blocks, wanted)
+  } else {
+    found = @run(limits) else return false
+    if found.size > keypad.max_digits or not has_key_at(found, wanted) { return false }
   }
 
-  found = @run(limits) else return false
+  proof trial_is_right(@audio, @channel, limits, @wide, @blocks, wanted)
+  true
+}
+
+// Whether a run has at most 10,000 presses, one of which has the wanted key and overlaps it.
+pub spec fn is_rerun_good(
+  audio: Audio,
+  channel: Channel?,
+  limits: Thresholds,
+  wanted: Press,
+) -> Bool {
+  opaque
+  if detector.detect(audio, channel, limits) returns digits {
+    digits.size <= 10_000 and any digit in digits {
+      digit.key == wanted.key and digit.press.start < wanted.end and wanted.start < digit.press.end
+    }
+  }
+}
+
+fn has_key_at(found: [Press], wanted: Press) -> Bool {
   found.any(press => press.key == wanted.key and press.overlaps(wanted))
 }
 
-// Whether a rerun is sure to have few enough digits to report them.
-pub fn Trials.would_finish(edit self, limits: Thresholds) -> Bool {
-  @pieces(limits).size <= keypad.max_digits
-    or @run(limits) is some(found) and found.size <= keypad.max_digits
+fn is_within(limits: Thresholds, wide: Thresholds) -> Bool {
+  limits.min_level_db >= wide.min_level_db
+    and limits.max_low_twist_db <= wide.max_low_twist_db
+    and limits.max_high_twist_db <= wide.max_high_twist_db
+    and limits.min_margin_db >= wide.min_margin_db
+    and limits.min_purity_percent >= wide.min_purity_percent
+    and limits.min_gap_ms == wide.min_gap_ms
+}
+
+// A single block may be taken into another key's press, but two in a row never are.
+fn is_certain(blocks: [Block], press: Press, limits: Thresholds) -> Bool {
+  is_held_in(blocks, press, Thresholds { ..limits, min_blocks: max(limits.min_blocks, 2) })
 }
 
 // Whether `min_blocks` of the press's blocks in a row hold its key.
 pub fn is_held_in(blocks: [Block], press: Press, limits: Thresholds) -> Bool {
+  claim if result {
+    any start in press.start..=press.end - limits.min_blocks {
+      detector.lasts(blocks, start, press.key, limits)
+    }
+  }
+
   var in_a_row = 0
   for at in press.start..press.end {
+    invariant 0 <= in_a_row <= at - press.start
+    invariant every i in at - in_a_row..at {
+      i < blocks.size and hearing.holds_key(blocks[i], press.key, limits)
+    }
+
     in_a_row = if hearing.key_in(blocks[at], limits) == press.key { in_a_row + 1 } else { 0 }
-    if in_a_row == limits.min_blocks { return true }
+    if in_a_row == limits.min_blocks {
+      prove detector.lasts(blocks, at + 1 - in_a_row, press.key, limits)
+      return true
+    }
   }
 
   false
 }
 
-fn Trials.pieces(self, limits: Thresholds) -> List<Press> {
-  presses.find(
-    @blocks.map(block => hearing.key_in(block, limits)),
-    limits.min_blocks,
-    detector.gap_blocks(@audio.format.sample_rate, limits.min_gap_ms),
-  )
-}
-
 // Returns none if the work runs out.
 fn Trials.run(edit self, limits: Thresholds) -> List<Press>? {
-  if @work_left <= 0 { return none }
-  @work_left -= @blocks.size * work_per_block
+  require is_within(limits, @wide)
+  claim if detector.presses_for(
+    detector.keys_in(@blocks, limits),
+    @audio,
+    @channel,
+    limits,
+  ) returns plain {
+    result is none or result == some(plain)
+  }
 
-  pieces = @pieces(limits)
+  heard = detector.keys_in(@blocks, limits)
+  if not @search_for_pauses(heard, limits) { return none }
+  presses_from_known(heard, @audio, @channel, limits, @known)
+}
+
+// Makes each search that the trial takes. Returns false if the work runs out.
+fn Trials.search_for_pauses(edit self, heard: [Key?], limits: Thresholds) -> Bool {
   window_bytes = @audio.frames_in(pauses.window_ms) * @audio.format.frame_bytes()
-  var is_known = true
-  found = presses.join(pieces, (press, next_start) => {
-    if @is_let_go.get((press, next_start)) is some(answer) { return answer }
+  var is_complete = true
+  _ = presses.join(detector.pieces_for(heard, @audio, limits), (press, next_start) => {
+    invariant are_right(@known, @audio, @channel, @wide)
+
+    if @known.get((press, next_start)) is some(answer) { return answer }
     if @work_left <= 0 {
-      is_known = false
+      is_complete = false
       return true
     }
 
-    search = detector.search_after(@audio, @channel, limits, press, next_start)
+    search = detector.search_after(@audio, @channel, @wide, press, next_start)
     @work_left -= (search.windows + windows_per_search) * window_bytes
-    @is_let_go[(press, next_start)] = search.has_pause
+    @known[(press, next_start)] = search.has_pause
     search.has_pause
   })
 
-  if is_known { found } else { none }
+  is_complete
+}
+
+fn presses_from_known(
+  heard: [Key?],
+  audio: Audio,
+  channel: Channel?,
+  limits: Thresholds,
+  known: Answers,
+) -> List<Press> {
+  proved require are_right(known, audio, channel, limits)
+  claim same as detector.presses_for
+
+  presses.join(detector.pieces_for(heard, audio, limits), (press, next_start) => {
+    known.get((press, next_start))
+      else detector.is_let_go(audio, channel, limits, press, next_start)
+  })
+}
+
+// A rerun's own blocks hold the keys that the wide thresholds' blocks do.
+proof fn same_keys(audio: Audio, channel: Channel?, limits: Thresholds, wide: Thresholds) {
+  require (channel else 1) <= audio.format.channels, is_within(limits, wide)
+  require detector.measure(audio, channel, wide) returns _,
+    detector.measure(audio, channel, limits) returns _
+
+  spec under_wide = detector.measure(audio, channel, wide)
+  spec own = detector.measure(audio, channel, limits)
+  claim under_wide.size == own.size
+  claim every at in 0..own.size {
+    every key: Key {
+      hearing.holds_key(under_wide[at], key, limits) == hearing.holds_key(own[at], key, limits)
+    }
+  }
+
+  claim detector.keys_in(under_wide, limits) == detector.keys_in(own, limits) by {
+    prove every at in 0..own.size {
+      hearing.key_in(under_wide[at], limits) == hearing.key_in(own[at], limits)
+    } by {
+      same_key(under_wide[at], own[at], limits)
+    }
+  }
+}
+
+proof fn same_key(first: Block, second: Block, limits: Thresholds) {
+  require every key: Key {
+    hearing.holds_key(first, key, limits) == hearing.holds_key(second, key, limits)
+  }
+
+  claim hearing.key_in(first, limits) == hearing.key_in(second, limits)
+
+  if hearing.key_in(first, limits) is some(key) { prove hearing.holds_key(second, key, limits) }
+  if hearing.key_in(second, limits) is some(key) { prove hearing.holds_key(first, key, limits) }
+}
+
+proof fn trial_is_right(
+  audio: Audio,
+  channel: Channel?,
+  limits: Thresholds,
+  wide: Thresholds,
+  blocks: [Block],
+  wanted: Press,
+) {
+  require (channel else 1) <= audio.format.channels, is_within(limits, wide)
+  require detector.measure(audio, channel, wide) returns _,
+    blocks == detector.measure(audio, channel, wide)
+  require if detector.presses_for(
+    detector.keys_in(blocks, limits),
+    audio,
+    channel,
+    limits,
+  ) returns found {
+    found.size <= 10_000 and has_key_at(found, wanted)
+  }
+
+  claim is_rerun_good(audio, channel, limits, wanted)
+
+  if detector.detect(audio, channel, limits) returns digits {
+    same_keys(audio, channel, limits, wide)
+    found = detector.presses_for(detector.keys_in(blocks, limits), audio, channel, limits)
+    prove digits.map(digit => digit.press) == found
+    prove every i in 0..digits.size {
+      digits[i].press == found[i] and digits[i].key == found[i].key
+    }
+  }
+}
+
+proof fn two_blocks_are_reported(
+  audio: Audio,
+  channel: Channel?,
+  limits: Thresholds,
+  blocks: [Block],
+  wanted: Press,
+) {
+  require is_certain(blocks, wanted, limits)
+  claim if detector.presses_for(
+    detector.keys_in(blocks, limits),
+    audio,
+    channel,
+    limits,
+  ) returns found {
+    found.size <= detector.pieces_for(detector.keys_in(blocks, limits), audio, limits).size
+      and has_key_at(found, wanted)
+  }
+
+  heard = detector.keys_in(blocks, limits)
+  count = max(limits.min_blocks, 2)
+  prove any start in wanted.start..=wanted.end - count {
+    presses.is_held(heard, wanted.key, start, start + count)
+  }
 }

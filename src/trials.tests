@@ -7,7 +7,9 @@ fn presses_under(audio: Audio, limits: Thresholds) -> List<Press> {
 }
 
 fn trials_of(audio: Audio, blocks: [Block], own: Thresholds, work: Int = max_work) -> Trials {
-  Trials(audio, none, blocks, presses_under(audio, own), work)
+  proved require blocks == detector.measure(audio, none, needs.wide(own))
+
+  Trials(audio, none, needs.wide(own), blocks, presses_under(audio, own), work)
 }
 
 type Drop = Int where 0 <= it <= 15
@@ -60,11 +62,11 @@ test "a trial that runs out of work has no answer, and an answer is never search
   (file, own) = (mono_file(dialed("222", db: -46.0)), Thresholds {})
   (audio, limits) = (wav.parse(file), needs.wide(own))
   blocks = detector.measure(audio, none, limits)
-  var short = trials_of(audio, blocks, own, work: 1_000)
+  var short = trials_of(audio, blocks, own, work: 1)
   expect short.run(limits) is none
 
   var trials = trials_of(audio, blocks, own)
   expect trials.run(limits)?.size == 3
   before = trials.work_left
-  expect trials.run(limits)?.size == 3 and before - trials.work_left == blocks.size * work_per_block
+  expect trials.run(limits)?.size == 3 and trials.work_left == before
 }
