@@ -232,6 +232,18 @@ pub fn presses_in(
   joined = presses_for(heard, audio, channel, limits)
   prove every press in joined {
     every at in press.start..press.end {
+      presses.is_in_piece(pieces, press, at) or any end in press.start + 1..=at {
+        any next in at + 1..press.end {
+          holds_at(blocks, end - 1, press.key, limits)
+            and lasts(blocks, next, press.key, limits)
+            and not is_let_go(audio, channel, limits, Press { ..press, end }, next)
+        }
+      }
+    }
+  }
+
+  prove every press in joined {
+    every at in press.start..press.end {
       if not presses.is_in_piece(pieces, press, at) {
         is_held_through(audio, channel, limits, press, at)
       }

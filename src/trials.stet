@@ -63,12 +63,9 @@ pub fn Trials.new(
   // The run has already found a pause between each two presses that repeat a key.
   var known = Answers()
   for at, later in reported {
-    invariant are_right(known, audio, channel, wide)
-
     latest =
       reported[..at].find_last_where(press => press.key == later.key or not press.is_one_block())
     if latest is some(i) and reported[i].key == later.key {
-      prove presses.is_repeat(reported, i, at)
       known[(reported[i], later.start)] = true
     }
   }
@@ -247,9 +244,6 @@ proof fn same_key(first: Block, second: Block, limits: Thresholds) {
   }
 
   claim hearing.key_in(first, limits) == hearing.key_in(second, limits)
-
-  if hearing.key_in(first, limits) is some(key) { prove hearing.holds_key(second, key, limits) }
-  if hearing.key_in(second, limits) is some(key) { prove hearing.holds_key(first, key, limits) }
 }
 
 proof fn trial_is_right(
@@ -278,9 +272,6 @@ proof fn trial_is_right(
     same_keys(audio, channel, limits, wide)
     found = detector.presses_for(detector.keys_in(blocks, limits), audio, channel, limits)
     prove digits.map(digit => digit.press) == found
-    prove every i in 0..digits.size {
-      digits[i].press == found[i] and digits[i].key == found[i].key
-    }
   }
 }
 
@@ -300,11 +291,5 @@ proof fn two_blocks_are_reported(
   ) returns found {
     found.size <= detector.pieces_for(detector.keys_in(blocks, limits), audio, limits).size
       and has_key_at(found, wanted)
-  }
-
-  heard = detector.keys_in(blocks, limits)
-  count = max(limits.min_blocks, 2)
-  prove any start in wanted.start..=wanted.end - count {
-    presses.is_held(heard, wanted.key, start, start + count)
   }
 }
