@@ -3,6 +3,8 @@
 ## Open questions about the spec
 - **What if a near miss's `needs` would make a rerun hear over 10,000 digits?** That rerun would report no digits at all, which breaks rule 8. So here such a near miss is left out of the 100 longest, and no other takes its place.
 - **Is the wide `min_blocks` 2 even for a run that has 1?** Here it is, as the ticket says, so a single faint block is never a near miss. `needs` never raises it from 1.
+- **Is `needs` too loose if some far stricter value happens to work too?** Looser thresholds can let in a neighboring key, which then parts two presses or takes in a single block. So now and then a key is reported at one value, lost at a looser one, and reported again. Here `needs` works and one step stricter doesn't, but not every value beyond that is tried.
+- **How long may the search for `needs` take?** Trying thresholds can cost as much as a run, and every recording has to get its result. So a run's trials share about three seconds of work, which it takes a recording of an hour or so, or thousands of repeated presses, to use up. After that, `needs` asks for at least two of the press's own blocks in a row. It still works, but may be a little looser than it had to be, mostly where `min_blocks` is 1. A near miss is then also left out if its rerun can't be shown to stay within 10,000 digits.
 
 ## Rules that must always hold
 1. I'm never told of a digit unless one low tone and one high tone both passed my threshold, within my twist limits, for my minimum number of blocks in a row.

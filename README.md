@@ -1,6 +1,6 @@
 # Touch-Tone Recording Checker
 
-An HTTP service on Postgres that finds the keys that were dialed in call recordings. A tester uploads a WAV file with the digits that they expected. In the background, the service cuts it into blocks of 12 ms, measures the eight keypad tones in each with Goertzel filters, reports the digits with their times, and flags the recording if they differ.
+An HTTP service on Postgres that finds the keys that were dialed in call recordings. A tester uploads a WAV file with the digits that they expected. In the background, the service cuts it into blocks of 12 ms, measures the eight keypad tones in each with Goertzel filters, reports the digits with their times, flags the recording if they differ, and says why.
 
 ## Running it
 It needs Postgres 14 or later, and makes its own tables.
@@ -19,7 +19,7 @@ Here call.wav is a recording in which someone dials `42#`:
     curl -H "$auth" 127.0.0.1:8080/lines/1/recordings -F file=@call.wav -F 'expected=42#'
     curl -H "$auth" 127.0.0.1:8080/recordings/1
 
-Once its `status` is `done`, that reply has `heard`, `is_flagged`, the `thresholds` that were used, and `digits` such as `{"digit":"4","start_ms":504,"end_ms":600}`. To tune the line, rerun its recordings and list those that are still flagged:
+Once its `status` is `done`, that reply has `heard`, `is_flagged`, the `thresholds` that were used, its `digits` with their times, and an explanation (see "Mending a flagged recording"). To tune the line, rerun its recordings and list those that are still flagged:
 
     curl -H "$auth" 127.0.0.1:8080/lines/1 -X PATCH --json '{"thresholds": {"min_level_db": -50}}'
     curl -H "$auth" 127.0.0.1:8080/lines/1/rerun -X POST
@@ -50,6 +50,38 @@ A list has up to 100 `items`. For more, pass its `next` as `after`.
 
 There's no limit on how far off frequency a tone may be. It counts whenever its filter's level meets the thresholds, so a low tone that's 3.5% flat is usually heard, though a telephone exchange would refuse it.
 
+## Mending a flagged recording
+Say that you expected `42#`, but recording 1 is flagged, and `heard` is `4#`. `GET /recordings/1` also has:
+
+    "digits": [
+      {"digit":"4","start_ms":120,"end_ms":240,"low_db":-12.23,"high_db":-12.09,"purity_percent":98},
+      …],
+    "differences": [{"kind":"missing","position":2,"expected":"2","heard":null,"at_ms":240}],
+    "near_misses": [
+      {"digit":"2","start_ms":360,"end_ms":480,"low_db":-46.09,"high_db":-46.11,…,
+       "needs":{"min_level_db":-46.32}}]
+
+1. Read `differences`. The second digit is missing, some time after 240 ms.
+2. Look in `near_misses`. A `2` was pressed at 360 ms, but at -46 dB it's below the line's level of -40.
+3. Send its `needs` as the line's `thresholds`, and rerun. If the line has been tuned since this run, send the recording's own `thresholds` first.
+
+       curl -H "$auth" 127.0.0.1:8080/lines/1 -X PATCH --json '{"thresholds": {"min_level_db":-46.32}}'
+       curl -H "$auth" 127.0.0.1:8080/recordings/1/rerun -X POST
+
+4. Once it's `done` again, it's heard as `42#`, it isn't flagged, and both lists are empty.
+
+`needs` is only just enough for that press, so leave some room if other calls on the line may be quieter. If a missing digit has no near miss, its key wasn't pressed, or was far from your thresholds. For an `extra` digit, compare its measurements with the others'. An echo at -32 dB among presses at -12 goes away with a `min_level_db` between the two.
+
+**Measurements.** A digit's `low_db`, `high_db` and `purity_percent` are medians over its blocks that held its key. Of two middle values, each is the lower. The two tones leak into each other's filters, so a purity can be a little over 100.
+
+**`differences`** are the fewest single-digit changes that turn `expected` into `heard`, in order. On a tie, reading from the start, a match is preferred, then `wrong`, then `missing`, then `extra`. `position` is in `expected`, counted from 1, and an extra digit has the one that it comes before. `at_ms` is the heard digit's start. For a missing digit, it's the end of the heard one before it, or 0.
+
+**`near_misses`** are found with the *wide thresholds*. Those are the run's own, with the level 15 dB lower, both twist limits 6 dB higher, no margin, the purity 20 points lower and `min_blocks` 2, each within its range. A near miss is a digit that they find, which overlaps no reported digit, and which alone would leave fewer differences. The 100 longest are listed, in order of time, less any whose `needs` would make a rerun hear over 10,000 digits.
+
+**`needs`** names as few thresholds as will do, each no looser than it has to be, and never looser than its wide value. On a tie it prefers the level, then the low twist, the high twist, `min_blocks`, the margin and the purity. NOTES.md has two rare exceptions.
+
+Both lists are null unless the `status` is `done`. A result from before there were explanations has null for them and for the measurements, until it's rerun.
+
 ## One press or two
 The thresholds decide whether a key is reported, but not when it's let go. A key is let go once either of its tones has stayed **more than 12 dB below its level in the quieter of the two presses** for a little longer than the minimum gap. A smaller fade leaves it one press, as does any stretch that still meets the thresholds. Those levels are averaged over 24 ms, so a run of dropouts that leaves less than a third of the sound can count as a fade.
 
@@ -76,6 +108,11 @@ These hold for any audio and any thresholds, whenever a detection finishes. They
 - A digit reaches across a stretch that lacks its key only if that's short, or was searched and had no pause. Short means fewer blocks than it takes to cover `min_gap_ms`, plus two.
 - A run's answer has every digit that was found, with its times and the standard keypad's symbol for its two frequencies. If there are over 10,000, it has none. Its way from there to the database and the reply is only tested.
 
+### Proved of explanations
+- Applying the changes that were found to the expected digits gives exactly the heard ones, and there are none exactly when those are the same. Turning the changes into the reply's `differences` is only tested.
+- With a near miss's `needs` over its run's thresholds, a detection that finishes has its key in a digit that shares a block with it, and has at most 10,000 digits. That's checked on every call: a near miss is listed only if it passes a last trial, which is proved to agree with a real run. That none is left out needlessly is only tested.
+- An explained run has just the digits and times that the detector found.
+
 ### Proved of the server
 A proof sees which functions are called, and with what. What their SQL does, and the libraries for sessions and jobs, are only tested.
 - No file makes the reader of WAV headers panic. An upload passes its checks only with a file that can be read and a channel that it has, and its `expected` is passed on unchanged.
@@ -89,6 +126,7 @@ A proof sees which functions are called, and with what. What their SQL does, and
 
 ### Checked by the database, at each write
 - It works out the flag itself, from `heard` and `expected`. `heard` has to spell the listed digits, and each of those has to lie inside the recording.
+- Only a run that's `done` has an explanation, and its `differences` are empty exactly when it isn't flagged.
 - A run's result is written once, and its thresholds never change. Runs only count up, and a recording's tester, expected digits, channel and length never change.
 
 ### Only tested
@@ -97,9 +135,12 @@ A proof sees which functions are called, and with what. What their SQL does, and
 - That however loose the thresholds are, one short dropout doesn't repeat a key that has up to 16 dB of twist, an unbroken press with up to 30 dB gains no other key, and a steady lone tone is no key. That noisy and twisted lines are heard once they're loosened.
 - That a digit's times are within a block of the truth, if it's well inside the limits. Near one, they cover only its first to its last block that counts.
 - That the defaults hear presses of 40 ms, and keys that are noisy or clipped, and that they refuse 23 ms blips, single tones, two keys at once, a chord, vowels and noise. All of that audio is synthetic, and none is from real calls.
+- The medians. That the differences are the fewest and break ties as above, which is compared with a search of every way.
+- Which presses are near misses, which is compared with a plain version. That reruns miss a near miss's key if any of its `needs` is one step stricter, or if fewer or more preferred thresholds are at their wide values.
 - That the routes show each recording's latest run, with the right thresholds, digits and flag. They're compared with a plain list, through drawn sequences of uploads, tuning, reruns, deletions and crashes.
 - That accepted uploads and reruns get their results through simulated faults, and that each waiting recording has exactly one job, even on a line of 100,000.
 - That one tester's queue of writes, of any kind, doesn't hold up another tester.
-- That the largest recording, made to take the most work, needs less than half of the minute of CPU time that a run may use. That's in slow/hardest.py, which is run by hand.
+- That the largest recording, made to take the most work to detect or to explain, needs less than half of the minute of CPU time that a run may use. That's in slow/hardest.py, which is run by hand.
+- That 10,000 expected digits against 10,000 others are explained, and that a result with no explanation can still be read.
 - Signing in, quotas, and that no generated request gets a 500.
 - That testers can't reach each other's data, and that no reply to one depends on what another keeps. The exception is the id of a new line or recording, which shows how many there have been in all. How long a reply takes isn't tested.
