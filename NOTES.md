@@ -1,10 +1,8 @@
 # Notes
 
 ## Open questions about the spec
-- **What if a near miss's `needs` would make a rerun hear over 10,000 digits?** That rerun would report no digits at all, which breaks rule 8. So here such a near miss is left out of the 100 longest, and no other takes its place.
-- **Is the wide `min_blocks` 2 even for a run that has 1?** Here it is, as the ticket says, so a single faint block is never a near miss. `needs` never raises it from 1.
-- **Is `needs` too loose if some far stricter value happens to work too?** Looser thresholds can let in a neighboring key, which then parts two presses or takes in a single block. So now and then a key is reported at one value, lost at a looser one, and reported again. Here `needs` works and one step stricter doesn't, but not every value beyond that is tried.
-- **How long may the search for `needs` take?** Trying thresholds can cost as much as a run, and every recording has to get its result. So a run's trials share about three seconds of work, which it takes a recording of an hour or so, or thousands of repeated presses, to use up. After that, `needs` asks for at least two of the press's own blocks in a row. It still works, but may be a little looser than it had to be, mostly where `min_blocks` is 1. A near miss is then also left out if its rerun can't be shown to stay within 10,000 digits.
+- **What if a corrected label can't be explained by the digits that the recording has?** Finding near misses takes the audio, which may have been damaged since, and a result from an earlier version may not be what today's detector hears. An upload would then have had other digits, but rule 12 comes first. So here the recording keeps its digits, is `done`, and is flagged by its new label, with null for both lists until it's rerun.
+- **Should correcting a recording that's `failed` try it again?** That could give it digits, against rule 12. So here one that's `failed` or `too_many_digits` only gets its new label, and stays flagged.
 
 ## Rules that must always hold
 1. I'm never told of a digit unless one low tone and one high tone both passed my threshold, within my twist limits, for my minimum number of blocks in a row.
@@ -12,12 +10,14 @@
 3. Each digit is the keypad's key for the two tones that were heard.
 4. Each digit starts and ends inside the recording.
 5. A recording whose digits differ from the ones I expected is always flagged.
-6. Every upload and rerun that was accepted gets its result, even if the server restarts, and an earlier run never overwrites a later one.
+6. Every upload, rerun and correction that was accepted gets its result, even if the server restarts. An earlier run never overwrites a later one, and an earlier label's explanation is never shown with a later label.
 7. No other tester can see or change my lines and recordings.
 8. If I put a near miss's `needs` over its run's thresholds and rerun, its key is reported, overlapping its time.
 9. Applying `differences` to `expected` gives exactly `heard`, so they're empty exactly when the recording isn't flagged.
 10. Explaining never changes which digits are reported, their times or the flag.
 11. A press that meets my thresholds is reported, unless the second look refuses its blocks by the rule in README.md. With a `min_blocks` of 1, a single block may also be taken into another key's press.
+12. Correcting a label never changes which digits are heard, their times or their measurements.
+13. A correction that's refused changes nothing.
 
 ## Other rules
 - A file is a WAV of 8, 16, 24 or 32-bit integer PCM, A-law or mu-law, at 8,000 to 384,000 Hz. Any other is refused at upload, as is one that's empty or shorter than its header says. A streamed file, whose header has a placeholder for its size, is read to its end. Otherwise, audio past the size in the header is ignored.
@@ -30,11 +30,17 @@
 - A moment of another key counts as a pause if the first key's tones fade during it. A full press of another key ends the first, whatever the gap, unless it's a single block.
 - A run uses the thresholds that its line had when the upload or rerun was asked for. Tuning a line changes no result by itself.
 - A recording keeps only its latest run. A rerun clears the old result and its explanation at once, and `is_flagged` is null while the `status` is `waiting`.
-- A run that's `done` is explained, by its own thresholds and channel: each digit has its measurements, and the recording has `differences` and `near_misses`. Otherwise both lists are null. A result from before there were explanations has null for all of those until it's rerun.
+- A run that's `done` is explained, by its own thresholds and channel: each digit has its measurements, and the recording has `differences` and `near_misses`. Otherwise both lists are null. A result from before there were explanations has null for all of those until it's rerun, though correcting its label gives it the two lists.
+- A correction isn't a rerun. The recording keeps its id, its place in lists, its `run` and its `thresholds`, and later reruns use the new label. Sending the label that it already has changes nothing.
+- A recording that's `done` is `waiting` again once it's corrected, until it has the flag and the lists that an upload with the new label would have had. Those are null meanwhile, but it still shows `heard` and `digits`. If its run hasn't ended yet, that run goes by the new label.
 - A near miss's length is its `end_ms` less its `start_ms`. Two digits that only touch don't overlap.
+- The wide `min_blocks` is 2 even for a run that has 1, so a single faint block is never a near miss. `needs` never raises it from 1.
+- A near miss is left out if its `needs` would make a rerun hear over 10,000 digits, since that rerun would report none. No other takes its place among the 100 longest.
 - If the thresholds in `needs` can be traded against each other, the one that's preferred is kept the strictest.
+- `needs` works, and one step stricter doesn't. A far stricter value can happen to work too, when a neighboring key drops out, and that isn't searched for.
+- A run's trials of thresholds share about three seconds of work, which it takes a recording of an hour or so, or thousands of repeated presses, to use up. After that, `needs` asks for at least two of the press's own blocks in a row. It still works, but may be a little looser than it had to be, mostly where `min_blocks` is 1. A near miss is then also left out if its rerun can't be shown to stay within 10,000 digits.
 - A run ends as `too_many_digits` if it hears over 10,000, and as `failed` after ten tries or if the stored audio is damaged. Both are flagged and have no digits.
-- An upload may be 64 MiB, with a file name of 255 characters and 10,000 expected digits. A tester may keep 1,000 lines, 100,000 recordings and 10 GiB of audio, and past that gets 409 `over_quota`.
+- An upload may be 64 MiB, with a file name of 255 characters and 10,000 expected digits. Any other request's body may be 64 KiB, and past that gets 413. A tester may keep 1,000 lines, 100,000 recordings and 10 GiB of audio, and past that gets 409 `over_quota`.
 - Anyone who can reach the service may sign up, and a team's testers share nothing. Neither accounts nor reruns are capped, so there's no limit on what all testers use together.
 - Ids are counted across all testers, so a gap in mine shows how many lines or recordings others have added.
 - A line's name has 1 to 100 characters, and is unique for its tester. A line that has recordings can't be deleted.
