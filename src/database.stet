@@ -123,5 +123,45 @@ pub Migrations is db.Schema {
       "validate_explanations",
       "alter table recording validate constraint explained_only_if_done, validate constraint differs_if_flagged",
     ),
+    // A recording whose label was corrected keeps its digits while it waits to be explained again.
+    db.step(
+      "keep_digits_while_waiting",
+      """
+        alter table recording
+          drop constraint has_digits_if_done,
+          add constraint has_digits_if_done check (
+            (heard is null) = (digits is null)
+              and (status = 'waiting' or (digits is not null) = (status = 'done'))) not valid
+        """,
+    ),
+    db.step("validate_kept_digits", "alter table recording validate constraint has_digits_if_done"),
+    // A change begins the next run, corrects the label or ends a wait. So a run keeps its
+    // thresholds, its digits are written once, and an explanation never outlasts its label.
+    db_rules.on_update(
+      "runs_advance_and_keep_digits",
+      "recording",
+      """
+        case when new.run <> old.run then
+          new.run = old.run + 1 and new.status = 'waiting' and new.digits is null
+            and new.expected = old.expected
+        when new.expected <> old.expected then
+          new.thresholds = old.thresholds and new.digits is not distinct from old.digits
+            and new.status = case old.status when 'done' then 'waiting' else old.status end
+        else
+          new.thresholds = old.thresholds and old.status = 'waiting'
+            and (new.digits is not distinct from old.digits or old.digits is null and new.status = 'done')
+        end
+        """,
+    ),
+    db_rules.drop("runs_only_advance"),
+    db_rules.on_update(
+      "upload_is_final_but_for_label",
+      "recording",
+      """
+        (new.tester_id, new.channel, new.duration_ms)
+          is not distinct from (old.tester_id, old.channel, old.duration_ms)
+        """,
+    ),
+    db_rules.drop("upload_is_final"),
   ]
 }

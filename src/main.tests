@@ -801,10 +801,47 @@ test "the database refuses to overwrite a result, to go back a run, or to change
     expect is_restarted()
     expect not is_taken("run = run - 1")
     expect not is_taken("thresholds = {json.AsText(Thresholds { min_blocks: 9 })}")
-    expect not is_taken("expected = '7'")
     expect not is_taken("channel = 1")
     expect not is_taken("duration_ms = 121")
     expect is_taken("status = 'failed'")
+  })
+}
+
+// Leaves her recording with this label, waiting for an explanation that has no job.
+fn is_relabeled(expected: Str) -> Bool {
+  is_taken("expected = {expected}, status = 'waiting', differences = null, near_misses = null")
+}
+
+test "the database takes a new label only with the same digits, and without the old explanation" {
+  with_server(() => {
+    ann = sign_up("ann")
+    _ = result_of(ann, add_recording(ann, add_line(ann), dialed("7"), "8"))
+    expect not is_taken("expected = '9'") and not is_relabeled("8")
+
+    expect is_relabeled("9")
+    expect not is_taken("expected = '7', heard = null, digits = null")
+    expect not is_taken("expected = '7', thresholds = {json.AsText(Thresholds { min_blocks: 9 })}")
+    expect not is_taken("expected = '7', run = run + 1, heard = null, digits = null")
+    expect not is_taken("expected = '7', status = 'done'")
+    expect is_relabeled("7")
+  })
+}
+
+test "the database lets only a rerun change the digits of a recording that was corrected" {
+  with_server(() => {
+    ann = sign_up("ann")
+    _ = result_of(ann, add_recording(ann, add_line(ann), dialed("7"), "8"))
+    expect is_relabeled("9")
+    expect not is_taken("status = 'done', heard = '', digits = '[]'")
+    expect not is_taken("status = 'done', digits = jsonb_set(digits, array['0', 'low_db'], '-1')")
+    expect not is_taken("status = 'failed', heard = null, digits = null")
+    expect not is_taken("status = 'failed'")
+    expect not is_taken("run = run + 1")
+    expect is_taken("status = 'done'")
+
+    // A run's own digits come only as it ends.
+    expect is_restarted()
+    expect not is_taken("heard = '', digits = '[]'") and not is_taken("status = 'done'")
   })
 }
 
