@@ -21,14 +21,16 @@ claim never uses Db.write except [
   lines.tune_line,
   lines.delete_line,
   recordings.add_recording,
+  recordings.correct_recording,
   recordings.delete_recording,
   recordings.rerun_recording,
   recordings.rerun_line,
   runs.save,
 ]
 
-// A result is stored only by `save`, which checks that its run is still the latest.
+// A result is stored only by `save`, which checks that its run and its label are still the latest.
 claim never uses runs.store except [runs.save]
+claim never uses runs.store_explanation except [runs.save]
 
 fn add_routes(edit router: http.Router<Text>) {
   // Any other route takes a tester who's signed in.

@@ -575,6 +575,138 @@ test "a near miss is looked for in its upload's channel" {
   })
 }
 
+// ## Corrections
+
+fn correct(tester: TestClient, recording: Str, expected: Str) -> Reply {
+  tester.patch(recording, json.object().put("expected", expected).finish())
+}
+
+// Returns the report, once the new label has been explained.
+fn corrected(tester: TestClient, recording: Str, expected: Str) -> Reply {
+  expect correct(tester, recording, expected).status() == 200
+  result_of(tester, recording)
+}
+
+fn plain_call() -> List<F64> { silence(120) + dialed("42#", ms: 120) }
+fn quiet_call() -> List<F64> { silence(120) + quiet_two() }
+
+// Whether the reports agree on all that a correction has to leave alone.
+fn is_same_run(before: Reply, after: Reply) -> Bool {
+  ["id", "uploaded_at", "run", "thresholds", "heard", "digits"].all(
+    field => before.json_at(field) == after.json_at(field)
+  )
+}
+
+test "correcting a mistyped label clears the flag, and keeps the run and its place in the list" {
+  with_server(() => {
+    ann = sign_up("ann")
+    line = add_line(ann)
+    recording = add_recording(ann, line, plain_call(), "43#")
+    _ = result_of(ann, add_recording(ann, line, dialed("1"), "1"))
+    before = result_of(ann, recording)
+    expect ann.get("/recordings?is_flagged=true").int_at("items.0.id") == before.int_at("id")
+
+    reply = correct(ann, recording, "42#")
+    expect reply.status() == 200 and reply.int_at("id") == before.int_at("id")
+    expect reply.text_at("expected") == "42#" and reply.text_at("heard") == "42#"
+
+    after = result_of(ann, recording)
+    expect after.json_at("is_flagged") == "false" and has_empty_lists(after)
+    expect after.int_at("run") == 1 and is_same_run(before, after)
+    expect ann.get("/recordings?is_flagged=true").int_at("items.size") == 0
+    expect correct(ann, recording, "42#").body == ann.get("/recordings").json_at("items.1")
+  })
+}
+
+test "a label that's corrected to nothing makes every digit extra" {
+  with_server(() => {
+    ann = sign_up("ann")
+    recording = add_recording(ann, add_line(ann), plain_call(), "42#")
+    _ = result_of(ann, recording)
+    report = corrected(ann, recording, "")
+    expect report.json_at("is_flagged") == "true"
+    expect differences_in(report)
+      == "(extra, 1, null, 4, 120) (extra, 1, null, 2, 360) (extra, 1, null, #, 600)"
+  })
+}
+
+fn has_quiet_two_as_near_miss(report: Reply) -> Bool {
+  report.int_at("near_misses.size") == 1
+    and timed(report, "near_misses.0") == ("2", 360, 480)
+    and report.json_at("near_misses.0.needs") == `{"min_level_db":-46.32}`
+}
+
+test "each new label gets its own differences and near misses" {
+  with_server(() => {
+    ann = sign_up("ann")
+    recording = add_recording(ann, add_line(ann), quiet_call(), "4#")
+    before = result_of(ann, recording)
+    expect before.json_at("is_flagged") == "false"
+
+    first = corrected(ann, recording, "42#")
+    expect first.json_at("is_flagged") == "true" and has_quiet_two_as_near_miss(first)
+    expect differences_in(first) == "(missing, 2, 2, null, 240)"
+
+    second = corrected(ann, recording, "45#")
+    expect differences_in(second) == "(missing, 2, 5, null, 240)"
+    expect second.json_at("near_misses") == "[]"
+    expect second.int_at("run") == 1 and is_same_run(before, second)
+  })
+}
+
+test "a correction keeps its run's thresholds, and a rerun keeps the new label" {
+  with_server(() => {
+    ann = sign_up("ann")
+    line = add_line(ann)
+    recording = add_recording(ann, line, quiet_call(), "4#")
+    _ = result_of(ann, recording)
+    _ = ann.patch(line, `{"thresholds":{"min_level_db":-50}}`)
+    report = corrected(ann, recording, "42#")
+    expect report.text_at("heard") == "4#" and report.json_at("thresholds.min_level_db") == "-40.00"
+    expect has_quiet_two_as_near_miss(report)
+
+    _ = ann.post("{recording}/rerun", "")
+    rerun = result_of(ann, recording)
+    expect rerun.int_at("run") == 2 and rerun.text_at("heard") == "42#"
+    expect rerun.json_at("is_flagged") == "false"
+  })
+}
+
+test "a correction that's refused, or has the same label, changes nothing" {
+  with_server(() => {
+    ann = sign_up("ann")
+    recording = add_recording(ann, add_line(ann), plain_call(), "43#")
+    before = result_of(ann, recording).body
+    for (body, status) in [
+      (`{"expected": "4 2"}`, 400),
+      (`{"expected": "42a"}`, 400),
+      (`{"expected": null}`, 400),
+      (`{"expected": 42}`, 400),
+      (`{}`, 400),
+      (`{"expected": "42#", "channel": 1}`, 400),
+      (`{"expected": "43#"}`, 200),
+    ] {
+      expect ann.patch(recording, body).status() == status and ann.get(recording).body == before
+    }
+
+    too_long = correct(ann, recording, "1".repeat(10_001))
+    expect too_long.status() == 400 and too_long.contains("expected: has to be")
+    expect ann.get(recording).body == before and has_one_job_for_each_waiting()
+    expect corrected(ann, recording, "1".repeat(10_000)).int_at("differences.size") == 10_000
+  })
+}
+
+test "a recording that's deleted, or another tester's, can't be corrected" {
+  with_server(() => {
+    ann = sign_up("ann")
+    recording = add_recording(ann, add_line(ann), plain_call(), "43#")
+    before = result_of(ann, recording).body
+    expect correct(sign_up("bob"), recording, "42#").status() == 404
+    expect ann.get(recording).body == before
+    expect ann.delete(recording).status() == 204 and correct(ann, recording, "42#").status() == 404
+  })
+}
+
 // ## Sharing the server
 
 // Holds Ann's lock for two seconds, as a rerun of a large line does.
@@ -596,7 +728,15 @@ fn time_to_tune(bob: TestClient, line: Str) -> Duration {
   Clock.monotonic() - began
 }
 
-type Write = add_line | tune_line | delete_line | upload | delete_recording | rerun | rerun_line
+type Write =
+  | add_line
+  | tune_line
+  | delete_line
+  | upload
+  | correct
+  | delete_recording
+  | rerun
+  | rerun_line
 
 // There are more of them than the server has connections to the database.
 test "one tester's queue of writes doesn't hold up another tester" {
@@ -614,6 +754,7 @@ test "one tester's queue of writes doesn't hold up another tester" {
           :tune_line => ann.patch(line, lower_threshold)
           :delete_line => ann.delete(spare)
           :upload => send_file(ann, line, mono_file(silence(12)), "")
+          :correct => correct(ann, recording, "{i}")
           :delete_recording => ann.delete(recording)
           :rerun => ann.post("{recording}/rerun", "")
           :rerun_line => ann.post("{line}/rerun", "")

@@ -28,6 +28,7 @@ pub fn add_routes(edit router: http.Router<Text>) {
 
   router.query("GET /recordings", list_recordings)
   router.query("GET /recordings/:id", show_recording)
+  writes.add(edit router, "PATCH /recordings/:id", correct_recording)
   writes.add(edit router, "DELETE /recordings/:id", delete_recording)
   writes.add(edit router, "POST /recordings/:id/rerun", rerun_recording)
   writes.add(edit router, "POST /lines/:id/rerun", rerun_line)
@@ -133,6 +134,14 @@ fn show_recording(tester: SignedIn<Text>, edit tx: Tx, id: Int) -> Report {
     differences: found.differences?.value,
     near_misses: found.near_misses?.value,
   }
+}
+
+data Correction is Json { expected: Text }
+
+fn correct_recording(tester: Writer, edit tx: Tx, id: Int, correction: Correction) -> Summary {
+  upload.check_label(correction.expected)
+  runs.correct(edit tx, tester.owner, id, correction.expected)
+  row.required(tx.find<Summary>(access.recordings(tester.owner), id))
 }
 
 // The foreign key deletes its audio too.

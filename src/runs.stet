@@ -19,7 +19,8 @@ import ./needs { Needs }
 import ./thresholds { Decibels, Thresholds }
 import ./wav { Channel }
 
-// Only a run that's `done` has digits.
+// Only a run that's `done` has digits. It keeps them while a corrected label has it `waiting`
+// again.
 pub type Status = waiting | done | too_many_digits | failed
 pub Status is Json
 pub Status is Row
@@ -123,6 +124,25 @@ pub fn rerun(
   before.size
 }
 
+// Replaces a recording's label, within its run. The old explanation goes at once, and the digits
+// stay.
+pub fn correct(edit tx: Tx, tester: Owner, recording_id: Int, expected: Str) {
+  before = error.found(lock(edit tx, tester, recording_id))
+  if before.expected == expected { return }
+
+  // One that's waiting has a job, which will go on to the new label. One that ended with no digits
+  // has nothing to explain.
+  status = if before.status is :done { Status.waiting } else { before.status }
+  tx.must_change("""
+    update {access.recordings(tester)}
+    set expected = {expected}, status = {status}, differences = null, near_misses = null
+    where id = {recording_id}
+    """)
+  if before.status is :done {
+    queue(edit tx, tester, Run { recording_id, number: before.run })
+  }
+}
+
 pub fn work() {
   // A recording that crashes the detector, or the server, mustn't be tried forever.
   patience = jobs.Options { give_up: :after_tries(10) }
@@ -151,17 +171,17 @@ data Source is Row {
 
 data Explanation { differences: List<Difference>, near_misses: List<NearMiss> }
 type Finding = digits(List<HeardDigit>, Explanation) | too_many_digits | failed
-data Answer { run: Int, finding: Finding }
+data Answer { run: Int, expected: Text, finding: Finding }
 
 // Does the recording's latest run, which may be later than the job's. Returns none if it was
 // deleted.
 fn listen(tester: Owner, recording_id: Int) -> Answer? {
-  // The answer is labeled with the run whose audio and thresholds were examined.
+  // The answer is labeled with the run and the expected digits that were examined.
   claim before examine(given) { last db.one<Source>(_) returned row and row == some(given) }
   claim if succeeds {
     any db.one<Source>(_) returned row {
       if row is some(stored) {
-        result is some(answer) and answer.run == stored.run
+        result is some(answer) and answer.run == stored.run and answer.expected == stored.expected
       } else {
         result is none
       }
@@ -179,7 +199,11 @@ fn listen(tester: Owner, recording_id: Int) -> Answer? {
     fail jobs.give_up(error.other("the stored audio of recording {recording_id} {e.message}"))
   }
 
-  Answer { run: source.run, finding: finding else fail error.unavailable("it was interrupted") }
+  Answer {
+    run: source.run,
+    expected: source.expected,
+    finding: finding else fail error.unavailable("it was interrupted"),
+  }
 }
 
 fn examine(source: Source) -> Finding {
@@ -257,7 +281,8 @@ fn save(tester: Owner, edit tx: Tx, job: Run, outcome: jobs_sql.Outcome<Answer?>
     owner == tester
       and (any lock(_, _, locked_id) returned some(latest) {
         locked_id == job.recording_id and id == latest.id and match outcome {
-          :answered(found) => found == some(Answer { run: latest.run, finding })
+          :answered(found) =>
+            found == some(Answer { run: latest.run, expected: latest.expected, finding })
           :unknown => latest.run == job.number and finding is :failed
         }
       })
@@ -266,9 +291,9 @@ fn save(tester: Owner, edit tx: Tx, job: Run, outcome: jobs_sql.Outcome<Answer?>
   // Unless the recording was deleted, it gets its result or else another job, and never both.
   claim if succeeds {
     if outcome is :answered(none) or (lock returned none) {
-      store never called and queue never called
+      store never called and store_explanation never called and queue never called
     } else {
-      store.calls.size + queue.calls.size == 1
+      store.calls.size + store_explanation.calls.size + queue.calls.size == 1
     }
   }
 
@@ -277,30 +302,54 @@ fn save(tester: Owner, edit tx: Tx, job: Run, outcome: jobs_sql.Outcome<Answer?>
     owner == tester
       and (any lock(_, _, _) returned some(latest) {
         next == Run { ..job, number: latest.run } and match outcome {
-          :answered(found) => found is some(stale) and stale.run != latest.run
+          :answered(found) =>
+            found is some(stale) and (stale.run != latest.run or stale.expected != latest.expected)
           :unknown => job.number != latest.run
         }
       })
   }
 
-  answer = match outcome {
-    :answered(found) => found else return
-    :unknown => Answer { run: job.number, finding: :failed }
-  }
-
   // It was deleted.
   latest = lock(edit tx, tester, job.recording_id) else return
 
-  // If a rerun was asked for meanwhile, this answer is out of date.
-  if latest.run != answer.run {
+  answer = match outcome {
+    :answered(found) => found else return
+    :unknown => Answer { run: job.number, expected: latest.expected, finding: :failed }
+  }
+
+  // If a rerun or a correction was asked for meanwhile, this answer is out of date.
+  if latest.run != answer.run or latest.expected != answer.expected {
     return queue(edit tx, tester, Run { ..job, number: latest.run })
+  }
+
+  // A recording that already has its digits was only corrected.
+  if latest.digits is some(kept) {
+    return store_explanation(edit tx, tester, latest.id, explanation_of(kept.value, answer.finding))
   }
 
   store(edit tx, tester, latest.id, answer.finding)
 }
 
-fn lock(edit tx: Tx, tester: Owner, recording_id: Int) -> Progress? {
-  tx.find_for_update<Progress>(access.recordings(tester), recording_id)
+// A finding explains the digits that were kept only if it has the same ones, at the same times. It
+// may not, if the audio was damaged since, or an earlier version of the detector heard them.
+fn explanation_of(kept: [HeardDigit], finding: Finding) -> Explanation? {
+  :digits(found, explanation) = finding else return none
+  if found.map(digit => digit.timed()) != kept.map(digit => digit.timed()) { return none }
+  explanation
+}
+
+fn HeardDigit.timed(self) -> (Text, Int, Int) { (@digit, @start_ms, @end_ms) }
+
+data Latest is Row {
+  id: Int,
+  run: Int,
+  status: Status,
+  expected: Text,
+  digits: json.AsText<List<HeardDigit>>?,
+}
+
+fn lock(edit tx: Tx, tester: Owner, recording_id: Int) -> Latest? {
+  tx.find_for_update<Latest>(access.recordings(tester), recording_id)
 }
 
 fn queue(edit tx: Tx, tester: Owner, run: Run) { Runs {}.add(edit tx, tester, run) }
@@ -317,6 +366,17 @@ fn store(edit tx: Tx, tester: Owner, recording_id: Int, finding: Finding) {
     }
     :too_many_digits => "status = {Status.too_many_digits}"
     :failed => "status = {Status.failed}"
+  }
+
+  tx.must_change("update {access.recordings(tester)} set {changes} where id = {recording_id}")
+}
+
+fn store_explanation(edit tx: Tx, tester: Owner, recording_id: Int, explanation: Explanation?) {
+  var changes: sql.Assign<Recordings> = "status = {Status.done}"
+  if explanation is some(found) {
+    changes.add(
+      "differences = {json.AsText(found.differences)}, near_misses = {json.AsText(found.near_misses)}"
+    )
   }
 
   tx.must_change("update {access.recordings(tester)} set {changes} where id = {recording_id}")

@@ -24,9 +24,7 @@ pub fn from_form(form: multipart.Form) -> Upload {
 
   expected =
     form.fields.get("expected") else fail refusal("expected", "is needed, but may be empty")
-  if not keypad.is_sequence(expected) {
-    fail refusal("expected", "has to be at most 10,000 of 0 to 9, *, # and A to D")
-  }
+  check_label(expected)
 
   file = form.file("file") else fail refusal("file", "is needed")
   name = file.header.client_file_name[..]
@@ -39,6 +37,14 @@ pub fn from_form(form: multipart.Form) -> Upload {
     duration_ms: audio.duration_ms(),
     channel: chosen_channel(form.fields.get("channel") else "", audio.format),
     expected,
+  }
+}
+
+pub fn check_label(expected: Str) {
+  claim succeeds == keypad.is_sequence(expected)
+
+  if not keypad.is_sequence(expected) {
+    fail refusal("expected", "has to be at most 10,000 of 0 to 9, *, # and A to D")
   }
 }
 
