@@ -707,6 +707,55 @@ test "a recording that's deleted, or another tester's, can't be corrected" {
   })
 }
 
+test "a correction of a recording whose audio was damaged keeps its digits" {
+  with_server(() => {
+    ann = sign_up("ann")
+    recording = add_recording(ann, add_line(ann), dialed("7"), "7")
+    before = result_of(ann, recording)
+    replace_stored_audio("ann", "damaged")
+    after = corrected(ann, recording, "8")
+    expect after.text_at("status") == "done" and after.json_at("is_flagged") == "true"
+    expect is_same_run(before, after) and has_no_lists(after)
+  })
+}
+
+test "a run that ended with no digits only gets its new label" {
+  status: Str = each("failed", "too_many_digits")
+  with_server(() => {
+    ann = sign_up("ann")
+    recording = add_recording(ann, add_line(ann), dialed("7"), "8")
+    _ = result_of(ann, recording)
+    expect is_restarted() and is_taken("status = {status}")
+
+    report = corrected(ann, recording, "7")
+    expect report.text_at("status") == status and report.text_at("expected") == "7"
+    expect report.json_at("is_flagged") == "true" and report.json_at("heard") == "null"
+    expect has_one_job_for_each_waiting()
+  })
+}
+
+// Today's detector hears a 7 from 0 to 60 ms.
+test "a correction keeps an earlier version's digits, and explains them if they're still heard" {
+  (heard, end_ms, is_explained) = each(("7", 60, true), ("7", 48, false), ("4", 60, false))
+  with_server(() => {
+    ann = sign_up("ann")
+    recording = add_recording(ann, add_line(ann), dialed("7"), "4")
+    _ = result_of(ann, recording)
+    expect is_result_taken(heard, [(heard, 0, end_ms)])
+    before = ann.get(recording)
+    expect corrected(ann, recording, "4").body == before.body
+
+    after = corrected(ann, recording, "8")
+    expect is_same_run(before, after) and after.json_at("digits.0.low_db") == "null"
+    expect after.text_at("status") == "done" and after.json_at("is_flagged") == "true"
+    expect if is_explained {
+      differences_in(after) == "(wrong, 1, 8, 7, 0)"
+    } else {
+      has_no_lists(after)
+    }
+  })
+}
+
 // ## Sharing the server
 
 // Holds Ann's lock for two seconds, as a rerun of a large line does.
