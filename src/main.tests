@@ -756,6 +756,65 @@ test "a correction keeps an earlier version's digits, and explains them if they'
   })
 }
 
+test "a run or an explanation that's under way goes on to the new label" {
+  (is_rerun, delay) = (each(false, true), 1ms * each(0..8))
+  with_server(() => {
+    ann = sign_up("ann")
+    line = add_line(ann)
+    recording = add_recording(ann, line, quiet_call(), "45#")
+    before = result_of(ann, recording)
+
+    // Every label here is flagged, so the database wouldn't notice the wrong one's explanation.
+    _ = if is_rerun { ann.post("{recording}/rerun", "") } else { correct(ann, recording, "46#") }
+    wait(delay)
+    report = corrected(ann, recording, "42#")
+    expect differences_in(report) == "(missing, 2, 2, null, 240)"
+    expect has_quiet_two_as_near_miss(report) and has_one_job_for_each_waiting()
+    expect report.json_at("digits") == before.json_at("digits")
+  })
+}
+
+test "corrections and a rerun at once leave the last label with the rerun's result" {
+  with_server(() => {
+    ann = sign_up("ann")
+    line = add_line(ann)
+    recording = add_quiet_recording(ann, line)
+    _ = result_of(ann, recording)
+    _ = ann.patch(line, lower_threshold)
+    statuses = tasks.map_index(5, i => match i {
+      2 => ann.post("{recording}/rerun", "").status()
+      else => correct(ann, recording, "{i}").status()
+    })
+
+    expect statuses == [200, 200, 202, 200, 200] and has_one_job_for_each_waiting()
+    report = result_of(ann, recording)
+    expect report.int_at("run") == 2
+    expect differences_in(report) == "(wrong, 1, {report.text_at("expected")}, 9, 0)"
+  })
+}
+
+test "whatever fails, a correction that was accepted is explained, and the digits stay" {
+  set_time_limit(5m)
+  with_server(() => {
+    ann = sign_up("ann")
+    recording = add_recording(ann, add_line(ann), dialed("7"), "8")
+    before = result_of(ann, recording)
+    asked = simulate(() => {
+      reply = correct(ann, recording, "9")
+      wait(1s)
+      reply
+    })
+
+    expect becomes_true(2m, () => ann.get(recording).end is :status(200))
+    expect has_one_job_for_each_waiting() and is_same_run(before, ann.get(recording))
+    after = result_of(ann, recording)
+    was_saved = after.text_at("expected") == "9"
+    expect was_saved or (asked.end is not :status(200) and after.body == before.body)
+    expect is_same_run(before, after)
+    expect differences_in(after) == "(wrong, 1, {after.text_at("expected")}, 7, 0)"
+  })
+}
+
 // ## Sharing the server
 
 // Holds Ann's lock for two seconds, as a rerun of a large line does.
@@ -847,13 +906,22 @@ type Action =
   | tune(Tester, is_sensitive: Bool)
   | rerun(Tester, Pick)
   | rerun_line(Tester)
+  | correct(Tester, Pick, Sequence)
   | delete(Tester, Pick)
   | crash
   | pause
 
 type Actions = List<Action> where it.size <= 12
 
-data Kept { path: Text, owner: Tester, call: Call, run: Int, is_sensitive: Bool }
+data Kept {
+  path: Text,
+  owner: Tester,
+  call: Call,
+  run: Int,
+  is_sensitive: Bool,
+  // Its label has changed during this run.
+  is_corrected: Bool = false,
+}
 
 fn Kept.heard(self) -> Str {
   if @call.is_quiet and not @is_sensitive { "" } else { @call.dialed.text }
@@ -862,20 +930,46 @@ fn Kept.heard(self) -> Str {
 fn Kept.begin_run(edit self, is_sensitive: Bool) {
   @run += 1
   @is_sensitive = is_sensitive
+  @is_corrected = false
 }
 
-// Whenever it's read, a report is of the latest run, and has that run's result or none.
+fn Kept.relabel(edit self, expected: Sequence) {
+  if expected != @call.expected { @is_corrected = true }
+  @call.expected = expected
+}
+
+// Applies the report's differences to its label.
+fn mended_label(report: Reply) -> Text {
+  var digits = report.text_at("expected").bytes.map(digit => "{Char(digit)}")
+  for at in reverse 0..report.int_at("differences.size") {
+    (kind, place) =
+      (report.text_at("differences.{at}.kind"), report.int_at("differences.{at}.position") - 1)
+    if kind != "extra" {
+      expect digits.remove(place) == report.text_at("differences.{at}.expected")
+    }
+
+    if kind != "missing" {
+      digits.insert(place, report.text_at("differences.{at}.heard"))
+    }
+  }
+
+  digits.join("")
+}
+
+// Whenever it's read, a report is of the latest run and label, and has that run's result or none.
 fn Kept.check(self, report: Reply) {
-  expect report.int_at("run") == @run
+  expect report.int_at("run") == @run and report.text_at("expected") == @call.expected.text
   expect report.json_at("thresholds.min_level_db")
     == if @is_sensitive { "-55.00" } else { "-40.00" }
   if report.text_at("status") == "waiting" {
-    expect report.json_at("heard") == "null" and report.json_at("is_flagged") == "null"
-    expect has_no_lists(report)
+    expect report.json_at("heard") == "null"
+      or (@is_corrected and report.text_at("heard") == @heard())
+    expect report.json_at("is_flagged") == "null" and has_no_lists(report)
   } else {
     expect report.text_at("status") == "done" and report.text_at("heard") == @heard()
     expect report.json_at("is_flagged") == "{@heard() != @call.expected.text}"
     expect has_empty_lists(report) == (@heard() == @call.expected.text) and not has_no_lists(report)
+    expect mended_label(report) == @heard()
   }
 }
 
@@ -910,6 +1004,11 @@ test "the server agrees with a plain list of recordings" (first: [Call; 2], acti
           for edit kept in model {
             if kept.owner == who { kept.begin_run(is_sensitive[Int(who)]) }
           }
+        }
+        :correct(who, pick, expected) => if edit model.get(pick) is some(kept) {
+          status = correct(clients[Int(who)], kept.path, expected.text).status()
+          expect status == if kept.owner == who { 200 } else { 404 }
+          if kept.owner == who { kept.relabel(expected) }
         }
         :delete(who, pick) => if model.get(pick) is some(kept) {
           expect clients[Int(who)].delete(kept.path).status()
