@@ -12,6 +12,7 @@ import server/row
 import server/row_ids { Id }
 import server/verbs { Verbs }
 import ./access { Recordings, Writer }
+import ./keypad
 import ./lines
 import ./runs { Difference, HeardDigit, NearMiss, Status }
 import ./thresholds { Thresholds }
@@ -139,6 +140,12 @@ fn show_recording(tester: SignedIn<Text>, edit tx: Tx, id: Int) -> Report {
 data Correction is Json { expected: Text }
 
 fn correct_recording(tester: Writer, edit tx: Tx, id: Int, correction: Correction) -> Summary {
+  // A label is passed on unchanged, and only if an upload could have it.
+  claim before runs.correct(_, _, _, label) { keypad.is_sequence(label) }
+  claim if succeeds {
+    runs.correct(_, tester.owner, id, correction.expected) returned _
+  }
+
   upload.check_label(correction.expected)
   runs.correct(edit tx, tester.owner, id, correction.expected)
   row.required(tx.find<Summary>(access.recordings(tester.owner), id))

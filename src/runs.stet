@@ -127,6 +127,24 @@ pub fn rerun(
 // Replaces a recording's label, within its run. The old explanation goes at once, and the digits
 // stay.
 pub fn correct(edit tx: Tx, tester: Owner, recording_id: Int, expected: Str) {
+  // It gets a job for the same run exactly when it was `done` with some other label.
+  claim if succeeds {
+    any lock(_, _, locked_id) returned some(latest) {
+      locked_id == recording_id
+        and if latest.status is :done and latest.expected != expected {
+          queue.calls.size == 1
+            and queue(_, tester, Run { recording_id, number: latest.run }) called
+        } else {
+          queue never called
+        }
+    }
+  }
+
+  // The same label writes nothing.
+  claim before Tx.must_change(_, _) {
+    any lock(_, _, _) returned some(latest) { latest.expected != expected }
+  }
+
   before = error.found(lock(edit tx, tester, recording_id))
   if before.expected == expected { return }
 
@@ -276,15 +294,35 @@ spec fn reports(heard: HeardDigit, detected: detector.Digit) -> Bool {
 
 fn save(tester: Owner, edit tx: Tx, job: Run, outcome: jobs_sql.Outcome<Answer?>) {
   // An answer is stored only in the job's recording, while that's locked and still at the answer's
-  // run. So an earlier run never overwrites a later one.
+  // run and label. So an earlier run never overwrites a later one. Nor are digits ever replaced.
   claim before store(_, owner, id, finding) {
     owner == tester
       and (any lock(_, _, locked_id) returned some(latest) {
-        locked_id == job.recording_id and id == latest.id and match outcome {
-          :answered(found) =>
-            found == some(Answer { run: latest.run, expected: latest.expected, finding })
-          :unknown => latest.run == job.number and finding is :failed
-        }
+        locked_id == job.recording_id
+          and id == latest.id
+          and latest.digits is none
+          and match outcome {
+            :answered(found) =>
+              found == some(Answer { run: latest.run, expected: latest.expected, finding })
+            :unknown => latest.run == job.number and finding is :failed
+          }
+      })
+  }
+
+  // Digits that were kept get an explanation only from an answer for their own run and latest
+  // label.
+  claim before store_explanation(_, owner, id, explanation) {
+    owner == tester
+      and (any lock(_, _, locked_id) returned some(latest) {
+        locked_id == job.recording_id
+          and id == latest.id
+          and latest.digits is some(kept)
+          and match outcome {
+            :answered(found) => found is some(answer)
+              and (answer.run, answer.expected) == (latest.run, latest.expected)
+              and explanation == explanation_of(kept.value, answer.finding)
+            :unknown => latest.run == job.number and explanation is none
+          }
       })
   }
 
@@ -333,12 +371,29 @@ fn save(tester: Owner, edit tx: Tx, job: Run, outcome: jobs_sql.Outcome<Answer?>
 // A finding explains the digits that were kept only if it has the same ones, at the same times. It
 // may not, if the audio was damaged since, or an earlier version of the detector heard them.
 fn explanation_of(kept: [HeardDigit], finding: Finding) -> Explanation? {
+  claim if finding is :digits(found, explanation) and are_heard_alike(found, kept) {
+    result == some(explanation)
+  } else {
+    result is none
+  }
+
   :digits(found, explanation) = finding else return none
-  if found.map(digit => digit.timed()) != kept.map(digit => digit.timed()) { return none }
+  if found.size != kept.size { return none }
+  for at, digit in found {
+    if digit.timed() != kept[at].timed() { return none }
+  }
+
   explanation
 }
 
-fn HeardDigit.timed(self) -> (Text, Int, Int) { (@digit, @start_ms, @end_ms) }
+spec fn are_heard_alike(found: [HeardDigit], kept: [HeardDigit]) -> Bool {
+  found.size == kept.size and every i, heard in found {
+    heard.digit == kept[i].digit
+      and (heard.start_ms, heard.end_ms) == (kept[i].start_ms, kept[i].end_ms)
+  }
+}
+
+fn HeardDigit.timed(self) -> (Str, Int, Int) { (@digit, @start_ms, @end_ms) }
 
 data Latest is Row {
   id: Int,
