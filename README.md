@@ -33,6 +33,7 @@ Once its `status` is `done`, that reply has `heard`, `is_flagged`, the `threshol
 | `POST /lines/:id/recordings` | A form with `file`, `expected` and optionally `channel`, counted from 1. Without that, the channels are mixed |
 | `GET /recordings` | Newest first. Filter by `line_id`, `status` or `is_flagged` |
 | `GET`, `DELETE /recordings/:id` | |
+| `PATCH /recordings/:id` | Corrects its label, with `{"expected": "42#"}`, and returns it as a list shows it. It isn't a rerun |
 | `POST /recordings/:id/rerun`, `/lines/:id/rerun` | Detects again, with the line's current thresholds |
 | `GET /healthz` | Whether the server is up. It doesn't ask the database |
 
@@ -70,7 +71,13 @@ Say that you expected `42#`, but recording 1 is flagged, and `heard` is `4#`. `G
 
 4. Once it's `done` again, it's heard as `42#`, it isn't flagged, and both lists are empty.
 
-`needs` is only just enough for that press, so leave some room if other calls on the line may be quieter. If a missing digit has no near miss, its key wasn't pressed, or was far from your thresholds. For an `extra` digit, compare its measurements with the others'. An echo at -32 dB among presses at -12 goes away with a `min_level_db` between the two.
+If the differences show that the call was right and you mistyped its label, correct that instead:
+
+    curl -H "$auth" 127.0.0.1:8080/recordings/1 -X PATCH --json '{"expected": "4#"}'
+
+It keeps its `run`, its `thresholds` and its digits, even if the line has been tuned since. It's `waiting` until its flag and both lists have been worked out for the new label, which later reruns use too.
+
+A near miss's `needs` is only just enough for its press, so leave some room if other calls on the line may be quieter. If a missing digit has no near miss, its key wasn't pressed, or was far from your thresholds. For an `extra` digit, compare its measurements with the others'. An echo at -32 dB among presses at -12 goes away with a `min_level_db` between the two.
 
 **Measurements.** A digit's `low_db`, `high_db` and `purity_percent` are medians over its blocks that held its key. Of two middle values, each is the lower. The two tones leak into each other's filters, so a purity can be a little over 100.
 
@@ -80,7 +87,7 @@ Say that you expected `42#`, but recording 1 is flagged, and `heard` is `4#`. `G
 
 **`needs`** names as few thresholds as will do, each no looser than it has to be, and never looser than its wide value. On a tie it prefers the level, then the low twist, the high twist, `min_blocks`, the margin and the purity. NOTES.md has two rare exceptions.
 
-Both lists are null unless the `status` is `done`. A result from before there were explanations has null for them and for the measurements, until it's rerun.
+Both lists are null unless the `status` is `done`. A result from before there were explanations has null for them and for the measurements, until it's rerun. A correction gives it the lists, but no measurements. If the audio no longer yields a corrected recording's digits, as when an earlier version heard them differently, it keeps them, and both lists are null until it's rerun.
 
 ## One press or two
 The thresholds decide whether a key is reported, but not when it's let go. A key is let go once either of its tones has stayed **more than 12 dB below its level in the quieter of the two presses** for a little longer than the minimum gap. A smaller fade leaves it one press, as does any stretch that still meets the thresholds. Those levels are averaged over 24 ms, so a run of dropouts that leaves less than a third of the sound can count as a fade.
@@ -117,7 +124,9 @@ These hold for any audio and any thresholds, whenever a detection finishes. They
 A proof sees which functions are called, and with what. What their SQL does, and the libraries for sessions and jobs, are only tested.
 - No file makes the reader of WAV headers panic. An upload passes its checks only with a file that can be read and a channel that it has, and its `expected` is passed on unchanged.
 - An accepted upload queues a job, and a rerun queues one for each recording that it finds isn't already waiting.
-- An answer is stored only after its recording has been locked and found to be at the answer's run. Otherwise a job is queued for the later run, unless the recording was deleted.
+- An answer is stored only after its recording has been locked and found to be at the answer's run and label. Otherwise another job is queued, unless the recording was deleted.
+- A correction is accepted only with a label that an upload could have. It queues a job for the same run exactly when it finds the recording `done` with another label, and it updates nothing if it finds the same label.
+- An answer's digits are never stored in a recording that's found to have some. That gets only the answer's explanation, and only if both have the same digits at the same times.
 - Every route but signing up, logging in and `/healthz` needs a tester who's signed in.
 
 ### Checked by the compiler
@@ -127,7 +136,8 @@ A proof sees which functions are called, and with what. What their SQL does, and
 ### Checked by the database, at each write
 - It works out the flag itself, from `heard` and `expected`. `heard` has to spell the listed digits, and each of those has to lie inside the recording.
 - Only a run that's `done` has an explanation, and its `differences` are empty exactly when it isn't flagged.
-- A run's result is written once, and its thresholds never change. Runs only count up, and a recording's tester, expected digits, channel and length never change.
+- A run's digits, with their times and measurements, are written once, and its thresholds never change. Runs only count up, and a recording's tester, channel and length never change.
+- A result is otherwise changed only by a new label, which drops the old explanation.
 
 ### Only tested
 - Decoding WAV files, mixing channels, and measuring the levels, which are compared with a plain Fourier transform. That detection never panics.
@@ -137,8 +147,9 @@ A proof sees which functions are called, and with what. What their SQL does, and
 - That the defaults hear presses of 40 ms, and keys that are noisy or clipped, and that they refuse 23 ms blips, single tones, two keys at once, a chord, vowels and noise. All of that audio is synthetic, and none is from real calls.
 - The medians. That the differences are the fewest and break ties as above, which is compared with a search of every way.
 - Which presses are near misses, which is compared with a plain version. That reruns miss a near miss's key if any of its `needs` is one step stricter, or if fewer or more preferred thresholds are at their wide values.
-- That the routes show each recording's latest run, with the right thresholds, digits and flag. They're compared with a plain list, through drawn sequences of uploads, tuning, reruns, deletions and crashes.
-- That accepted uploads and reruns get their results through simulated faults, and that each waiting recording has exactly one job, even on a line of 100,000.
+- That the routes show each recording's latest run, with the right thresholds, digits and flag. They're compared with a plain list, through drawn sequences of uploads, tuning, reruns, corrections, deletions and crashes.
+- That a correction gives the flag and the lists that an upload with its label would, and that one that's refused changes nothing.
+- That accepted uploads, reruns and corrections get their results through simulated faults, and that each waiting recording has exactly one job, even on a line of 100,000.
 - That one tester's queue of writes, of any kind, doesn't hold up another tester.
 - That the largest recording, made to take the most work to detect or to explain, needs less than half of the minute of CPU time that a run may use. That's in slow/hardest.py, which is run by hand.
 - That 10,000 expected digits against 10,000 others are explained, and that a result with no explanation can still be read.
