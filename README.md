@@ -104,29 +104,31 @@ With up to 16 dB of twist either way, the block counts if one window shows its k
 Keep `min_blocks` at 2 or more if you loosen those. At 1, the click as a tone starts or stops can still be reported as a digit.
 
 ## What's proved, and what's tested
+The proofs about digits and explanations hold for any audio and any thresholds, whenever a run finishes. They start from the levels and purity that the filters measure, and end at the run's answer. Measuring the sound, and getting that answer into the database and the reply, are only tested.
+
 ### Proved of the detector
-These hold for any audio and any thresholds, whenever a detection finishes. They take the filters' levels as they come, so that a level is that of its tone is only tested.
 - Blocks of 12 ms, rounded up to a whole sample, lie end to end from the recording's start. Each is measured from its own samples.
-- A digit is found only if its low and high tones both met the level, twist, margin and purity thresholds for `min_blocks` blocks in a row. Wherever they did, and a second look refused none of those blocks, a press of that key is found. The exception is that with a `min_blocks` of 1, a lone block may be taken into another key's press.
-- A second look refuses exactly the blocks that the rule under "Loose thresholds" does, and so never one that meets the default twist, margin and purity. Below, a refused block counts as lacking its key.
-- A digit starts where such a run of blocks does, and ends where a block that held its key does, to the millisecond. Both times are inside the recording's audio.
-- Digits are in order and don't overlap. The same digit comes twice running only with at least `min_gap_ms` between the two, and only if there's a pause there. That last part holds too when single blocks of other keys lie between them.
-- There's a pause exactly when one or the other of the key's tones measures over 12 dB below the quieter press in every window of a stretch that's 8 ms longer than `min_gap_ms`.
-- A digit reaches across a stretch that lacks its key only if that's short, or was searched and had no pause. Short means fewer blocks than it takes to cover `min_gap_ms`, plus two.
-- A run's answer has every digit that was found, with its times and the standard keypad's symbol for its two frequencies. If there are over 10,000, it has none. Its way from there to the database and the reply is only tested.
+- A block *holds* a key exactly when the key's two tones meet the level, twist, margin and purity thresholds, and the second look doesn't refuse it. The second look follows the rule under "Loose thresholds", so it never refuses a block that meets the default twist, margin and purity.
+- A digit starts with `min_blocks` blocks in a row that hold its key, and ends with a block that holds it. Its times are those blocks', to the millisecond, and lie inside the recording.
+- Whenever `min_blocks` blocks in a row hold a key, they're part of a digit of that key. The exception is that with a `min_blocks` of 1, a lone block may be taken into another key's press.
+- Digits are in order and don't overlap.
+- The same digit comes twice in a row only with a pause, and at least `min_gap_ms`, between the two. It also takes a pause if just single blocks of other keys lie between them. **This doesn't cover a longer digit in between,** so speech or music that passes for another key can split a held `5` into `525`, with no pause.
+- There's a pause exactly when one or the other of the key's tones measures over 12 dB below the quieter press, throughout a stretch that's 8 ms longer than `min_gap_ms`. The first press is measured at its louder end, and the second at its start.
+- A digit goes on across blocks that don't hold its key only if no pause was found there, or if they're too few to search. It takes enough blocks to cover `min_gap_ms`, plus two, for a search.
+- A run's answer has just the digits that were found, with their times and the standard keypad's symbols. Explaining them doesn't change that. If there are over 10,000, it has none.
 
 ### Proved of explanations
-- Applying the changes that were found to the expected digits gives exactly the heard ones, and there are none exactly when those are the same. Turning the changes into the reply's `differences` is only tested.
-- With a near miss's `needs` over its run's thresholds, a detection that finishes has its key in a digit that shares a block with it, and has at most 10,000 digits. That's checked on every call: a near miss is listed only if it passes a last trial, which is proved to agree with a real run. That none is left out needlessly is only tested.
-- An explained run has just the digits and times that the detector found.
+- Comparing two sequences of digits gives changes that turn the first into exactly the second, and gives none exactly when they're the same. Comparing the recording's own label and digits, and writing the changes as `differences`, are only tested.
+- A run whose thresholds are changed as a near miss's `needs` says reports that key, overlapping the near miss, and has at most 10,000 digits. That's checked on every call: a near miss is listed only if it passes a last trial, which is proved to agree with a real run. That none is left out needlessly, and that `needs` is no looser than it has to be, are only tested.
 
 ### Proved of the server
-A proof sees which functions are called, and with what. What their SQL does, and the libraries for sessions and jobs, are only tested.
-- No file makes the reader of WAV headers panic. An upload passes its checks only with a file that can be read and a channel that it has, and its `expected` is passed on unchanged.
-- An accepted upload queues a job, and a rerun queues one for each recording that it finds isn't already waiting.
-- An answer is stored only after its recording has been locked and found to be at the answer's run and label. Otherwise another job is queued, unless the recording was deleted.
-- A correction is accepted only with a label that an upload could have. It queues a job for the same run exactly when it finds the recording `done` with another label, and it updates nothing if it finds the same label.
-- An answer's digits are never stored in a recording that's found to have some. That gets only the answer's explanation, and only if both have the same digits at the same times.
+These proofs see which functions are called, and with what. What their SQL does, and the libraries for sessions and jobs, are only tested.
+- No file makes the reader of WAV headers panic.
+- An upload is accepted only with a file that can be read and a channel that it has. Its `expected` is passed on unchanged.
+- An accepted upload queues a job, and a rerun queues one for each recording that isn't already waiting.
+- A job's answer is stored only while its recording is locked, and still has the run and the label that the answer is for. Otherwise another job is queued, unless the recording was deleted.
+- A correction is accepted only with a label that an upload could have. It queues a job, for the same run, exactly when the recording is `done` and the label is new. The same label updates nothing.
+- A job never replaces the digits that a corrected recording has kept. It adds an explanation only if it heard the same digits at the same times.
 - Every route but signing up, logging in and `/healthz` needs a tester who's signed in.
 
 ### Checked by the compiler
@@ -141,7 +143,7 @@ A proof sees which functions are called, and with what. What their SQL does, and
 
 ### Only tested
 - Decoding WAV files, mixing channels, and measuring the levels, which are compared with a plain Fourier transform. That detection never panics.
-- That the rule for a pause suits real sound: a steady press at any limit, with up to 16 dB of twist, is reported at most once, even with a silence shorter than `min_gap_ms`, and real repeats stay apart.
+- That the rule for a pause suits real sound: a steady press on its own, at any limit, with up to 16 dB of twist, is reported at most once, even with a silence shorter than `min_gap_ms`, and real repeats stay apart.
 - That however loose the thresholds are, one short dropout doesn't repeat a key that has up to 16 dB of twist, an unbroken press with up to 30 dB gains no other key, and a steady lone tone is no key. That noisy and twisted lines are heard once they're loosened.
 - That a digit's times are within a block of the truth, if it's well inside the limits. Near one, they cover only its first to its last block that counts.
 - That the defaults hear presses of 40 ms, and keys that are noisy or clipped, and that they refuse 23 ms blips, single tones, two keys at once, a chord, vowels and noise. All of that audio is synthetic, and none is from real calls.
