@@ -1,8 +1,7 @@
 # Notes
 
 ## Open questions about the spec
-- **What if a corrected label can't be explained by the digits that the recording has?** Finding near misses takes the audio, which may have been damaged since, and a result from an earlier version may not be what today's detector hears. An upload would then have had other digits, but rule 12 comes first. So here the recording keeps its digits, is `done`, and is flagged by its new label, with null for both lists until it's rerun.
-- **Should correcting a recording that's `failed` try it again?** That could give it digits, against rule 12. So here one that's `failed` or `too_many_digits` only gets its new label, and stays flagged.
+None.
 
 ## Rules that must always hold
 1. I'm never told of a digit unless one low tone and one high tone both passed my threshold, within my twist limits, for my minimum number of blocks in a row.
@@ -33,6 +32,8 @@
 - A run that's `done` is explained, by its own thresholds and channel: each digit has its measurements, and the recording has `differences` and `near_misses`. Otherwise both lists are null. A result from before there were explanations has null for all of those until it's rerun, though correcting its label gives it the two lists.
 - A correction isn't a rerun. The recording keeps its id, its place in lists, its `run` and its `thresholds`, and later reruns use the new label. Sending the label that it already has changes nothing.
 - A recording that's `done` is `waiting` again once it's corrected, until it has the flag and the lists that an upload with the new label would have had. Those are null meanwhile, but it still shows `heard` and `digits`. If its run hasn't ended yet, that run goes by the new label.
+- If the audio no longer yields a corrected recording's digits, because it was damaged or an earlier version heard it differently, the recording keeps them. It's `done` and flagged by its new label, with null for both lists until it's rerun.
+- Correcting a recording that's `failed` or `too_many_digits` doesn't try it again. It only gets its new label, and stays flagged.
 - A near miss's length is its `end_ms` less its `start_ms`. Two digits that only touch don't overlap.
 - The wide `min_blocks` is 2 even for a run that has 1, so a single faint block is never a near miss. `needs` never raises it from 1.
 - A near miss is left out if its `needs` would make a rerun hear over 10,000 digits, since that rerun would report none. No other takes its place among the 100 longest.
