@@ -299,6 +299,26 @@ test "a loud sound over a held key doesn't split it" {
   ) == "5"
 }
 
+// The sound has 120 ms of silence at each end.
+fn timed(sound: [F64], limits: Thresholds, rate: Int = 8_000) -> Text {
+  digits_in(silence(120, rate) + sound + silence(120, rate), limits, rate)
+    .map(digit => "{Char(digit.key.symbol())} {digit.start_ms}..{digit.end_ms}")
+    .join(", ")
+}
+
+test "a note over a held key doesn't split it, though it passes for another key" {
+  note = tones([Tone { hertz: each(698.0, 852.0), db: -14.0 }], each(260, 380) * 8)
+  sound = sounds.with_sound(tones(key_tones('5', -20.0, -20.0), 480 * 8), 200 * 8, note[200 * 8..])
+  expect timed(sound, Thresholds { min_gap_ms: each(10, 500) }) == "5 120..600"
+}
+
+test "a fast 525 is three keys, whatever the gap" {
+  (limits, five) = (Thresholds { min_gap_ms: each(10, 500) }, tones(key_tones('5'), 960))
+  expect timed(five + tones(key_tones('2'), 480) + five, limits)
+    == "5 120..240, 2 240..300, 5 300..420"
+  expect timed(dialed("525", ms: 120), limits) == "5 120..240, 2 360..480, 5 600..720"
+}
+
 test "twist within the limits is heard, and twist beyond them isn't" {
   key = all_keys[each(0..16)]
   expect heard(tones(key_tones(key, -10.0, -16.0), 800)).size == 1

@@ -40,6 +40,13 @@ pub fn with_dropout(samples: [F64], start: Size, count: Size) -> List<F64> {
   List.filled_by(samples.size, at => if start <= at < start + count { 0.0 } else { samples[at] })
 }
 
+// Returns the samples with another sound added, from the sample `start` on.
+pub fn with_sound(samples: [F64], start: Size, sound: [F64]) -> List<F64> {
+  var mixed = copy samples
+  for at, sample in sound { mixed[start + at] += sample }
+  mixed
+}
+
 // The keypad is written out here, so that the tests don't lean on the program's.
 pub fn key_tones(symbol: u8, low_db: F64 = -12.0, high_db: F64 = -12.0) -> List<Tone> {
   at = "147*2580369#ABCD".find(symbol) else panic("that's no key")
