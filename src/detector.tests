@@ -319,6 +319,81 @@ test "a fast 525 is three keys, whatever the gap" {
   expect timed(dialed("525", ms: 120), limits) == "5 120..240, 2 360..480, 5 600..720"
 }
 
+// Returns a press that the defaults hear with ease, and that has room for much louder sounds.
+fn SteadyPress.eased(self) -> SteadyPress {
+  SteadyPress {
+    ..self,
+    db: -34,
+    twist_db: @twist_db / 8,
+    low_off: @low_off * 3 / 4,
+    high_off: @high_off * 3 / 4,
+  }
+}
+
+// Another key's tones, which are louder than the press's and up to 1.5% off.
+data Intruder { key_step: KeyStep, louder_db: Louder, off: PerMille, ms: IntruderLength }
+type KeyStep = Int where 1 <= it < 16
+type Louder = Int where 0 <= it <= 18
+type IntruderLength = Int where 40 <= it <= 150
+
+fn Intruder.beside(self, press: SteadyPress) -> SteadyPress {
+  at = (press.key.row + 4 * press.key.column + @key_step) % 16
+  SteadyPress {
+    ..press,
+    key: Key { row: at % 4, column: at / 4 },
+    db: press.db + @louder_db,
+    low_off: @off * 3 / 4,
+    high_off: @off * 3 / 4,
+  }
+}
+
+fn SteadyPress.spelling(self, sound: [F64], limits: Thresholds) -> Text {
+  heard(silence(@lead_ms, @rate) + sound, limits, @rate)
+}
+
+test "a key whose tones never fade is one digit, whichever keys' tones sound in its midst" (
+  drawn: SteadyPress,
+  intruders: [(Intruder, MinGap); 3],
+  min_blocks: MinBlocks,
+) {
+  (press, limits) = (drawn.eased(), Thresholds { min_blocks, min_gap_ms: each(0, 10, 500) })
+  var sound = press.sound(840), start_ms = 100
+  for (intruder, rest_ms) in intruders {
+    notes = intruder.beside(press)
+      .tones()
+      .filter(tone => press.tones().all(own => (own.hertz / tone.hertz - 1.0).abs() > 0.04))
+    burst = tones(notes, intruder.ms * press.rate / 1_000, press.rate)
+    sound = sounds.with_sound(sound, start_ms * press.rate / 1_000, burst)
+    start_ms += intruder.ms + rest_ms
+  }
+
+  expect press.spelling(sound, limits) == press.spelling(press.sound(840), limits)
+}
+
+test "a key that stops for another is heard again, whatever the gap" (
+  drawn: SteadyPress,
+  intruder: Intruder,
+) {
+  (press, limits) = (drawn.eased(), Thresholds { min_blocks: 2, min_gap_ms: each(10, 500) })
+  (other, quiet) = (intruder.beside(press), silence(each(0, 8, 40), press.rate))
+  sound = press.sound(60) + quiet + other.sound(intruder.ms) + quiet + press.sound(60)
+  expect press.spelling(sound, limits).bytes == [press, other, press].map(one => one.key.symbol())
+}
+
+test "a key between two silences is heard, though a note over it keeps up the tone of another" {
+  (five, quiet) = (tones(key_tones('5'), 960), silence(each(30, 120)))
+  two = tones(key_tones('2') + [Tone { hertz: 770.0, db: -20.0 }], 960)
+  expect heard(any_offset() + five + quiet + two + quiet + five, Thresholds { min_gap_ms: 500 })
+    == "525"
+}
+
+test "a note and a dropout under the minimum gap don't split a press between them" {
+  note = tones([Tone { hertz: 698.0, db: -14.0 }], 180 * 8)
+  sound = sounds.with_sound(tones(key_tones('5', -20.0, -20.0), 600 * 8), 200 * 8, note)
+  broken = sounds.with_dropout(sound, each(24..84) * 5 * 8, each(20, 60) * 8)
+  expect heard(broken, Thresholds { min_gap_ms: 100 }) == "5"
+}
+
 test "twist within the limits is heard, and twist beyond them isn't" {
   key = all_keys[each(0..16)]
   expect heard(tones(key_tones(key, -10.0, -16.0), 800)).size == 1
