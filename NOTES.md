@@ -1,11 +1,11 @@
 # Notes
 
 ## Open questions about the spec
-None.
+- **What if a sound has a held key's own frequency?** A voice's harmonic can cancel one of the key's tones for a moment, or keep it up after the key is let go, and the recording doesn't show which is which. So here a tone fades when it does in the recording. Speech can then still turn a held `5` into `55`, unless the gap is longer, and can turn a real `525` into `5`.
 
 ## Rules that must always hold
 1. I'm never told of a digit unless one low tone and one high tone both passed my threshold, within my twist limits, for my minimum number of blocks in a row.
-2. One key press is never reported as two, unless it has a pause of at least my minimum gap. That holds however near it is to a limit. Dropouts with only a few milliseconds of tone between them are one pause. The one exception is that with a `min_blocks` of 1 and a low purity or a high twist limit, a tone's click can very rarely split a press.
+2. One key press is never reported as two, unless it has a pause of at least my minimum gap. That holds however near it is to a limit. Another key with a fade just before it and just after counts as pressed, and the key around it as two presses. Dropouts with only a few milliseconds of tone between them are one pause. The one exception is that with a `min_blocks` of 1 and a low purity or a high twist limit, a tone's click can very rarely split a press.
 3. Each digit is the keypad's key for the two tones that were heard.
 4. Each digit starts and ends inside the recording.
 5. A recording whose digits differ from the ones I expected is always flagged.
@@ -14,9 +14,10 @@ None.
 8. If I put a near miss's `needs` over its run's thresholds and rerun, its key is reported, overlapping its time.
 9. Applying `differences` to `expected` gives exactly `heard`, so they're empty exactly when the recording isn't flagged.
 10. Explaining never changes which digits are reported, their times or the flag.
-11. A press that meets my thresholds is reported, unless the second look refuses its blocks by the rule in README.md. With a `min_blocks` of 1, a single block may also be taken into another key's press.
+11. A press that meets my thresholds is reported, unless the second look refuses its blocks by the rule in README.md, or another key is held right through it. With a `min_blocks` of 1, a single block may also be taken into another key's press.
 12. Correcting a label never changes which digits are heard, their times or their measurements.
 13. A correction that's refused changes nothing.
+14. A key whose two tones never fade is reported at most once, whatever sounds over it.
 
 ## Other rules
 - A file is a WAV of 8, 16, 24 or 32-bit integer PCM, A-law or mu-law, at 8,000 to 384,000 Hz. Any other is refused at upload, as is one that's empty or shorter than its header says. A streamed file, whose header has a placeholder for its size, is read to its end. Otherwise, audio past the size in the header is ignored.
@@ -26,7 +27,6 @@ None.
 - The minimum gap is in milliseconds of audio, not in blocks, and errs toward joining.
 - A press starts with its first `min_blocks` blocks in a row, and ends with its last block that meets the thresholds. After a full gap of blocks that don't, it takes `min_blocks` in a row to extend it. Audio after the last whole block isn't measured.
 - To split two presses of one key, a pause may have to be up to 48 ms longer than `min_gap_ms`. With the defaults, 40 ms is enough.
-- A moment of another key counts as a pause if the first key's tones fade during it. A full press of another key ends the first, whatever the gap, unless it's a single block.
 - A run uses the thresholds that its line had when the upload or rerun was asked for. Tuning a line changes no result by itself.
 - A recording keeps only its latest run. A rerun clears the old result and its explanation at once, and `is_flagged` is null while the `status` is `waiting`.
 - A run that's `done` is explained, by its own thresholds and channel: each digit has its measurements, and the recording has `differences` and `near_misses`. Otherwise both lists are null. A result from before there were explanations has null for all of those until it's rerun, though correcting its label gives it the two lists.
@@ -36,10 +36,10 @@ None.
 - Correcting a recording that's `failed` or `too_many_digits` doesn't try it again. It only gets its new label, and stays flagged.
 - A near miss's length is its `end_ms` less its `start_ms`. Two digits that only touch don't overlap.
 - The wide `min_blocks` is 2 even for a run that has 1, so a single faint block is never a near miss. `needs` never raises it from 1.
-- A near miss is left out if its `needs` would make a rerun hear over 10,000 digits, since that rerun would report none. No other takes its place among the 100 longest.
+- A near miss is left out if its `needs` would make a rerun hear over 10,000 digits, since that rerun would report none. So is one that no `needs` gets reported, because a key that's held right through it comes in too. No other takes its place among the 100 longest.
 - If the thresholds in `needs` can be traded against each other, the one that's preferred is kept the strictest.
 - `needs` works, and one step stricter doesn't. A far stricter value can happen to work too, when a neighboring key drops out, and that isn't searched for.
-- A run's trials of thresholds share about three seconds of work, which it takes a recording of an hour or so, or thousands of repeated presses, to use up. After that, `needs` asks for at least two of the press's own blocks in a row. It still works, but may be a little looser than it had to be, mostly where `min_blocks` is 1. A near miss is then also left out if its rerun can't be shown to stay within 10,000 digits.
+- A run's trials of thresholds share about three seconds of work, which it takes a recording of an hour or so, or thousands of presses, to use up. After that, `needs` asks for at least two of the press's own blocks in a row. It still works, but may be a little looser than it had to be, mostly where `min_blocks` is 1. The last trials, which confirm each `needs`, have three more seconds, and a near miss that they don't confirm is left out.
 - A run ends as `too_many_digits` if it hears over 10,000, and as `failed` after ten tries or if the stored audio is damaged. Both are flagged and have no digits.
 - An upload may be 64 MiB, with a file name of 255 characters and 10,000 expected digits. Any other request's body may be 64 KiB, and past that gets 413. A tester may keep 1,000 lines, 100,000 recordings and 10 GiB of audio, and past that gets 409 `over_quota`.
 - Anyone who can reach the service may sign up, and a team's testers share nothing. Neither accounts nor reruns are capped, so there's no limit on what all testers use together.

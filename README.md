@@ -92,7 +92,11 @@ Both lists are null unless the `status` is `done`. A result from before there we
 ## One press or two
 The thresholds decide whether a key is reported, but not when it's let go. A key is let go once either of its tones has stayed **more than 12 dB below its level in the quieter of the two presses** for a little longer than the minimum gap. A smaller fade leaves it one press, as does any stretch that still meets the thresholds. Those levels are averaged over 24 ms, so a run of dropouts that leaves less than a third of the sound can count as a fade.
 
-Another key that meets the thresholds also ends a press, unless it's a single block in the midst of it.
+Speech or music over a held key can pass for another key. While both of the held key's tones go on sounding, it's one press, and nothing in its midst is reported. **A sound over the start or the end of a press can still add a key,** since the held key isn't heard on both sides of it.
+
+Where a tone really stops for another key, as in a fast `525`, all three are reported, whatever the gap. The other key has to be over one block long. One of the first key's tones has to fade for 8 ms, either while the other key's tones sound, or both in the 48 ms before that key and in the 48 ms after.
+
+All of this goes by the tones as they were recorded. A sound at a key's own frequency can cancel its tone, which counts as a fade, or keep it up, which hides one.
 
 ## Loose thresholds
 A scrap of a press, or a loud tone that leaks into the other group's filters, can pass for the wrong key. So a block that the default twist, margin and purity would refuse gets a **second look**. That measures two tapered windows, one over the block and the one before it, and the other over the block and the one after. At an end of the recording, a window is moved to fit.
@@ -110,9 +114,10 @@ The proofs about digits and explanations hold for any audio and any thresholds, 
 - Blocks of 12 ms, rounded up to a whole sample, lie end to end from the recording's start. Each is measured from its own samples.
 - A block *holds* a key exactly when the key's two tones meet the level, twist, margin and purity thresholds, and the second look doesn't refuse it. The second look follows the rule under "Loose thresholds", so it never refuses a block that meets the default twist, margin and purity.
 - A digit starts with `min_blocks` blocks in a row that hold its key, and ends with a block that holds it. Its times are those blocks', to the millisecond, and lie inside the recording.
-- Whenever `min_blocks` blocks in a row hold a key, they're part of a digit of that key. The exception is that with a `min_blocks` of 1, a lone block may be taken into another key's press.
+- Whenever `min_blocks` blocks in a row hold a key, they're part of a digit of that key. Or else they lie inside a digit of another key, which was found not to stop for them. With a `min_blocks` of 1, a lone block may also be taken into another key's press.
 - Digits are in order and don't overlap.
-- The same digit comes twice in a row only with a pause, and at least `min_gap_ms`, between the two. It also takes a pause if just single blocks of other keys lie between them. **This doesn't cover a longer digit in between,** so speech or music that passes for another key can split a held `5` into `525`, with no pause.
+- The same digit comes twice in a row only with a pause, and at least `min_gap_ms`, between the two. It also takes a pause if just single blocks of other keys lie between them.
+- Whatever lies between them, a key is reported twice only if one of its tones faded by over 12 dB somewhere between the two. How long it has to fade for another key, and where, is only tested.
 - There's a pause exactly when one or the other of the key's tones measures over 12 dB below the quieter press, throughout a stretch that's 8 ms longer than `min_gap_ms`. The first press is measured at its louder end, and the second at its start.
 - A digit goes on across blocks that don't hold its key only if no pause was found there, or if they're too few to search. It takes enough blocks to cover `min_gap_ms`, plus two, for a search.
 - A run's answer has just the digits that were found, with their times and the standard keypad's symbols. Explaining them doesn't change that. If there are over 10,000, it has none.
@@ -144,6 +149,7 @@ These proofs see which functions are called, and with what. What their SQL does,
 ### Only tested
 - Decoding WAV files, mixing channels, and measuring the levels, which are compared with a plain Fourier transform. That detection never panics.
 - That the rule for a pause suits real sound: a steady press on its own, at any limit, with up to 16 dB of twist, is reported at most once, even with a silence shorter than `min_gap_ms`, and real repeats stay apart.
+- That a held key is one digit with other keys' tones over it, or with a note and a short dropout. That a key which stops for another is heard again, though the other is up to 18 dB louder and 1.5% off.
 - That however loose the thresholds are, one short dropout doesn't repeat a key that has up to 16 dB of twist, an unbroken press with up to 30 dB gains no other key, and a steady lone tone is no key. That noisy and twisted lines are heard once they're loosened.
 - That a digit's times are within a block of the truth, if it's well inside the limits. Near one, they cover only its first to its last block that counts.
 - That the defaults hear presses of 40 ms, and keys that are noisy or clipped, and that they refuse 23 ms blips, single tones, two keys at once, a chord, vowels and noise. All of that audio is synthetic, and none is from real calls.

@@ -59,7 +59,17 @@ pub fn detect(audio: Audio, channel: Channel?, limits: Thresholds) -> List<Digit
       and is_unbroken(audio, channel, limits, pressed[i])
   }
 
-  // A press that meets the thresholds is reported, unless the second look's rule refuses it.
+  // A key whose tones never fade is reported at most once, whatever sounds over it.
+  claim every later in 0..result.size {
+    every earlier in 0..later {
+      if result[earlier].key == result[later].key {
+        is_over_by(audio, channel, limits, pressed[earlier], pressed[later].start)
+      }
+    }
+  }
+
+  // A press that meets the thresholds is reported, unless the second look's rule refuses it, or
+  // another key is held right through it.
   spec block_count = audio.frame_count() / frames_per_block(audio.format.sample_rate)
   claim every start in 0..=block_count - limits.min_blocks {
     every key: Key {
@@ -68,7 +78,8 @@ pub fn detect(audio: Audio, channel: Channel?, limits: Thresholds) -> List<Digit
           pressed[i].start <= start
             and start + limits.min_blocks <= pressed[i].end
             and (result[i].key == key
-              or is_alone(measure(audio, channel, limits), start, key, limits))
+              or is_alone(measure(audio, channel, limits), start, key, limits)
+              or sounds_under(audio, channel, limits, pressed[i].key, start))
         }
       }
     }
@@ -168,15 +179,17 @@ pub fn presses_in(
 
   claim every press in result { is_held_for(blocks, press, limits) }
 
-  // Wherever that many blocks meet the rule, there's a press of that key. Only a single block
-  // can be taken into a press of another.
+  // Wherever that many blocks meet the rule, there's a press of that key. A press of another takes
+  // them in only if they're a single block, or it didn't stop for them.
   claim every start in 0..blocks.size {
     every key: Key {
       if lasts(blocks, start, key, limits) {
         any press in result {
           press.start <= start
             and start + limits.min_blocks <= press.end
-            and (press.key == key or is_alone(blocks, start, key, limits))
+            and (press.key == key
+              or is_alone(blocks, start, key, limits)
+              or sounds_under(audio, channel, limits, press.key, start))
         }
       }
     }
@@ -190,11 +203,19 @@ pub fn presses_in(
     )
   }
 
+  claim every later in 0..result.size {
+    every earlier in 0..later {
+      if result[earlier].key == result[later].key {
+        is_over_by(audio, channel, limits, result[earlier], result[later].start)
+      }
+    }
+  }
+
   // Blocks that miss a limit, or pass for another key, never split a press by themselves.
   claim every later in 0..result.size {
     every earlier in 0..later {
       if presses.is_repeat(result, earlier, later) {
-        is_let_go(audio, channel, limits, result[earlier], result[later].start)
+        is_let_go(audio, channel, limits, result[earlier], none, result[later].start)
       }
     }
   }
@@ -221,33 +242,13 @@ pub fn presses_in(
   }
 
   prove every piece in pieces {
-    every at in piece.start..piece.end {
-      any next in at..piece.end {
-        next - at < gap_blocks(audio.format.sample_rate, limits.min_gap_ms)
-          and holds_at(blocks, next, piece.key, limits)
-      }
-    }
+    every at in piece.start..piece.end { is_heard_soon(audio, channel, limits, piece, at) }
   }
 
   joined = presses_for(heard, audio, channel, limits)
-  prove every press in joined {
-    every at in press.start..press.end {
-      presses.is_in_piece(pieces, press, at) or any end in press.start + 1..=at {
-        any next in at + 1..press.end {
-          holds_at(blocks, end - 1, press.key, limits)
-            and lasts(blocks, next, press.key, limits)
-            and not is_let_go(audio, channel, limits, Press { ..press, end }, next)
-        }
-      }
-    }
-  }
-
-  prove every press in joined {
-    every at in press.start..press.end {
-      if not presses.is_in_piece(pieces, press, at) {
-        is_held_through(audio, channel, limits, press, at)
-      }
-    }
+  proof none_is_lost(audio, channel, limits, blocks, pieces, joined)
+  prove every press in joined { is_unbroken(audio, channel, limits, press) } by {
+    is_made_whole(audio, channel, limits, blocks, pieces, press)
   }
 
   joined
@@ -267,40 +268,55 @@ pub fn presses_for(
   channel: Channel?,
   limits: Thresholds,
 ) -> List<Press> {
-  // Enough blocks in a row, and at least two, are always in a press of their key.
-  claim every start in 0..heard.size {
-    presses.is_covered(heard, result, start, start + max(limits.min_blocks, 2))
+  claim every later in 0..result.size {
+    every earlier in 0..later {
+      if result[earlier].key == result[later].key {
+        is_over_by(audio, channel, limits, result[earlier], result[later].start)
+      }
+    }
+  }
+
+  spec pieces = pieces_for(heard, audio, limits)
+  claim every press in result {
+    every at in press.start..press.end {
+      presses.is_in_piece(pieces, press, at)
+        or is_bridged(audio, channel, limits, pieces, press, at)
+    }
   }
 
   presses.join(
     pieces_for(heard, audio, limits),
-    (press, next_start) => is_let_go(audio, channel, limits, press, next_start),
+    (held, other, next) => is_let_go(audio, channel, limits, held, other, next),
   )
 }
 
-// Whether there's a pause between the press and the block at which its key is next heard.
+// Whether there's a pause between the press and the block at which its key is next heard. Or, given
+// another key's press that lies between them, whether the key stopped for that.
 pub fn is_let_go(
   audio: Audio,
   channel: Channel?,
   limits: Thresholds,
   press: Press,
+  other: Press?,
   next_start: Size,
 ) -> Bool {
   // The search is for this press's key, over just the audio between the two, with the line's gap.
   spec frames = frames_per_block(audio.format.sample_rate)
-  claim result == pauses.is_pause(
-    audio,
-    channel,
-    press.key,
-    pauses.Edges {
-      start: press.start * frames,
-      end: press.end * frames,
-      next_start: next_start * frames,
-    },
-    limits.min_gap_ms,
-  )
+  spec edges = pauses.Edges {
+    start: press.start * frames,
+    end: press.end * frames,
+    next_start: next_start * frames,
+  }
 
-  search_after(audio, channel, limits, press, next_start).has_pause
+  claim if other is none {
+    result == pauses.is_pause(audio, channel, press.key, edges, limits.min_gap_ms)
+  }
+
+  claim if result and other is some(between) and presses.lies_between(press, other, next_start) {
+    pauses.ever_fades(audio, channel, press.key, edges, between.key)
+  }
+
+  search_after(audio, channel, limits, press, other, next_start).has_pause
 }
 
 pub fn search_after(
@@ -308,6 +324,7 @@ pub fn search_after(
   channel: Channel?,
   limits: Thresholds,
   press: Press,
+  other: Press?,
   next_start: Size,
 ) -> pauses.Search {
   size = frames_per_block(audio.format.sample_rate)
@@ -315,6 +332,16 @@ pub fn search_after(
     start: press.start * size,
     end: press.end * size,
     next_start: next_start * size,
+  }
+
+  if other is some(between) {
+    in_frames = pauses.Other {
+      key: between.key,
+      start: between.start * size,
+      end: between.end * size,
+    }
+
+    return pauses.search_for_stop(audio, channel, press.key, edges, in_frames)
   }
 
   pauses.search(audio, channel, press.key, edges, limits.min_gap_ms)
@@ -398,7 +425,41 @@ spec fn is_bridge(
   blocks = measure(audio, channel, limits)
   holds_at(blocks, end - 1, press.key, limits)
     and lasts(blocks, next, press.key, limits)
-    and not is_let_go(audio, channel, limits, Press { ..press, end }, next)
+    and not is_let_go(audio, channel, limits, Press { ..press, end }, none, next)
+}
+
+// Whether the press was let go, for a pause or for another key, before some block up to `last`.
+spec fn is_over_by(
+  audio: Audio,
+  channel: Channel?,
+  limits: Thresholds,
+  press: Press,
+  last: Size,
+) -> Bool {
+  presses.is_over_by(
+    press,
+    last,
+    (held, other, next) => is_let_go(audio, channel, limits, held, other, next),
+  )
+}
+
+// Whether the block is in a press, between two of the key's, for which the key didn't stop.
+spec fn sounds_under(
+  audio: Audio,
+  channel: Channel?,
+  limits: Thresholds,
+  key: Key,
+  at: Int,
+) -> Bool {
+  opaque
+  any piece: Press {
+    piece.start <= at < piece.end
+      and presses.is_held_under(
+        key,
+        piece,
+        (held, other, next) => is_let_go(audio, channel, limits, held, other, next),
+      )
+  }
 }
 
 spec fn is_unbroken(audio: Audio, channel: Channel?, limits: Thresholds, press: Press) -> Bool {
@@ -422,4 +483,100 @@ spec fn is_alone(blocks: [Block], at: Int, key: Key, limits: Thresholds) -> Bool
   limits.min_blocks == 1
     and not lasts(blocks, at - 1, key, limits)
     and not lasts(blocks, at + 1, key, limits)
+}
+
+spec fn takes_in(
+  audio: Audio,
+  channel: Channel?,
+  limits: Thresholds,
+  press: Press,
+  piece: Press,
+) -> Bool {
+  presses.takes_in(
+    press,
+    piece,
+    (held, other, next) => is_let_go(audio, channel, limits, held, other, next),
+  )
+}
+
+spec fn is_bridged(
+  audio: Audio,
+  channel: Channel?,
+  limits: Thresholds,
+  pieces: [Press],
+  press: Press,
+  at: Int,
+) -> Bool {
+  presses.is_bridged(
+    pieces,
+    press,
+    at,
+    (held, other, next) => is_let_go(audio, channel, limits, held, other, next),
+  )
+}
+
+// Whatever lies in a piece lies in the press that takes it in.
+proof fn none_is_lost(
+  audio: Audio,
+  channel: Channel?,
+  limits: Thresholds,
+  blocks: [Block],
+  pieces: [Press],
+  joined: [Press],
+) {
+  require every piece in pieces {
+    piece.start + limits.min_blocks <= piece.end
+      and not holds_at(blocks, piece.start - 1, piece.key, limits)
+      and not holds_at(blocks, piece.end, piece.key, limits)
+  }
+
+  require every piece in pieces {
+    any press in joined { takes_in(audio, channel, limits, press, piece) }
+  }
+
+  claim every piece in pieces {
+    every start in piece.start..piece.end {
+      any press in joined {
+        press.start <= start
+          and piece.end <= press.end
+          and (press.key == piece.key
+            or is_alone(blocks, start, piece.key, limits)
+            or sounds_under(audio, channel, limits, press.key, start))
+      }
+    }
+  }
+}
+
+// A press is unbroken if its pieces are, and the stretches between them are bridged.
+proof fn is_made_whole(
+  audio: Audio,
+  channel: Channel?,
+  limits: Thresholds,
+  blocks: [Block],
+  pieces: [Press],
+  press: Press,
+) {
+  require (channel else 1) <= audio.format.channels
+  require measure(audio, channel, limits) returns _, blocks == measure(audio, channel, limits)
+  require every piece in pieces {
+    piece.start < piece.end
+      and lasts(blocks, piece.start, piece.key, limits)
+      and holds_at(blocks, piece.end - 1, piece.key, limits)
+  }
+
+  require every piece in pieces {
+    every at in piece.start..piece.end { is_heard_soon(audio, channel, limits, piece, at) }
+  }
+
+  require every at in press.start..press.end {
+    presses.is_in_piece(pieces, press, at) or is_bridged(audio, channel, limits, pieces, press, at)
+  }
+
+  claim is_unbroken(audio, channel, limits, press)
+
+  prove every at in press.start..press.end {
+    if not presses.is_in_piece(pieces, press, at) {
+      is_held_through(audio, channel, limits, press, at)
+    }
+  }
 }

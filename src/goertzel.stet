@@ -71,19 +71,65 @@ pub type PairFilter {
 
 pub data Pair { low: Level, high: Level }
 
-pub fn PairFilter.new(key: Key, sample_rate: SampleRate, size: Size) -> PairFilter {
-  low_step = tau * F64(keypad.row_hertz[key.row]) / F64(sample_rate)
-  high_step = tau * F64(keypad.column_hertz[key.column]) / F64(sample_rate)
-  taper = Taper(size)
-  tapered = List.filled_by(size, at => {
-    (low, high) = (low_step * F64(at), high_step * F64(at))
-    scale = taper.weights[at] * 2.0 / F64(size)
-    map_group([low.cos(), low.sin(), high.cos(), high.sin()], wave => wave * scale)
+// It's all but deaf to whichever tones of `ignored` aren't the key's own.
+pub fn PairFilter.new(
+  key: Key,
+  sample_rate: SampleRate,
+  size: Size,
+  ignored: Key? = none,
+) -> PairFilter {
+  (own, other) = (key.hertz(), (ignored else key).hertz())
+  low = turns(F64(own.0) / F64(sample_rate), size)
+  high = turns(F64(own.1) / F64(sample_rate), size)
+  taper = turns(1.0 / F64(size), size)
+  var waves = List.filled_by(size, at => {
+    scale = (1.0 - taper[at].cos) * 2.0 / F64(size)
+    map_group([low[at].cos, low[at].sin, high[at].cos, high[at].sin], wave => wave * scale)
   })
 
-  // A wave whose mean is zero is deaf to a constant offset.
-  means = map_group([0, 1, 2, 3], i => tapered.sum(waves => waves[i]) / F64(size))
-  PairFilter { waves: tapered.map(waves => map_group([0, 1, 2, 3], i => waves[i] - means[i])) }
+  for i in 0..4 {
+    (kept, unwanted) = if i < 2 { (own.0, other.0) } else { (own.1, other.1) }
+    if kept != unwanted {
+      notch(edit waves, i, coefficient(kept, sample_rate), coefficient(unwanted, sample_rate))
+    }
+
+    // A wave whose mean is zero is deaf to a constant offset.
+    offset = waves.sum(each => each[i]) / F64(size)
+    for edit each in waves { each[i] -= offset }
+  }
+
+  PairFilter { waves }
+}
+
+data Angle { cos: F64, sin: F64 }
+
+// Angles from 0, each that share of a turn past the last. A filter is made for every search, and
+// this is several times as fast as asking for each sine.
+fn turns(share: F64, count: Size) -> List<Angle> {
+  (cos, sin) = ((tau * share).cos(), (tau * share).sin())
+  var angles = List.filled(count, Angle { cos: 1.0, sin: 0.0 })
+  for at in 1..count {
+    last = angles[at - 1]
+    angles[at] = Angle {
+      cos: last.cos * cos - last.sin * sin,
+      sin: last.sin * cos + last.cos * sin,
+    }
+  }
+
+  angles
+}
+
+// Makes one of the waves deaf to a tone, and leaves the kept tone's level as it was. Each is given
+// by its coefficient: in a steady tone, a sample's two neighbors add up to that many times it.
+fn notch(edit waves: [[F64; 4]], i: Size, kept: F64, unwanted: F64) {
+  // A tone leaks most if it's off toward the kept one, so the notch leans a little that way.
+  center = unwanted + (kept - unwanted) / 20.0
+  var before = 0.0
+  for at in 0..waves.size {
+    (now, after) = (waves[at][i], if at + 1 < waves.size { waves[at + 1][i] } else { 0.0 })
+    waves[at][i] = (before + after - center * now) / (kept - center)
+    before = now
+  }
 }
 
 pub fn PairFilter.size(self) -> Size { @waves.size }

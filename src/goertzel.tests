@@ -35,6 +35,20 @@ test "a pair filter measures a faint tone beside a loud one, and with an offset"
   expect -10.1 <= pair.low <= -9.9 and -40.5 <= pair.high <= -39.5
 }
 
+test "a pair filter that ignores another key keeps its own levels, and is 33 dB deafer to that key's" {
+  (key, step, rate) = (Key { row: each(0..4), column: each(0..4) }, each(1, 3), each(8_000, 44_100))
+  other = Key { row: (key.row + step) % 4, column: (key.column + step) % 4 }
+  filter = PairFilter(key, rate, rate * 24 / 1_000, ignored: other)
+  own = filter.measure(tones(sounds.key_tones(key.symbol()), filter.size(), rate))
+  expect -12.1 <= own.low <= -11.9 and -12.1 <= own.high <= -11.9
+
+  for off in [0.985, 1.0, 1.015] {
+    parts = sounds.key_tones(other.symbol()).map(tone => Tone { ..tone, hertz: tone.hertz * off })
+    leak = filter.measure(tones(parts, filter.size(), rate))
+    expect max(leak.low, leak.high) < -45
+  }
+}
+
 // The amplitude at one frequency, by the definition of the Fourier transform.
 fn plain_amplitude(samples: [F64], hertz: Int, rate: Int) -> F64 {
   var real = 0.0, imaginary = 0.0

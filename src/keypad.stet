@@ -8,6 +8,9 @@ pub const column_hertz: [Int; 4] = [1209, 1336, 1477, 1633]
 
 pub data Key { row: Position, column: Position }
 
+// Its low tone and its high one.
+pub fn Key.hertz(self) -> (Int, Int) { (row_hertz[@row], column_hertz[@column]) }
+
 const symbols: Str = "123A456B789C*0#D"
 
 pub fn Key.symbol(self) -> Ascii {

@@ -50,11 +50,12 @@ pub fn find(
       trials.is_rerun_good(audio, channel, miss.needs.over(own), miss.digit.press)
     }
 
+    // It may have none, since a key that's held around it can come in with it.
     wanted = needs.least(
       own,
       limits => trials.is_held_in(blocks, digit.press, limits),
       limits => reruns.would_report(digit.press, limits),
-    ) else panic("the wide thresholds report it")
+    ) else continue
 
     if reruns.confirms(digit.press, wanted.over(own)) {
       found.push(NearMiss { digit, needs: wanted })

@@ -154,3 +154,16 @@ test "where one block is enough for a digit, a near miss may still need two" {
   check_needs(audio, own, miss)
   expect miss.needs != misses_in(audio, "2", Thresholds { min_blocks: 1 })[0].needs
 }
+
+// The 5 has a single loud block on each side of the note, which the wide thresholds don't count.
+test "a near miss is left out if whatever lets it in lets in a key that's held right through it" {
+  (held, swell) =
+    (tones(key_tones('5', -58.0, -58.0), 96 * 15), tones(key_tones('5', -50.0, -50.0), 96 * 15))
+  var sound = sounds.with_sound(held, 96 * 5, tones(key_tones('9', -51.0, -51.0), 96 * 5))
+  for block in [2, 12] {
+    sound = sounds.with_sound(sound, 96 * block, swell[96 * block..96 * block + 96])
+  }
+
+  expect shown(sound, "9").starts_with("9 180..240 ")
+  expect shown(sound, "9", Thresholds { min_blocks: 1 }) == ""
+}

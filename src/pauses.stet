@@ -17,6 +17,9 @@ const step_ms = 4
 // faded windows' centers have to span this much more than the minimum gap.
 const blur_ms = 8
 
+// A fade is beside another key's press if it's this near. Noise can cost a press a block or two.
+const reach_ms = 48
+
 // The frame at which one press starts, the one at which it ends, and the start of the next.
 pub data Edges { start: Size, end: Size, next_start: Size }
 
@@ -40,16 +43,7 @@ pub fn search(
 
   window = audio.frames_in(window_ms)
   filter = PairFilter(key, audio.format.sample_rate, window)
-
-  // The first press may have swelled or died away, so its level is taken at its louder end.
-  opening = levels_from(edges.start, audio, channel, filter)
-  closing = levels_from(edges.end - window, audio, channel, filter)
-  next = levels_from(edges.next_start, audio, channel, filter)
-  pressed = Pair {
-    low: min(max(opening.low, closing.low), next.low),
-    high: min(max(opening.high, closing.high), next.high),
-  }
-
+  pressed = quieter_press(edges, audio, channel, filter)
   step = audio.frames_in(step_ms)
   windows = (edges.next_start - edges.end).floor_div(step) + 1
   var in_a_row = 0
@@ -64,7 +58,7 @@ pub fn search(
     }
 
     now = levels_from(edges.end + at * step - window / 2, audio, channel, filter)
-    has_faded = pressed.low - now.low > fade_db or pressed.high - now.high > fade_db
+    has_faded = is_fade(pressed, now)
     prove has_faded == is_faded(audio, channel, key, edges, at)
     if has_faded {
       if in_a_row * step >= audio.frames_in(min_gap_ms + blur_ms) {
@@ -79,6 +73,100 @@ pub fn search(
   }
 
   Search { has_pause: false, windows }
+}
+
+// Another key's press, which lies between the two. It's in frames.
+pub data Other { key: Key, start: Size, end: Size }
+
+// Looks for a sign that the key stopped for the other, however briefly. A sound that only passes
+// for a key leaves the held key's tones as they were.
+pub fn search_for_stop(
+  audio: Audio,
+  channel: Channel?,
+  key: Key,
+  edges: Edges,
+  other: Other,
+) -> Search {
+  // A key hasn't stopped unless one of its tones fades between its two presses.
+  claim if result.has_pause and edges.end <= other.start <= other.end <= edges.next_start {
+    ever_fades(audio, channel, key, edges, other.key)
+  }
+
+  (rate, window) = (audio.format.sample_rate, audio.frames_in(window_ms))
+
+  // A louder key would otherwise leak into the filter, and hide the fade.
+  filter = PairFilter(key, rate, window, ignored: other.key)
+  pressed = quieter_press(edges, audio, channel, filter)
+
+  // The usual sign is a fade on each side of the other key. One alone may be a dropout.
+  reach = audio.frames_in(reach_ms)
+  before = brief_fade(max(other.start - reach, edges.end), other.start, audio, start => {
+    is_fade(pressed, levels_from(start, audio, channel, filter))
+  })
+
+  after = brief_fade(other.end, min(other.end + reach, edges.next_start), audio, start => {
+    is_fade(pressed, levels_from(start, audio, channel, filter))
+  })
+
+  prove if before.has_pause and other.start <= edges.next_start {
+    ever_fades(audio, channel, key, edges, other.key)
+  }
+
+  if before.has_pause and after.has_pause {
+    return Search { has_pause: true, windows: before.windows + after.windows }
+  }
+
+  // Or else the key fades while the other sounds on. In a dropout, they both fade.
+  other_filter = PairFilter(other.key, rate, window)
+  other_pressed = louder_end(other.start, other.end, audio, channel, other_filter)
+  during = brief_fade(other.start, other.end, audio, start => {
+    is_fade(pressed, levels_from(start, audio, channel, filter))
+      and not is_fade(other_pressed, levels_from(start, audio, channel, other_filter))
+  })
+
+  Search { ..during, windows: before.windows + after.windows + 2 * during.windows }
+}
+
+// Looks for the pause that a minimum gap of 0 would take, in windows that are centered from one
+// frame to the other. `has_faded` is given each window's start.
+fn brief_fade(from: Int, to: Int, audio: Audio, has_faded: fn(Int) -> Bool) -> Search {
+  spec lead = audio.frames_in(24) / 2
+  claim if result.has_pause {
+    any start: Int { from - lead <= start <= to - lead and has_faded(start) }
+  }
+
+  (step, half) = (audio.frames_in(step_ms), audio.frames_in(window_ms) / 2)
+  windows = (to - from).floor_div(step) + 1
+  var in_a_row = 0
+  for at in 0..windows {
+    in_a_row = if has_faded(from + at * step - half) { in_a_row + 1 } else { 0 }
+    if in_a_row > blur_ms / step_ms { return Search { has_pause: true, windows: at + 1 } }
+  }
+
+  Search { has_pause: false, windows }
+}
+
+fn is_fade(pressed: Pair, now: Pair) -> Bool {
+  pressed.low - now.low > fade_db or pressed.high - now.high > fade_db
+}
+
+fn quieter_press(edges: Edges, audio: Audio, channel: Channel?, filter: PairFilter) -> Pair {
+  claim every start: Int {
+    if levels_from(start, audio, channel, filter) returns now {
+      is_fade(result, now) == is_faded_from(start, audio, channel, filter, edges)
+    }
+  }
+
+  first = louder_end(edges.start, edges.end, audio, channel, filter)
+  next = levels_from(edges.next_start, audio, channel, filter)
+  Pair { low: min(first.low, next.low), high: min(first.high, next.high) }
+}
+
+// A press may have swelled or died away, so its level is taken at its louder end.
+fn louder_end(start: Size, end: Size, audio: Audio, channel: Channel?, filter: PairFilter) -> Pair {
+  opening = levels_from(start, audio, channel, filter)
+  closing = levels_from(end - filter.size(), audio, channel, filter)
+  Pair { low: max(opening.low, closing.low), high: max(opening.high, closing.high) }
 }
 
 // A window that would run past an end of the recording is moved to fit.
@@ -124,7 +212,19 @@ spec fn is_faded(audio: Audio, channel: Channel?, key: Key, edges: Edges, at: In
   opaque
   size = audio.frames_in(24)
   filter = PairFilter(key, audio.format.sample_rate, size)
-  now = levels_from(edges.end + at * audio.frames_in(4) - size / 2, audio, channel, filter)
+  is_faded_from(edges.end + at * audio.frames_in(4) - size / 2, audio, channel, filter, edges)
+}
+
+spec fn is_faded_from(
+  start: Int,
+  audio: Audio,
+  channel: Channel?,
+  filter: PairFilter,
+  edges: Edges,
+) -> Bool {
+  opaque
+  size = filter.size()
+  now = levels_from(start, audio, channel, filter)
   opening = levels_from(edges.start, audio, channel, filter)
   closing = levels_from(edges.end - size, audio, channel, filter)
   next = levels_from(edges.next_start, audio, channel, filter)
@@ -135,4 +235,22 @@ spec fn is_faded(audio: Audio, channel: Channel?, key: Key, edges: Edges, at: In
 // A tone has to be over 12 dB below the next press, and as far below one end of the first.
 spec fn is_far_below(now: Level, opening: Level, closing: Level, next: Level) -> Bool {
   next - now > 12 and (opening - now > 12 or closing - now > 12)
+}
+
+// Whether a tone is faded in any window that's centered between the presses, once the other key's
+// tones are filtered out.
+pub spec fn ever_fades(
+  audio: Audio,
+  channel: Channel?,
+  key: Key,
+  edges: Edges,
+  other: Key,
+) -> Bool {
+  opaque
+  size = audio.frames_in(24)
+  filter = PairFilter(key, audio.format.sample_rate, size, ignored: other)
+  any start: Int {
+    edges.end <= start + size / 2 <= edges.next_start
+      and is_faded_from(start, audio, channel, filter, edges)
+  }
 }

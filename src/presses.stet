@@ -66,15 +66,26 @@ pub fn find(heard: [Key?], min_blocks: Size, gap_blocks: Size) -> List<Press> {
 
 // A key that's near a limit is missing from some blocks though it's still held, so `find` may give
 // one press in several pieces. This joins them, unless the key was let go before the later's start.
-// A dropout can make a block pass for another key, so a single block between them doesn't count.
-pub fn join(pieces: [Press], is_let_go: fn(Press, Size) -> Bool) -> List<Press> {
+// A dropout or another sound can make blocks pass for another key, so the presses between them are
+// dropped. `is_let_go` is asked whether the key stopped for each of those that's over a block long,
+// and then, with none, whether it paused.
+pub fn join(pieces: [Press], is_let_go: fn(Press, Press?, Size) -> Bool) -> List<Press> {
   proved require every piece in pieces { piece.start < piece.end }
   proved require every i in 1..pieces.size { pieces[i - 1].end <= pieces[i].start }
 
-  // A key is repeated only if it was let go.
+  // A key is repeated only if it was let go, whatever lies between.
   claim every later in 0..result.size {
     every earlier in 0..later {
-      if is_repeat(result, earlier, later) { is_let_go(result[earlier], result[later].start) }
+      if result[earlier].key == result[later].key {
+        is_over_by(result[earlier], result[later].start, is_let_go)
+      }
+    }
+  }
+
+  // If that's only single blocks, it takes a pause.
+  claim every later in 0..result.size {
+    every earlier in 0..later {
+      if is_repeat(result, earlier, later) { is_let_go(result[earlier], none, result[later].start) }
     }
   }
 
@@ -105,9 +116,9 @@ pub fn join(pieces: [Press], is_let_go: fn(Press, Size) -> Bool) -> List<Press> 
     }
   }
 
-  // No piece is lost, but for a single block inside a press of another key.
+  // No piece is lost, unless it's inside a press of another key, which didn't stop for it.
   claim every piece in pieces {
-    any press in result { takes_in(press, piece) }
+    any press in result { takes_in(press, piece, is_let_go) }
   }
 
   claim result.size <= pieces.size
@@ -123,11 +134,11 @@ pub fn join(pieces: [Press], is_let_go: fn(Press, Size) -> Bool) -> List<Press> 
     }
 
     invariant every done in 0..at {
-      any press in presses { takes_in(press, pieces[done]) }
+      any press in presses { takes_in(press, pieces[done], is_let_go) }
     }
 
     invariant every press in presses {
-      any earlier in pieces { is_piece_of(press, earlier) and press.end == earlier.end }
+      any earlier in pieces[..at] { is_piece_of(press, earlier) and press.end == earlier.end }
     }
 
     invariant every press in presses {
@@ -136,31 +147,133 @@ pub fn join(pieces: [Press], is_let_go: fn(Press, Size) -> Bool) -> List<Press> 
       }
     }
 
-    latest = presses.find_last_where(press => press.key == piece.key or not press.is_one_block())
+    invariant every later in 0..presses.size {
+      every earlier in 0..later {
+        if is_repeat(presses, earlier, later) {
+          is_let_go(presses[earlier], none, presses[later].start)
+        }
+      }
+    }
+
+    invariant every press in presses {
+      every done in 0..at { is_over_before(press, pieces[done], is_let_go) }
+    }
+
+    latest = latest_of(piece.key, presses, pieces[..at])
+    prove every j, press in presses {
+      if latest != some(j) { is_over_before(press, piece, is_let_go) }
+    }
+
     if latest is some(i)
-        and presses[i].key == piece.key
-        and not is_let_go(presses[i], piece.start) {
-      spec before = presses[i]
+        and not is_interrupted(presses[i], presses[i + 1..], piece.start, is_let_go)
+        and not is_let_go(presses[i], none, piece.start) {
+      spec before = presses
       presses.truncate(i + 1)
       presses[i].end = piece.end
-      prove every block in before.start..before.end {
+      prove presses[i] == Press { ..before[i], end: piece.end }
+      prove every block in presses[i].start..presses[i].end {
         is_in_piece(pieces, presses[i], block) or is_bridged(pieces, presses[i], block, is_let_go)
+      } by {
+        stays_unbroken(pieces, before[i], piece, is_let_go)
       }
 
-      prove every block in before.end..piece.start {
-        is_bridged(pieces, presses[i], block, is_let_go)
+      prove every j in i + 1..before.size {
+        every done in 0..at {
+          if takes_in(before[j], pieces[done], is_let_go) {
+            takes_in(presses[i], pieces[done], is_let_go)
+          }
+        }
       }
 
-      prove every block in piece.start..piece.end { is_in_piece(pieces, presses[i], block) }
       prove every done in 0..=at {
-        takes_in(presses[i], pieces[done]) or any j in 0..i { takes_in(presses[j], pieces[done]) }
+        takes_in(presses[i], pieces[done], is_let_go)
+          or any j in 0..i { takes_in(presses[j], pieces[done], is_let_go) }
       }
     } else {
+      prove if latest is some(i) {
+        every other in presses[i + 1..] { lies_between(presses[i], other, piece.start) }
+      }
+
+      prove if latest is some(i) { is_over_by(presses[i], piece.start, is_let_go) }
+      prove every press in presses { is_over_before(press, piece, is_let_go) }
+      prove every j in 0..presses.size {
+        if is_repeat(presses + [piece], j, presses.size) {
+          latest == some(j) and every other in presses[j + 1..] { other.is_one_block() }
+        }
+      }
+
       presses.push(piece)
     }
   }
 
   presses
+}
+
+// Returns the press that has the key's last piece, unless that's a press of another key. No earlier
+// one may go on, so that no stretch is searched twice for one key.
+fn latest_of(key: Key, presses: [Press], pieces: [Press]) -> Size? {
+  proved require every piece in pieces { piece.start < piece.end }
+  proved require every j in 0..pieces.size {
+    every i in 0..j { pieces[i].end <= pieces[j].start }
+  }
+
+  proved require every j in 0..presses.size {
+    every i in 0..j { presses[i].end <= presses[j].start }
+  }
+
+  proved require every press in presses {
+    any piece in pieces { is_piece_of(press, piece) }
+  }
+
+  proved require every piece in pieces {
+    any press in presses { encloses(press, piece) }
+  }
+
+  claim if result is some(i) { i < presses.size and presses[i].key == key }
+
+  // After any other press of the key comes a piece of it, in a press of its own or in a long one.
+  claim every i, press in presses {
+    if press.key == key and result != some(i) {
+      (any piece in pieces { piece.key == key and press.end <= piece.start })
+        and any j in i + 1..presses.size { presses[j].key == key or not presses[j].is_one_block() }
+    }
+  }
+
+  last = try pieces.last_where(piece => piece.key == key)
+  at = try presses.find_last_where(press => press.start <= last.start)
+  prove encloses(presses[at], last)
+  if presses[at].key == key { at } else { none }
+}
+
+// Whether the press's key stopped for one of the presses before `next_start`. A dropout can make a
+// single block pass for another key, so those don't count.
+fn is_interrupted(
+  press: Press,
+  others: [Press],
+  next_start: Size,
+  is_let_go: fn(Press, Press?, Size) -> Bool,
+) -> Bool {
+  claim if result {
+    any other in others { not other.is_one_block() }
+  }
+
+  claim if result and (every other in others { lies_between(press, other, next_start) }) {
+    is_over_by(press, next_start, is_let_go)
+  }
+
+  claim every other in others {
+    if not result and lies_between(press, other, next_start) and not other.is_one_block() {
+      every piece: Press {
+        if encloses(other, piece) { is_held_under(press.key, piece, is_let_go) }
+      }
+    }
+  }
+
+  for other in others {
+    if not other.is_one_block() and is_let_go(press, other, next_start) { return true }
+  }
+
+  false
 }
 
 pub spec fn is_sound(heard: [Key?], press: Press, min_blocks: Int) -> Bool {
@@ -191,26 +304,113 @@ pub spec fn is_in_piece(pieces: [Press], press: Press, at: Int) -> Bool {
 }
 
 // Whether the block lies between two pieces of the press, and the key wasn't let go between them.
-spec fn is_bridged(
+pub spec fn is_bridged(
   pieces: [Press],
   press: Press,
   at: Int,
-  is_let_go: fn(Press, Size) -> Bool,
+  is_let_go: fn(Press, Press?, Size) -> Bool,
 ) -> Bool {
   any earlier in pieces {
     any later in pieces {
       is_piece_of(press, earlier)
         and is_piece_of(press, later)
         and earlier.end <= at < later.start
-        and not is_let_go(Press { ..press, end: earlier.end }, later.start)
+        and not is_let_go(Press { ..press, end: earlier.end }, none, later.start)
     }
   }
 }
 
-spec fn takes_in(press: Press, piece: Press) -> Bool {
+// A press that goes on to a later piece is bridged as far as that.
+proof fn stays_unbroken(
+  pieces: [Press],
+  press: Press,
+  later: Press,
+  is_let_go: fn(Press, Press?, Size) -> Bool,
+) {
+  require pieces.has(later),
+    later.key == press.key,
+    press.start < press.end <= later.start < later.end
+  require any earlier in pieces { is_piece_of(press, earlier) and press.end == earlier.end }
+  require not is_let_go(press, none, later.start)
+  require every at in press.start..press.end {
+    is_in_piece(pieces, press, at) or is_bridged(pieces, press, at, is_let_go)
+  }
+
+  spec joined = Press { ..press, end: later.end }
+  claim every at in joined.start..joined.end {
+    is_in_piece(pieces, joined, at) or is_bridged(pieces, joined, at, is_let_go)
+  }
+
+  prove every at in press.start..press.end {
+    is_in_piece(pieces, joined, at) or is_bridged(pieces, joined, at, is_let_go)
+  }
+
+  prove every at in press.end..later.start { is_bridged(pieces, joined, at, is_let_go) }
+  prove every at in later.start..later.end { is_in_piece(pieces, joined, at) }
+}
+
+// Whether the press was let go, for a pause or for another key, before some block up to `last`.
+pub spec fn is_over_by(
+  press: Press,
+  last: Size,
+  is_let_go: fn(Press, Press?, Size) -> Bool,
+) -> Bool {
+  opaque
+  any next in press.end..=last {
+    any other: Press? {
+      lies_between(press, other, next) and is_let_go(press, other, next)
+    }
+  }
+}
+
+pub spec fn lies_between(press: Press, other: Press?, next_start: Int) -> Bool {
+  if other is some(between) { press.end <= between.start <= between.end <= next_start }
+}
+
+// A press is over by the start of any later piece of its key.
+spec fn is_over_before(
+  press: Press,
+  piece: Press,
+  is_let_go: fn(Press, Press?, Size) -> Bool,
+) -> Bool {
+  if piece.key == press.key and press.end <= piece.start {
+    is_over_by(press, piece.start, is_let_go)
+  }
+}
+
+spec fn encloses(press: Press, piece: Press) -> Bool {
   press.start <= piece.start < piece.end <= press.end
+    and (press.key == piece.key or press.start < piece.start and piece.end < press.end)
+}
+
+pub spec fn takes_in(
+  press: Press,
+  piece: Press,
+  is_let_go: fn(Press, Press?, Size) -> Bool,
+) -> Bool {
+  encloses(press, piece)
     and (press.key == piece.key
-      or piece.is_one_block() and press.start < piece.start and piece.end < press.end)
+      or piece.is_one_block()
+      or is_held_under(press.key, piece, is_let_go))
+}
+
+// Whether the piece is part of a press, between two of the key's, for which the key didn't stop.
+pub spec fn is_held_under(
+  key: Key,
+  piece: Press,
+  is_let_go: fn(Press, Press?, Size) -> Bool,
+) -> Bool {
+  opaque
+  any held: Press {
+    any other: Press {
+      any next: Size {
+        held.key == key
+          and held.end <= other.start <= piece.start
+          and piece.end <= other.end <= next
+          and not is_let_go(held, other, next)
+      }
+    }
+  }
 }
 
 // If one key is held throughout `start..end`, a press of that key includes those blocks.

@@ -30,10 +30,13 @@ test "a moment of another key doesn't split a press" {
   expect presses_in("11122111", 3, 3) == "1@0..8"
 }
 
-// Here a key counts as let go wherever there's a space among the blocks.
+// Here a key pauses wherever there's a space among the blocks, and stops for any other key but 3.
 fn joined_in(blocks: Str, min_blocks: Size) -> Text {
   pieces = find(blocks.bytes.map(byte => key_of(byte)), min_blocks, 3)
-  shown(join(pieces, (press, next_start) => blocks[press.end..next_start].has(' ')))
+  shown(join(pieces, (press, other, next_start) => {
+    if other is some(between) { return between.key != key_of('3') }
+    blocks[press.end..next_start].has(' ')
+  }))
 }
 
 test "the pieces of a press are joined, unless its key was let go" {
@@ -49,6 +52,12 @@ test "a single block of another key is taken into a press that wasn't let go" {
   expect joined_in("1112 111", 1) == "1@0..3 2@3..4 1@5..8"
   expect joined_in("11122111", 1) == "1@0..3 2@3..5 1@5..8"
   expect joined_in("21113", 1) == "2@0..1 1@1..4 3@4..5"
+}
+
+test "longer presses are taken into a press that neither paused nor stopped for them" {
+  expect joined_in("111333111333. .333111", 3) == "1@0..9 3@9..12 3@15..18 1@18..21"
+  expect joined_in("111333222111", 3) == "1@0..3 3@3..6 2@6..9 1@9..12"
+  expect joined_in("333111333111333", 3) == "3@0..3 1@3..12 3@12..15"
 }
 
 test "another press ends a press, however long the gap is set" {

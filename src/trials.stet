@@ -12,11 +12,14 @@ import ./wav { Audio, Channel }
 const max_work = 2_500_000_000
 const work_per_block = 8
 
-// Setting up a search for a pause costs as much as this many windows.
-const windows_per_search = 80
+// The last trial of each near miss can't be done without, so those may use this much more.
+const spare_work = 2_500_000_000
 
-// Whether a press was let go before some block.
-type Answers = Map<(Press, Size), Bool>
+// Setting up a search for a pause costs as much as this many windows.
+const windows_per_search = 20
+
+// Whether a press was let go before some block, for a pause or for another press.
+type Answers = Map<(Press, Press?, Size), Bool>
 
 // The blocks were measured under the wide thresholds. A second look doesn't depend on those, so
 // they serve for any that are stricter.
@@ -35,7 +38,7 @@ pub type Trials {
 
 spec fn are_right(known: Answers, audio: Audio, channel: Channel?, limits: Thresholds) -> Bool {
   every asked, answer in known {
-    answer == detector.is_let_go(audio, channel, limits, asked.0, asked.1)
+    answer == detector.is_let_go(audio, channel, limits, asked.0, asked.1, asked.2)
   }
 }
 
@@ -53,7 +56,7 @@ pub fn Trials.new(
   proved require every later in 0..reported.size {
     every earlier in 0..later {
       if presses.is_repeat(reported, earlier, later) {
-        detector.is_let_go(audio, channel, wide, reported[earlier], reported[later].start)
+        detector.is_let_go(audio, channel, wide, reported[earlier], none, reported[later].start)
       }
     }
   }
@@ -66,20 +69,23 @@ pub fn Trials.new(
     latest =
       reported[..at].find_last_where(press => press.key == later.key or not press.is_one_block())
     if latest is some(i) and reported[i].key == later.key {
-      known[(reported[i], later.start)] = true
+      known[(reported[i], none, later.start)] = true
     }
   }
 
   Trials { audio, channel, wide, blocks, known, work_left: work }
 }
 
-// Whether the press's key would be reported, overlapping it. Once the work has run out, this only
-// says yes where that's certain without a trial.
+// Whether the press's key would be reported, overlapping it. Once the work has run out, this is
+// only a guess.
 pub fn Trials.would_report(edit self, wanted: Press, limits: Thresholds) -> Bool {
-  if is_certain(@blocks, wanted, limits) { return true }
-  if @work_left <= 0 { return false }
-  @work_left -= @blocks.size * work_per_block
-  @run(limits) is some(found) and has_key_at(found, wanted)
+  if @work_left > 0 {
+    @work_left -= @blocks.size * work_per_block
+    if @run(limits) is some(found) { return has_key_at(found, wanted) }
+  }
+
+  // Two blocks in a row are reported, unless another key is held right through them.
+  is_held_in(@blocks, wanted, Thresholds { ..limits, min_blocks: max(limits.min_blocks, 2) })
 }
 
 // The last word on some thresholds. A rerun that hears too many digits reports none, so it also
@@ -88,14 +94,8 @@ pub fn Trials.confirms(edit self, wanted: Press, limits: Thresholds) -> Bool {
   require is_within(limits, @wide)
   claim if result { is_rerun_good(@audio, @channel, limits, wanted) }
 
-  heard = detector.keys_in(@blocks, limits)
-  if is_certain(@blocks, wanted, limits)
-      and detector.pieces_for(heard, @audio, limits).size <= keypad.max_digits {
-    proof two_blocks_are_reported(@audio, @channel, limits, @blocks, wanted)
-  } else {
-    found = @run(limits) else return false
-    if found.size > keypad.max_digits or not has_key_at(found, wanted) { return false }
-  }
+  found = @run(limits, spare_work) else return false
+  if found.size > keypad.max_digits or not has_key_at(found, wanted) { return false }
 
   proof trial_is_right(@audio, @channel, limits, @wide, @blocks, wanted)
   true
@@ -129,11 +129,6 @@ fn is_within(limits: Thresholds, wide: Thresholds) -> Bool {
     and limits.min_gap_ms == wide.min_gap_ms
 }
 
-// A single block may be taken into another key's press, but two in a row never are.
-fn is_certain(blocks: [Block], press: Press, limits: Thresholds) -> Bool {
-  is_held_in(blocks, press, Thresholds { ..limits, min_blocks: max(limits.min_blocks, 2) })
-}
-
 // Whether `min_blocks` of the press's blocks in a row hold its key.
 pub fn is_held_in(blocks: [Block], press: Press, limits: Thresholds) -> Bool {
   claim if result {
@@ -160,7 +155,7 @@ pub fn is_held_in(blocks: [Block], press: Press, limits: Thresholds) -> Bool {
 }
 
 // Returns none if the work runs out.
-fn Trials.run(edit self, limits: Thresholds) -> List<Press>? {
+fn Trials.run(edit self, limits: Thresholds, extra_work: Size = 0) -> List<Press>? {
   require is_within(limits, @wide)
   claim if detector.presses_for(
     detector.keys_in(@blocks, limits),
@@ -172,26 +167,31 @@ fn Trials.run(edit self, limits: Thresholds) -> List<Press>? {
   }
 
   heard = detector.keys_in(@blocks, limits)
-  if not @search_for_pauses(heard, limits) { return none }
+  if not @search_for_pauses(heard, limits, extra_work) { return none }
   presses_from_known(heard, @audio, @channel, limits, @known)
 }
 
 // Makes each search that the trial takes. Returns false if the work runs out.
-fn Trials.search_for_pauses(edit self, heard: [Key?], limits: Thresholds) -> Bool {
+fn Trials.search_for_pauses(
+  edit self,
+  heard: [Key?],
+  limits: Thresholds,
+  extra_work: Size,
+) -> Bool {
   window_bytes = @audio.frames_in(pauses.window_ms) * @audio.format.frame_bytes()
   var is_complete = true
-  _ = presses.join(detector.pieces_for(heard, @audio, limits), (press, next_start) => {
+  _ = presses.join(detector.pieces_for(heard, @audio, limits), (press, other, next_start) => {
     invariant are_right(@known, @audio, @channel, @wide)
 
-    if @known.get((press, next_start)) is some(answer) { return answer }
-    if @work_left <= 0 {
+    if @known.get((press, other, next_start)) is some(answer) { return answer }
+    if @work_left + extra_work <= 0 {
       is_complete = false
       return true
     }
 
-    search = detector.search_after(@audio, @channel, @wide, press, next_start)
+    search = detector.search_after(@audio, @channel, @wide, press, other, next_start)
     @work_left -= (search.windows + windows_per_search) * window_bytes
-    @known[(press, next_start)] = search.has_pause
+    @known[(press, other, next_start)] = search.has_pause
     search.has_pause
   })
 
@@ -208,9 +208,9 @@ fn presses_from_known(
   proved require are_right(known, audio, channel, limits)
   claim same as detector.presses_for
 
-  presses.join(detector.pieces_for(heard, audio, limits), (press, next_start) => {
-    known.get((press, next_start))
-      else detector.is_let_go(audio, channel, limits, press, next_start)
+  presses.join(detector.pieces_for(heard, audio, limits), (press, other, next_start) => {
+    known.get((press, other, next_start))
+      else detector.is_let_go(audio, channel, limits, press, other, next_start)
   })
 }
 
@@ -272,24 +272,5 @@ proof fn trial_is_right(
     same_keys(audio, channel, limits, wide)
     found = detector.presses_for(detector.keys_in(blocks, limits), audio, channel, limits)
     prove digits.map(digit => digit.press) == found
-  }
-}
-
-proof fn two_blocks_are_reported(
-  audio: Audio,
-  channel: Channel?,
-  limits: Thresholds,
-  blocks: [Block],
-  wanted: Press,
-) {
-  require is_certain(blocks, wanted, limits)
-  claim if detector.presses_for(
-    detector.keys_in(blocks, limits),
-    audio,
-    channel,
-    limits,
-  ) returns found {
-    found.size <= detector.pieces_for(detector.keys_in(blocks, limits), audio, limits).size
-      and has_key_at(found, wanted)
   }
 }

@@ -70,3 +70,15 @@ test "a trial that runs out of work has no answer, and an answer is never search
   before = trials.work_left
   expect trials.run(limits)?.size == 3 and trials.work_left == before
 }
+
+test "a guess that a key is reported isn't confirmed if another is held right through it" {
+  (five, note) =
+    (tones(key_tones('5', -50.0, -50.0), 96 * 15), tones(key_tones('2', -44.0)[..1], 96 * 5))
+  (file, own) = (mono_file(sounds.with_sound(five, 96 * 5, note)), Thresholds {})
+  (audio, limits) = (wav.parse(file), needs.wide(own))
+  blocks = detector.measure(audio, none, limits)
+  var spent = trials_of(audio, blocks, own, work: 0)
+  passing = Press { key: two, start: 5, end: 10 }
+  expect spent.would_report(passing, limits) and not spent.confirms(passing, limits)
+  expect spent.confirms(Press { key: Key { row: 1, column: 1 }, start: 0, end: 15 }, limits)
+}
