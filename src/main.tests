@@ -11,7 +11,7 @@ import server/scenarios { Reply, TestClient, anonymous, as_user, becomes_true, k
 import server/test_db
 import server/two_worlds
 import ./access
-import ./sounds { Tone, dialed, key_tones, mono_file, silence, tones, with_dropout }
+import ./sounds { Tone, dialed, key_tones, mono_file, silence, tones, with_dropout, with_size }
 import ./thresholds { Thresholds }
 
 with scenarios
@@ -195,6 +195,61 @@ test "a bad upload is refused with the reason, and nothing is kept" {
     expect send_file(sign_up("bob"), line, good, "1").status() == 404
     expect send_file(anonymous(), line, good, "1").status() == 401
     expect test_db.rows("select id from recording").is_empty()
+  })
+}
+
+fn is_refusal(reply: Reply, field: Str, reason: Str) -> Bool {
+  reply.status() == 400 and reply.text_at("field") == field and reply.contains(reason)
+}
+
+test "a file whose header leaves out part of it is refused, and nothing is kept" {
+  (longer, plain) = (mono_file(silence(120) + dialed("42#9", ms: 120)), mono_file(plain_call()))
+  with_server(() => {
+    ann = sign_up("ann")
+    line = add_line(ann)
+    for file in [
+      with_size(longer, 40, 13_440),
+      with_size(with_size(longer, 40, 13_440), 4, 13_476),
+      with_size(longer, 40, 0),
+      plain + mono_file(silence(120) + press('9')),
+      plain + List.filled(257, u8(0xff)),
+    ] {
+      expect is_refusal(
+        send_file(ann, line, file, "42#"),
+        "file",
+        "size leaves out part of the file",
+      )
+    }
+
+    expect test_db.rows("select id from recording").is_empty()
+    streamed = send_file(ann, line, with_size(longer, 40, 0xffff_ffff), "42#")
+    expect result_of(ann, "/recordings/{streamed.int_at("id")}").text_at("heard") == "42#9"
+  })
+}
+
+test "a file may end with a tag, a little else, or zeros" {
+  with_server(() => {
+    ann = sign_up("ann")
+    line = add_line(ann)
+    for rest in [
+      sounds.chunk("LIST", [7; 1_000]),
+      List.filled(256, u8(0xff)),
+      List.filled(4_096, u8(0)),
+    ] {
+      added = send_file(ann, line, mono_file(plain_call()) + rest, "42#")
+      report = result_of(ann, "/recordings/{added.int_at("id")}")
+      expect report.int_at("duration_ms") == 840 and report.text_at("heard") == "42#"
+    }
+  })
+}
+
+test "a recording that was kept with a wrong size in its header can still be rerun" {
+  with_server(() => {
+    ann = sign_up("ann")
+    recording = add_recording(ann, add_line(ann), plain_call(), "42#")
+    replace_stored_audio("ann", with_size(mono_file(plain_call() + press('9')), 40, 13_440))
+    expect ann.post("{recording}/rerun", "").status() == 202
+    expect result_of(ann, recording).text_at("heard") == "42#"
   })
 }
 

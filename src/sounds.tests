@@ -102,3 +102,8 @@ pub fn pcm16(samples: [F64]) -> List<u8> {
 pub fn mono_file(samples: [F64], rate: Int = 8_000) -> List<u8> {
   wav_file(format_body(1, 16, rate: u32(rate)), pcm16(samples))
 }
+
+// Returns the file with the size at that offset replaced.
+pub fn with_size(file: [u8], at: Size, size: u32) -> List<u8> {
+  concat([file[..at], size.le_bytes(), file[at + 4..]])
+}
