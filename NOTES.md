@@ -18,9 +18,10 @@
 12. Correcting a label never changes which digits are heard, their times or their measurements.
 13. A correction that's refused changes nothing.
 14. A key whose two tones never fade is reported at most once, whatever sounds over it.
+15. An accepted upload never has more left unread than README.md allows.
 
 ## Other rules
-- A file is a WAV of 8, 16, 24 or 32-bit integer PCM, A-law or mu-law, at 8,000 to 384,000 Hz. Any other is refused at upload, as is one that's empty or shorter than its header says. A streamed file, whose header has a placeholder for its size, is read to its end. Otherwise, audio past the size in the header is ignored.
+- A file is a WAV of 8, 16, 24 or 32-bit integer PCM, A-law or mu-law, at 8,000 to 384,000 Hz. Any other is refused at upload, as is one that's empty or shorter than its header says. A streamed file, whose header has a placeholder for its size, is read to its end. The byte that pads a chunk of an odd size doesn't count as unread, and after the audio it may be missing.
 - `expected` has only 0 to 9, `*`, `#` and A to D, and has to match exactly. If it's empty, no digits are expected.
 - Other tones may pass the level threshold too. The strongest of each group has to pass it, and to stand clear of the rest of its group by the margin.
 - `min_blocks` may be 1, though a tone's opening or closing click can then add a digit if the purity is low or a twist limit is high.

@@ -39,6 +39,8 @@ Once its `status` is `done`, that reply has `heard`, `is_flagged`, the `threshol
 
 A list has up to 100 `items`. For more, pass its `next` as `after`.
 
+A file is refused with 400 if its header's size leaves out part of it, as when a recorder stopped before it had updated that. After the audio that the header gives, a file may have whole chunks, such as tags, whose names are four printable ASCII characters other than `RIFF` and `data`. After those it may have at most 256 bytes, not counting zeros at its end. A streamed file, whose size is a placeholder such as 0xFFFFFFFF, is read to its end. A recording that's already kept is never failed for this.
+
 | Threshold | Default | Range | |
 |-|-|-|-|
 | `min_level_db` | -40 | -120 to 0 | How loud both tones have to be. 0 is a full-scale sine wave |
@@ -148,6 +150,7 @@ These proofs see which functions are called, and with what. What their SQL does,
 
 ### Only tested
 - Decoding WAV files, mixing channels, and measuring the levels, which are compared with a plain Fourier transform. That detection never panics.
+- That an upload is accepted exactly when no more follows its audio than is allowed.
 - That the rule for a pause suits real sound: a steady press on its own, at any limit, with up to 16 dB of twist, is reported at most once, even with a silence shorter than `min_gap_ms`, and real repeats stay apart.
 - That a held key is one digit with other keys' tones over it, or with a note and a short dropout. That a key which stops for another is heard again, though the other is up to 18 dB louder and 1.5% off.
 - That however loose the thresholds are, one short dropout doesn't repeat a key that has up to 16 dB of twist, an unbroken press with up to 30 dB gains no other key, and a steady lone tone is no key. That noisy and twisted lines are heard once they're loosened.

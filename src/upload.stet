@@ -29,7 +29,7 @@ pub fn from_form(form: multipart.Form) -> Upload {
   file = form.file("file") else fail refusal("file", "is needed")
   name = file.header.client_file_name[..]
   if name.char_count() > 255 { fail refusal("file", "has a name of over 255 characters") }
-  audio = wav.parse(file.content) catch e { fail refusal("file", e.message) }
+  audio = wav.parse_whole(file.content) catch e { fail refusal("file", e.message) }
 
   Upload {
     name,

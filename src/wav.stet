@@ -25,38 +25,89 @@ pub table Unreadable | message: Literal {
   damaged            | "has a damaged header"
   encoding           | "has to be 8, 16, 24 or 32-bit integer PCM, A-law or mu-law"
   sample_rate        | "has to have a sample rate of 8,000 to 384,000 Hz"
+  left_out           | "has a header whose size leaves out part of the file"
   empty              | "has no sound in it"
 }
 
 // A recorder that writes to a pipe can't go back to fill in the size, so it leaves a huge one.
 const min_unknown_size = 0x7fff_0000
 
-pub fn parse(file: [u8]) -> Audio {
+// What may follow a file's last tag, not counting zeros at its end.
+const max_stray_bytes = 256
+
+// Reads a new upload, whose header has to account for the file.
+pub fn parse_whole(file: [u8]) -> Audio {
   // A file is whatever a tester sent.
   claim never panics
 
-  if not file.starts_with("RIFF") or file.slice(8, 12) != some("WAVE".bytes) {
-    fail Unreadable.not_wav
+  // A run can read whatever this accepts.
+  claim if succeeds { parse(file) returns audio and audio == result }
+
+  (audio, rest) = split(file)
+  if without_tags(rest, audio.frames.size).find_last_where(byte => byte != 0) is some(last)
+      and last >= max_stray_bytes {
+    fail Unreadable.left_out
   }
 
-  audio = read_chunks(file[12..]) catch cursor.Error(_) { fail Unreadable.cut_short }
+  with_sound(audio)
+}
+
+// Reads a recording that's already kept, whatever follows its audio.
+pub fn parse(file: [u8]) -> Audio {
+  claim never panics
+
+  with_sound(split(file).0)
+}
+
+fn with_sound(audio: Audio) -> Audio {
   if audio.frame_count() == 0 { fail Unreadable.empty }
   audio
 }
 
-fn read_chunks(chunks: [u8]) -> Audio {
+// Returns the audio that the header gives, and the rest of the file.
+fn split(file: [u8]) -> (Audio, [u8]) {
+  if not file.starts_with("RIFF") or file.slice(8, 12) != some("WAVE".bytes) {
+    fail Unreadable.not_wav
+  }
+
+  read_chunks(file[12..]) catch cursor.Error(_) { fail Unreadable.cut_short }
+}
+
+fn read_chunks(chunks: [u8]) -> (Audio, [u8]) {
   var input = cursor.new(chunks), format: Format? = none
   loop {
     name = input.bytes(4)
     size = Int(input.le32())
     if name == "data".bytes {
       frames = input.bytes(if size >= min_unknown_size { input.remaining() } else { size })
-      return Audio { format: format else fail Unreadable.damaged, frames }
+      return (Audio { format: format else fail Unreadable.damaged, frames }, input.rest)
     }
 
     body = input.bytes(size.round_up(2))  // A chunk of an odd size is padded.
     if name == "fmt ".bytes { format = read_format(body) }
   }
+}
+
+// Skips the whole tags that follow the audio, and the padding, which some writers leave out.
+fn without_tags(after_audio: [u8], audio_size: Size) -> [u8] {
+  var rest = after_audio, may_be_padded = audio_size % 2 == 1
+  loop {
+    if size_of_tag(rest) is some(size) {
+      (rest, may_be_padded) = (rest[size..], size % 2 == 1)
+    } else if may_be_padded and not rest.is_empty() {
+      (rest, may_be_padded) = (rest[1..], false)
+    } else {
+      return rest
+    }
+  }
+}
+
+// If the bytes begin with a whole chunk that can't be more audio, returns its size with its header.
+fn size_of_tag(bytes: [u8]) -> Size? {
+  size = 8 + Int(try bytes.le32(4))
+  name = bytes[..4]
+  if name == "RIFF".bytes or name == "data".bytes { return none }
+  if size <= bytes.size and name.all(byte => byte is ' '..='~') { size } else { none }
 }
 
 const extensible_tag = 0xfffe
