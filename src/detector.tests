@@ -402,6 +402,22 @@ test "twist within the limits is heard, and twist beyond them isn't" {
   expect heard(tones(key_tones(key, -18.0, -10.0), 800)) == ""
 }
 
+test "a high tone that's 5 dB outside the limits isn't heard on a line that allows much twist" {
+  twisted = Thresholds { max_low_twist_db: 22 }
+  limits =
+    each(twisted, Thresholds { ..twisted, min_level_db: -50 }, Thresholds { max_low_twist_db: 30 })
+  expect timed(tones(key_tones('*', -18.0, -45.0), 480 * 8), limits) == ""
+  expect heard(silence(120) + tones(key_tones('*', -18.0, -36.0), 480 * 8) + silence(120), twisted)
+    == "*"
+}
+
+test "no press with 19 dB of twist is heard within limits of 16" {
+  limits = Thresholds { max_low_twist_db: 16, max_high_twist_db: 16, min_blocks: 2 }
+  (low, high) = each((-10.0, -29.0), (-29.0, -10.0))
+  keys = all_keys.bytes.flat_map(key => tones(key_tones(key, low, high), 960) + silence(60))
+  expect heard(any_offset() + keys, limits) == ""
+}
+
 test "a quiet line is heard once its threshold is lowered" {
   quiet = dialed(all_keys, db: -45.0)
   expect heard(quiet) == ""
