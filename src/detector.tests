@@ -418,6 +418,42 @@ test "no press with 19 dB of twist is heard within limits of 16" {
   expect heard(any_offset() + keys, limits) == ""
 }
 
+// A press that's in tune, and whose louder tone is at -10 dB. Its lead is in half milliseconds.
+data TwistedPress { rate: Rate, twist_db: MuchTwist, ms: PressLength, lead: FineLead }
+type MuchTwist = Int where 3 <= it <= 45
+type PressLength = Int where 24 <= it <= 200
+type FineLead = Int where 0 <= it < 24
+
+// Returns that press of every key, with either tone as the louder.
+fn TwistedPress.of_each_key(self) -> List<F64> {
+  weak = -10.0 - F64(@twist_db)
+  List.filled(@lead * @rate / 2_000, 0.0) + all_keys.bytes.flat_map(key => {
+    [key_tones(key, -10.0, weak), key_tones(key, weak, -10.0)][..].flat_map(
+      pair => tones(pair, @ms * @rate / 1_000, @rate) + silence(60, @rate)
+    )
+  })
+}
+
+test "a steady press that's 3 dB outside the level or a twist limit is never reported" (
+  press: TwistedPress,
+  loosened: Loosened,
+) {
+  (sound, allowed) = (press.of_each_key(), Decibels(press.twist_db - 3))
+  open = Thresholds {
+    ..loosened.limits(),
+    max_low_twist_db: 120,
+    max_high_twist_db: 120,
+    min_blocks: 2,
+  }
+
+  for limits in [
+    Thresholds { ..open, min_level_db: -10 - allowed },
+    Thresholds { ..open, max_low_twist_db: allowed, max_high_twist_db: allowed },
+  ] {
+    expect heard(sound, limits, press.rate) == ""
+  }
+}
+
 test "a quiet line is heard once its threshold is lowered" {
   quiet = dialed(all_keys, db: -45.0)
   expect heard(quiet) == ""
