@@ -2,9 +2,10 @@
 
 ## Open questions about the spec
 - **What if a sound has a held key's own frequency?** A voice's harmonic can cancel one of the key's tones for a moment, or keep it up after the key is let go, and the recording doesn't show which is which. So here a tone fades when it does in the recording. Speech can then still turn a held `5` into `55`, unless the gap is longer, and can turn a real `525` into `5`.
+- **How short may a steady press be?** Here it's 24 ms, or two blocks. In a shorter blip, a tone that's over 30 dB weaker than the other can't be measured to within 3 dB.
 
 ## Rules that must always hold
-1. I'm never told of a digit unless one low tone and one high tone both passed my threshold, within my twist limits, for my minimum number of blocks in a row.
+1. I'm never told of a digit unless one low tone and one high tone both passed my threshold, within my twist limits, for my minimum number of blocks in a row. With a `min_blocks` of 2 or more, a steady, in-tune press that's 3 dB or more outside the level or a twist limit is never reported.
 2. One key press is never reported as two, unless it has a pause of at least my minimum gap. That holds however near it is to a limit. Another key with a fade just before it and just after counts as pressed, and the key around it as two presses. Dropouts with only a few milliseconds of tone between them are one pause. The one exception is that with a `min_blocks` of 1 and a low purity or a high twist limit, a tone's click can very rarely split a press.
 3. Each digit is the keypad's key for the two tones that were heard.
 4. Each digit starts and ends inside the recording.

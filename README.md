@@ -81,7 +81,7 @@ It keeps its `run`, its `thresholds` and its digits, even if the line has been t
 
 A near miss's `needs` is only just enough for its press, so leave some room if other calls on the line may be quieter. If a missing digit has no near miss, its key wasn't pressed, or was far from your thresholds. For an `extra` digit, compare its measurements with the others'. An echo at -32 dB among presses at -12 goes away with a `min_level_db` between the two.
 
-**Measurements.** A digit's `low_db`, `high_db` and `purity_percent` are medians over its blocks that held its key. Of two middle values, each is the lower. The two tones leak into each other's filters, so a purity can be a little over 100.
+**Measurements.** A digit's `low_db`, `high_db` and `purity_percent` are medians over its blocks that held its key. Of two middle values, each is the lower. The two tones leak into each other's filters, so a purity can be a little over 100, and **at high twist the weaker tone's level can be far off.** It can read about 3 dB too high at 16 dB of twist, 5 dB at 22, 10 dB at 30 and 12 dB past that, or up to 4 dB too low.
 
 **`differences`** are the fewest single-digit changes that turn `expected` into `heard`, in order. On a tie, reading from the start, a match is preferred, then `wrong`, then `missing`, then `extra`. `position` is in `expected`, counted from 1, and an extra digit has the one that it comes before. `at_ms` is the heard digit's start. For a missing digit, it's the end of the heard one before it, or 0.
 
@@ -105,7 +105,11 @@ A scrap of a press, or a loud tone that leaks into the other group's filters, ca
 - A window *shows* the key if each of its two tones is louder there than the rest of its group, and at most 12 dB weaker than in the block.
 - A window has a *rival* if another tone there is louder than the key's tone of that group is, both in the window and in the block.
 
-With up to 16 dB of twist either way, the block counts if one window shows its key and neither has a rival. With more, it counts if both show its key, which can cost a press its first and last block. No other block is refused.
+With up to 16 dB of twist either way, the block counts if one window shows its key and neither has a rival. With more, it counts if both show its key, which can cost a press its first and last block.
+
+The louder tone's leak can also lift the other past a limit that it's well outside. So if a block's twist is past the defaults, its two tones are **measured again,** in the window that has more of the louder one, cut down to where there's sound. The block counts only if they're then at most 2 dB outside the level and the twist limits. No other block is refused.
+
+So with a `min_blocks` of 2 or more, a steady, in-tune press that's 3 dB or more outside the level or a twist limit isn't reported. Only a blip of under 24 ms, with over 30 dB of twist, can still slip through. A press that's 3 dB inside them is heard if it has up to 12 dB of twist. **Past 12 dB of twist, a press may be missed,** though your limits allow it. With the default margin, about 1 in 200 is missed at 16 dB, 1 in 7 at 20 dB, and most at 25 dB.
 
 Keep `min_blocks` at 2 or more if you loosen those. At 1, the click as a tone starts or stops can still be reported as a digit.
 
@@ -114,7 +118,7 @@ The proofs about digits and explanations hold for any audio and any thresholds, 
 
 ### Proved of the detector
 - Blocks of 12 ms, rounded up to a whole sample, lie end to end from the recording's start. Each is measured from its own samples.
-- A block *holds* a key exactly when the key's two tones meet the level, twist, margin and purity thresholds, and the second look doesn't refuse it. The second look follows the rule under "Loose thresholds", so it never refuses a block that meets the default twist, margin and purity.
+- A block *holds* a key exactly when the key's two tones meet the level, twist, margin and purity thresholds, and the second look doesn't refuse it. The second look follows the rule under "Loose thresholds", so it never refuses a block that meets the default twist, margin and purity. Choosing and cutting the window in which tones are measured again is only tested.
 - A digit starts with `min_blocks` blocks in a row that hold its key, and ends with a block that holds it. Its times are those blocks', to the millisecond, and lie inside the recording.
 - Whenever `min_blocks` blocks in a row hold a key, they're part of a digit of that key. Or else they lie inside a digit of another key, which was found not to stop for them. With a `min_blocks` of 1, a lone block may also be taken into another key's press.
 - Digits are in order and don't overlap.
@@ -154,6 +158,7 @@ These proofs see which functions are called, and with what. What their SQL does,
 - That the rule for a pause suits real sound: a steady press on its own, at any limit, with up to 16 dB of twist, is reported at most once, even with a silence shorter than `min_gap_ms`, and real repeats stay apart.
 - That a held key is one digit with other keys' tones over it, or with a note and a short dropout. That a key which stops for another is heard again, though the other is up to 18 dB louder and 1.5% off.
 - That however loose the thresholds are, one short dropout doesn't repeat a key that has up to 16 dB of twist, an unbroken press with up to 30 dB gains no other key, and a steady lone tone is no key. That noisy and twisted lines are heard once they're loosened.
+- That a steady, in-tune press of 24 ms or more is never reported if it's 3 dB outside the level or a twist limit, with a `min_blocks` of 2. That measuring it again never loses one that's 3 dB inside.
 - That a digit's times are within a block of the truth, if it's well inside the limits. Near one, they cover only its first to its last block that counts.
 - That the defaults hear presses of 40 ms, and keys that are noisy or clipped, and that they refuse 23 ms blips, single tones, two keys at once, a chord, vowels and noise. All of that audio is synthetic, and none is from real calls.
 - The medians. That the differences are the fewest and break ties as above, which is compared with a search of every way.

@@ -1,7 +1,7 @@
 // Finds the digits in a recording. It splits the audio into blocks, and joins the steps in
 // goertzel.stet, hearing.stet, presses.stet and pauses.stet.
 import ./goertzel
-import ./hearing { Block }
+import ./hearing { Block, Pair }
 import ./keypad { Key }
 import ./measurements { Measurements }
 import ./pauses
@@ -125,13 +125,17 @@ pub fn measure(audio: Audio, channel: Channel?, limits: Thresholds) -> List<Bloc
   claim result.size == audio.frame_count() / frames
   claim every at, block in result {
     alone = goertzel.Filters(rate).measure(audio.samples(at * frames, frames, channel))
-    block == Block { ..alone, is_misheard: block.is_misheard }
+    block == Block { ..alone, second_look: block.second_look } and every key: Key {
+      if hearing.holds_key(alone, key, limits) {
+        block.second_look == second_look(audio, channel, at, alone, key)
+      }
+    }
   }
 
   // A key that the default twist, margin and purity would accept is never doubted.
   claim every block in result {
     every key: Key {
-      if hearing.is_plain(block, key) { not block.is_misheard }
+      if hearing.is_plain(block, key) { block.second_look is :passed }
     }
   }
 
@@ -147,13 +151,27 @@ pub fn measure(audio: Audio, channel: Channel?, limits: Thresholds) -> List<Bloc
   taper = goertzel.Taper(min(2 * size, audio.frame_count()))
   List.filled_by(audio.frame_count() / size, at => {
     block = filters.measure(audio.samples(at * size, size, channel))
-    is_misheard = hearing.doubtful_key_in(block, limits) is some(key)
-      and not hearing.is_borne_out(block, key, [
-        window_from((at - 1) * size, audio, channel, filters, taper),
-        window_from(at * size, audio, channel, filters, taper),
-      ])
-    Block { ..block, is_misheard }
+    key = hearing.doubtful_key_in(block, limits) else return block
+    before = window_from((at - 1) * size, audio, channel, filters, taper)
+    after = window_from(at * size, audio, channel, filters, taper)
+    if not hearing.is_borne_out(block, key, [before, after]) {
+      return Block { ..block, second_look: :misheard }
+    }
+
+    if not hearing.is_twisted(block, key) { return block }
+    fuller = if hearing.is_fuller(before, after, block, key) { at - 1 } else { at }
+    Block { ..block, second_look: :measured(remeasured(fuller * size, audio, channel, block, key)) }
   })
+}
+
+// Measures the key's tones in the two blocks from `start`. The louder one leaks into a tapered
+// window only if it starts or stops there, so the window is fitted to the sound.
+fn remeasured(start: Int, audio: Audio, channel: Channel?, block: Block, key: Key) -> Pair {
+  rate = audio.format.sample_rate
+  count = min(2 * frames_per_block(rate), audio.frame_count())
+  samples = audio.samples(start.clamp(0, audio.frame_count() - count), count, channel)
+  sound = goertzel.without_quiet_ends(samples, max(block.low[key.row], block.high[key.column]))
+  goertzel.PairFilter(key, rate, sound.size).measure(sound)
 }
 
 // A window that would run past an end of the recording is moved to fit.
@@ -352,13 +370,31 @@ spec fn counts(audio: Audio, channel: Channel?, limits: Thresholds, at: Int, key
   frames = frames_per_block(audio.format.sample_rate)
   alone =
     goertzel.Filters(audio.format.sample_rate).measure(audio.samples(at * frames, frames, channel))
-  hearing.holds_key(Block { ..alone, is_misheard: false }, key, limits)
-    and not hearing.is_refused(
-      alone,
+  hearing.holds_key(alone, key, limits)
+    and hearing.holds_key(
+      Block { ..alone, second_look: second_look(audio, channel, at, alone, key) },
       key,
-      two_blocks(audio, channel, at - 1),
-      two_blocks(audio, channel, at),
+      limits,
     )
+}
+
+// It doesn't depend on the thresholds.
+spec fn second_look(
+  audio: Audio,
+  channel: Channel?,
+  at: Int,
+  alone: Block,
+  key: Key,
+) -> hearing.SecondLook {
+  if hearing.is_plain(alone, key) { return :passed }
+  (before, after) = (two_blocks(audio, channel, at - 1), two_blocks(audio, channel, at))
+  if hearing.is_refused(alone, key, before, after) { return :misheard }
+  if not hearing.is_twisted(alone, key) { return :passed }
+
+  fuller = if hearing.is_fuller(before, after, alone, key) { at - 1 } else { at }
+  :measured(
+    remeasured(fuller * frames_per_block(audio.format.sample_rate), audio, channel, alone, key)
+  )
 }
 
 // The tapered window over this block and the next, or the nearest to that which the audio has.

@@ -454,6 +454,42 @@ test "a steady press that's 3 dB outside the level or a twist limit is never rep
   }
 }
 
+fn TwistedPress.roomy_limits(self) -> Thresholds {
+  allowed = Decibels(@twist_db + 3)
+  Thresholds { min_level_db: -10 - allowed, max_low_twist_db: allowed, max_high_twist_db: allowed }
+}
+
+test "a steady press that's 3 dB inside the limits is heard, with up to 12 dB of twist" (
+  drawn: TwistedPress,
+) {
+  press = TwistedPress { ..drawn, twist_db: min(drawn.twist_db, 12), ms: max(drawn.ms, 60) }
+  expect heard(press.of_each_key(), press.roomy_limits(), press.rate)
+    == all_keys.chars.map(key => "{key}{key}").join("")
+}
+
+test "measuring its tones again never loses a press that's 3 dB inside the limits" (
+  press: TwistedPress,
+  key: Key,
+) {
+  (low, high) = each((-10, -10 - press.twist_db), (-10 - press.twist_db, -10))
+  sound =
+    tones(key_tones(key.symbol(), F64(low), F64(high)), press.ms * press.rate / 1_000, press.rate)
+  quiet = silence(24 + press.lead, press.rate)
+  (file, limits) = (
+    mono_file(quiet + sound + quiet, press.rate),
+    Thresholds { ..press.roomy_limits(), min_blocks: 2 },
+  )
+  audio = wav.parse(file)
+  unmeasured = measure(audio, none, limits).map(block => if block.second_look is :measured(_) {
+    Block { ..block, second_look: :passed }
+  } else {
+    block
+  })
+
+  expect detect(audio, none, limits).any(digit => digit.key == key)
+    == pieces_for(keys_in(unmeasured, limits), audio, limits).any(piece => piece.key == key)
+}
+
 test "a quiet line is heard once its threshold is lowered" {
   quiet = dialed(all_keys, db: -45.0)
   expect heard(quiet) == ""

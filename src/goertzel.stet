@@ -1,6 +1,6 @@
 // Measures the eight keypad tones in a block of samples, with a Goertzel filter for each.
 import math { tau }
-import ./hearing { Block, Level, Window }
+import ./hearing { Block, Level, Pair, Window }
 import ./keypad { Key }
 import ./thresholds { Decibels }
 import ./wav { SampleRate }
@@ -68,8 +68,6 @@ pub type PairFilter {
   // What each sample is multiplied by: the cosine and sine of the low tone, and those of the high.
   waves: List<[F64; 4]>,
 }
-
-pub data Pair { low: Level, high: Level }
 
 // It's all but deaf to whichever tones of `ignored` aren't the key's own.
 pub fn PairFilter.new(
@@ -147,6 +145,14 @@ pub fn PairFilter.measure(self, samples: [F64]) -> Pair {
     low: level_of(low_cos * low_cos + low_sin * low_sin),
     high: level_of(high_cos * high_cos + high_sin * high_sin),
   }
+}
+
+// Returns the samples less any at either end that stay under a quarter of a tone of that level.
+pub fn without_quiet_ends(samples: [F64], level: Level) -> [F64] {
+  (offset, floor) = (mean(samples), 10.0.pow(F64(level.units) / 2_000.0) / 4.0)
+  first = samples.find_where(sample => (sample - offset).abs() >= floor) else return samples
+  last = samples.find_last_where(sample => (sample - offset).abs() >= floor) else first
+  samples[first..last + 1]
 }
 
 fn mean(samples: [F64]) -> F64 { samples.sum() / F64(samples.size) }

@@ -12,9 +12,15 @@ pub data Block {
   low: [Level; 4],
   high: [Level; 4],
   purity_percent: Size,
-  // Its key was in doubt, and the audio around it didn't bear that out.
-  is_misheard: Bool = false,
+  second_look: SecondLook = :passed,
 }
+
+// The levels of a key's two tones.
+pub data Pair { low: Level, high: Level }
+
+// A block is `misheard` if its key was in doubt, and the audio around it didn't bear that out. With
+// much twist, its key's tones are also `measured` again, more truly.
+pub type SecondLook = passed | misheard | measured(Pair)
 
 // The rule for a block, as the claims use it.
 pub spec fn holds_key(block: Block, key: Key, limits: Thresholds) -> Bool {
@@ -26,7 +32,16 @@ pub spec fn holds_key(block: Block, key: Key, limits: Thresholds) -> Bool {
     and stands_out(block.low, key.row, limits.min_margin_db)
     and stands_out(block.high, key.column, limits.min_margin_db)
     and block.purity_percent >= limits.min_purity_percent
-    and not block.is_misheard
+    and block.second_look is not :misheard
+    and if block.second_look is :measured(pair) { is_nearly_within(pair, limits) }
+}
+
+// Whether the tones are at most 2 dB outside the level and the twist limits.
+pub spec fn is_nearly_within(pair: Pair, limits: Thresholds) -> Bool {
+  pair.low >= limits.min_level_db - 2
+    and pair.high >= limits.min_level_db - 2
+    and pair.low - pair.high <= limits.max_low_twist_db + 2
+    and pair.high - pair.low <= limits.max_high_twist_db + 2
 }
 
 spec fn stands_out(levels: [Level; 4], at: Position, margin: Decibels) -> Bool {
@@ -43,17 +58,29 @@ pub fn key_in(block: Block, limits: Thresholds) -> Key? {
 
   row = try clear_strongest(block.low, limits.min_margin_db)
   column = try clear_strongest(block.high, limits.min_margin_db)
-  (low, high) = (block.low[row], block.high[column])
-  if min(low, high) < limits.min_level_db { return none }
-  if not (-limits.max_high_twist_db <= low - high <= limits.max_low_twist_db) { return none }
-  if block.purity_percent < limits.min_purity_percent or block.is_misheard { return none }
-  Key { row, column }
+  if not Pair { low: block.low[row], high: block.high[column] }.is_within(limits, 0) { return none }
+  if block.purity_percent < limits.min_purity_percent { return none }
+  match block.second_look {
+    :misheard => none
+    :measured(pair) if not pair.is_within(limits, slack_db) => none
+    else => Key { row, column }
+  }
+}
+
+// The second look's levels may be this far outside the limits, so that near a limit it's still the
+// blocks that decide.
+const slack_db: Decibels = 2
+
+fn Pair.is_within(self, limits: Thresholds, slack: Decibels) -> Bool {
+  min(@low, @high) >= limits.min_level_db - slack
+    and -limits.max_high_twist_db - slack <= @low - @high <= limits.max_low_twist_db + slack
 }
 
 // Loose thresholds also let in a block that has only a scrap of a press, or in which a loud tone
 // has leaked into the other group's filters. Either can pass for the wrong key. So a block's key is
 // in doubt if the default twist, margin and purity would have refused it.
 pub fn doubtful_key_in(block: Block, limits: Thresholds) -> Key? {
+  require block.second_look is :passed
   claim every key: Key {
     (result == some(key)) == (holds_key(block, key, limits) and not is_plain(block, key))
   }
@@ -121,6 +148,24 @@ pub fn is_borne_out(block: Block, key: Key, sides: [Window; 2]) -> Bool {
   }
 
   sides.any(side => side.shows(key, block)) and not sides.any(side => side.has_rival(key, block))
+}
+
+// Past the default twist limits, the louder of a key's tones can leak into a block's filter for the
+// other by enough to pass a limit that the press is 3 dB outside.
+pub fn is_twisted(block: Block, key: Key) -> Bool {
+  claim result == not (-5 <= block.low[key.row] - block.high[key.column] <= 9)
+
+  (twist, usual) = (block.low[key.row] - block.high[key.column], Thresholds {})
+  twist > usual.max_low_twist_db or -twist > usual.max_high_twist_db
+}
+
+// Whether the first window has more of the block's louder tone than the second.
+pub fn is_fuller(first: Window, second: Window, block: Block, key: Key) -> Bool {
+  if block.low[key.row] >= block.high[key.column] {
+    return first.low[key.row] > second.low[key.row]
+  }
+
+  first.high[key.column] > second.high[key.column]
 }
 
 fn Window.shows(self, key: Key, block: Block) -> Bool {

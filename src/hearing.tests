@@ -62,3 +62,19 @@ test "a second look refuses a key that has a louder rival in either window" {
   expect not is_borne_out(block, five, [steady, Window { ..steady, low: [-9.99, -30, -90, -90] }])
   expect not is_borne_out(block, five, [Window { ..steady, high: [-90, -30, -90, -19.99] }, steady])
 }
+
+test "tones that are measured again may be 2 dB outside the level and the twist limits" {
+  cases: List<(Level, Level, Bool)> = [
+    (-42, -42, true),
+    (-42.01, -42, false),
+    (-42, -42.01, false),
+    (-10, -21, true),
+    (-10, -21.01, false),
+    (-17, -10, true),
+    (-17.01, -10, false),
+  ]
+  for (low, high, counts) in cases {
+    expect (heard(Block { ..pair(-10, -10), second_look: :measured(Pair { low, high }) }) == five)
+      == counts
+  }
+}

@@ -15,7 +15,7 @@ test "each measurement is its own median, and the lower of two middle values" {
 test "a block that didn't hold the key isn't measured" {
   lacking = each(
     pair(-41, -41, 90),
-    Block { ..pair(-20, -20, 90), is_misheard: true },
+    Block { ..pair(-20, -20, 90), second_look: :misheard },
     Block { ..pair(-20, -20, 90), low: [-16, -20, -90, -90] },
   )
 

@@ -1,7 +1,7 @@
 // Tells whether a key was let go between two presses of it. A block can miss a limit while the
 // tones sound on, so this goes back to the audio, and asks only how loud they are.
-import ./goertzel { Pair, PairFilter }
-import ./hearing { Level }
+import ./goertzel { PairFilter }
+import ./hearing { Level, Pair }
 import ./keypad { Key }
 import ./thresholds { Decibels, Milliseconds }
 import ./wav { Audio, Channel }
