@@ -585,6 +585,27 @@ test "a flagged recording is mended by sending its near miss's needs" {
   })
 }
 
+test "a repeat that's just too quiet is a near miss, and its needs mend it" {
+  repeat = tones(key_tones('5', -39.0, -39.0), 960) + silence(30) + press('5', -41.0)
+  with_server(() => {
+    ann = sign_up("ann")
+    expect has_empty_lists(report_on(ann, repeat, "5"))
+
+    flagged = report_on(ann, repeat, "55")
+    expect flagged.text_at("heard") == "5" and timed(flagged, "digits.0") == ("5", 120, 240)
+    expect differences_in(flagged) == "(missing, 2, 5, null, 240)"
+    expect flagged.int_at("near_misses.size") == 1
+    expect timed(flagged, "near_misses.0") == ("5", 276, 384)
+    needs = flagged.json_at("near_misses.0.needs")
+    expect needs == `{"min_level_db":-41.17}`
+
+    recording = "/recordings/{flagged.int_at("id")}"
+    _ = ann.patch("/lines/{flagged.int_at("line_id")}", "\{\"thresholds\":{needs}}")
+    _ = ann.post("{recording}/rerun", "")
+    expect result_of(ann, recording).text_at("heard") == "55"
+  })
+}
+
 test "each difference has its place, its digits and its time" {
   with_server(() => {
     ann = sign_up("ann")
