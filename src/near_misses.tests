@@ -1,5 +1,6 @@
 import json
 import ./detector { spelled }
+import ./keypad
 import ./sounds { dialed, key_tones, mono_file, silence, tones }
 
 fn misses_in(audio: Audio, expected: Str, own: Thresholds = Thresholds {}) -> List<NearMiss> {
@@ -143,6 +144,45 @@ test "each near miss's needs make a rerun report it, and nothing less would" (
   found = find(audio, none, own, expected, detector.detect(audio, none, own))
   expect found.map(miss => miss.digit) == plain_near_misses(audio, expected, own)
   for miss in found { check_needs(audio, own, miss) }
+}
+
+// Two presses of a key, one of which is up to 12 dB too quiet.
+data Repeat {
+  key: keypad.Key,
+  lead: u8,
+  pause_ms: Pause,
+  short_db: Shortfall,
+  is_first_quiet: Bool,
+}
+
+type Pause = Int where 20 <= it <= 45
+type Shortfall = Int where 1 <= it <= 12
+
+fn Repeat.samples(self, min_gap_ms: Size) -> List<F64> {
+  quiet = -40.0 - F64(@short_db)
+  (first, second) = if @is_first_quiet { (quiet, -38.0) } else { (-38.0, quiet) }
+  List.filled(@lead, 0.0)
+    + tones(key_tones(@key.symbol(), first, first), 960)
+    + silence(min_gap_ms + @pause_ms)
+    + press(@key.symbol(), second, second)
+}
+
+test "a missing repeat has a near miss whenever a rerun at the wide level would hear it" (
+  repeat: Repeat,
+) {
+  own = Thresholds { min_gap_ms: each(10, 50), min_purity_percent: each(60, 20) }
+  (file, expected) =
+    (mono_file(repeat.samples(own.min_gap_ms)), "{Char(repeat.key.symbol())}".repeat(2))
+  audio = wav.parse(file)
+  if spelled(detector.detect(audio, none, Thresholds { ..own, min_level_db: -55 }))
+      != expected.bytes {
+    return
+  }
+
+  found = misses_in(audio, expected, own)
+  expect found.size == 1
+  expect spelled(detector.detect(audio, none, found[0].needs.over(own))) == expected.bytes
+  check_needs(audio, own, found[0])
 }
 
 // Its loudest block alone would be taken into a 4 that reaches across it.
