@@ -37,7 +37,7 @@
 - If the audio no longer yields a corrected recording's digits, because it was damaged or an earlier version heard it differently, the recording keeps them. It's `done` and flagged by its new label, with null for both lists until it's rerun.
 - Correcting a recording that's `failed` or `too_many_digits` doesn't try it again. It only gets its new label, and stays flagged.
 - A near miss's length is its `end_ms` less its `start_ms`. Two digits that only touch don't overlap.
-- The wide `min_blocks` is 2 even for a run that has 1, so a single faint block is never a near miss. `needs` never raises it from 1.
+- The wide `min_blocks` is 2 even for a run that has 1, so a single block is a near miss only for such a run, and only if it fails just the level. `needs` never raises it from 1.
 - A near miss is left out if its `needs` would make a rerun hear over 10,000 digits, since that rerun would report none. So is one that no `needs` gets reported, because a key that's held right through it comes in too. No other takes its place among the 100 longest.
 - If the thresholds in `needs` can be traded against each other, the one that's preferred is kept the strictest.
 - `needs` works, and one step stricter doesn't. A far stricter value can happen to work too, when a neighboring key drops out, and that isn't searched for.

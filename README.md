@@ -79,13 +79,13 @@ If the differences show that the call was right and you mistyped its label, corr
 
 It keeps its `run`, its `thresholds` and its digits, even if the line has been tuned since. It's `waiting` until its flag and both lists have been worked out for the new label, which later reruns use too.
 
-A near miss's `needs` is only just enough for its press, so leave some room if other calls on the line may be quieter. If a missing digit has no near miss, its key wasn't pressed, or was far from your thresholds. For an `extra` digit, compare its measurements with the others'. An echo at -32 dB among presses at -12 goes away with a `min_level_db` between the two.
+A near miss's `needs` is only just enough for its press, so leave some room if other calls on the line may be quieter. If a missing digit has no near miss, its key wasn't pressed, or was far from your thresholds, or else it's joined to another press. **A repeat that's still joined to its neighbor, as by a long `min_gap_ms`, may go unlisted,** and so may a key that another is held right through. For an `extra` digit, compare its measurements with the others'. An echo at -32 dB among presses at -12 goes away with a `min_level_db` between the two.
 
 **Measurements.** A digit's `low_db`, `high_db` and `purity_percent` are medians over its blocks that held its key. Of two middle values, each is the lower. The two tones leak into each other's filters, so a purity can be a little over 100, and **at high twist the weaker tone's level can be far off.** It can read about 3 dB too high at 16 dB of twist, 5 dB at 22, 10 dB at 30 and 12 dB past that, or up to 4 dB too low.
 
 **`differences`** are the fewest single-digit changes that turn `expected` into `heard`, in order. On a tie, reading from the start, a match is preferred, then `wrong`, then `missing`, then `extra`. `position` is in `expected`, counted from 1, and an extra digit has the one that it comes before. `at_ms` is the heard digit's start. For a missing digit, it's the end of the heard one before it, or 0.
 
-**`near_misses`** are found with the *wide thresholds*. Those are the run's own, with the level 15 dB lower, both twist limits 6 dB higher, no margin, the purity 20 points lower and `min_blocks` 2, each within its range. A near miss is a digit that they find, which overlaps no reported digit, and which alone would leave fewer differences. The 100 longest are listed, in order of time, less any whose `needs` would make a rerun hear over 10,000 digits.
+**`near_misses`** are found with the *wide thresholds*. Those are the run's own, with the level 15 dB lower, both twist limits 6 dB higher, no margin, the purity 20 points lower and `min_blocks` 2, each within its range. A near miss is a digit that they find, which overlaps no reported digit, and which alone would leave fewer differences. So is such a digit that's found with only the level at its wide value, if it overlaps no other near miss. The 100 longest are listed, in order of time, less any whose `needs` would make a rerun hear over 10,000 digits.
 
 **`needs`** names as few thresholds as will do, each no looser than it has to be, and never looser than its wide value. On a tie it prefers the level, then the low twist, the high twist, `min_blocks`, the margin and the purity. NOTES.md has two rare exceptions.
 

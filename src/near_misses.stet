@@ -34,16 +34,23 @@ pub fn find(
 
   wide = needs.wide(own)
   blocks = detector.measure(audio, channel, wide)
-  candidates = detector.presses_in(blocks, audio, channel, wide)
-    .filter(
-      press => place_among(reported, press) is some(at) and helpful[at].has(press.key.symbol())
-    )
+  var reruns = Trials(audio, channel, wide, blocks, reported.map(digit => digit.press))
+  widely = detector.presses_in(blocks, audio, channel, wide)
+    .filter(press => would_help(press, reported, helpful))
     .map(press => detector.digit_of(press, blocks, audio, wide))
 
-  var reruns = Trials(audio, channel, wide, blocks, reported.map(digit => digit.press))
+  // The wide thresholds count the edges of a short pause, which can join a repeat to its neighbor.
+  lowered = Thresholds { ..own, min_level_db: wide.min_level_db }
+  by_level = reruns.presses_under(lowered)
+    .filter(
+      press => would_help(press, reported, helpful) and place_among(widely, press) is not none
+    )
+    .map(press => detector.digit_of(press, blocks, audio, lowered))
+
+  candidates = widely + by_level
   var found = List<NearMiss>()
   for digit in candidates
-      .sorted_by(digit => digit.start_ms - digit.end_ms)
+      .sorted_by(digit => (digit.start_ms - digit.end_ms, digit.start_ms))
       .first_items(max_near_misses) {
     invariant reruns.audio == audio and reruns.channel == channel
     invariant every miss in found {
@@ -63,6 +70,10 @@ pub fn find(
   }
 
   found.sorted_by(miss => miss.digit.start_ms)
+}
+
+fn would_help(press: Press, reported: [Digit], helpful: [List<u8>]) -> Bool {
+  place_among(reported, press) is some(at) and helpful[at].has(press.key.symbol())
 }
 
 // Returns how many of the digits come before the press, or none if one overlaps it.

@@ -43,6 +43,12 @@ test "a press that overlaps a reported digit is no near miss, and one that touch
   expect shown(loud + press('2', -46.0, -46.0), "42").starts_with("2 240..360 ")
 }
 
+test "a single faint block is a near miss only where one block is enough for a digit" {
+  blip = press('2', -46.0, -46.0, ms: 12)
+  expect shown(blip, "2") == ""
+  expect shown(blip, "2", Thresholds { min_blocks: 1 }).starts_with(`2 120..132 {"min_level_db":`)
+}
+
 test "the 100 longest are listed in order of time, and a tie goes to the earliest" {
   samples = dialed("1".repeat(110), ms: 48, db: -46.0) + dialed("11111", ms: 60, db: -46.0)
   expect misses_in(wav.parse(mono_file(samples)), "1").map(miss => miss.digit.start_ms)
@@ -71,8 +77,17 @@ fn is_reported(audio: Audio, limits: Thresholds, wanted: Digit) -> Bool {
 }
 
 fn plain_near_misses(audio: Audio, expected: [u8], own: Thresholds) -> List<Digit> {
+  wide = plain_helpful(audio, expected, own, needs.wide(own))
+  quiet =
+    plain_helpful(audio, expected, own, Thresholds { ..own, min_level_db: own.min_level_db - 15 })
+  (wide + quiet.filter(digit => not wide.any(other => overlap(digit, other)))).sorted_by(
+    digit => digit.start_ms
+  )
+}
+
+fn plain_helpful(audio: Audio, expected: [u8], own: Thresholds, looser: Thresholds) -> List<Digit> {
   reported = detector.detect(audio, none, own)
-  detector.detect(audio, none, needs.wide(own)).filter(digit => {
+  detector.detect(audio, none, looser).filter(digit => {
     added = (reported + [digit]).sorted_by(each => each.start_ms)
     not reported.any(other => overlap(digit, other))
       and differences.between(expected, spelled(added)).size

@@ -76,6 +76,13 @@ pub fn Trials.new(
   Trials { audio, channel, wide, blocks, known, work_left: work }
 }
 
+// What a rerun would find, however much work that takes.
+pub fn Trials.presses_under(self, limits: Thresholds) -> List<Press> {
+  require is_within(limits, @wide)
+
+  presses_from_known(detector.keys_in(@blocks, limits), @audio, @channel, limits, @known)
+}
+
 // Whether the press's key would be reported, overlapping it. Once the work has run out, this is
 // only a guess.
 pub fn Trials.would_report(edit self, wanted: Press, limits: Thresholds) -> Bool {
