@@ -202,6 +202,47 @@ fn is_refusal(reply: Reply, field: Str, reason: Str) -> Bool {
   reply.status() == 400 and reply.text_at("field") == field and reply.contains(reason)
 }
 
+// Each part has the end of its content-disposition, and its content. The library won't write these.
+fn send_raw_form(tester: TestClient, line: Str, parts: [(Str, [u8])]) -> Reply {
+  body = parts.flat_map(((names, content)) => concat([
+    "--b\r\ncontent-disposition: form-data; {names}\r\n\r\n",
+    content,
+    "\r\n",
+  ]))
+  tester.with_header("content-type", "multipart/form-data; boundary=b")
+    .call_with_bytes("POST", "{line}/recordings", concat([body, "--b--\r\n"]))
+}
+
+test "a file that's sent without a name is refused in plain words" {
+  with_server(() => {
+    ann = sign_up("ann")
+    line = add_line(ann)
+    for names in [`name="file"; filename=""`, `name="file"`] {
+      // The second is what curl sends if its @ is left out.
+      for content in [mono_file(plain_call()), copy "call.wav".bytes] {
+        reply = send_raw_form(ann, line, [(names, content), (`name="expected"`, "42#")])
+        expect reply.status() == 400 and reply.text_at("field") == "file"
+        expect reply.text_at("error") == "file: has to be sent as a file, with a file name"
+      }
+    }
+  })
+}
+
+test "any other field that isn't text is refused in plain words" {
+  with_server(() => {
+    (ann, file) = (sign_up("ann"), mono_file(plain_call()))
+    line = add_line(ann)
+    for field in ["expected", "channel", "unknown"] {
+      reply = send_raw_form(ann, line, [
+        (`name="file"; filename="a.wav"`, file),
+        ("name=\"{field}\"", [0xff]),
+      ])
+      expect reply.status() == 400 and reply.text_at("field") == field
+      expect reply.text_at("error") == "{field}: isn't valid text"
+    }
+  })
+}
+
 test "a file whose header leaves out part of it is refused, and nothing is kept" {
   (longer, plain) = (mono_file(silence(120) + dialed("42#9", ms: 120)), mono_file(plain_call()))
   with_server(() => {
