@@ -30,7 +30,7 @@ Once its `status` is `done`, that reply has `heard`, `is_flagged`, the `threshol
 | `POST /signup`, `/login`, `/logout` | The first two take `name` and `password`, and return a `token` |
 | `GET`, `POST /lines` | A line has a `name` and `thresholds` |
 | `GET`, `PATCH`, `DELETE /lines/:id` | |
-| `POST /lines/:id/recordings` | A form with `file`, `expected` and optionally `channel`, counted from 1. Without that, the channels are mixed |
+| `POST /lines/:id/recordings` | A form with `file`, which needs a file name, `expected` and optionally `channel`, counted from 1. Without that, the channels are mixed |
 | `GET /recordings` | Newest first. Filter by `line_id`, `status` or `is_flagged` |
 | `GET`, `DELETE /recordings/:id` | |
 | `PATCH /recordings/:id` | Corrects its label, with `{"expected": "42#"}`, and returns it as a list shows it. It isn't a rerun |

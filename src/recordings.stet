@@ -72,12 +72,18 @@ data Report {
 
 Report is Json { writes_null = true }
 
-fn add_recording(tester: Writer, edit tx: Tx, id: Int, form: multipart.Form) -> Created<Summary> {
+fn add_recording(
+  tester: Writer,
+  edit tx: Tx,
+  id: Int,
+  sent: http.Later<multipart.Form>,
+) -> Created<Summary> {
   // An upload that's accepted has a job, in the same transaction.
   claim if succeeds {
     runs.begin_first(_, tester.owner, result.value.id.value) called
   }
 
+  form = upload.read_form(sent)
   line = lines.find(edit tx, tester.owner, id)
   new = upload.from_form(form)
   check_quota(edit tx, tester.owner, new.file.size)
