@@ -380,6 +380,12 @@ test "a key that stops for another is heard again, whatever the gap" (
   expect press.spelling(sound, limits).bytes == [press, other, press].map(one => one.key.symbol())
 }
 
+test "a key that stops for another is heard again, though the other ends with a burst" {
+  (five, two) = (tones(key_tones('5', -36.0, -36.0), 960), tones(key_tones('2', -36.0, -36.0), 960))
+  sound = five + two + tones(key_tones('2', -7.0, -7.0), 96) + five
+  expect heard(sound, Thresholds { min_gap_ms: 500 }) == "525"
+}
+
 test "a key between two silences is heard, though a note over it keeps up the tone of another" {
   (five, quiet) = (tones(key_tones('5'), 960), silence(each(30, 120)))
   two = tones(key_tones('2') + [Tone { hertz: 770.0, db: -20.0 }], 960)

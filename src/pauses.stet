@@ -118,7 +118,10 @@ pub fn search_for_stop(
 
   // Or else the key fades while the other sounds on. In a dropout, they both fade.
   other_filter = PairFilter(other.key, rate, window)
-  other_pressed = louder_end(other.start, other.end, audio, channel, other_filter)
+  other_pressed = lower_of(
+    levels_from(other.start, audio, channel, other_filter),
+    levels_from(other.end - window, audio, channel, other_filter),
+  )
   during = brief_fade(other.start, other.end, audio, start => {
     is_fade(pressed, levels_from(start, audio, channel, filter))
       and not is_fade(other_pressed, levels_from(start, audio, channel, other_filter))
@@ -157,16 +160,15 @@ fn quieter_press(edges: Edges, audio: Audio, channel: Channel?, filter: PairFilt
     }
   }
 
-  first = louder_end(edges.start, edges.end, audio, channel, filter)
-  next = levels_from(edges.next_start, audio, channel, filter)
-  Pair { low: min(first.low, next.low), high: min(first.high, next.high) }
+  // The first press may have swelled or died away, so its level is taken at its louder end.
+  opening = levels_from(edges.start, audio, channel, filter)
+  closing = levels_from(edges.end - filter.size(), audio, channel, filter)
+  first = Pair { low: max(opening.low, closing.low), high: max(opening.high, closing.high) }
+  lower_of(first, levels_from(edges.next_start, audio, channel, filter))
 }
 
-// A press may have swelled or died away, so its level is taken at its louder end.
-fn louder_end(start: Size, end: Size, audio: Audio, channel: Channel?, filter: PairFilter) -> Pair {
-  opening = levels_from(start, audio, channel, filter)
-  closing = levels_from(end - filter.size(), audio, channel, filter)
-  Pair { low: max(opening.low, closing.low), high: max(opening.high, closing.high) }
+fn lower_of(first: Pair, second: Pair) -> Pair {
+  Pair { low: min(first.low, second.low), high: min(first.high, second.high) }
 }
 
 // A window that would run past an end of the recording is moved to fit.
