@@ -8,6 +8,9 @@ It's then made as hard to explain: over a hundred presses just fail the level, e
 so that the trials of their thresholds have new pauses to search for. And the minute between rounds
 is filled with a key that only the wide thresholds accept, so each block gets a second look.
 
+Last, all eight tones sound throughout, and each key stands out once before the middle and once after.
+So each key has to search all of the audio for a stop as well, and then takes in those inside it.
+
 The gate's build isn't optimized, so run this by hand after `stet build`, with an empty database in
 DATABASE_URL:
 
@@ -80,21 +83,33 @@ def hardest_to_explain():
     return b"".join(rounds), (KEYS + "1") * len(rounds)
 
 
+def nested():
+    """Returns mu-law frames, in which the first key is held around all of the others."""
+    def second_of(key):
+        row, column = divmod(KEYS.index(key), 4)
+        parts = [(hertz, 2_600 if at in (row, 4 + column) else 1_040, at) for at, hertz in enumerate((697, 770, 852, 941, 1209, 1336, 1477, 1633))]
+        return b"".join(mu_law(round(sum(size * math.sin(math.tau * hertz * at / 8000 + phase) for hertz, size, phase in parts))) for at in range(8000))
+
+    *outer, middle = map(second_of, KEYS)
+    return b"".join(outer) + middle * (MAX_AUDIO_BYTES // 8000 - 30) + b"".join(reversed(outer))
+
+
 def wav_file(tag, width, frames):
     header = struct.pack("<4s4sIHHIIHH4sI", b"WAVE", b"fmt ", 16, tag, 1, 8000, 8000 * width, width, 8 * width, b"data", len(frames))
     return b"RIFF" + struct.pack("<I", len(header) + len(frames)) + header + frames
 
 
-def cpu_seconds_for(name, file, expected, near_misses=0):
+def cpu_seconds_for(name, file, expected, near_misses=0, thresholds=THRESHOLDS, heard=None):
     """Returns the CPU time of a new server, from its start until it has detected the file's digits."""
     before = resource.getrusage(resource.RUSAGE_CHILDREN).ru_utime
     server = start()
     try:
         wait_for("the server", is_up)
         line = sign_up(name)
-        must(200, call("PATCH", line, {"thresholds": THRESHOLDS}))
+        must(200, call("PATCH", line, {"thresholds": thresholds}))
         report = result_of(must(201, upload_file(line, file, expected)))
-        assert (report["status"], report["is_flagged"]) == ("done", near_misses > 0)
+        assert (report["status"], report["is_flagged"]) == ("done", heard is not None)
+        assert report["heard"] == (heard or expected)
         assert len(report["near_misses"]) == near_misses
     finally:
         server.terminate()
@@ -111,6 +126,11 @@ for number, (name, (tag, encode)) in enumerate(ENCODINGS.items()):
     assert seconds < MAX_CPU_SECONDS
 
 frames, expected = hardest_to_explain()
-seconds = cpu_seconds_for("explainer", wav_file(7, 1, frames), expected, near_misses=100)
+seconds = cpu_seconds_for("explainer", wav_file(7, 1, frames), expected, near_misses=100, heard=KEYS * 138)
 print(f"the hardest recording to explain takes {seconds:.0f} s of CPU time", flush=True)
+assert seconds < MAX_CPU_SECONDS
+
+loose = {"min_purity_percent": 40, "min_gap_ms": 0}
+seconds = cpu_seconds_for("nester", wav_file(7, 1, nested()), "12", thresholds=loose, heard="1")
+print(f"the most deeply held keys take {seconds:.0f} s of CPU time", flush=True)
 assert seconds < MAX_CPU_SECONDS

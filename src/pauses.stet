@@ -46,33 +46,69 @@ pub fn search(
   pressed = quieter_press(edges, audio, channel, filter)
   step = audio.frames_in(step_ms)
   windows = (edges.next_start - edges.end).floor_div(step) + 1
-  var in_a_row = 0
-  for at in 0..windows {
-    // The last `in_a_row` windows are faded, the one before them isn't, and no fade has been long
-    // enough.
-    invariant 0 <= in_a_row <= at
-    invariant every i in at - in_a_row..at { is_faded(audio, channel, key, edges, i) }
-    invariant in_a_row == at or not is_faded(audio, channel, key, edges, at - in_a_row - 1)
-    invariant every last in 0..at {
+  needed = audio.frames_in(min_gap_ms + blur_ms).ceil_div(step) + 1
+  prove needed - 1 == ((min_gap_ms + 8) * audio.format.sample_rate).ceil_div(step * 1_000)
+
+  var scan = Scan { windows, needed, untried_end: needed }
+  while scan.next() is some(at) {
+    // No long fade starts before `first`, and all that's been tried of the one there is faded.
+    invariant scan.windows == windows and scan.needed == needed
+    invariant 0 <= scan.first <= scan.untried_start <= scan.untried_end <= scan.first + needed
+    invariant every i in scan.first..scan.untried_start { is_faded(audio, channel, key, edges, i) }
+    invariant every i in scan.untried_end..scan.first + needed {
+      is_faded(audio, channel, key, edges, i)
+    }
+
+    invariant every last in 0..scan.first + needed - 1 {
       not ends_long_fade(audio, channel, key, edges, min_gap_ms, last)
     }
 
     now = levels_from(edges.end + at * step - window / 2, audio, channel, filter)
     has_faded = is_fade(pressed, now)
     prove has_faded == is_faded(audio, channel, key, edges, at)
-    if has_faded {
-      if in_a_row * step >= audio.frames_in(min_gap_ms + blur_ms) {
-        prove ends_long_fade(audio, channel, key, edges, min_gap_ms, at)
-        return Search { has_pause: true, windows: at + 1 }
-      }
-
-      in_a_row += 1
-    } else {
-      in_a_row = 0
-    }
+    scan.record(has_faded)
   }
 
-  Search { has_pause: false, windows }
+  prove if scan.outcome().has_pause {
+    ends_long_fade(audio, channel, key, edges, min_gap_ms, scan.first + needed - 1)
+  }
+
+  scan.outcome()
+}
+
+// Looks for `needed` faded windows in a row. It tries the run that starts at `first` from its end,
+// since a window that isn't faded rules out every run that has it.
+data Scan {
+  windows: Int,
+  needed: Int,
+  first: Int = 0,
+  untried_start: Int = 0,
+  untried_end: Int,
+  measured: Int = 0,
+}
+
+// The window to measure, or none if the scan is over.
+fn Scan.next(self) -> Int? {
+  if @first + @needed > @windows or @untried_start == @untried_end {
+    none
+  } else {
+    @untried_end - 1
+  }
+}
+
+fn Scan.record(edit self, has_faded: Bool) {
+  @measured += 1
+  if has_faded {
+    @untried_end -= 1
+  } else {
+    @untried_start = @first + @needed
+    @first = @untried_end
+    @untried_end = @first + @needed
+  }
+}
+
+fn Scan.outcome(self) -> Search {
+  Search { has_pause: @first + @needed <= @windows, windows: @measured }
 }
 
 // Another key's press, which lies between the two. It's in frames.
@@ -139,14 +175,19 @@ fn brief_fade(from: Int, to: Int, audio: Audio, has_faded: fn(Int) -> Bool) -> S
   }
 
   (step, half) = (audio.frames_in(step_ms), audio.frames_in(window_ms) / 2)
-  windows = (to - from).floor_div(step) + 1
-  var in_a_row = 0
-  for at in 0..windows {
-    in_a_row = if has_faded(from + at * step - half) { in_a_row + 1 } else { 0 }
-    if in_a_row > blur_ms / step_ms { return Search { has_pause: true, windows: at + 1 } }
+  needed = blur_ms / step_ms + 1
+  var scan = Scan { windows: (to - from).floor_div(step) + 1, needed, untried_end: needed }
+  while scan.next() is some(at) {
+    invariant scan.windows == (to - from).floor_div(step) + 1 and scan.needed == needed
+    invariant 0 <= scan.first <= scan.untried_start <= scan.untried_end <= scan.first + needed
+    invariant if scan.untried_end < scan.first + needed or scan.untried_start == scan.untried_end {
+      any start: Int { from - lead <= start <= to - lead and has_faded(start) }
+    }
+
+    scan.record(has_faded(from + at * step - half))
   }
 
-  Search { has_pause: false, windows }
+  scan.outcome()
 }
 
 fn is_fade(pressed: Pair, now: Pair) -> Bool {

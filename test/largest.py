@@ -1,10 +1,11 @@
 #!/usr/bin/env python3
 """Runs the built server at its limits, with WAV files from Python's own writer."""
 import math
+import struct
 import time
 from concurrent.futures import ThreadPoolExecutor
 
-from client import call, is_up, must, result_of, sign_up, start, upload, wait_for
+from client import call, is_up, must, result_of, sign_up, start, upload, upload_file, wait_for
 from sounds import KEYS, MAX_FORM_BYTES, SILENCE, dialed, press
 
 server = start()
@@ -52,6 +53,13 @@ try:
     report = result_of(must(201, upload(line, inside + outside * (MAX_FORM_BYTES // 4000 - 3) + inside, "5")))
     print(f"the longest press took {time.monotonic() - began:.1f} s")
     assert (report["heard"], report["is_flagged"]) == ("5", False)
+
+    # The largest file has the most tags, or leaves the most audio out.
+    header = b"RIFF\0\0\0\0WAVEfmt " + struct.pack("<IHHIIHH4sI", 16, 1, 1, 8000, 8000, 1, 8, b"data", 960)
+    room = MAX_FORM_BYTES - 11_000
+    tagged = must(201, upload_file(line, header + dialed("1") + b"JUNK\0\0\0\0" * (room // 8), "1"))
+    assert result_of(tagged)["heard"] == "1"
+    assert must(400, upload_file(line, header + dialed("1") + SILENCE * room, "1"))["field"] == "file"
 
     # The most digits differ from as many others.
     began = time.monotonic()
