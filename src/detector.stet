@@ -294,6 +294,14 @@ pub fn presses_for(
     }
   }
 
+  claim every later in 0..result.size {
+    every earlier in 0..later {
+      if presses.is_repeat(result, earlier, later) {
+        is_let_go(audio, channel, limits, result[earlier], none, result[later].start)
+      }
+    }
+  }
+
   spec pieces = pieces_for(heard, audio, limits)
   claim every press in result {
     every at in press.start..press.end {
@@ -609,10 +617,4 @@ proof fn is_made_whole(
   }
 
   claim is_unbroken(audio, channel, limits, press)
-
-  prove every at in press.start..press.end {
-    if not presses.is_in_piece(pieces, press, at) {
-      is_held_through(audio, channel, limits, press, at)
-    }
-  }
 }

@@ -144,10 +144,6 @@ pub fn search_for_stop(
     is_fade(pressed, levels_from(start, audio, channel, filter))
   })
 
-  prove if before.has_pause and other.start <= edges.next_start {
-    ever_fades(audio, channel, key, edges, other.key)
-  }
-
   if before.has_pause and after.has_pause {
     return Search { has_pause: true, windows: before.windows + after.windows }
   }
@@ -178,7 +174,6 @@ fn brief_fade(from: Int, to: Int, audio: Audio, has_faded: fn(Int) -> Bool) -> S
   needed = blur_ms / step_ms + 1
   var scan = Scan { windows: (to - from).floor_div(step) + 1, needed, untried_end: needed }
   while scan.next() is some(at) {
-    invariant scan.windows == (to - from).floor_div(step) + 1 and scan.needed == needed
     invariant 0 <= scan.first <= scan.untried_start <= scan.untried_end <= scan.first + needed
     invariant if scan.untried_end < scan.first + needed or scan.untried_start == scan.untried_end {
       any start: Int { from - lead <= start <= to - lead and has_faded(start) }

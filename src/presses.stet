@@ -167,6 +167,7 @@ pub fn join(pieces: [Press], is_let_go: fn(Press, Press?, Size) -> Bool) -> List
     if latest is some(i)
         and not is_interrupted(presses[i], presses[i + 1..], piece.start, is_let_go)
         and not is_let_go(presses[i], none, piece.start) {
+      // The longer press is still unbroken, and takes in whatever those that are dropped did.
       spec before = presses
       presses.truncate(i + 1)
       presses[i].end = piece.end
@@ -190,6 +191,7 @@ pub fn join(pieces: [Press], is_let_go: fn(Press, Press?, Size) -> Bool) -> List
           or any j in 0..i { takes_in(presses[j], pieces[done], is_let_go) }
       }
     } else {
+      // Every press of the key has now been let go, with a pause if only single blocks follow it.
       prove if latest is some(i) {
         every other in presses[i + 1..] { lies_between(presses[i], other, piece.start) }
       }
@@ -241,7 +243,6 @@ fn latest_of(key: Key, presses: [Press], pieces: [Press]) -> Size? {
 
   last = try pieces.last_where(piece => piece.key == key)
   at = try presses.find_last_where(press => press.start <= last.start)
-  prove encloses(presses[at], last)
   if presses[at].key == key { at } else { none }
 }
 
@@ -340,13 +341,6 @@ proof fn stays_unbroken(
   claim every at in joined.start..joined.end {
     is_in_piece(pieces, joined, at) or is_bridged(pieces, joined, at, is_let_go)
   }
-
-  prove every at in press.start..press.end {
-    is_in_piece(pieces, joined, at) or is_bridged(pieces, joined, at, is_let_go)
-  }
-
-  prove every at in press.end..later.start { is_bridged(pieces, joined, at, is_let_go) }
-  prove every at in later.start..later.end { is_in_piece(pieces, joined, at) }
 }
 
 // Whether the press was let go, for a pause or for another key, before some block up to `last`.
