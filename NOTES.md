@@ -6,7 +6,7 @@
 
 ## Rules that must always hold
 1. I'm never told of a digit unless one low tone and one high tone both passed my threshold, within my twist limits, for my minimum number of blocks in a row. With a `min_blocks` of 2 or more, a steady, in-tune press that's 3 dB or more outside the level or a twist limit is never reported.
-2. One key press is never reported as two, unless it has a pause of at least my minimum gap. That holds however near it is to a limit. Another key with a fade just before it and just after counts as pressed, and the key around it as two presses. Dropouts with only a few milliseconds of tone between them are one pause. The one exception is that with a `min_blocks` of 1 and a low purity or a high twist limit, a tone's click can very rarely split a press.
+2. One key press is never reported as two, unless it has a pause of at least my minimum gap. That holds however near it is to a limit. Dropouts with only a few milliseconds of tone between them are one pause. There are two exceptions. A sound that passes for another key, with a dropout just before it and another just after, is taken for a real press between two others. And with a `min_blocks` of 1 and a low purity or a high twist limit, a tone's click can very rarely split a press.
 3. Each digit is the keypad's key for the two tones that were heard.
 4. Each digit starts and ends inside the recording.
 5. A recording whose digits differ from the ones I expected is always flagged.

@@ -109,7 +109,7 @@ With up to 16 dB of twist either way, the block counts if one window shows its k
 
 The louder tone's leak can also lift the other past a limit that it's well outside. So if a block's twist is past the defaults, its two tones are **measured again,** in the window that has more of the louder one, cut down to where there's sound. The block counts only if they're then at most 2 dB outside the level and the twist limits. No other block is refused.
 
-So with a `min_blocks` of 2 or more, a steady, in-tune press that's 3 dB or more outside the level or a twist limit isn't reported. Only a blip of under 24 ms, with over 30 dB of twist, can still slip through. A press that's 3 dB inside them is heard if it has up to 12 dB of twist. **Past 12 dB of twist, a press may be missed,** though your limits allow it. With the default margin, about 1 in 200 is missed at 16 dB, 1 in 7 at 20 dB, and most at 25 dB.
+So with a `min_blocks` of 2 or more, a steady, in-tune press that's 3 dB or more outside the level or a twist limit isn't reported. A blip of under 24 ms with over 30 dB of twist can still slip through, and very rarely so can a press that runs straight into another key. A press of 60 ms that's 3 dB inside them is heard if it has up to 12 dB of twist. **Past 12 dB of twist, a press may be missed,** though your limits allow it. With the default margin, about 1 in 200 is missed at 16 dB, 1 in 7 at 20 dB, and most at 25 dB.
 
 Keep `min_blocks` at 2 or more if you loosen those. At 1, the click as a tone starts or stops can still be reported as a digit.
 
