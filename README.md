@@ -98,7 +98,7 @@ Speech or music over a held key can pass for another key. While both of the held
 
 Where a tone really stops for another key, as in a fast `525`, all three are reported, whatever the gap. The other key has to be over one block long. One of the first key's tones has to fade for 8 ms, either while the other key's tones sound, or both in the 48 ms before that key and in the 48 ms after.
 
-All of this goes by the tones as they were recorded. A sound at a key's own frequency can cancel its tone, which counts as a fade, or keep it up, which hides one.
+All of this goes by the tones as they were recorded. A sound at a key's own frequency can cancel its tone, which counts as a fade, or keep it up, which hides one. Very rarely, the click of a sound that's some 20 dB louder cancels a tone too.
 
 ## Loose thresholds
 A scrap of a press, or a loud tone that leaks into the other group's filters, can pass for the wrong key. So a block that the default twist, margin and purity would refuse gets a **second look**. That measures two tapered windows, one over the block and the one before it, and the other over the block and the one after. At an end of the recording, a window is moved to fit.
@@ -124,7 +124,7 @@ The proofs about digits and explanations hold for any audio and any thresholds, 
 - Digits are in order and don't overlap.
 - The same digit comes twice in a row only with a pause, and at least `min_gap_ms`, between the two. It also takes a pause if just single blocks of other keys lie between them.
 - Whatever lies between them, a key is reported twice only if one of its tones faded by over 12 dB somewhere between the two. How long it has to fade for another key, and where, is only tested.
-- There's a pause exactly when one or the other of the key's tones measures over 12 dB below the quieter press, throughout a stretch that's 8 ms longer than `min_gap_ms`. The first press is measured at its louder end, and the second at its start.
+- There's a pause exactly when one or the other of the key's tones measures over 12 dB below the quieter press, throughout a stretch that's 8 ms longer than `min_gap_ms`, and at least 12 ms. The first press is measured at its louder end, and the second at its start.
 - A digit goes on across blocks that don't hold its key only if no pause was found there, or if they're too few to search. It takes enough blocks to cover `min_gap_ms`, plus two, for a search.
 - A run's answer has just the digits that were found, with their times and the standard keypad's symbols. Explaining them doesn't change that. If there are over 10,000, it has none.
 

@@ -351,12 +351,7 @@ fn SteadyPress.spelling(self, sound: [F64], limits: Thresholds) -> Text {
   heard(silence(@lead_ms, @rate) + sound, limits, @rate)
 }
 
-test "a key whose tones never fade is one digit, whichever keys' tones sound in its midst" (
-  drawn: SteadyPress,
-  intruders: [(Intruder, MinGap); 3],
-  min_blocks: MinBlocks,
-) {
-  (press, limits) = (drawn.eased(), Thresholds { min_blocks, min_gap_ms: each(0, 10, 500) })
+fn check_held(press: SteadyPress, intruders: [(Intruder, MinGap); 3], limits: Thresholds) {
   var sound = press.sound(840), start_ms = 100
   for (intruder, rest_ms) in intruders {
     notes = intruder.beside(press)
@@ -368,6 +363,34 @@ test "a key whose tones never fade is one digit, whichever keys' tones sound in 
   }
 
   expect press.spelling(sound, limits) == press.spelling(press.sound(840), limits)
+}
+
+test "a key whose tones never fade is one digit, whichever keys' tones sound in its midst" (
+  drawn: SteadyPress,
+  intruders: [(Intruder, MinGap); 3],
+  min_blocks: MinBlocks,
+) {
+  check_held(drawn.eased(), intruders, Thresholds { min_blocks, min_gap_ms: each(0, 10, 500) })
+}
+
+// As the last sound starts or stops, its click cancels the held key's high tone in three windows.
+test "a loud sound's click doesn't split a held key, even with no minimum gap" {
+  press = SteadyPress {
+    key: Key { row: 0, column: 0 },
+    rate: 11_212,
+    lead_ms: 6,
+    db: -34,
+    twist_db: 0,
+    low_off: 0,
+    high_off: 7,
+  }
+
+  faint = Intruder { key_step: 1, louder_db: 0, off: 0, ms: 60 }
+  loud = Intruder { ..faint, key_step: 7, louder_db: 17 }
+  check_held(press, [(faint, 8), (faint, 8), (loud, 0)], Thresholds {
+    min_blocks: 1,
+    min_gap_ms: 0,
+  })
 }
 
 test "a key that stops for another is heard again, whatever the gap" (

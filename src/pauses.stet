@@ -17,6 +17,9 @@ const step_ms = 4
 // faded windows' centers have to span this much more than the minimum gap.
 const blur_ms = 8
 
+// The click as a loud sound starts or stops can cancel a held tone, but not for this long.
+const least_fade_ms = 12
+
 // A fade is beside another key's press if it's this near. Noise can cost a press a block or two.
 const reach_ms = 48
 
@@ -46,8 +49,8 @@ pub fn search(
   pressed = quieter_press(edges, audio, channel, filter)
   step = audio.frames_in(step_ms)
   windows = (edges.next_start - edges.end).floor_div(step) + 1
-  needed = audio.frames_in(min_gap_ms + blur_ms).ceil_div(step) + 1
-  prove needed - 1 == ((min_gap_ms + 8) * audio.format.sample_rate).ceil_div(step * 1_000)
+  needed = audio.frames_in(max(min_gap_ms + blur_ms, least_fade_ms)).ceil_div(step) + 1
+  prove needed - 1 == (max(min_gap_ms + 8, 12) * audio.format.sample_rate).ceil_div(step * 1_000)
 
   var scan = Scan { windows, needed, untried_end: needed }
   while scan.next() is some(at) {
@@ -154,7 +157,10 @@ pub fn search_for_stop(
     levels_from(other.start, audio, channel, other_filter),
     levels_from(other.end - window, audio, channel, other_filter),
   )
-  during = brief_fade(other.start, other.end, audio, start => {
+
+  // This keeps clear of the clicks at its ends.
+  inset = audio.frames_in(step_ms)
+  during = brief_fade(other.start + inset, other.end - inset, audio, start => {
     is_fade(pressed, levels_from(start, audio, channel, filter))
       and not is_fade(other_pressed, levels_from(start, audio, channel, other_filter))
   })
@@ -162,8 +168,8 @@ pub fn search_for_stop(
   Search { ..during, windows: before.windows + after.windows + 2 * during.windows }
 }
 
-// Looks for the pause that a minimum gap of 0 would take, in windows that are centered from one
-// frame to the other. `has_faded` is given each window's start.
+// Looks for a fade of 8 ms, in windows that are centered from one frame to the other. `has_faded`
+// is given each window's start.
 fn brief_fade(from: Int, to: Int, audio: Audio, has_faded: fn(Int) -> Bool) -> Search {
   spec lead = audio.frames_in(24) / 2
   claim if result.has_pause {
@@ -233,7 +239,7 @@ pub spec fn is_pause(
 }
 
 // Whether every window up to `last` is faded, from one that's 8 ms more than the minimum gap before
-// it.
+// it, and at least 12 ms.
 spec fn ends_long_fade(
   audio: Audio,
   channel: Channel?,
@@ -242,7 +248,8 @@ spec fn ends_long_fade(
   min_gap_ms: Int,
   last: Int,
 ) -> Bool {
-  first = last - ((min_gap_ms + 8) * audio.format.sample_rate).ceil_div(audio.frames_in(4) * 1_000)
+  first =
+    last - (max(min_gap_ms + 8, 12) * audio.format.sample_rate).ceil_div(audio.frames_in(4) * 1_000)
   first >= 0 and every at in first..=last { is_faded(audio, channel, key, edges, at) }
 }
 
