@@ -1,11 +1,7 @@
 # Notes
 
-## Open questions about the spec
-- **What if a sound has a held key's own frequency?** A voice's harmonic can cancel one of the key's tones for a moment, or keep it up after the key is let go, and the recording doesn't show which is which. So here a tone fades when it does in the recording. Speech can then still turn a held `5` into `55`, unless the gap is longer, and can turn a real `525` into `5`.
-- **How short may a steady press be?** Here it's 24 ms, or two blocks. In a shorter blip, a tone that's over 30 dB weaker than the other can't be measured to within 3 dB.
-
 ## Rules that must always hold
-1. I'm never told of a digit unless one low tone and one high tone both passed my threshold, within my twist limits, for my minimum number of blocks in a row. With a `min_blocks` of 2 or more, a steady, in-tune press that's 3 dB or more outside the level or a twist limit is never reported.
+1. I'm never told of a digit unless one low tone and one high tone both passed my threshold, within my twist limits, for my minimum number of blocks in a row. With a `min_blocks` of 2 or more, a steady, in-tune press of 24 ms or more that's 3 dB or more outside the level or a twist limit is never reported.
 2. One key press is never reported as two, unless it has a pause of at least my minimum gap. That holds however near it is to a limit. Dropouts with only a few milliseconds of tone between them are one pause. There are two exceptions. A sound that passes for another key, with a dropout just before it and another just after, is taken for a real press between two others. And with a `min_blocks` of 1 and a low purity or a high twist limit, a tone's click can very rarely split a press.
 3. Each digit is the keypad's key for the two tones that were heard.
 4. Each digit starts and ends inside the recording.
@@ -26,6 +22,7 @@
 - `expected` has only 0 to 9, `*`, `#` and A to D, and has to match exactly. If it's empty, no digits are expected.
 - Other tones may pass the level threshold too. The strongest of each group has to pass it, and to stand clear of the rest of its group by the margin.
 - `min_blocks` may be 1, though a tone's opening or closing click can then add a digit if the purity is low or a twist limit is high.
+- A tone fades when it does in the recording, even if a sound at its own frequency has canceled it or kept it up.
 - The minimum gap is in milliseconds of audio, not in blocks, and errs toward joining.
 - A press starts with its first `min_blocks` blocks in a row, and ends with its last block that meets the thresholds. After a full gap of blocks that don't, it takes `min_blocks` in a row to extend it. Audio after the last whole block isn't measured.
 - To split two presses of one key, a pause may have to be up to 48 ms longer than `min_gap_ms`. With the defaults, 40 ms is enough.
