@@ -596,8 +596,7 @@ test "a held vowel is no key" {
 
 test "a chosen channel is heard apart from a louder one" {
   (caller, agent) = (dialed("42"), tones([Tone { hertz: 400.0, db: -1.0 }], 1_920))
-  frames = List.filled_by(3_840, at => if at % 2 == 0 { agent[at / 2] } else { caller[at / 2] })
-  file = sounds.wav_file(sounds.format_body(1, 16, channels: 2), sounds.pcm16(frames))
+  file = sounds.stereo_file(agent, caller)
   expect [none, some(1), some(2)].map(
     channel => detect(wav.parse(file), channel, Thresholds {}).size
   ) == [0, 0, 2]

@@ -11,7 +11,9 @@ import server/scenarios { Reply, TestClient, anonymous, as_user, becomes_true, k
 import server/test_db
 import server/two_worlds
 import ./access
-import ./sounds { Tone, dialed, key_tones, mono_file, silence, tones, with_dropout, with_size }
+import ./sounds {
+  Tone, dialed, key_tones, mono_file, silence, stereo_file, tones, with_dropout, with_size,
+}
 import ./thresholds { Thresholds }
 
 with scenarios
@@ -60,9 +62,19 @@ fn send_file(tester: TestClient, line: Str, file: [u8], expected: Str) -> Reply 
   ])
 }
 
+fn send_channel(tester: TestClient, line: Str, file: [u8], channel: Int, expected: Str) -> Reply {
+  send_form(tester, line, [
+    :field("channel", "{channel}"),
+    :field("expected", expected),
+    :file("file", "a", "", file),
+  ])
+}
+
+fn path_of(recording: Reply) -> Text { "/recordings/{recording.int_at("id")}" }
+
 // Returns the recording's path.
 fn add_recording(tester: TestClient, line: Str, samples: [F64], expected: Str) -> Text {
-  "/recordings/{send_file(tester, line, mono_file(samples), expected).int_at("id")}"
+  path_of(send_file(tester, line, mono_file(samples), expected))
 }
 
 // Waits for the recording's run to end, and returns its report.
@@ -264,7 +276,7 @@ test "a file whose header leaves out part of it is refused, and nothing is kept"
 
     expect test_db.rows("select id from recording").is_empty()
     streamed = send_file(ann, line, with_size(longer, 40, 0xffff_ffff), "42#")
-    expect result_of(ann, "/recordings/{streamed.int_at("id")}").text_at("heard") == "42#9"
+    expect result_of(ann, path_of(streamed)).text_at("heard") == "42#9"
   })
 }
 
@@ -278,7 +290,7 @@ test "a file may end with a tag, a little else, or zeros" {
       List.filled(4_096, u8(0)),
     ] {
       added = send_file(ann, line, mono_file(plain_call()) + rest, "42#")
-      report = result_of(ann, "/recordings/{added.int_at("id")}")
+      report = result_of(ann, path_of(added))
       expect report.int_at("duration_ms") == 840 and report.text_at("heard") == "42#"
     }
   })
@@ -322,7 +334,7 @@ test "a recording's digits are reported with their times" {
     added = send_file(ann, add_line(ann), mono_file(silence(120) + dialed("4#")), "4#")
     expect added.text_at("status") == "waiting" and added.json_at("is_flagged") == "null"
 
-    report = result_of(ann, "/recordings/{added.int_at("id")}")
+    report = result_of(ann, path_of(added))
     expect report.text_at("status") == "done" and report.text_at("heard") == "4#"
     expect report.int_at("digits.size") == 2
     expect timed(report, "digits.0") == ("4", 120, 180)
@@ -382,17 +394,8 @@ test "a run uses its line's thresholds and its upload's channel" {
     ann = sign_up("ann")
     line = add_line(ann)
     _ = ann.patch(line, `{"thresholds":{"min_level_db":-55}}`)
-    (left, right) = (dialed("1"), dialed("2", db: -50.0))
-    frames =
-      List.filled_by(left.size * 2, at => if at % 2 == 0 { left[at / 2] } else { right[at / 2] })
-    file = sounds.wav_file(sounds.format_body(1, 16, channels: 2), sounds.pcm16(frames))
-    added = send_form(ann, line, [
-      :field("channel", "2"),
-      :field("expected", "2"),
-      :file("file", "a", "", file),
-    ])
-
-    report = result_of(ann, "/recordings/{added.int_at("id")}")
+    file = stereo_file(dialed("1"), dialed("2", db: -50.0))
+    report = result_of(ann, path_of(send_channel(ann, line, file, 2, "2")))
     expect report.text_at("heard") == "2" and report.json_at("thresholds.min_level_db") == "-55.00"
   })
 }
@@ -640,7 +643,7 @@ test "a repeat that's just too quiet is a near miss, and its needs mend it" {
     needs = flagged.json_at("near_misses.0.needs")
     expect needs == `{"min_level_db":-41.17}`
 
-    recording = "/recordings/{flagged.int_at("id")}"
+    recording = path_of(flagged)
     _ = ann.patch("/lines/{flagged.int_at("line_id")}", "\{\"thresholds\":{needs}}")
     _ = ann.post("{recording}/rerun", "")
     expect result_of(ann, recording).text_at("heard") == "55"
@@ -677,18 +680,9 @@ test "each difference has its place, its digits and its time" {
 test "a near miss is looked for in its upload's channel" {
   with_server(() => {
     ann = sign_up("ann")
-    (left, right) = (dialed("1"), dialed("2", db: -46.0))
-    frames =
-      List.filled_by(left.size * 2, at => if at % 2 == 0 { left[at / 2] } else { right[at / 2] })
-    file = sounds.wav_file(sounds.format_body(1, 16, channels: 2), sounds.pcm16(frames))
-    added = send_form(ann, add_line(ann), [
-      :field("channel", "2"),
-      :field("expected", "2"),
-      :file("file", "a", "", file),
-    ])
-
-    expect timed(result_of(ann, "/recordings/{added.int_at("id")}"), "near_misses.0")
-      == ("2", 0, 60)
+    file = stereo_file(dialed("1"), dialed("2", db: -46.0))
+    report = result_of(ann, path_of(send_channel(ann, add_line(ann), file, 2, "2")))
+    expect timed(report, "near_misses.0") == ("2", 0, 60)
   })
 }
 

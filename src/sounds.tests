@@ -103,6 +103,14 @@ pub fn mono_file(samples: [F64], rate: Int = 8_000) -> List<u8> {
   wav_file(format_body(1, 16, rate: u32(rate)), pcm16(samples))
 }
 
+pub fn stereo_file(first: [F64], second: [F64]) -> List<u8> {
+  require first.size == second.size
+
+  frames =
+    List.filled_by(first.size * 2, at => if at % 2 == 0 { first[at / 2] } else { second[at / 2] })
+  wav_file(format_body(1, 16, channels: 2), pcm16(frames))
+}
+
 // Returns the file with the size at that offset replaced.
 pub fn with_size(file: [u8], at: Size, size: u32) -> List<u8> {
   concat([file[..at], size.le_bytes(), file[at + 4..]])
