@@ -312,6 +312,12 @@ test "a note over a held key doesn't split it, though it passes for another key"
   expect timed(sound, Thresholds { min_gap_ms: each(10, 500) }) == "5 120..600"
 }
 
+test "a note over the start of a press adds a key" {
+  note = tones([Tone { hertz: 698.0, db: -14.0 }], 60 * 8)
+  sound = sounds.with_sound(tones(key_tones('5', -20.0, -20.0), 480 * 8), 0, note)
+  expect timed(sound, Thresholds {}) == "2 120..180, 5 180..600"
+}
+
 test "a fast 525 is three keys, whatever the gap" {
   (limits, five) = (Thresholds { min_gap_ms: each(10, 500) }, tones(key_tones('5'), 960))
   expect timed(five + tones(key_tones('2'), 480) + five, limits)
@@ -553,6 +559,11 @@ test "tones that are 1.5% off are heard" {
   pair = key_tones(key)
   off = [Tone { hertz: pair[0].hertz * low }, Tone { hertz: pair[1].hertz * high }]
   expect heard(tones(off, 800)) == "{Char(key)}"
+}
+
+test "a low tone that's 3.5% flat is heard" {
+  flat = tones([Tone { hertz: 743.0 }, Tone { hertz: 1336.0 }], 120 * 8)
+  expect heard(silence(120) + flat + silence(120)) == "5"
 }
 
 test "keys are heard through noise, and through clipping" {

@@ -141,6 +141,18 @@ test "a threshold that's out of range or misspelled is refused by name" {
   })
 }
 
+test "a body of over 64 KiB is refused, and changes nothing" {
+  body: Str = `{"thresholds":{"min_blocks":5}}`
+  with_server(() => {
+    ann = sign_up("ann")
+    line = add_line(ann)
+    for (size, status, min_blocks) in [(65_537, 413, 3), (65_536, 200, 5)] {
+      expect ann.patch(line, body.pad_end(size)).status() == status
+      expect ann.get(line).int_at("thresholds.min_blocks") == min_blocks
+    }
+  })
+}
+
 test "two changes to a line at once are both kept" {
   with_server(() => {
     ann = sign_up("ann")
@@ -306,6 +318,21 @@ test "a recording that was kept with a wrong size in its header can still be rer
   })
 }
 
+test "a different upload under a used idempotency key isn't kept" {
+  with_server(() => {
+    ann = sign_up("ann")
+    (line, with_key) = (add_line(ann), ann.with_header("idempotency-key", "k"))
+    first = send_file(with_key, line, mono_file(plain_call()), "42#")
+    expect first.status() == 201
+
+    other = send_file(with_key, line, mono_file(silence(120) + dialed("99", ms: 120)), "99")
+    expect other.status() == 409 and other.text_at("code") == "already_done"
+    kept = ann.get("/recordings")
+    expect kept.int_at("items.size") == 1 and kept.int_at("items.0.id") == first.int_at("id")
+    expect kept.text_at("items.0.expected") == "42#"
+  })
+}
+
 test "two uploads at once can't both take the last of a tester's room" {
   with_server(() => {
     (ann, file) = (sign_up("ann"), mono_file(dialed("1")))
@@ -397,6 +424,35 @@ test "a run uses its line's thresholds and its upload's channel" {
     file = stereo_file(dialed("1"), dialed("2", db: -50.0))
     report = result_of(ann, path_of(send_channel(ann, line, file, 2, "2")))
     expect report.text_at("heard") == "2" and report.json_at("thresholds.min_level_db") == "-55.00"
+  })
+}
+
+test "mixing channels cancels a call that one of them has inverted" {
+  file = stereo_file(plain_call(), plain_call().map(sample => -sample))
+  with_server(() => {
+    ann = sign_up("ann")
+    line = add_line(ann)
+    mixed = result_of(ann, path_of(send_file(ann, line, file, "42#")))
+    expect mixed.json_at("digits") == "[]" and mixed.json_at("near_misses") == "[]"
+    expect mixed.json_at("is_flagged") == "true"
+
+    chosen = result_of(ann, path_of(send_channel(ann, line, file, 2, "42#")))
+    expect chosen.text_at("heard") == "42#"
+  })
+}
+
+test "mixing channels weakens a press that only one of them has" {
+  file = stereo_file(silence(120) + press('5', -36.0), silence(360))
+  with_server(() => {
+    ann = sign_up("ann")
+    line = add_line(ann)
+    mixed = result_of(ann, path_of(send_file(ann, line, file, "5")))
+    expect mixed.json_at("digits") == "[]" and mixed.int_at("near_misses.size") == 1
+    expect timed(mixed, "near_misses.0") == ("5", 120, 240)
+    expect mixed.json_at("near_misses.0.needs") == `{"min_level_db":-42.07}`
+
+    chosen = result_of(ann, path_of(send_channel(ann, line, file, 1, "5")))
+    expect chosen.text_at("heard") == "5"
   })
 }
 
@@ -497,6 +553,22 @@ test "a line's rerun covers its recordings and no others, and outlasts a kill" {
     start([])
     for recording in recordings { expect result_of(ann, recording).text_at("heard") == "9" }
     expect result_of(ann, other).int_at("run") == 1
+  })
+}
+
+test "a rerun ignores a filter and thresholds that are sent with it" {
+  with_server(() => {
+    ann = sign_up("ann")
+    line = add_line(ann)
+    recordings = ["42#", "43#"].map(label => add_recording(ann, line, plain_call(), label))
+    for recording in recordings { expect result_of(ann, recording).text_at("status") == "done" }
+
+    reply = ann.post("{line}/rerun?is_flagged=true", `{"thresholds": {"min_level_db": -50}}`)
+    expect reply.status() == 202 and reply.body == `{"recordings":2}`
+    for recording in recordings {
+      report = result_of(ann, recording)
+      expect report.int_at("run") == 2 and report.json_at("thresholds.min_level_db") == "-40.00"
+    }
   })
 }
 
@@ -647,6 +719,17 @@ test "a repeat that's just too quiet is a near miss, and its needs mend it" {
     _ = ann.patch("/lines/{flagged.int_at("line_id")}", "\{\"thresholds\":{needs}}")
     _ = ann.post("{recording}/rerun", "")
     expect result_of(ann, recording).text_at("heard") == "55"
+  })
+}
+
+test "a repeat that a long gap joins to its neighbor is flagged, and has no near miss" {
+  with_server(() => {
+    ann = sign_up("ann")
+    line = add_line(ann)
+    _ = ann.patch(line, `{"thresholds":{"min_gap_ms":200}}`)
+    report = result_of(ann, add_recording(ann, line, silence(120) + dialed("55", ms: 120), "55"))
+    expect report.text_at("heard") == "5" and timed(report, "digits.0") == ("5", 120, 480)
+    expect report.json_at("is_flagged") == "true" and report.json_at("near_misses") == "[]"
   })
 }
 
