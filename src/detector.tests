@@ -5,7 +5,7 @@ import ./thresholds { Decibels }
 const all_keys: Str = "123A456B789C*0#D"
 
 fn digits_in(samples: [F64], limits: Thresholds = Thresholds {}, rate: Int = 8_000) -> List<Digit> {
-  detect(wav.parse(mono_file(samples, rate)), none, limits)
+  detect(Track(wav.parse(mono_file(samples, rate))), limits)
 }
 
 fn heard(samples: [F64], limits: Thresholds = Thresholds {}, rate: Int = 8_000) -> Text {
@@ -24,7 +24,7 @@ test "every key is heard at every common sample rate" {
 test "a click is measured in its own block and no other" {
   click = each(0, 132, 133, 265, 266, 398, 399)
   samples = List.filled_by(400, at => if at == click { 0.5 } else { 0.0 })
-  blocks = measure(wav.parse(mono_file(samples, 11_025)), none, Thresholds {})
+  blocks = measure(Track(wav.parse(mono_file(samples, 11_025))), Thresholds {})
   expect blocks.map(block => block.low[0] > hearing.silence)
     == [0, 1, 2].map(at => at == click / 133)
 }
@@ -97,7 +97,7 @@ type Limit = level | twist | margin | purity
 // Returns thresholds that the press meets with ease, but for one. That's set to what the press
 // measures halfway through, so that some of its blocks meet it and others don't.
 fn SteadyPress.at_limit(self, limit: Limit) -> Thresholds {
-  block = measure(wav.parse(mono_file(@sound(120), @rate)), none, Thresholds {})[5]
+  block = measure(Track(wav.parse(mono_file(@sound(120), @rate))), Thresholds {})[5]
   (low, high) = (block.low[@key.row], block.high[@key.column])
   easy = Thresholds { min_level_db: -80, max_low_twist_db: 30, max_high_twist_db: 30 }
   match limit {
@@ -514,15 +514,15 @@ test "measuring its tones again never loses a press that's 3 dB inside the limit
     mono_file(quiet + sound + quiet, press.rate),
     Thresholds { ..press.roomy_limits(), min_blocks: 2 },
   )
-  audio = wav.parse(file)
-  unmeasured = measure(audio, none, limits).map(block => if block.second_look is :measured(_) {
+  track = Track(wav.parse(file))
+  unmeasured = measure(track, limits).map(block => if block.second_look is :measured(_) {
     Block { ..block, second_look: :passed }
   } else {
     block
   })
 
-  expect detect(audio, none, limits).any(digit => digit.key == key)
-    == pieces_for(keys_in(unmeasured, limits), audio, limits).any(piece => piece.key == key)
+  expect detect(track, limits).any(digit => digit.key == key)
+    == pieces_for(keys_in(unmeasured, limits), track, limits).any(piece => piece.key == key)
 }
 
 test "a quiet line is heard once its threshold is lowered" {
@@ -609,7 +609,7 @@ test "a chosen channel is heard apart from a louder one" {
   (caller, agent) = (dialed("42"), tones([Tone { hertz: 400.0, db: -1.0 }], 1_920))
   file = sounds.stereo_file(agent, caller)
   expect [none, some(1), some(2)].map(
-    channel => detect(wav.parse(file), channel, Thresholds {}).size
+    channel => detect(Track(wav.parse(file), channel), Thresholds {}).size
   ) == [0, 0, 2]
 }
 
@@ -619,6 +619,6 @@ test "any samples in any encoding can be measured" (
   limits: Thresholds,
 ) {
   frames = List.filled_by(if bytes.is_empty() { 0 } else { 1_000 }, at => bytes[at % bytes.size])
-  audio = Audio { format: wav.Format { encoding, channels: 1, sample_rate: 8_000 }, frames }
-  expect detect(audio, none, limits).all(digit => digit.end_ms <= audio.duration_ms())
+  audio = wav.Audio { format: wav.Format { encoding, channels: 1, sample_rate: 8_000 }, frames }
+  expect detect(Track(audio), limits).all(digit => digit.end_ms <= audio.duration_ms())
 }

@@ -4,27 +4,20 @@ import ./differences
 import ./needs { Needs }
 import ./presses { Press }
 import ./thresholds { Thresholds }
+import ./track { Track }
 import ./trials { Trials }
-import ./wav { Audio, Channel }
 
 pub data NearMiss { digit: Digit, needs: Needs }
 
 const max_near_misses = 100
 
 // `reported` is what the run detected. The near misses are in order of time.
-pub fn find(
-  audio: Audio,
-  channel: Channel?,
-  own: Thresholds,
-  expected: [u8],
-  reported: [Digit],
-) -> List<NearMiss> {
-  require (channel else 1) <= audio.format.channels
-  proved require reported == detector.detect(audio, channel, own)
+pub fn find(track: Track, own: Thresholds, expected: [u8], reported: [Digit]) -> List<NearMiss> {
+  proved require reported == detector.detect(track, own)
 
   // With a near miss's needs, a rerun reports its key there.
   claim every miss in result {
-    trials.is_rerun_good(audio, channel, miss.needs.over(own), miss.digit.press)
+    trials.is_rerun_good(track, miss.needs.over(own), miss.digit.press)
   }
 
   heard = detector.spelled(reported)
@@ -33,11 +26,11 @@ pub fn find(
   if helpful.all(digits => digits.is_empty()) { return [] }
 
   wide = needs.wide(own)
-  blocks = detector.measure(audio, channel, wide)
-  var reruns = Trials(audio, channel, wide, blocks, reported.map(digit => digit.press))
-  widely = detector.presses_in(blocks, audio, channel, wide)
+  blocks = detector.measure(track, wide)
+  var reruns = Trials(track, wide, blocks, reported.map(digit => digit.press))
+  widely = detector.presses_in(blocks, track, wide)
     .filter(press => would_help(press, reported, helpful))
-    .map(press => detector.digit_of(press, blocks, audio, wide))
+    .map(press => detector.digit_of(press, blocks, track, wide))
 
   // The wide thresholds count the edges of a short pause, which can join a repeat to its neighbor.
   lowered = Thresholds { ..own, min_level_db: wide.min_level_db }
@@ -45,16 +38,16 @@ pub fn find(
     .filter(
       press => would_help(press, reported, helpful) and place_among(widely, press) is not none
     )
-    .map(press => detector.digit_of(press, blocks, audio, lowered))
+    .map(press => detector.digit_of(press, blocks, track, lowered))
 
   candidates = widely + by_level
   var found = List<NearMiss>()
   for digit in candidates
       .sorted_by(digit => (digit.start_ms - digit.end_ms, digit.start_ms))
       .first_items(max_near_misses) {
-    invariant reruns.audio == audio and reruns.channel == channel
+    invariant reruns.track == track
     invariant every miss in found {
-      trials.is_rerun_good(audio, channel, miss.needs.over(own), miss.digit.press)
+      trials.is_rerun_good(track, miss.needs.over(own), miss.digit.press)
     }
 
     // It may have none, since a key that's held around it can come in with it.

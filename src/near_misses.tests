@@ -2,14 +2,15 @@ import json
 import ./detector { spelled }
 import ./keypad
 import ./sounds { dialed, key_tones, mono_file, silence, tones }
+import ./wav
 
-fn misses_in(audio: Audio, expected: Str, own: Thresholds = Thresholds {}) -> List<NearMiss> {
-  find(audio, none, own, expected.bytes, detector.detect(audio, none, own))
+fn misses_in(track: Track, expected: Str, own: Thresholds = Thresholds {}) -> List<NearMiss> {
+  find(track, own, expected.bytes, detector.detect(track, own))
 }
 
 // The presses come after 120 ms of silence.
 fn shown(presses: [F64], expected: Str, own: Thresholds = Thresholds {}) -> Text {
-  misses_in(wav.parse(mono_file(silence(120) + presses)), expected, own)
+  misses_in(Track(wav.parse(mono_file(silence(120) + presses))), expected, own)
     .map(
       miss => "{Char(miss.digit.key.symbol())} {miss.digit.start_ms}..{miss.digit.end_ms} {json.encode(miss.needs)}"
     )
@@ -51,7 +52,7 @@ test "a single faint block is a near miss only where one block is enough for a d
 
 test "the 100 longest are listed in order of time, and a tie goes to the earliest" {
   samples = dialed("1".repeat(110), ms: 48, db: -46.0) + dialed("11111", ms: 60, db: -46.0)
-  expect misses_in(wav.parse(mono_file(samples)), "1").map(miss => miss.digit.start_ms)
+  expect misses_in(Track(wav.parse(mono_file(samples))), "1").map(miss => miss.digit.start_ms)
     == List.filled_by(95, at => at * 96) + List.filled_by(5, at => 110 * 96 + at * 120)
 }
 
@@ -62,7 +63,7 @@ test "a near miss is left out if its rerun would hear too many digits" {
   file = sounds.wav_file(sounds.format_body(1, 16), frames)
 
   // The 2 measures lower than the 1, so a level that lets it in lets in them all.
-  expect misses_in(wav.parse(file), "2").size == if count == 5_000 { 100 } else { 0 }
+  expect misses_in(Track(wav.parse(file)), "2").size == if count == 5_000 { 100 } else { 0 }
 }
 
 // ## Against reruns
@@ -71,23 +72,22 @@ fn overlap(first: Digit, second: Digit) -> Bool {
   first.start_ms < second.end_ms and second.start_ms < first.end_ms
 }
 
-fn is_reported(audio: Audio, limits: Thresholds, wanted: Digit) -> Bool {
-  detector.detect(audio, none, limits)
-    .any(digit => digit.key == wanted.key and overlap(digit, wanted))
+fn is_reported(track: Track, limits: Thresholds, wanted: Digit) -> Bool {
+  detector.detect(track, limits).any(digit => digit.key == wanted.key and overlap(digit, wanted))
 }
 
-fn plain_near_misses(audio: Audio, expected: [u8], own: Thresholds) -> List<Digit> {
-  wide = plain_helpful(audio, expected, own, needs.wide(own))
+fn plain_near_misses(track: Track, expected: [u8], own: Thresholds) -> List<Digit> {
+  wide = plain_helpful(track, expected, own, needs.wide(own))
   quiet =
-    plain_helpful(audio, expected, own, Thresholds { ..own, min_level_db: own.min_level_db - 15 })
+    plain_helpful(track, expected, own, Thresholds { ..own, min_level_db: own.min_level_db - 15 })
   (wide + quiet.filter(digit => not wide.any(other => overlap(digit, other)))).sorted_by(
     digit => digit.start_ms
   )
 }
 
-fn plain_helpful(audio: Audio, expected: [u8], own: Thresholds, looser: Thresholds) -> List<Digit> {
-  reported = detector.detect(audio, none, own)
-  detector.detect(audio, none, looser).filter(digit => {
+fn plain_helpful(track: Track, expected: [u8], own: Thresholds, looser: Thresholds) -> List<Digit> {
+  reported = detector.detect(track, own)
+  detector.detect(track, looser).filter(digit => {
     added = (reported + [digit]).sorted_by(each => each.start_ms)
     not reported.any(other => overlap(digit, other))
       and differences.between(expected, spelled(added)).size
@@ -134,17 +134,17 @@ fn one_step_stricter(limits: Thresholds) -> Thresholds {
   }
 }
 
-fn check_needs(audio: Audio, own: Thresholds, miss: NearMiss) {
+fn check_needs(track: Track, own: Thresholds, miss: NearMiss) {
   (limits, named) = (miss.needs.over(own), named_in(miss.needs))
-  expect is_reported(audio, limits, miss.digit)
+  expect is_reported(track, limits, miss.digit)
   for at in named {
-    expect not is_reported(audio, mixed(limits, [at], one_step_stricter(limits)), miss.digit)
+    expect not is_reported(track, mixed(limits, [at], one_step_stricter(limits)), miss.digit)
   }
 
   for bits in 0..64 {
     others = List.filled_by(6, at => at).filter(at => ((bits >> at) & 1) == 1)
     if (others.size, others) < (named.size, named) and (own.min_blocks > 1 or not others.has(3)) {
-      expect not is_reported(audio, mixed(own, others, needs.wide(own)), miss.digit)
+      expect not is_reported(track, mixed(own, others, needs.wide(own)), miss.digit)
     }
   }
 }
@@ -155,10 +155,10 @@ test "each near miss's needs make a rerun report it, and nothing less would" (
 ) {
   set_time_limit(2m)
   (file, own) = (mono_file(call.samples()), line.limits())
-  (audio, expected) = (wav.parse(file), call.presses.map(each => each.symbol()))
-  found = find(audio, none, own, expected, detector.detect(audio, none, own))
-  expect found.map(miss => miss.digit) == plain_near_misses(audio, expected, own)
-  for miss in found { check_needs(audio, own, miss) }
+  (track, expected) = (Track(wav.parse(file)), call.presses.map(each => each.symbol()))
+  found = find(track, own, expected, detector.detect(track, own))
+  expect found.map(miss => miss.digit) == plain_near_misses(track, expected, own)
+  for miss in found { check_needs(track, own, miss) }
 }
 
 // Two presses of a key, one of which is up to 12 dB too quiet.
@@ -188,26 +188,25 @@ test "a missing repeat has a near miss whenever a rerun at the wide level would 
   own = Thresholds { min_gap_ms: each(10, 50), min_purity_percent: each(60, 20) }
   (file, expected) =
     (mono_file(repeat.samples(own.min_gap_ms)), "{Char(repeat.key.symbol())}".repeat(2))
-  audio = wav.parse(file)
-  if spelled(detector.detect(audio, none, Thresholds { ..own, min_level_db: -55 }))
-      != expected.bytes {
+  track = Track(wav.parse(file))
+  if spelled(detector.detect(track, Thresholds { ..own, min_level_db: -55 })) != expected.bytes {
     return
   }
 
-  found = misses_in(audio, expected, own)
+  found = misses_in(track, expected, own)
   expect found.size == 1
-  expect spelled(detector.detect(audio, none, found[0].needs.over(own))) == expected.bytes
-  check_needs(audio, own, found[0])
+  expect spelled(detector.detect(track, found[0].needs.over(own))) == expected.bytes
+  check_needs(track, own, found[0])
 }
 
 // Its loudest block alone would be taken into a 4 that reaches across it.
 test "where one block is enough for a digit, a near miss may still need two" {
   quiet = dialed("4", db: -44.0) + dialed("2", db: -46.0) + dialed("4", db: -44.0)
   (file, own) = (mono_file(quiet), Thresholds { min_blocks: 1, min_gap_ms: 500 })
-  audio = wav.parse(file)
-  [miss] = misses_in(audio, "2", own) else panic("there's one near miss")
-  check_needs(audio, own, miss)
-  expect miss.needs != misses_in(audio, "2", Thresholds { min_blocks: 1 })[0].needs
+  track = Track(wav.parse(file))
+  [miss] = misses_in(track, "2", own) else panic("there's one near miss")
+  check_needs(track, own, miss)
+  expect miss.needs != misses_in(track, "2", Thresholds { min_blocks: 1 })[0].needs
 }
 
 // The 5 has a single loud block on each side of the note, which the wide thresholds don't count.

@@ -4,7 +4,7 @@ import ./goertzel { PairFilter }
 import ./hearing { Level, Pair }
 import ./keypad { Key }
 import ./thresholds { Decibels, Milliseconds }
-import ./wav { Audio, Channel }
+import ./track { Track }
 
 // A tone has stopped once it's more than this far below its level in the quieter press.
 const fade_db: Decibels = 12
@@ -30,50 +30,42 @@ pub data Edges { start: Size, end: Size, next_start: Size }
 pub data Search { has_pause: Bool, windows: Int }
 
 // Looks for a stretch in which one tone or the other is faded throughout the minimum gap.
-pub fn search(
-  audio: Audio,
-  channel: Channel?,
-  key: Key,
-  edges: Edges,
-  min_gap_ms: Milliseconds,
-) -> Search {
-  claim result.has_pause == is_pause(audio, channel, key, edges, min_gap_ms)
+pub fn search(track: Track, key: Key, edges: Edges, min_gap_ms: Milliseconds) -> Search {
+  claim result.has_pause == is_pause(track, key, edges, min_gap_ms)
 
   // Whatever is measured, presses that are no more than the minimum gap apart are never parted.
   claim if result.has_pause {
-    (edges.next_start - edges.end) * 1_000 > min_gap_ms * audio.format.sample_rate
+    (edges.next_start - edges.end) * 1_000 > min_gap_ms * track.rate()
   }
 
-  window = audio.frames_in(window_ms)
-  filter = PairFilter(key, audio.format.sample_rate, window)
-  pressed = quieter_press(edges, audio, channel, filter)
-  step = audio.frames_in(step_ms)
+  window = track.audio.frames_in(window_ms)
+  filter = PairFilter(key, track.rate(), window)
+  pressed = quieter_press(edges, track, filter)
+  step = track.audio.frames_in(step_ms)
   windows = (edges.next_start - edges.end).floor_div(step) + 1
-  needed = audio.frames_in(max(min_gap_ms + blur_ms, least_fade_ms)).ceil_div(step) + 1
-  prove needed - 1 == (max(min_gap_ms + 8, 12) * audio.format.sample_rate).ceil_div(step * 1_000)
+  needed = track.audio.frames_in(max(min_gap_ms + blur_ms, least_fade_ms)).ceil_div(step) + 1
+  prove needed - 1 == (max(min_gap_ms + 8, 12) * track.rate()).ceil_div(step * 1_000)
 
   var scan = Scan { windows, needed, untried_end: needed }
   while scan.next() is some(at) {
     // No long fade starts before `first`, and all that's been tried of the one there is faded.
     invariant scan.windows == windows and scan.needed == needed
     invariant 0 <= scan.first <= scan.untried_start <= scan.untried_end <= scan.first + needed
-    invariant every i in scan.first..scan.untried_start { is_faded(audio, channel, key, edges, i) }
-    invariant every i in scan.untried_end..scan.first + needed {
-      is_faded(audio, channel, key, edges, i)
-    }
+    invariant every i in scan.first..scan.untried_start { is_faded(track, key, edges, i) }
+    invariant every i in scan.untried_end..scan.first + needed { is_faded(track, key, edges, i) }
 
     invariant every last in 0..scan.first + needed - 1 {
-      not ends_long_fade(audio, channel, key, edges, min_gap_ms, last)
+      not ends_long_fade(track, key, edges, min_gap_ms, last)
     }
 
-    now = levels_from(edges.end + at * step - window / 2, audio, channel, filter)
+    now = levels_from(edges.end + at * step - window / 2, track, filter)
     has_faded = is_fade(pressed, now)
-    prove has_faded == is_faded(audio, channel, key, edges, at)
+    prove has_faded == is_faded(track, key, edges, at)
     scan.record(has_faded)
   }
 
   prove if scan.outcome().has_pause {
-    ends_long_fade(audio, channel, key, edges, min_gap_ms, scan.first + needed - 1)
+    ends_long_fade(track, key, edges, min_gap_ms, scan.first + needed - 1)
   }
 
   scan.outcome()
@@ -119,32 +111,26 @@ pub data Other { key: Key, start: Size, end: Size }
 
 // Looks for a sign that the key stopped for the other, however briefly. A sound that only passes
 // for a key leaves the held key's tones as they were.
-pub fn search_for_stop(
-  audio: Audio,
-  channel: Channel?,
-  key: Key,
-  edges: Edges,
-  other: Other,
-) -> Search {
+pub fn search_for_stop(track: Track, key: Key, edges: Edges, other: Other) -> Search {
   // A key hasn't stopped unless one of its tones fades between its two presses.
   claim if result.has_pause and edges.end <= other.start <= other.end <= edges.next_start {
-    ever_fades(audio, channel, key, edges, other.key)
+    ever_fades(track, key, edges, other.key)
   }
 
-  (rate, window) = (audio.format.sample_rate, audio.frames_in(window_ms))
+  (rate, window) = (track.rate(), track.audio.frames_in(window_ms))
 
   // A louder key would otherwise leak into the filter, and hide the fade.
   filter = PairFilter(key, rate, window, ignored: other.key)
-  pressed = quieter_press(edges, audio, channel, filter)
+  pressed = quieter_press(edges, track, filter)
 
   // The usual sign is a fade on each side of the other key. One alone may be a dropout.
-  reach = audio.frames_in(reach_ms)
-  before = brief_fade(max(other.start - reach, edges.end), other.start, audio, start => {
-    is_fade(pressed, levels_from(start, audio, channel, filter))
+  reach = track.audio.frames_in(reach_ms)
+  before = brief_fade(max(other.start - reach, edges.end), other.start, track, start => {
+    is_fade(pressed, levels_from(start, track, filter))
   })
 
-  after = brief_fade(other.end, min(other.end + reach, edges.next_start), audio, start => {
-    is_fade(pressed, levels_from(start, audio, channel, filter))
+  after = brief_fade(other.end, min(other.end + reach, edges.next_start), track, start => {
+    is_fade(pressed, levels_from(start, track, filter))
   })
 
   if before.has_pause and after.has_pause {
@@ -154,15 +140,15 @@ pub fn search_for_stop(
   // Or else the key fades while the other sounds on. In a dropout, they both fade.
   other_filter = PairFilter(other.key, rate, window)
   other_pressed = lower_of(
-    levels_from(other.start, audio, channel, other_filter),
-    levels_from(other.end - window, audio, channel, other_filter),
+    levels_from(other.start, track, other_filter),
+    levels_from(other.end - window, track, other_filter),
   )
 
   // This keeps clear of the clicks at its ends.
-  inset = audio.frames_in(step_ms)
-  during = brief_fade(other.start + inset, other.end - inset, audio, start => {
-    is_fade(pressed, levels_from(start, audio, channel, filter))
-      and not is_fade(other_pressed, levels_from(start, audio, channel, other_filter))
+  inset = track.audio.frames_in(step_ms)
+  during = brief_fade(other.start + inset, other.end - inset, track, start => {
+    is_fade(pressed, levels_from(start, track, filter))
+      and not is_fade(other_pressed, levels_from(start, track, other_filter))
   })
 
   Search { ..during, windows: before.windows + after.windows + 2 * during.windows }
@@ -170,13 +156,13 @@ pub fn search_for_stop(
 
 // Looks for a fade of 8 ms, in windows that are centered from one frame to the other. `has_faded`
 // is given each window's start.
-fn brief_fade(from: Int, to: Int, audio: Audio, has_faded: fn(Int) -> Bool) -> Search {
-  spec lead = audio.frames_in(24) / 2
+fn brief_fade(from: Int, to: Int, track: Track, has_faded: fn(Int) -> Bool) -> Search {
+  spec lead = track.audio.frames_in(24) / 2
   claim if result.has_pause {
     any start: Int { from - lead <= start <= to - lead and has_faded(start) }
   }
 
-  (step, half) = (audio.frames_in(step_ms), audio.frames_in(window_ms) / 2)
+  (step, half) = (track.audio.frames_in(step_ms), track.audio.frames_in(window_ms) / 2)
   needed = blur_ms / step_ms + 1
   var scan = Scan { windows: (to - from).floor_div(step) + 1, needed, untried_end: needed }
   while scan.next() is some(at) {
@@ -195,84 +181,62 @@ fn is_fade(pressed: Pair, now: Pair) -> Bool {
   pressed.low - now.low > fade_db or pressed.high - now.high > fade_db
 }
 
-fn quieter_press(edges: Edges, audio: Audio, channel: Channel?, filter: PairFilter) -> Pair {
+fn quieter_press(edges: Edges, track: Track, filter: PairFilter) -> Pair {
   claim every start: Int {
-    if levels_from(start, audio, channel, filter) returns now {
-      is_fade(result, now) == is_faded_from(start, audio, channel, filter, edges)
+    if levels_from(start, track, filter) returns now {
+      is_fade(result, now) == is_faded_from(start, track, filter, edges)
     }
   }
 
   // The first press may have swelled or died away, so its level is taken at its louder end.
-  opening = levels_from(edges.start, audio, channel, filter)
-  closing = levels_from(edges.end - filter.size(), audio, channel, filter)
+  opening = levels_from(edges.start, track, filter)
+  closing = levels_from(edges.end - filter.size(), track, filter)
   first = Pair { low: max(opening.low, closing.low), high: max(opening.high, closing.high) }
-  lower_of(first, levels_from(edges.next_start, audio, channel, filter))
+  lower_of(first, levels_from(edges.next_start, track, filter))
 }
 
 fn lower_of(first: Pair, second: Pair) -> Pair {
   Pair { low: min(first.low, second.low), high: min(first.high, second.high) }
 }
 
-// A window that would run past an end of the recording is moved to fit.
-fn levels_from(start: Int, audio: Audio, channel: Channel?, filter: PairFilter) -> Pair {
-  spec nearest = max(min(start, audio.frame_count() - filter.size()), 0)
-  claim result == filter.measure(audio.samples(nearest, filter.size(), channel))
+fn levels_from(start: Int, track: Track, filter: PairFilter) -> Pair {
+  spec nearest = max(min(start, track.audio.frame_count() - filter.size()), 0)
+  claim result == filter.measure(track.samples(nearest, filter.size()))
 
-  from = start.clamp(0, audio.frame_count() - filter.size())
-  filter.measure(audio.samples(from, filter.size(), channel))
+  filter.measure(track.window(start, filter.size()))
 }
 
 // The rule for a pause, as the claims use it. Its numbers are written apart from the code's, so
 // that a slip fails the proof. Window 0 is centered on the first press's end, and there's one every
 // 4 ms from there to the next press's start.
-pub spec fn is_pause(
-  audio: Audio,
-  channel: Channel?,
-  key: Key,
-  edges: Edges,
-  min_gap_ms: Int,
-) -> Bool {
+pub spec fn is_pause(track: Track, key: Key, edges: Edges, min_gap_ms: Int) -> Bool {
   opaque
-  any last in 0..=(edges.next_start - edges.end).floor_div(audio.frames_in(4)) {
-    ends_long_fade(audio, channel, key, edges, min_gap_ms, last)
+  any last in 0..=(edges.next_start - edges.end).floor_div(track.audio.frames_in(4)) {
+    ends_long_fade(track, key, edges, min_gap_ms, last)
   }
 }
 
 // Whether every window up to `last` is faded, from one that's 8 ms more than the minimum gap before
 // it, and at least 12 ms.
-spec fn ends_long_fade(
-  audio: Audio,
-  channel: Channel?,
-  key: Key,
-  edges: Edges,
-  min_gap_ms: Int,
-  last: Int,
-) -> Bool {
-  first =
-    last - (max(min_gap_ms + 8, 12) * audio.format.sample_rate).ceil_div(audio.frames_in(4) * 1_000)
-  first >= 0 and every at in first..=last { is_faded(audio, channel, key, edges, at) }
+spec fn ends_long_fade(track: Track, key: Key, edges: Edges, min_gap_ms: Int, last: Int) -> Bool {
+  first = last - (max(min_gap_ms + 8, 12) * track.rate()).ceil_div(track.audio.frames_in(4) * 1_000)
+  first >= 0 and every at in first..=last { is_faded(track, key, edges, at) }
 }
 
-spec fn is_faded(audio: Audio, channel: Channel?, key: Key, edges: Edges, at: Int) -> Bool {
+spec fn is_faded(track: Track, key: Key, edges: Edges, at: Int) -> Bool {
   opaque
-  size = audio.frames_in(24)
-  filter = PairFilter(key, audio.format.sample_rate, size)
-  is_faded_from(edges.end + at * audio.frames_in(4) - size / 2, audio, channel, filter, edges)
+  size = track.audio.frames_in(24)
+  filter = PairFilter(key, track.rate(), size)
+  is_faded_from(edges.end + at * track.audio.frames_in(4) - size / 2, track, filter, edges)
 }
 
-spec fn is_faded_from(
-  start: Int,
-  audio: Audio,
-  channel: Channel?,
-  filter: PairFilter,
-  edges: Edges,
-) -> Bool {
+spec fn is_faded_from(start: Int, track: Track, filter: PairFilter, edges: Edges) -> Bool {
   opaque
   size = filter.size()
-  now = levels_from(start, audio, channel, filter)
-  opening = levels_from(edges.start, audio, channel, filter)
-  closing = levels_from(edges.end - size, audio, channel, filter)
-  next = levels_from(edges.next_start, audio, channel, filter)
+  now = levels_from(start, track, filter)
+  opening = levels_from(edges.start, track, filter)
+  closing = levels_from(edges.end - size, track, filter)
+  next = levels_from(edges.next_start, track, filter)
   is_far_below(now.low, opening.low, closing.low, next.low)
     or is_far_below(now.high, opening.high, closing.high, next.high)
 }
@@ -284,18 +248,11 @@ spec fn is_far_below(now: Level, opening: Level, closing: Level, next: Level) ->
 
 // Whether a tone is faded in any window that's centered between the presses, once the other key's
 // tones are filtered out.
-pub spec fn ever_fades(
-  audio: Audio,
-  channel: Channel?,
-  key: Key,
-  edges: Edges,
-  other: Key,
-) -> Bool {
+pub spec fn ever_fades(track: Track, key: Key, edges: Edges, other: Key) -> Bool {
   opaque
-  size = audio.frames_in(24)
-  filter = PairFilter(key, audio.format.sample_rate, size, ignored: other)
+  size = track.audio.frames_in(24)
+  filter = PairFilter(key, track.rate(), size, ignored: other)
   any start: Int {
-    edges.end <= start + size / 2 <= edges.next_start
-      and is_faded_from(start, audio, channel, filter, edges)
+    edges.end <= start + size / 2 <= edges.next_start and is_faded_from(start, track, filter, edges)
   }
 }

@@ -17,6 +17,7 @@ import ./keypad
 import ./near_misses
 import ./needs { Needs }
 import ./thresholds { Decibels, Thresholds }
+import ./track { Track }
 import ./wav { Channel }
 
 // Only a run that's `done` has digits. It keeps them while a corrected label has it `waiting`
@@ -227,7 +228,7 @@ fn listen(tester: Owner, recording_id: Int) -> Answer? {
 fn examine(source: Source) -> Finding {
   // Only audio that can't be read fails. Up to 10,000 digits are all reported, and more never are.
   claim if wav.parse(source.content) returns audio {
-    detected = detector.detect(audio, source.channel, source.thresholds.value)
+    detected = detector.detect(Track(audio, source.channel), source.thresholds.value)
     succeeds
       and if detected.size > 10_000 {
         result is :too_many_digits
@@ -240,19 +241,18 @@ fn examine(source: Source) -> Finding {
     fails
   }
 
-  sound = wav.parse(source.content)
-  found = detector.detect(sound, source.channel, source.thresholds.value)
+  track = Track(wav.parse(source.content), source.channel)
+  found = detector.detect(track, source.thresholds.value)
   if found.size > keypad.max_digits { return :too_many_digits }
-  :digits(found.map(digit => as_heard(digit)), explain(source, sound, found))
+  :digits(found.map(digit => as_heard(digit)), explain(source, track, found))
 }
 
-fn explain(source: Source, audio: wav.Audio, found: [detector.Digit]) -> Explanation {
-  require (source.channel else 1) <= audio.format.channels
-  proved require found == detector.detect(audio, source.channel, source.thresholds.value)
+fn explain(source: Source, track: Track, found: [detector.Digit]) -> Explanation {
+  proved require found == detector.detect(track, source.thresholds.value)
 
   expected = source.expected.bytes
   changes = differences.between(expected, detector.spelled(found))
-  misses = near_misses.find(audio, source.channel, source.thresholds.value, expected, found)
+  misses = near_misses.find(track, source.thresholds.value, expected, found)
   Explanation {
     differences: changes.map(change => as_difference(change, expected, found)),
     near_misses: misses.map(miss => NearMiss {

@@ -5,7 +5,7 @@ import ./keypad { Key }
 import ./pauses
 import ./presses { Press }
 import ./thresholds { Thresholds }
-import ./wav { Audio, Channel }
+import ./track { Track }
 
 // A trial can cost as much as a run, and there may be thousands. So they share this much work,
 // which takes about three seconds. Its unit is a byte of audio that's measured in one window.
@@ -24,44 +24,40 @@ type Answers = Map<(Press, Press?, Size), Bool>
 // The blocks were measured under the wide thresholds. A second look doesn't depend on those, so
 // they serve for any that are stricter.
 pub type Trials {
-  pub readonly audio: Audio,
-  pub readonly channel: Channel?,
+  pub readonly track: Track,
   wide: Thresholds,
   blocks: [Block],
   // Most trials search for the same pauses.
   known: Answers,
   work_left: Int,
 }
-  claim (@channel else 1) <= @audio.format.channels
-  claim @blocks == detector.measure(@audio, @channel, @wide)
-  claim are_right(@known, @audio, @channel, @wide)
+  claim @blocks == detector.measure(@track, @wide)
+  claim are_right(@known, @track, @wide)
 
-spec fn are_right(known: Answers, audio: Audio, channel: Channel?, limits: Thresholds) -> Bool {
+spec fn are_right(known: Answers, track: Track, limits: Thresholds) -> Bool {
   every asked, answer in known {
-    answer == detector.is_let_go(audio, channel, limits, asked.0, asked.1, asked.2)
+    answer == detector.is_let_go(track, limits, asked.0, asked.1, asked.2)
   }
 }
 
 pub fn Trials.new(
-  audio: Audio,
-  channel: Channel?,
+  track: Track,
   wide: Thresholds,
   blocks: [Block],
   reported: [Press],
   work: Int = max_work,
 ) -> Trials {
-  from audio, blocks
-  require (channel else 1) <= audio.format.channels
-  proved require blocks == detector.measure(audio, channel, wide)
+  from track, blocks
+  proved require blocks == detector.measure(track, wide)
   proved require every later in 0..reported.size {
     every earlier in 0..later {
       if presses.is_repeat(reported, earlier, later) {
-        detector.is_let_go(audio, channel, wide, reported[earlier], none, reported[later].start)
+        detector.is_let_go(track, wide, reported[earlier], none, reported[later].start)
       }
     }
   }
 
-  claim result.audio == audio and result.channel == channel
+  claim result.track == track
 
   // The run has already found a pause between each two presses that repeat a key.
   var known = Answers()
@@ -73,14 +69,14 @@ pub fn Trials.new(
     }
   }
 
-  Trials { audio, channel, wide, blocks, known, work_left: work }
+  Trials { track, wide, blocks, known, work_left: work }
 }
 
 // What a rerun would find, however much work that takes.
 pub fn Trials.presses_under(self, limits: Thresholds) -> List<Press> {
   require is_within(limits, @wide)
 
-  presses_from_known(detector.keys_in(@blocks, limits), @audio, @channel, limits, @known)
+  presses_from_known(detector.keys_in(@blocks, limits), @track, limits, @known)
 }
 
 // Whether the press's key would be reported, overlapping it. Once the work has run out, this is
@@ -99,24 +95,19 @@ pub fn Trials.would_report(edit self, wanted: Press, limits: Thresholds) -> Bool
 // counts those.
 pub fn Trials.confirms(edit self, wanted: Press, limits: Thresholds) -> Bool {
   require is_within(limits, @wide)
-  claim if result { is_rerun_good(@audio, @channel, limits, wanted) }
+  claim if result { is_rerun_good(@track, limits, wanted) }
 
   found = @run(limits, spare_work) else return false
   if found.size > keypad.max_digits or not has_key_at(found, wanted) { return false }
 
-  proof trial_is_right(@audio, @channel, limits, @wide, @blocks, wanted)
+  proof trial_is_right(@track, limits, @wide, @blocks, wanted)
   true
 }
 
 // Whether a run has at most 10,000 presses, one of which has the wanted key and overlaps it.
-pub spec fn is_rerun_good(
-  audio: Audio,
-  channel: Channel?,
-  limits: Thresholds,
-  wanted: Press,
-) -> Bool {
+pub spec fn is_rerun_good(track: Track, limits: Thresholds, wanted: Press) -> Bool {
   opaque
-  if detector.detect(audio, channel, limits) returns digits {
+  if detector.detect(track, limits) returns digits {
     digits.size <= 10_000 and any digit in digits {
       digit.key == wanted.key and digit.press.start < wanted.end and wanted.start < digit.press.end
     }
@@ -164,18 +155,13 @@ pub fn is_held_in(blocks: [Block], press: Press, limits: Thresholds) -> Bool {
 // Returns none if the work runs out.
 fn Trials.run(edit self, limits: Thresholds, extra_work: Size = 0) -> List<Press>? {
   require is_within(limits, @wide)
-  claim if detector.presses_for(
-    detector.keys_in(@blocks, limits),
-    @audio,
-    @channel,
-    limits,
-  ) returns plain {
+  claim if detector.presses_for(detector.keys_in(@blocks, limits), @track, limits) returns plain {
     result is none or result == some(plain)
   }
 
   heard = detector.keys_in(@blocks, limits)
   if not @search_for_pauses(heard, limits, extra_work) { return none }
-  presses_from_known(heard, @audio, @channel, limits, @known)
+  presses_from_known(heard, @track, limits, @known)
 }
 
 // Makes each search that the trial takes. Returns false if the work runs out.
@@ -185,10 +171,10 @@ fn Trials.search_for_pauses(
   limits: Thresholds,
   extra_work: Size,
 ) -> Bool {
-  window_bytes = @audio.frames_in(pauses.window_ms) * @audio.format.frame_bytes()
+  window_bytes = @track.audio.frames_in(pauses.window_ms) * @track.audio.format.frame_bytes()
   var is_complete = true
-  _ = presses.join(detector.pieces_for(heard, @audio, limits), (press, other, next_start) => {
-    invariant are_right(@known, @audio, @channel, @wide)
+  _ = presses.join(detector.pieces_for(heard, @track, limits), (press, other, next_start) => {
+    invariant are_right(@known, @track, @wide)
 
     if @known.get((press, other, next_start)) is some(answer) { return answer }
     if @work_left + extra_work <= 0 {
@@ -196,7 +182,7 @@ fn Trials.search_for_pauses(
       return true
     }
 
-    search = detector.search_after(@audio, @channel, @wide, press, other, next_start)
+    search = detector.search_after(@track, @wide, press, other, next_start)
     @work_left -= (search.windows + windows_per_search) * window_bytes
     @known[(press, other, next_start)] = search.has_pause
     search.has_pause
@@ -207,28 +193,26 @@ fn Trials.search_for_pauses(
 
 fn presses_from_known(
   heard: [Key?],
-  audio: Audio,
-  channel: Channel?,
+  track: Track,
   limits: Thresholds,
   known: Answers,
 ) -> List<Press> {
-  proved require are_right(known, audio, channel, limits)
+  proved require are_right(known, track, limits)
   claim same as detector.presses_for
 
-  presses.join(detector.pieces_for(heard, audio, limits), (press, other, next_start) => {
+  presses.join(detector.pieces_for(heard, track, limits), (press, other, next_start) => {
     known.get((press, other, next_start))
-      else detector.is_let_go(audio, channel, limits, press, other, next_start)
+      else detector.is_let_go(track, limits, press, other, next_start)
   })
 }
 
 // A rerun's own blocks hold the keys that the wide thresholds' blocks do.
-proof fn same_keys(audio: Audio, channel: Channel?, limits: Thresholds, wide: Thresholds) {
-  require (channel else 1) <= audio.format.channels, is_within(limits, wide)
-  require detector.measure(audio, channel, wide) returns _,
-    detector.measure(audio, channel, limits) returns _
+proof fn same_keys(track: Track, limits: Thresholds, wide: Thresholds) {
+  require is_within(limits, wide)
+  require detector.measure(track, wide) returns _, detector.measure(track, limits) returns _
 
-  spec under_wide = detector.measure(audio, channel, wide)
-  spec own = detector.measure(audio, channel, limits)
+  spec under_wide = detector.measure(track, wide)
+  spec own = detector.measure(track, limits)
   claim under_wide.size == own.size
   claim every at in 0..own.size {
     every key: Key {
@@ -254,30 +238,23 @@ proof fn same_key(first: Block, second: Block, limits: Thresholds) {
 }
 
 proof fn trial_is_right(
-  audio: Audio,
-  channel: Channel?,
+  track: Track,
   limits: Thresholds,
   wide: Thresholds,
   blocks: [Block],
   wanted: Press,
 ) {
-  require (channel else 1) <= audio.format.channels, is_within(limits, wide)
-  require detector.measure(audio, channel, wide) returns _,
-    blocks == detector.measure(audio, channel, wide)
-  require if detector.presses_for(
-    detector.keys_in(blocks, limits),
-    audio,
-    channel,
-    limits,
-  ) returns found {
+  require is_within(limits, wide)
+  require detector.measure(track, wide) returns _, blocks == detector.measure(track, wide)
+  require if detector.presses_for(detector.keys_in(blocks, limits), track, limits) returns found {
     found.size <= 10_000 and has_key_at(found, wanted)
   }
 
-  claim is_rerun_good(audio, channel, limits, wanted)
+  claim is_rerun_good(track, limits, wanted)
 
-  if detector.detect(audio, channel, limits) returns digits {
-    same_keys(audio, channel, limits, wide)
-    found = detector.presses_for(detector.keys_in(blocks, limits), audio, channel, limits)
+  if detector.detect(track, limits) returns digits {
+    same_keys(track, limits, wide)
+    found = detector.presses_for(detector.keys_in(blocks, limits), track, limits)
     prove digits.map(digit => digit.press) == found
   }
 }

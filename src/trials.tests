@@ -1,15 +1,16 @@
 import ./keypad { Key }
 import ./needs
 import ./sounds { dialed, key_tones, mono_file, silence, tones }
+import ./wav
 
-fn presses_under(audio: Audio, limits: Thresholds) -> List<Press> {
-  detector.presses_in(detector.measure(audio, none, limits), audio, none, limits)
+fn presses_under(track: Track, limits: Thresholds) -> List<Press> {
+  detector.presses_in(detector.measure(track, limits), track, limits)
 }
 
-fn trials_of(audio: Audio, blocks: [Block], own: Thresholds, work: Int = max_work) -> Trials {
-  proved require blocks == detector.measure(audio, none, needs.wide(own))
+fn trials_of(track: Track, blocks: [Block], own: Thresholds, work: Int = max_work) -> Trials {
+  proved require blocks == detector.measure(track, needs.wide(own))
 
-  Trials(audio, none, needs.wide(own), blocks, presses_under(audio, own), work)
+  Trials(track, needs.wide(own), blocks, presses_under(track, own), work)
 }
 
 type Drop = Int where 0 <= it <= 15
@@ -21,9 +22,9 @@ test "each trial finds the presses that a rerun does" (
   tried: [(Drop, Easing); 4],
 ) {
   (file, own) = (mono_file(call.samples()), line.limits())
-  audio = wav.parse(file)
-  blocks = detector.measure(audio, none, needs.wide(own))
-  var trials = trials_of(audio, blocks, own)
+  track = Track(wav.parse(file))
+  blocks = detector.measure(track, needs.wide(own))
+  var trials = trials_of(track, blocks, own)
   for (drop, easing) in tried {
     limits = Thresholds {
       ..own,
@@ -33,7 +34,7 @@ test "each trial finds the presses that a rerun does" (
       min_purity_percent: own.min_purity_percent - 6 * easing,
     }
 
-    expect trials.run(limits) == some(presses_under(audio, limits))
+    expect trials.run(limits) == some(presses_under(track, limits))
   }
 }
 
@@ -43,29 +44,29 @@ const two = Key { row: 0, column: 1 }
 test "a single block is reported unless another key's press takes it in" {
   (four, weak) = (tones(key_tones('4', -48.0, -48.0), 480), tones(key_tones('2', -53.0, -53.0), 96))
   file = mono_file(four + weak + tones(key_tones('2', -44.0, -44.0), 96) + weak + four)
-  (audio, own) = (wav.parse(file), Thresholds { min_blocks: 1, min_gap_ms: 100 })
-  blocks = detector.measure(audio, none, needs.wide(own))
+  (track, own) = (Track(wav.parse(file)), Thresholds { min_blocks: 1, min_gap_ms: 100 })
+  blocks = detector.measure(track, needs.wide(own))
   wanted = Press { key: two, start: 5, end: 8 }
   levels: List<thresholds.MinLevel> = [-40, -45, -50, -55]
 
-  var trials = trials_of(audio, blocks, own)
+  var trials = trials_of(track, blocks, own)
   expect levels.map(min_level_db => trials.would_report(wanted, Thresholds { ..own, min_level_db }))
     == [false, true, false, true]
 
   // Without the work for a trial, only two blocks in a row are certain.
-  var spent = trials_of(audio, blocks, own, work: 0)
+  var spent = trials_of(track, blocks, own, work: 0)
   expect levels.map(min_level_db => spent.would_report(wanted, Thresholds { ..own, min_level_db }))
     == [false, false, false, true]
 }
 
 test "a trial that runs out of work has no answer, and an answer is never searched for twice" {
   (file, own) = (mono_file(dialed("222", db: -46.0)), Thresholds {})
-  (audio, limits) = (wav.parse(file), needs.wide(own))
-  blocks = detector.measure(audio, none, limits)
-  var short = trials_of(audio, blocks, own, work: 1)
+  (track, limits) = (Track(wav.parse(file)), needs.wide(own))
+  blocks = detector.measure(track, limits)
+  var short = trials_of(track, blocks, own, work: 1)
   expect short.run(limits) is none
 
-  var trials = trials_of(audio, blocks, own)
+  var trials = trials_of(track, blocks, own)
   expect trials.run(limits)?.size == 3
   before = trials.work_left
   expect trials.run(limits)?.size == 3 and trials.work_left == before
@@ -75,9 +76,9 @@ test "a guess that a key is reported isn't confirmed if another is held right th
   (five, note) =
     (tones(key_tones('5', -50.0, -50.0), 96 * 15), tones(key_tones('2', -44.0)[..1], 96 * 5))
   (file, own) = (mono_file(sounds.with_sound(five, 96 * 5, note)), Thresholds {})
-  (audio, limits) = (wav.parse(file), needs.wide(own))
-  blocks = detector.measure(audio, none, limits)
-  var spent = trials_of(audio, blocks, own, work: 0)
+  (track, limits) = (Track(wav.parse(file)), needs.wide(own))
+  blocks = detector.measure(track, limits)
+  var spent = trials_of(track, blocks, own, work: 0)
   passing = Press { key: two, start: 5, end: 10 }
   expect spent.would_report(passing, limits) and not spent.confirms(passing, limits)
   expect spent.confirms(Press { key: Key { row: 1, column: 1 }, start: 0, end: 15 }, limits)
