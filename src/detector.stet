@@ -1,7 +1,6 @@
-// Finds the digits in a recording. It splits the audio into blocks, and joins the steps in
-// goertzel.stet, hearing.stet, presses.stet and pauses.stet.
-import ./goertzel
-import ./hearing { Block, Pair }
+// Finds the digits in a recording, by joining its blocks into presses.
+import ./blocks { counts, frames_per_block, holds_at, is_alone, keys_in, lasts, measure }
+import ./hearing { Block }
 import ./keypad { Key }
 import ./measurements { Measurements }
 import ./pauses
@@ -11,17 +10,6 @@ import ./track { Track }
 import ./wav { SampleRate }
 
 pub data Digit { key: Key, start_ms: Int, end_ms: Int, measured: Measurements, press: Press }
-
-// Each filter is then deaf at 83 Hz from its tone, which is about where the next low tone lies. A
-// longer block would miss some presses of 40 ms, the shortest that a receiver has to accept.
-const block_ms = 12
-
-fn frames_per_block(sample_rate: SampleRate) -> Size {
-  // It's the fewest that last 12 ms.
-  claim 0 <= result * 1_000 - 12 * sample_rate < 1_000
-
-  (block_ms * sample_rate).ceil_div(1_000)
-}
 
 // How many blocks have to lack a key before it counts as released. The first and last of them may
 // have been spoiled by just a moment of the pause, so only those between show how long it was.
@@ -113,65 +101,6 @@ fn start_ms(track: Track, block: Size) -> Int {
   track.audio.ms_at(block * frames_per_block(track.rate()))
 }
 
-// What's left over after the last whole block is too short to measure.
-pub fn measure(track: Track, limits: Thresholds) -> List<Block> {
-  spec rate = track.rate()
-  spec frames = frames_per_block(rate)
-
-  // The blocks lie end to end from the first frame, and each is measured from its own samples of
-  // the chosen channel, at the recording's rate.
-  claim result.size == track.audio.frame_count() / frames
-  claim every at, block in result {
-    alone = goertzel.Filters(rate).measure(track.samples(at * frames, frames))
-    block == Block { ..alone, second_look: block.second_look } and every key: Key {
-      if hearing.holds_key(alone, key, limits) {
-        block.second_look == second_look(track, at, alone, key)
-      }
-    }
-  }
-
-  // A key that the default twist, margin and purity would accept is never doubted.
-  claim every block in result {
-    every key: Key {
-      if hearing.is_plain(block, key) { block.second_look is :passed }
-    }
-  }
-
-  // The second look refuses just the blocks that its rule names.
-  claim every at, block in result {
-    every key: Key {
-      hearing.holds_key(block, key, limits) == counts(track, limits, at, key)
-    }
-  }
-
-  size = frames_per_block(track.rate())
-  filters = goertzel.Filters(track.rate())
-  taper = goertzel.Taper(min(2 * size, track.audio.frame_count()))
-  List.filled_by(track.audio.frame_count() / size, at => {
-    block = filters.measure(track.samples(at * size, size))
-    key = hearing.doubtful_key_in(block, limits) else return block
-    before = filters.measure_tapered(track.window((at - 1) * size, taper.size()), taper)
-    after = filters.measure_tapered(track.window(at * size, taper.size()), taper)
-    if not hearing.is_borne_out(block, key, [before, after]) {
-      return Block { ..block, second_look: :misheard }
-    }
-
-    if not hearing.is_twisted(block, key) { return block }
-    fuller = if hearing.is_fuller(before, after, block, key) { at - 1 } else { at }
-    Block { ..block, second_look: :measured(remeasured(fuller * size, track, block, key)) }
-  })
-}
-
-// Measures the key's tones in the two blocks from `start`. The louder one leaks into a tapered
-// window only if it starts or stops there, so the window is fitted to the sound.
-fn remeasured(start: Int, track: Track, block: Block, key: Key) -> Pair {
-  rate = track.rate()
-  count = min(2 * frames_per_block(rate), track.audio.frame_count())
-  samples = track.window(start, count)
-  sound = goertzel.without_quiet_ends(samples, max(block.low[key.row], block.high[key.column]))
-  goertzel.PairFilter(key, rate, sound.size).measure(sound)
-}
-
 pub fn presses_in(blocks: [Block], track: Track, limits: Thresholds) -> List<Press> {
   proved require blocks == measure(track, limits)
 
@@ -246,10 +175,6 @@ pub fn presses_in(blocks: [Block], track: Track, limits: Thresholds) -> List<Pre
   }
 
   joined
-}
-
-pub fn keys_in(blocks: [Block], limits: Thresholds) -> List<Key?> {
-  blocks.map(block => hearing.key_in(block, limits))
 }
 
 pub fn pieces_for(heard: [Key?], track: Track, limits: Thresholds) -> List<Press> {
@@ -341,37 +266,6 @@ pub fn search_after(
   pauses.search(track, press.key, edges, limits.min_gap_ms)
 }
 
-// Whether the block's own samples meet the thresholds, and the second look's rule lets it stand.
-spec fn counts(track: Track, limits: Thresholds, at: Int, key: Key) -> Bool {
-  frames = frames_per_block(track.rate())
-  alone = goertzel.Filters(track.rate()).measure(track.samples(at * frames, frames))
-  hearing.holds_key(alone, key, limits)
-    and hearing.holds_key(
-      Block { ..alone, second_look: second_look(track, at, alone, key) },
-      key,
-      limits,
-    )
-}
-
-// It doesn't depend on the thresholds.
-spec fn second_look(track: Track, at: Int, alone: Block, key: Key) -> hearing.SecondLook {
-  if hearing.is_plain(alone, key) { return :passed }
-  (before, after) = (two_blocks(track, at - 1), two_blocks(track, at))
-  if hearing.is_refused(alone, key, before, after) { return :misheard }
-  if not hearing.is_twisted(alone, key) { return :passed }
-
-  fuller = if hearing.is_fuller(before, after, alone, key) { at - 1 } else { at }
-  :measured(remeasured(fuller * frames_per_block(track.rate()), track, alone, key))
-}
-
-// The tapered window over this block and the next, or the nearest to that which the audio has.
-spec fn two_blocks(track: Track, first: Int) -> hearing.Window {
-  frames = frames_per_block(track.rate())
-  size = min(2 * frames, track.audio.frame_count())
-  start = max(min(first * frames, track.audio.frame_count() - size), 0)
-  goertzel.Filters(track.rate()).measure_tapered(track.samples(start, size), goertzel.Taper(size))
-}
-
 // Whether the block begins in that millisecond.
 spec fn is_time_of(track: Track, block: Int, ms: Int) -> Bool {
   rate = track.rate()
@@ -437,22 +331,6 @@ spec fn is_unbroken(track: Track, limits: Thresholds, press: Press) -> Bool {
   every at in press.start..press.end {
     is_heard_soon(track, limits, press, at) or is_held_through(track, limits, press, at)
   }
-}
-
-spec fn holds_at(blocks: [Block], at: Int, key: Key, limits: Thresholds) -> Bool {
-  0 <= at < blocks.size and hearing.holds_key(blocks[at], key, limits)
-}
-
-pub spec fn lasts(blocks: [Block], start: Int, key: Key, limits: Thresholds) -> Bool {
-  0 <= start
-    and start + limits.min_blocks <= blocks.size
-    and every at in start..start + limits.min_blocks { hearing.holds_key(blocks[at], key, limits) }
-}
-
-spec fn is_alone(blocks: [Block], at: Int, key: Key, limits: Thresholds) -> Bool {
-  limits.min_blocks == 1
-    and not lasts(blocks, at - 1, key, limits)
-    and not lasts(blocks, at + 1, key, limits)
 }
 
 spec fn takes_in(track: Track, limits: Thresholds, press: Press, piece: Press) -> Bool {

@@ -1,4 +1,5 @@
 // Finds the presses that just failed a run's thresholds, and that would have helped.
+import ./blocks { measure }
 import ./detector { Digit }
 import ./differences
 import ./needs { Needs }
@@ -26,7 +27,7 @@ pub fn find(track: Track, own: Thresholds, expected: [u8], reported: [Digit]) ->
   if helpful.all(digits => digits.is_empty()) { return [] }
 
   wide = needs.wide(own)
-  blocks = detector.measure(track, wide)
+  blocks = measure(track, wide)
   var reruns = Trials(track, wide, blocks, reported.map(digit => digit.press))
   widely = detector.presses_in(blocks, track, wide)
     .filter(press => would_help(press, reported, helpful))

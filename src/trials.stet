@@ -1,4 +1,5 @@
 // Tells what a rerun with other thresholds would report, without measuring the audio again.
+import ./blocks { keys_in, lasts, measure }
 import ./detector
 import ./hearing { Block }
 import ./keypad { Key }
@@ -31,7 +32,7 @@ pub type Trials {
   known: Answers,
   work_left: Int,
 }
-  claim @blocks == detector.measure(@track, @wide)
+  claim @blocks == measure(@track, @wide)
   claim are_right(@known, @track, @wide)
 
 spec fn are_right(known: Answers, track: Track, limits: Thresholds) -> Bool {
@@ -48,7 +49,7 @@ pub fn Trials.new(
   work: Int = max_work,
 ) -> Trials {
   from track, blocks
-  proved require blocks == detector.measure(track, wide)
+  proved require blocks == measure(track, wide)
   proved require every later in 0..reported.size {
     every earlier in 0..later {
       if presses.is_repeat(reported, earlier, later) {
@@ -76,7 +77,7 @@ pub fn Trials.new(
 pub fn Trials.presses_under(self, limits: Thresholds) -> List<Press> {
   require is_within(limits, @wide)
 
-  presses_from_known(detector.keys_in(@blocks, limits), @track, limits, @known)
+  presses_from_known(keys_in(@blocks, limits), @track, limits, @known)
 }
 
 // Whether the press's key would be reported, overlapping it. Once the work has run out, this is
@@ -131,7 +132,7 @@ fn is_within(limits: Thresholds, wide: Thresholds) -> Bool {
 pub fn is_held_in(blocks: [Block], press: Press, limits: Thresholds) -> Bool {
   claim if result {
     any start in press.start..=press.end - limits.min_blocks {
-      detector.lasts(blocks, start, press.key, limits)
+      lasts(blocks, start, press.key, limits)
     }
   }
 
@@ -144,7 +145,7 @@ pub fn is_held_in(blocks: [Block], press: Press, limits: Thresholds) -> Bool {
 
     in_a_row = if hearing.key_in(blocks[at], limits) == press.key { in_a_row + 1 } else { 0 }
     if in_a_row == limits.min_blocks {
-      prove detector.lasts(blocks, at + 1 - in_a_row, press.key, limits)
+      prove lasts(blocks, at + 1 - in_a_row, press.key, limits)
       return true
     }
   }
@@ -155,11 +156,11 @@ pub fn is_held_in(blocks: [Block], press: Press, limits: Thresholds) -> Bool {
 // Returns none if the work runs out.
 fn Trials.run(edit self, limits: Thresholds, extra_work: Size = 0) -> List<Press>? {
   require is_within(limits, @wide)
-  claim if detector.presses_for(detector.keys_in(@blocks, limits), @track, limits) returns plain {
+  claim if detector.presses_for(keys_in(@blocks, limits), @track, limits) returns plain {
     result is none or result == some(plain)
   }
 
-  heard = detector.keys_in(@blocks, limits)
+  heard = keys_in(@blocks, limits)
   if not @search_for_pauses(heard, limits, extra_work) { return none }
   presses_from_known(heard, @track, limits, @known)
 }
@@ -209,10 +210,10 @@ fn presses_from_known(
 // A rerun's own blocks hold the keys that the wide thresholds' blocks do.
 proof fn same_keys(track: Track, limits: Thresholds, wide: Thresholds) {
   require is_within(limits, wide)
-  require detector.measure(track, wide) returns _, detector.measure(track, limits) returns _
+  require measure(track, wide) returns _, measure(track, limits) returns _
 
-  spec under_wide = detector.measure(track, wide)
-  spec own = detector.measure(track, limits)
+  spec under_wide = measure(track, wide)
+  spec own = measure(track, limits)
   claim under_wide.size == own.size
   claim every at in 0..own.size {
     every key: Key {
@@ -220,7 +221,7 @@ proof fn same_keys(track: Track, limits: Thresholds, wide: Thresholds) {
     }
   }
 
-  claim detector.keys_in(under_wide, limits) == detector.keys_in(own, limits) by {
+  claim keys_in(under_wide, limits) == keys_in(own, limits) by {
     prove every at in 0..own.size {
       hearing.key_in(under_wide[at], limits) == hearing.key_in(own[at], limits)
     } by {
@@ -245,8 +246,8 @@ proof fn trial_is_right(
   wanted: Press,
 ) {
   require is_within(limits, wide)
-  require detector.measure(track, wide) returns _, blocks == detector.measure(track, wide)
-  require if detector.presses_for(detector.keys_in(blocks, limits), track, limits) returns found {
+  require measure(track, wide) returns _, blocks == measure(track, wide)
+  require if detector.presses_for(keys_in(blocks, limits), track, limits) returns found {
     found.size <= 10_000 and has_key_at(found, wanted)
   }
 
@@ -254,7 +255,7 @@ proof fn trial_is_right(
 
   if detector.detect(track, limits) returns digits {
     same_keys(track, limits, wide)
-    found = detector.presses_for(detector.keys_in(blocks, limits), track, limits)
+    found = detector.presses_for(keys_in(blocks, limits), track, limits)
     prove digits.map(digit => digit.press) == found
   }
 }

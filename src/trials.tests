@@ -4,11 +4,11 @@ import ./sounds { dialed, key_tones, mono_file, silence, tones }
 import ./wav
 
 fn presses_under(track: Track, limits: Thresholds) -> List<Press> {
-  detector.presses_in(detector.measure(track, limits), track, limits)
+  detector.presses_in(measure(track, limits), track, limits)
 }
 
 fn trials_of(track: Track, blocks: [Block], own: Thresholds, work: Int = max_work) -> Trials {
-  proved require blocks == detector.measure(track, needs.wide(own))
+  proved require blocks == measure(track, needs.wide(own))
 
   Trials(track, needs.wide(own), blocks, presses_under(track, own), work)
 }
@@ -23,7 +23,7 @@ test "each trial finds the presses that a rerun does" (
 ) {
   (file, own) = (mono_file(call.samples()), line.limits())
   track = Track(wav.parse(file))
-  blocks = detector.measure(track, needs.wide(own))
+  blocks = measure(track, needs.wide(own))
   var trials = trials_of(track, blocks, own)
   for (drop, easing) in tried {
     limits = Thresholds {
@@ -45,7 +45,7 @@ test "a single block is reported unless another key's press takes it in" {
   (four, weak) = (tones(key_tones('4', -48.0, -48.0), 480), tones(key_tones('2', -53.0, -53.0), 96))
   file = mono_file(four + weak + tones(key_tones('2', -44.0, -44.0), 96) + weak + four)
   (track, own) = (Track(wav.parse(file)), Thresholds { min_blocks: 1, min_gap_ms: 100 })
-  blocks = detector.measure(track, needs.wide(own))
+  blocks = measure(track, needs.wide(own))
   wanted = Press { key: two, start: 5, end: 8 }
   levels: List<thresholds.MinLevel> = [-40, -45, -50, -55]
 
@@ -62,7 +62,7 @@ test "a single block is reported unless another key's press takes it in" {
 test "a trial that runs out of work has no answer, and an answer is never searched for twice" {
   (file, own) = (mono_file(dialed("222", db: -46.0)), Thresholds {})
   (track, limits) = (Track(wav.parse(file)), needs.wide(own))
-  blocks = detector.measure(track, limits)
+  blocks = measure(track, limits)
   var short = trials_of(track, blocks, own, work: 1)
   expect short.run(limits) is none
 
@@ -77,7 +77,7 @@ test "a guess that a key is reported isn't confirmed if another is held right th
     (tones(key_tones('5', -50.0, -50.0), 96 * 15), tones(key_tones('2', -44.0)[..1], 96 * 5))
   (file, own) = (mono_file(sounds.with_sound(five, 96 * 5, note)), Thresholds {})
   (track, limits) = (Track(wav.parse(file)), needs.wide(own))
-  blocks = detector.measure(track, limits)
+  blocks = measure(track, limits)
   var spent = trials_of(track, blocks, own, work: 0)
   passing = Press { key: two, start: 5, end: 10 }
   expect spent.would_report(passing, limits) and not spent.confirms(passing, limits)
