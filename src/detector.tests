@@ -1,6 +1,8 @@
 import random
+import ./blocks { keys_in }
 import ./sounds { Tone, dialed, key_tones, mono_file, silence, tones }
 import ./thresholds { Decibels }
+import ./wav
 
 const all_keys: Str = "123A456B789C*0#D"
 
@@ -522,7 +524,7 @@ test "measuring its tones again never loses a press that's 3 dB inside the limit
   })
 
   expect detect(track, limits).any(digit => digit.key == key)
-    == pieces_for(keys_in(unmeasured, limits), track, limits).any(piece => piece.key == key)
+    == joining.pieces_for(keys_in(unmeasured, limits), track, limits).any(piece => piece.key == key)
 }
 
 test "a quiet line is heard once its threshold is lowered" {

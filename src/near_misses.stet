@@ -2,6 +2,7 @@
 import ./blocks { measure }
 import ./detector { Digit }
 import ./differences
+import ./joining
 import ./needs { Needs }
 import ./presses { Press }
 import ./thresholds { Thresholds }
@@ -29,7 +30,7 @@ pub fn find(track: Track, own: Thresholds, expected: [u8], reported: [Digit]) ->
   wide = needs.wide(own)
   blocks = measure(track, wide)
   var reruns = Trials(track, wide, blocks, reported.map(digit => digit.press))
-  widely = detector.presses_in(blocks, track, wide)
+  widely = joining.presses_in(blocks, track, wide)
     .filter(press => would_help(press, reported, helpful))
     .map(press => detector.digit_of(press, blocks, track, wide))
 

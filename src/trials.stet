@@ -2,6 +2,7 @@
 import ./blocks { keys_in, lasts, measure }
 import ./detector
 import ./hearing { Block }
+import ./joining
 import ./keypad { Key }
 import ./pauses
 import ./presses { Press }
@@ -37,7 +38,7 @@ pub type Trials {
 
 spec fn are_right(known: Answers, track: Track, limits: Thresholds) -> Bool {
   every asked, answer in known {
-    answer == detector.is_let_go(track, limits, asked.0, asked.1, asked.2)
+    answer == joining.is_let_go(track, limits, asked.0, asked.1, asked.2)
   }
 }
 
@@ -53,7 +54,7 @@ pub fn Trials.new(
   proved require every later in 0..reported.size {
     every earlier in 0..later {
       if presses.is_repeat(reported, earlier, later) {
-        detector.is_let_go(track, wide, reported[earlier], none, reported[later].start)
+        joining.is_let_go(track, wide, reported[earlier], none, reported[later].start)
       }
     }
   }
@@ -156,7 +157,7 @@ pub fn is_held_in(blocks: [Block], press: Press, limits: Thresholds) -> Bool {
 // Returns none if the work runs out.
 fn Trials.run(edit self, limits: Thresholds, extra_work: Size = 0) -> List<Press>? {
   require is_within(limits, @wide)
-  claim if detector.presses_for(keys_in(@blocks, limits), @track, limits) returns plain {
+  claim if joining.presses_for(keys_in(@blocks, limits), @track, limits) returns plain {
     result is none or result == some(plain)
   }
 
@@ -174,7 +175,7 @@ fn Trials.search_for_pauses(
 ) -> Bool {
   window_bytes = @track.audio.frames_in(pauses.window_ms) * @track.audio.format.frame_bytes()
   var is_complete = true
-  _ = presses.join(detector.pieces_for(heard, @track, limits), (press, other, next_start) => {
+  _ = presses.join(joining.pieces_for(heard, @track, limits), (press, other, next_start) => {
     invariant are_right(@known, @track, @wide)
 
     if @known.get((press, other, next_start)) is some(answer) { return answer }
@@ -183,7 +184,7 @@ fn Trials.search_for_pauses(
       return true
     }
 
-    search = detector.search_after(@track, @wide, press, other, next_start)
+    search = joining.search_after(@track, @wide, press, other, next_start)
     @work_left -= (search.windows + windows_per_search) * window_bytes
     @known[(press, other, next_start)] = search.has_pause
     search.has_pause
@@ -199,11 +200,11 @@ fn presses_from_known(
   known: Answers,
 ) -> List<Press> {
   proved require are_right(known, track, limits)
-  claim same as detector.presses_for
+  claim same as joining.presses_for
 
-  presses.join(detector.pieces_for(heard, track, limits), (press, other, next_start) => {
+  presses.join(joining.pieces_for(heard, track, limits), (press, other, next_start) => {
     known.get((press, other, next_start))
-      else detector.is_let_go(track, limits, press, other, next_start)
+      else joining.is_let_go(track, limits, press, other, next_start)
   })
 }
 
@@ -247,7 +248,7 @@ proof fn trial_is_right(
 ) {
   require is_within(limits, wide)
   require measure(track, wide) returns _, blocks == measure(track, wide)
-  require if detector.presses_for(keys_in(blocks, limits), track, limits) returns found {
+  require if joining.presses_for(keys_in(blocks, limits), track, limits) returns found {
     found.size <= 10_000 and has_key_at(found, wanted)
   }
 
@@ -255,7 +256,7 @@ proof fn trial_is_right(
 
   if detector.detect(track, limits) returns digits {
     same_keys(track, limits, wide)
-    found = detector.presses_for(keys_in(blocks, limits), track, limits)
+    found = joining.presses_for(keys_in(blocks, limits), track, limits)
     prove digits.map(digit => digit.press) == found
   }
 }

@@ -4,7 +4,7 @@ import ./sounds { dialed, key_tones, mono_file, silence, tones }
 import ./wav
 
 fn presses_under(track: Track, limits: Thresholds) -> List<Press> {
-  detector.presses_in(measure(track, limits), track, limits)
+  joining.presses_in(measure(track, limits), track, limits)
 }
 
 fn trials_of(track: Track, blocks: [Block], own: Thresholds, work: Int = max_work) -> Trials {

@@ -1,0 +1,254 @@
+// Joins a track's blocks into presses. presses.stet has the rules, and this gives them the line's
+// thresholds, and answers their questions from the audio.
+part joining_lemmas
+
+import ./blocks { frames_per_block, holds_at, is_alone, keys_in, lasts, measure }
+import ./hearing { Block }
+import ./keypad { Key }
+import ./pauses
+import ./presses { Press }
+import ./thresholds { Milliseconds, Thresholds }
+import ./track { Track }
+import ./wav { SampleRate }
+
+pub fn presses_in(blocks: [Block], track: Track, limits: Thresholds) -> List<Press> {
+  proved require blocks == measure(track, limits)
+
+  claim every press in result { has_true_ends(blocks, press, limits) }
+
+  // Wherever that many blocks meet the rule, there's a press of that key. A press of another takes
+  // them in only if they're a single block, or it didn't stop for them.
+  claim every start in 0..blocks.size {
+    every key: Key {
+      if lasts(blocks, start, key, limits) {
+        any press in result {
+          press.start <= start
+            and start + limits.min_blocks <= press.end
+            and (press.key == key
+              or is_alone(blocks, start, key, limits)
+              or sounds_under(track, limits, press.key, start))
+        }
+      }
+    }
+  }
+
+  claim every i in 1..result.size {
+    presses.are_apart(result[i - 1], result[i], gap_blocks(track.rate(), limits.min_gap_ms))
+  }
+
+  claim every later in 0..result.size {
+    every earlier in 0..later {
+      if result[earlier].key == result[later].key {
+        is_over_by(track, limits, result[earlier], result[later].start)
+      }
+    }
+  }
+
+  // Blocks that miss a limit, or pass for another key, never split a press by themselves.
+  claim every later in 0..result.size {
+    every earlier in 0..later {
+      if presses.is_repeat(result, earlier, later) {
+        is_let_go(track, limits, result[earlier], none, result[later].start)
+      }
+    }
+  }
+
+  // No press reaches across a pause.
+  claim every press in result { is_unbroken(track, limits, press) }
+
+  claim result == presses_for(keys_in(blocks, limits), track, limits)
+
+  heard = keys_in(blocks, limits)
+  spec pieces = pieces_for(heard, track, limits)
+  prove every start in 0..blocks.size {
+    every key: Key {
+      if lasts(blocks, start, key, limits) {
+        presses.is_held(heard, key, start, start + limits.min_blocks)
+          and presses.is_covered(heard, pieces, start, start + limits.min_blocks)
+      }
+    }
+  }
+
+  prove every piece in pieces {
+    lasts(blocks, piece.start, piece.key, limits)
+      and holds_at(blocks, piece.end - 1, piece.key, limits)
+  }
+
+  prove every piece in pieces {
+    every at in piece.start..piece.end { is_heard_soon(track, limits, piece, at) }
+  }
+
+  joined = presses_for(heard, track, limits)
+  proof none_is_lost(track, limits, blocks, pieces, joined)
+  prove every press in joined { is_unbroken(track, limits, press) } by {
+    is_made_whole(track, limits, blocks, pieces, press)
+  }
+
+  joined
+}
+
+pub fn pieces_for(heard: [Key?], track: Track, limits: Thresholds) -> List<Press> {
+  presses.find(heard, limits.min_blocks, gap_blocks(track.rate(), limits.min_gap_ms))
+}
+
+// How many blocks have to lack a key before it counts as released. The first and last of them may
+// have been spoiled by just a moment of the pause, so only those between show how long it was.
+fn gap_blocks(sample_rate: SampleRate, min_gap_ms: Milliseconds) -> Size {
+  // It's the fewest that show the gap. At some rates a block is a little over 12 ms.
+  spec frames = frames_per_block(sample_rate)
+  claim (result - 2) * frames * 1_000 >= min_gap_ms * sample_rate > (result - 3) * frames * 1_000
+
+  (min_gap_ms * sample_rate).ceil_div(frames_per_block(sample_rate) * 1_000) + 2
+}
+
+pub fn presses_for(heard: [Key?], track: Track, limits: Thresholds) -> List<Press> {
+  claim every later in 0..result.size {
+    every earlier in 0..later {
+      if result[earlier].key == result[later].key {
+        is_over_by(track, limits, result[earlier], result[later].start)
+      }
+    }
+  }
+
+  claim every later in 0..result.size {
+    every earlier in 0..later {
+      if presses.is_repeat(result, earlier, later) {
+        is_let_go(track, limits, result[earlier], none, result[later].start)
+      }
+    }
+  }
+
+  spec pieces = pieces_for(heard, track, limits)
+  claim every press in result {
+    every at in press.start..press.end {
+      presses.is_in_piece(pieces, press, at) or is_bridged(track, limits, pieces, press, at)
+    }
+  }
+
+  presses.join(
+    pieces_for(heard, track, limits),
+    (held, other, next) => is_let_go(track, limits, held, other, next),
+  )
+}
+
+// Whether there's a pause between the press and the block at which its key is next heard. Or, given
+// another key's press that lies between them, whether the key stopped for that.
+pub fn is_let_go(
+  track: Track,
+  limits: Thresholds,
+  press: Press,
+  other: Press?,
+  next_start: Size,
+) -> Bool {
+  // The search is for this press's key, over just the audio between the two, with the line's gap.
+  spec frames = frames_per_block(track.rate())
+  spec edges = pauses.Edges {
+    start: press.start * frames,
+    end: press.end * frames,
+    next_start: next_start * frames,
+  }
+
+  claim if other is none {
+    result == pauses.is_pause(track, press.key, edges, limits.min_gap_ms)
+  }
+
+  claim if result and other is some(between) and presses.lies_between(press, other, next_start) {
+    pauses.ever_fades(track, press.key, edges, between.key)
+  }
+
+  search_after(track, limits, press, other, next_start).has_pause
+}
+
+pub fn search_after(
+  track: Track,
+  limits: Thresholds,
+  press: Press,
+  other: Press?,
+  next_start: Size,
+) -> pauses.Search {
+  size = frames_per_block(track.rate())
+  edges = pauses.Edges {
+    start: press.start * size,
+    end: press.end * size,
+    next_start: next_start * size,
+  }
+
+  if other is some(between) {
+    in_frames = pauses.Other {
+      key: between.key,
+      start: between.start * size,
+      end: between.end * size,
+    }
+
+    return pauses.search_for_stop(track, press.key, edges, in_frames)
+  }
+
+  pauses.search(track, press.key, edges, limits.min_gap_ms)
+}
+
+// The press begins with the minimum number of blocks, all of which meet the rule for its key, and
+// ends with one that does. The blocks on either side of it don't.
+pub spec fn has_true_ends(blocks: [Block], press: Press, limits: Thresholds) -> Bool {
+  press.start + limits.min_blocks <= press.end <= blocks.size
+    and lasts(blocks, press.start, press.key, limits)
+    and holds_at(blocks, press.end - 1, press.key, limits)
+    and not holds_at(blocks, press.start - 1, press.key, limits)
+    and not holds_at(blocks, press.end, press.key, limits)
+}
+
+pub spec fn is_unbroken(track: Track, limits: Thresholds, press: Press) -> Bool {
+  every at in press.start..press.end {
+    is_heard_soon(track, limits, press, at) or is_in_searched_lapse(track, limits, press, at)
+  }
+}
+
+// Whether the press's key is heard at this block, or before a full gap has passed.
+spec fn is_heard_soon(track: Track, limits: Thresholds, press: Press, at: Int) -> Bool {
+  any next in at..press.end {
+    next - at < gap_blocks(track.rate(), limits.min_gap_ms)
+      and holds_at(measure(track, limits), next, press.key, limits)
+  }
+}
+
+// Whether the block lies in a stretch of the press that was searched, and had no pause.
+spec fn is_in_searched_lapse(track: Track, limits: Thresholds, press: Press, at: Int) -> Bool {
+  any end in press.start + 1..=at {
+    any next in at + 1..press.end { is_lapse_without_pause(track, limits, press, end, next) }
+  }
+}
+
+// Whether the key is heard just before `end`, and in full from `next`, with no pause found between.
+spec fn is_lapse_without_pause(
+  track: Track,
+  limits: Thresholds,
+  press: Press,
+  end: Size,
+  next: Size,
+) -> Bool {
+  blocks = measure(track, limits)
+  holds_at(blocks, end - 1, press.key, limits)
+    and lasts(blocks, next, press.key, limits)
+    and not is_let_go(track, limits, Press { ..press, end }, none, next)
+}
+
+// Whether the press was let go, for a pause or for another key, before some block up to `last`.
+pub spec fn is_over_by(track: Track, limits: Thresholds, press: Press, last: Size) -> Bool {
+  presses.is_over_by(
+    press,
+    last,
+    (held, other, next) => is_let_go(track, limits, held, other, next),
+  )
+}
+
+// Whether the block is in a press, between two of the key's, for which the key didn't stop.
+pub spec fn sounds_under(track: Track, limits: Thresholds, key: Key, at: Int) -> Bool {
+  opaque
+  any piece: Press {
+    piece.start <= at < piece.end
+      and presses.is_held_under(
+        key,
+        piece,
+        (held, other, next) => is_let_go(track, limits, held, other, next),
+      )
+  }
+}
