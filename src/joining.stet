@@ -3,10 +3,12 @@
 part joining_lemmas
 
 import ./blocks { frames_per_block, holds_at, is_alone, keys_in, lasts, measure }
+import ./fades
 import ./hearing { Block }
 import ./keypad { Key }
 import ./pauses
 import ./presses { Press }
+import ./stops
 import ./thresholds { Milliseconds, Thresholds }
 import ./track { Track }
 import ./wav { SampleRate }
@@ -142,7 +144,7 @@ pub fn is_let_go(
 ) -> Bool {
   // The search is for this press's key, over just the audio between the two, with the line's gap.
   spec frames = frames_per_block(track.rate())
-  spec edges = pauses.Edges {
+  spec edges = fades.Edges {
     start: press.start * frames,
     end: press.end * frames,
     next_start: next_start * frames,
@@ -153,10 +155,10 @@ pub fn is_let_go(
   }
 
   claim if result and other is some(between) and presses.lies_between(press, other, next_start) {
-    pauses.ever_fades(track, press.key, edges, between.key)
+    stops.ever_fades(track, press.key, edges, between.key)
   }
 
-  search_after(track, limits, press, other, next_start).has_pause
+  search_after(track, limits, press, other, next_start).is_found
 }
 
 pub fn search_after(
@@ -165,22 +167,22 @@ pub fn search_after(
   press: Press,
   other: Press?,
   next_start: Size,
-) -> pauses.Search {
+) -> fades.Search {
   size = frames_per_block(track.rate())
-  edges = pauses.Edges {
+  edges = fades.Edges {
     start: press.start * size,
     end: press.end * size,
     next_start: next_start * size,
   }
 
   if other is some(between) {
-    in_frames = pauses.Other {
+    in_frames = stops.Other {
       key: between.key,
       start: between.start * size,
       end: between.end * size,
     }
 
-    return pauses.search_for_stop(track, press.key, edges, in_frames)
+    return stops.search(track, press.key, edges, in_frames)
   }
 
   pauses.search(track, press.key, edges, limits.min_gap_ms)

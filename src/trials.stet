@@ -1,10 +1,10 @@
 // Tells what a rerun with other thresholds would report, without measuring the audio again.
 import ./blocks { keys_in, lasts, measure }
 import ./detector
+import ./fades
 import ./hearing { Block }
 import ./joining
 import ./keypad { Key }
-import ./pauses
 import ./presses { Press }
 import ./thresholds { Thresholds }
 import ./track { Track }
@@ -173,7 +173,7 @@ fn Trials.search_for_pauses(
   limits: Thresholds,
   extra_work: Size,
 ) -> Bool {
-  window_bytes = @track.audio.frames_in(pauses.window_ms) * @track.audio.format.frame_bytes()
+  window_bytes = @track.audio.frames_in(fades.window_ms) * @track.audio.format.frame_bytes()
   var is_complete = true
   _ = presses.join(joining.pieces_for(heard, @track, limits), (press, other, next_start) => {
     invariant are_right(@known, @track, @wide)
@@ -186,8 +186,8 @@ fn Trials.search_for_pauses(
 
     search = joining.search_after(@track, @wide, press, other, next_start)
     @work_left -= (search.windows + windows_per_search) * window_bytes
-    @known[(press, other, next_start)] = search.has_pause
-    search.has_pause
+    @known[(press, other, next_start)] = search.is_found
+    search.is_found
   })
 
   is_complete
