@@ -3,12 +3,10 @@
 part joining_lemmas
 
 import ./blocks { frames_per_block, holds_at, is_alone, keys_in, lasts, measure }
-import ./fades
 import ./hearing { Block }
 import ./keypad { Key }
-import ./pauses
 import ./presses { Press }
-import ./stops
+import ./releases
 import ./thresholds { Milliseconds, Thresholds }
 import ./track { Track }
 import ./wav { SampleRate }
@@ -50,7 +48,7 @@ pub fn presses_in(blocks: [Block], track: Track, limits: Thresholds) -> List<Pre
   claim every later in 0..result.size {
     every earlier in 0..later {
       if presses.is_repeat(result, earlier, later) {
-        is_let_go(track, limits, result[earlier], none, result[later].start)
+        releases.is_found(track, limits.min_gap_ms, :pause(result[earlier].until(result[later])))
       }
     }
   }
@@ -115,7 +113,7 @@ pub fn presses_for(heard: [Key?], track: Track, limits: Thresholds) -> List<Pres
   claim every later in 0..result.size {
     every earlier in 0..later {
       if presses.is_repeat(result, earlier, later) {
-        is_let_go(track, limits, result[earlier], none, result[later].start)
+        releases.is_found(track, limits.min_gap_ms, :pause(result[earlier].until(result[later])))
       }
     }
   }
@@ -129,63 +127,8 @@ pub fn presses_for(heard: [Key?], track: Track, limits: Thresholds) -> List<Pres
 
   presses.join(
     pieces_for(heard, track, limits),
-    (held, other, next) => is_let_go(track, limits, held, other, next),
+    release => releases.is_found(track, limits.min_gap_ms, release),
   )
-}
-
-// Whether there's a pause between the press and the block at which its key is next heard. Or, given
-// another key's press that lies between them, whether the key stopped for that.
-pub fn is_let_go(
-  track: Track,
-  limits: Thresholds,
-  press: Press,
-  other: Press?,
-  next_start: Size,
-) -> Bool {
-  // The search is for this press's key, over just the audio between the two, with the line's gap.
-  spec frames = frames_per_block(track.rate())
-  spec edges = fades.Edges {
-    start: press.start * frames,
-    end: press.end * frames,
-    next_start: next_start * frames,
-  }
-
-  claim if other is none {
-    result == pauses.is_pause(track, press.key, edges, limits.min_gap_ms)
-  }
-
-  claim if result and other is some(between) and presses.lies_between(press, other, next_start) {
-    stops.ever_fades(track, press.key, edges, between.key)
-  }
-
-  search_after(track, limits, press, other, next_start).is_found
-}
-
-pub fn search_after(
-  track: Track,
-  limits: Thresholds,
-  press: Press,
-  other: Press?,
-  next_start: Size,
-) -> fades.Search {
-  size = frames_per_block(track.rate())
-  edges = fades.Edges {
-    start: press.start * size,
-    end: press.end * size,
-    next_start: next_start * size,
-  }
-
-  if other is some(between) {
-    in_frames = stops.Other {
-      key: between.key,
-      start: between.start * size,
-      end: between.end * size,
-    }
-
-    return stops.search(track, press.key, edges, in_frames)
-  }
-
-  pauses.search(track, press.key, edges, limits.min_gap_ms)
 }
 
 // The press begins with the minimum number of blocks, all of which meet the rule for its key, and
@@ -230,16 +173,15 @@ spec fn is_lapse_without_pause(
   blocks = measure(track, limits)
   holds_at(blocks, end - 1, press.key, limits)
     and lasts(blocks, next, press.key, limits)
-    and not is_let_go(track, limits, Press { ..press, end }, none, next)
+    and not releases.is_found(track, limits.min_gap_ms, :pause(presses.Lapse {
+      press: Press { ..press, end },
+      next_start: next,
+    }))
 }
 
 // Whether the press was let go, for a pause or for another key, before some block up to `last`.
 pub spec fn is_over_by(track: Track, limits: Thresholds, press: Press, last: Size) -> Bool {
-  presses.is_over_by(
-    press,
-    last,
-    (held, other, next) => is_let_go(track, limits, held, other, next),
-  )
+  presses.is_over_by(press, last, release => releases.is_found(track, limits.min_gap_ms, release))
 }
 
 // Whether the block is in a press, between two of the key's, for which the key didn't stop.
@@ -250,7 +192,7 @@ pub spec fn sounds_under(track: Track, limits: Thresholds, key: Key, at: Int) ->
       and presses.is_held_under(
         key,
         piece,
-        (held, other, next) => is_let_go(track, limits, held, other, next),
+        release => releases.is_found(track, limits.min_gap_ms, release),
       )
   }
 }

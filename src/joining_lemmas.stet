@@ -2,7 +2,7 @@
 part of joining
 
 spec fn takes_in(track: Track, limits: Thresholds, press: Press, piece: Press) -> Bool {
-  presses.takes_in(press, piece, (held, other, next) => is_let_go(track, limits, held, other, next))
+  presses.takes_in(press, piece, release => releases.is_found(track, limits.min_gap_ms, release))
 }
 
 spec fn is_bridged(
@@ -16,7 +16,7 @@ spec fn is_bridged(
     pieces,
     press,
     at,
-    (held, other, next) => is_let_go(track, limits, held, other, next),
+    release => releases.is_found(track, limits.min_gap_ms, release),
   )
 }
 

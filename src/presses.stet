@@ -8,6 +8,15 @@ pub fn Press.is_one_block(self) -> Bool { @end - @start == 1 }
 
 pub fn Press.overlaps(self, other: Press) -> Bool { @start < other.end and other.start < @end }
 
+// The blocks from the end of a press to the start of the next piece of its key.
+pub data Lapse { press: Press, next_start: Size }
+
+pub fn Press.until(self, next: Press) -> Lapse { Lapse { press: self, next_start: next.start } }
+
+// The two ways to let a key go during a lapse: to pause for the minimum gap, or to stop, however
+// briefly, for a press of another key.
+pub type Release = pause(Lapse) | stop(Lapse, other: Press)
+
 // Whether every block of `start..end` holds the key.
 pub spec fn is_held(heard: [Key?], key: Key, start: Int, end: Int) -> Bool {
   0 <= start and end <= heard.size and every at in start..end { heard[at] == some(key) }
@@ -67,9 +76,9 @@ pub fn find(heard: [Key?], min_blocks: Size, gap_blocks: Size) -> List<Press> {
 // A key that's near a limit is missing from some blocks though it's still held, so `find` may give
 // one press in several pieces. This joins them, unless the key was let go before the later's start.
 // A dropout or another sound can make blocks pass for another key, so the presses between them are
-// dropped. `is_let_go` is asked whether the key stopped for each of those that's over a block long,
-// and then, with none, whether it paused.
-pub fn join(pieces: [Press], is_let_go: fn(Press, Press?, Size) -> Bool) -> List<Press> {
+// dropped. `is_found` is asked about a stop for each of those that's over a block long, and then
+// about a pause.
+pub fn join(pieces: [Press], is_found: fn(Release) -> Bool) -> List<Press> {
   proved require every piece in pieces { piece.start < piece.end }
   proved require every i in 1..pieces.size { pieces[i - 1].end <= pieces[i].start }
 
@@ -77,7 +86,7 @@ pub fn join(pieces: [Press], is_let_go: fn(Press, Press?, Size) -> Bool) -> List
   claim every later in 0..result.size {
     every earlier in 0..later {
       if result[earlier].key == result[later].key {
-        is_over_by(result[earlier], result[later].start, is_let_go)
+        is_over_by(result[earlier], result[later].start, is_found)
       }
     }
   }
@@ -85,7 +94,9 @@ pub fn join(pieces: [Press], is_let_go: fn(Press, Press?, Size) -> Bool) -> List
   // If that's only single blocks, it takes a pause.
   claim every later in 0..result.size {
     every earlier in 0..later {
-      if is_repeat(result, earlier, later) { is_let_go(result[earlier], none, result[later].start) }
+      if is_repeat(result, earlier, later) {
+        is_found(:pause(result[earlier].until(result[later])))
+      }
     }
   }
 
@@ -93,7 +104,7 @@ pub fn join(pieces: [Press], is_let_go: fn(Press, Press?, Size) -> Bool) -> List
   // is between two of them, where the key wasn't let go.
   claim every press in result {
     every at in press.start..press.end {
-      is_in_piece(pieces, press, at) or is_bridged(pieces, press, at, is_let_go)
+      is_in_piece(pieces, press, at) or is_bridged(pieces, press, at, is_found)
     }
   }
 
@@ -118,7 +129,7 @@ pub fn join(pieces: [Press], is_let_go: fn(Press, Press?, Size) -> Bool) -> List
 
   // No piece is lost, unless it's inside a press of another key, which didn't stop for it.
   claim every piece in pieces {
-    any press in result { takes_in(press, piece, is_let_go) }
+    any press in result { takes_in(press, piece, is_found) }
   }
 
   claim result.size <= pieces.size
@@ -134,7 +145,7 @@ pub fn join(pieces: [Press], is_let_go: fn(Press, Press?, Size) -> Bool) -> List
     }
 
     invariant every done in 0..at {
-      any press in presses { takes_in(press, pieces[done], is_let_go) }
+      any press in presses { takes_in(press, pieces[done], is_found) }
     }
 
     invariant every press in presses {
@@ -143,61 +154,61 @@ pub fn join(pieces: [Press], is_let_go: fn(Press, Press?, Size) -> Bool) -> List
 
     invariant every press in presses {
       every block in press.start..press.end {
-        is_in_piece(pieces, press, block) or is_bridged(pieces, press, block, is_let_go)
+        is_in_piece(pieces, press, block) or is_bridged(pieces, press, block, is_found)
       }
     }
 
     invariant every later in 0..presses.size {
       every earlier in 0..later {
         if is_repeat(presses, earlier, later) {
-          is_let_go(presses[earlier], none, presses[later].start)
+          is_found(:pause(presses[earlier].until(presses[later])))
         }
       }
     }
 
     invariant every press in presses {
-      every done in 0..at { is_over_before(press, pieces[done], is_let_go) }
+      every done in 0..at { is_over_before(press, pieces[done], is_found) }
     }
 
     latest = latest_of(piece.key, presses, pieces[..at])
     prove every j, press in presses {
-      if latest != some(j) { is_over_before(press, piece, is_let_go) }
+      if latest != some(j) { is_over_before(press, piece, is_found) }
     }
 
     if latest is some(i)
-        and not is_interrupted(presses[i], presses[i + 1..], piece.start, is_let_go)
-        and not is_let_go(presses[i], none, piece.start) {
+        and not stops_for_any(presses[i].until(piece), presses[i + 1..], is_found)
+        and not is_found(:pause(presses[i].until(piece))) {
       // The longer press is still unbroken, and takes in whatever those that are dropped did.
       spec before = presses
       presses.truncate(i + 1)
       presses[i].end = piece.end
       prove presses[i] == Press { ..before[i], end: piece.end }
       prove every block in presses[i].start..presses[i].end {
-        is_in_piece(pieces, presses[i], block) or is_bridged(pieces, presses[i], block, is_let_go)
+        is_in_piece(pieces, presses[i], block) or is_bridged(pieces, presses[i], block, is_found)
       } by {
-        stays_unbroken(pieces, before[i], piece, is_let_go)
+        stays_unbroken(pieces, before[i], piece, is_found)
       }
 
       prove every j in i + 1..before.size {
         every done in 0..at {
-          if takes_in(before[j], pieces[done], is_let_go) {
-            takes_in(presses[i], pieces[done], is_let_go)
+          if takes_in(before[j], pieces[done], is_found) {
+            takes_in(presses[i], pieces[done], is_found)
           }
         }
       }
 
       prove every done in 0..=at {
-        takes_in(presses[i], pieces[done], is_let_go)
-          or any j in 0..i { takes_in(presses[j], pieces[done], is_let_go) }
+        takes_in(presses[i], pieces[done], is_found)
+          or any j in 0..i { takes_in(presses[j], pieces[done], is_found) }
       }
     } else {
       // Every press of the key has now been let go, with a pause if only single blocks follow it.
       prove if latest is some(i) {
-        every other in presses[i + 1..] { lies_between(presses[i], other, piece.start) }
+        every other in presses[i + 1..] { presses[i].until(piece).has(other) }
       }
 
-      prove if latest is some(i) { is_over_by(presses[i], piece.start, is_let_go) }
-      prove every press in presses { is_over_before(press, piece, is_let_go) }
+      prove if latest is some(i) { is_over_by(presses[i], piece.start, is_found) }
+      prove every press in presses { is_over_before(press, piece, is_found) }
       prove every j in 0..presses.size {
         if is_repeat(presses + [piece], j, presses.size) {
           latest == some(j) and every other in presses[j + 1..] { other.is_one_block() }
@@ -246,32 +257,27 @@ fn latest_of(key: Key, presses: [Press], pieces: [Press]) -> Size? {
   if presses[at].key == key { at } else { none }
 }
 
-// Whether the press's key stopped for one of the presses before `next_start`. A dropout can make a
-// single block pass for another key, so those don't count.
-fn is_interrupted(
-  press: Press,
-  others: [Press],
-  next_start: Size,
-  is_let_go: fn(Press, Press?, Size) -> Bool,
-) -> Bool {
+// Whether the key stopped for one of the presses in its lapse. A dropout can make a single block
+// pass for another key, so those don't count.
+fn stops_for_any(lapse: Lapse, others: [Press], is_found: fn(Release) -> Bool) -> Bool {
   claim if result {
     any other in others { not other.is_one_block() }
   }
 
-  claim if result and (every other in others { lies_between(press, other, next_start) }) {
-    is_over_by(press, next_start, is_let_go)
+  claim if result and (every other in others { lapse.has(other) }) {
+    is_over_by(lapse.press, lapse.next_start, is_found)
   }
 
   claim every other in others {
-    if not result and lies_between(press, other, next_start) and not other.is_one_block() {
+    if not result and lapse.has(other) and not other.is_one_block() {
       every piece: Press {
-        if encloses(other, piece) { is_held_under(press.key, piece, is_let_go) }
+        if encloses(other, piece) { is_held_under(lapse.press.key, piece, is_found) }
       }
     }
   }
 
   for other in others {
-    if not other.is_one_block() and is_let_go(press, other, next_start) { return true }
+    if not other.is_one_block() and is_found(:stop(lapse, other)) { return true }
   }
 
   false
@@ -309,14 +315,14 @@ pub spec fn is_bridged(
   pieces: [Press],
   press: Press,
   at: Int,
-  is_let_go: fn(Press, Press?, Size) -> Bool,
+  is_found: fn(Release) -> Bool,
 ) -> Bool {
   any earlier in pieces {
     any later in pieces {
       is_piece_of(press, earlier)
         and is_piece_of(press, later)
         and earlier.end <= at < later.start
-        and not is_let_go(Press { ..press, end: earlier.end }, none, later.start)
+        and not is_found(:pause(Press { ..press, end: earlier.end }.until(later)))
     }
   }
 }
@@ -326,49 +332,45 @@ proof fn stays_unbroken(
   pieces: [Press],
   press: Press,
   later: Press,
-  is_let_go: fn(Press, Press?, Size) -> Bool,
+  is_found: fn(Release) -> Bool,
 ) {
   require pieces.has(later),
     later.key == press.key,
     press.start < press.end <= later.start < later.end
   require any earlier in pieces { is_piece_of(press, earlier) and press.end == earlier.end }
-  require not is_let_go(press, none, later.start)
+  require not is_found(:pause(press.until(later)))
   require every at in press.start..press.end {
-    is_in_piece(pieces, press, at) or is_bridged(pieces, press, at, is_let_go)
+    is_in_piece(pieces, press, at) or is_bridged(pieces, press, at, is_found)
   }
 
   spec joined = Press { ..press, end: later.end }
   claim every at in joined.start..joined.end {
-    is_in_piece(pieces, joined, at) or is_bridged(pieces, joined, at, is_let_go)
+    is_in_piece(pieces, joined, at) or is_bridged(pieces, joined, at, is_found)
   }
 }
 
 // Whether the press was let go, for a pause or for another key, before some block up to `last`.
-pub spec fn is_over_by(
-  press: Press,
-  last: Size,
-  is_let_go: fn(Press, Press?, Size) -> Bool,
-) -> Bool {
+pub spec fn is_over_by(press: Press, last: Size, is_found: fn(Release) -> Bool) -> Bool {
   opaque
-  any next in press.end..=last {
-    any other: Press? {
-      lies_between(press, other, next) and is_let_go(press, other, next)
-    }
+  any release: Release { release.ends(press, last) and is_found(release) }
+}
+
+// Whether it's a release of this press, before some block up to `last`.
+pub spec fn Release.ends(self, press: Press, last: Int) -> Bool {
+  match self {
+    :pause(lapse) => lapse.press == press and press.end <= lapse.next_start <= last
+    :stop(lapse, other) => lapse.press == press and lapse.has(other) and lapse.next_start <= last
   }
 }
 
-pub spec fn lies_between(press: Press, other: Press?, next_start: Int) -> Bool {
-  if other is some(between) { press.end <= between.start <= between.end <= next_start }
+pub spec fn Lapse.has(self, other: Press) -> Bool {
+  @press.end <= other.start <= other.end <= @next_start
 }
 
 // A press is over by the start of any later piece of its key.
-spec fn is_over_before(
-  press: Press,
-  piece: Press,
-  is_let_go: fn(Press, Press?, Size) -> Bool,
-) -> Bool {
+spec fn is_over_before(press: Press, piece: Press, is_found: fn(Release) -> Bool) -> Bool {
   if piece.key == press.key and press.end <= piece.start {
-    is_over_by(press, piece.start, is_let_go)
+    is_over_by(press, piece.start, is_found)
   }
 }
 
@@ -377,23 +379,15 @@ spec fn encloses(press: Press, piece: Press) -> Bool {
     and (press.key == piece.key or press.start < piece.start and piece.end < press.end)
 }
 
-pub spec fn takes_in(
-  press: Press,
-  piece: Press,
-  is_let_go: fn(Press, Press?, Size) -> Bool,
-) -> Bool {
+pub spec fn takes_in(press: Press, piece: Press, is_found: fn(Release) -> Bool) -> Bool {
   encloses(press, piece)
     and (press.key == piece.key
       or piece.is_one_block()
-      or is_held_under(press.key, piece, is_let_go))
+      or is_held_under(press.key, piece, is_found))
 }
 
 // Whether the piece is part of a press, between two of the key's, for which the key didn't stop.
-pub spec fn is_held_under(
-  key: Key,
-  piece: Press,
-  is_let_go: fn(Press, Press?, Size) -> Bool,
-) -> Bool {
+pub spec fn is_held_under(key: Key, piece: Press, is_found: fn(Release) -> Bool) -> Bool {
   opaque
   any held: Press {
     any other: Press {
@@ -401,7 +395,7 @@ pub spec fn is_held_under(
         held.key == key
           and held.end <= other.start <= piece.start
           and piece.end <= other.end <= next
-          and not is_let_go(held, other, next)
+          and not is_found(:stop(Lapse { press: held, next_start: next }, other))
       }
     }
   }

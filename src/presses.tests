@@ -33,9 +33,9 @@ test "a moment of another key doesn't split a press" {
 // Here a key pauses wherever there's a space among the blocks, and stops for any other key but 3.
 fn joined_in(blocks: Str, min_blocks: Size) -> Text {
   pieces = find(blocks.bytes.map(byte => key_of(byte)), min_blocks, 3)
-  shown(join(pieces, (press, other, next_start) => {
-    if other is some(between) { return between.key != key_of('3') }
-    blocks[press.end..next_start].has(' ')
+  shown(join(pieces, release => match release {
+    :pause(lapse) => blocks[lapse.press.end..lapse.next_start].has(' ')
+    :stop(_, other) => other.key != key_of('3')
   }))
 }
 

@@ -5,7 +5,8 @@ import ./fades
 import ./hearing { Block }
 import ./joining
 import ./keypad { Key }
-import ./presses { Press }
+import ./presses { Press, Release }
+import ./releases
 import ./thresholds { Thresholds }
 import ./track { Track }
 
@@ -20,8 +21,8 @@ const spare_work = 2_500_000_000
 // Setting up a search for a pause costs as much as this many windows.
 const windows_per_search = 20
 
-// Whether a press was let go before some block, for a pause or for another press.
-type Answers = Map<(Press, Press?, Size), Bool>
+// Whether each release was found.
+type Answers = Map<Release, Bool>
 
 // The blocks were measured under the wide thresholds. A second look doesn't depend on those, so
 // they serve for any that are stricter.
@@ -37,8 +38,8 @@ pub type Trials {
   claim are_right(@known, @track, @wide)
 
 spec fn are_right(known: Answers, track: Track, limits: Thresholds) -> Bool {
-  every asked, answer in known {
-    answer == joining.is_let_go(track, limits, asked.0, asked.1, asked.2)
+  every release, answer in known {
+    answer == releases.is_found(track, limits.min_gap_ms, release)
   }
 }
 
@@ -54,7 +55,7 @@ pub fn Trials.new(
   proved require every later in 0..reported.size {
     every earlier in 0..later {
       if presses.is_repeat(reported, earlier, later) {
-        joining.is_let_go(track, wide, reported[earlier], none, reported[later].start)
+        releases.is_found(track, wide.min_gap_ms, :pause(reported[earlier].until(reported[later])))
       }
     }
   }
@@ -67,7 +68,7 @@ pub fn Trials.new(
     latest =
       reported[..at].find_last_where(press => press.key == later.key or not press.is_one_block())
     if latest is some(i) and reported[i].key == later.key {
-      known[(reported[i], none, later.start)] = true
+      known[:pause(reported[i].until(later))] = true
     }
   }
 
@@ -175,18 +176,18 @@ fn Trials.search_for_pauses(
 ) -> Bool {
   window_bytes = @track.audio.frames_in(fades.window_ms) * @track.audio.format.frame_bytes()
   var is_complete = true
-  _ = presses.join(joining.pieces_for(heard, @track, limits), (press, other, next_start) => {
+  _ = presses.join(joining.pieces_for(heard, @track, limits), release => {
     invariant are_right(@known, @track, @wide)
 
-    if @known.get((press, other, next_start)) is some(answer) { return answer }
+    if @known.get(release) is some(answer) { return answer }
     if @work_left + extra_work <= 0 {
       is_complete = false
       return true
     }
 
-    search = joining.search_after(@track, @wide, press, other, next_start)
+    search = releases.search(@track, @wide.min_gap_ms, release)
     @work_left -= (search.windows + windows_per_search) * window_bytes
-    @known[(press, other, next_start)] = search.is_found
+    @known[release] = search.is_found
     search.is_found
   })
 
@@ -202,9 +203,8 @@ fn presses_from_known(
   proved require are_right(known, track, limits)
   claim same as joining.presses_for
 
-  presses.join(joining.pieces_for(heard, track, limits), (press, other, next_start) => {
-    known.get((press, other, next_start))
-      else joining.is_let_go(track, limits, press, other, next_start)
+  presses.join(joining.pieces_for(heard, track, limits), release => {
+    known.get(release) else releases.is_found(track, limits.min_gap_ms, release)
   })
 }
 
