@@ -56,10 +56,10 @@ pub fn presses_in(blocks: [Block], track: Track, limits: Thresholds) -> List<Pre
   // No press reaches across a pause.
   claim every press in result { is_unbroken(track, limits, press) }
 
-  claim result == presses_for(keys_in(blocks, limits), track, limits)
+  claim result == join(pieces_in(blocks, track, limits), track, limits)
 
-  heard = keys_in(blocks, limits)
-  spec pieces = pieces_for(heard, track, limits)
+  pieces = pieces_in(blocks, track, limits)
+  spec heard = keys_in(blocks, limits)
   prove every start in 0..blocks.size {
     every key: Key {
       if lasts(blocks, start, key, limits) {
@@ -78,7 +78,7 @@ pub fn presses_in(blocks: [Block], track: Track, limits: Thresholds) -> List<Pre
     every at in piece.start..piece.end { is_heard_soon(track, limits, piece, at) }
   }
 
-  joined = presses_for(heard, track, limits)
+  joined = join(pieces, track, limits)
   proof none_is_lost(track, limits, blocks, pieces, joined)
   prove every press in joined { is_unbroken(track, limits, press) } by {
     is_made_whole(track, limits, blocks, pieces, press)
@@ -87,8 +87,9 @@ pub fn presses_in(blocks: [Block], track: Track, limits: Thresholds) -> List<Pre
   joined
 }
 
-pub fn pieces_for(heard: [Key?], track: Track, limits: Thresholds) -> List<Press> {
-  presses.find(heard, limits.min_blocks, gap_blocks(track.rate(), limits.min_gap_ms))
+pub fn pieces_in(blocks: [Block], track: Track, limits: Thresholds) -> List<Press> {
+  gap = gap_blocks(track.rate(), limits.min_gap_ms)
+  presses.find(keys_in(blocks, limits), limits.min_blocks, gap)
 }
 
 // How many blocks have to lack a key before it counts as released. The first and last of them may
@@ -101,7 +102,9 @@ fn gap_blocks(sample_rate: SampleRate, min_gap_ms: Milliseconds) -> Size {
   (min_gap_ms * sample_rate).ceil_div(frames_per_block(sample_rate) * 1_000) + 2
 }
 
-pub fn presses_for(heard: [Key?], track: Track, limits: Thresholds) -> List<Press> {
+pub fn join(pieces: [Press], track: Track, limits: Thresholds) -> List<Press> {
+  proved require presses.are_in_order(pieces)
+
   claim every later in 0..result.size {
     every earlier in 0..later {
       if result[earlier].key == result[later].key {
@@ -118,17 +121,13 @@ pub fn presses_for(heard: [Key?], track: Track, limits: Thresholds) -> List<Pres
     }
   }
 
-  spec pieces = pieces_for(heard, track, limits)
   claim every press in result {
     every at in press.start..press.end {
       presses.is_in_piece(pieces, press, at) or is_bridged(track, limits, pieces, press, at)
     }
   }
 
-  presses.join(
-    pieces_for(heard, track, limits),
-    release => releases.is_found(track, limits.min_gap_ms, release),
-  )
+  presses.join(pieces, release => releases.is_found(track, limits.min_gap_ms, release))
 }
 
 // The press begins with the minimum number of blocks, all of which meet the rule for its key, and

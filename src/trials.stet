@@ -1,4 +1,6 @@
 // Tells what a rerun with other thresholds would report, without measuring the audio again.
+part trials_lemmas
+
 import ./blocks { keys_in, lasts, measure }
 import ./detector
 import ./fades
@@ -10,15 +12,17 @@ import ./releases
 import ./thresholds { Thresholds }
 import ./track { Track }
 
-// A trial can cost as much as a run, and there may be thousands. So they share this much work,
-// which takes about three seconds. Its unit is a byte of audio that's measured in one window.
-const max_work = 2_500_000_000
+// A trial can cost as much as a run, and there may be thousands. So their work is added up, in
+// bytes of audio that are measured in a window. Trials that tune thresholds stop once the total
+// reaches `tuning`. Those that confirm them can't be done without, so they go on until `in_all`.
+pub data Budget {
+  tuning: Int = 2_500_000_000,  // That takes about three seconds.
+  in_all: Int = 5_000_000_000,
+}
+
 const work_per_block = 8
 
-// The last trial of each near miss can't be done without, so those may use this much more.
-const spare_work = 2_500_000_000
-
-// Setting up a search for a pause costs as much as this many windows.
+// Setting up a search costs as much as this many windows.
 const windows_per_search = 20
 
 // Whether each release was found.
@@ -30,9 +34,10 @@ pub type Trials {
   pub readonly track: Track,
   wide: Thresholds,
   blocks: [Block],
-  // Most trials search for the same pauses.
+  // Most trials search for the same releases.
   known: Answers,
-  work_left: Int,
+  budget: Budget,
+  work_done: Int = 0,
 }
   claim @blocks == measure(@track, @wide)
   claim are_right(@known, @track, @wide)
@@ -48,7 +53,7 @@ pub fn Trials.new(
   wide: Thresholds,
   blocks: [Block],
   reported: [Press],
-  work: Int = max_work,
+  budget: Budget = Budget {},
 ) -> Trials {
   from track, blocks
   proved require blocks == measure(track, wide)
@@ -72,22 +77,23 @@ pub fn Trials.new(
     }
   }
 
-  Trials { track, wide, blocks, known, work_left: work }
+  Trials { track, wide, blocks, known, budget }
 }
 
-// What a rerun would find, however much work that takes.
+// What a rerun would find, however much work that takes. It isn't counted against the budget.
 pub fn Trials.presses_under(self, limits: Thresholds) -> List<Press> {
-  require is_within(limits, @wide)
-
-  presses_from_known(keys_in(@blocks, limits), @track, limits, @known)
+  join(@pieces_under(limits), @track, limits, @known)
 }
 
 // Whether the press's key would be reported, overlapping it. Once the work has run out, this is
 // only a guess.
 pub fn Trials.would_report(edit self, wanted: Press, limits: Thresholds) -> Bool {
-  if @work_left > 0 {
-    @work_left -= @blocks.size * work_per_block
-    if @run(limits) is some(found) { return has_key_at(found, wanted) }
+  if @work_done < @budget.tuning {
+    @work_done += @blocks.size * work_per_block
+    pieces = @pieces_under(limits)
+    if @search_ahead(pieces, @budget.tuning) {
+      return has_key_at(join(pieces, @track, limits, @known), wanted)
+    }
   }
 
   // Two blocks in a row are reported, unless another key is held right through them.
@@ -100,11 +106,58 @@ pub fn Trials.confirms(edit self, wanted: Press, limits: Thresholds) -> Bool {
   require is_within(limits, @wide)
   claim if result { is_rerun_good(@track, limits, wanted) }
 
-  found = @run(limits, spare_work) else return false
+  pieces = @pieces_under(limits)
+  if not @search_ahead(pieces, @budget.in_all) { return false }
+  found = join(pieces, @track, limits, @known)
   if found.size > keypad.max_digits or not has_key_at(found, wanted) { return false }
 
   proof trial_is_right(@track, limits, @wide, @blocks, wanted)
   true
+}
+
+fn Trials.pieces_under(self, limits: Thresholds) -> List<Press> {
+  require is_within(limits, @wide)
+
+  joining.pieces_in(@blocks, @track, limits)
+}
+
+// Makes and counts each search that joining these pieces will take, and keeps its answer. Returns
+// false if the work that's been done reaches `max_work` first.
+fn Trials.search_ahead(edit self, pieces: [Press], max_work: Int) -> Bool {
+  proved require presses.are_in_order(pieces)
+
+  window_bytes = @track.audio.frames_in(fades.window_ms) * @track.audio.format.frame_bytes()
+  var is_complete = true
+
+  // Each answer decides what's asked next, so only a join can tell which searches it takes. Its
+  // presses aren't used, since nothing is proved of a join whose closure edits something.
+  _ = presses.join(pieces, release => {
+    invariant are_right(@known, @track, @wide)
+
+    if @known.get(release) is some(answer) { return answer }
+    if @work_done >= max_work {
+      is_complete = false
+      return true
+    }
+
+    search = releases.search(@track, @wide.min_gap_ms, release)
+    @work_done += (search.windows + windows_per_search) * window_bytes
+    @known[release] = search.is_found
+    search.is_found
+  })
+
+  is_complete
+}
+
+// Joins the pieces as a rerun would, but skips each search whose answer is known.
+fn join(pieces: [Press], track: Track, limits: Thresholds, known: Answers) -> List<Press> {
+  proved require presses.are_in_order(pieces)
+  proved require are_right(known, track, limits)
+  claim same as joining.join
+
+  presses.join(pieces, release => {
+    known.get(release) else releases.is_found(track, limits.min_gap_ms, release)
+  })
 }
 
 // Whether a run has at most 10,000 presses, one of which has the wanted key and overlaps it.
@@ -153,110 +206,4 @@ pub fn is_held_in(blocks: [Block], press: Press, limits: Thresholds) -> Bool {
   }
 
   false
-}
-
-// Returns none if the work runs out.
-fn Trials.run(edit self, limits: Thresholds, extra_work: Size = 0) -> List<Press>? {
-  require is_within(limits, @wide)
-  claim if joining.presses_for(keys_in(@blocks, limits), @track, limits) returns plain {
-    result is none or result == some(plain)
-  }
-
-  heard = keys_in(@blocks, limits)
-  if not @search_for_pauses(heard, limits, extra_work) { return none }
-  presses_from_known(heard, @track, limits, @known)
-}
-
-// Makes each search that the trial takes. Returns false if the work runs out.
-fn Trials.search_for_pauses(
-  edit self,
-  heard: [Key?],
-  limits: Thresholds,
-  extra_work: Size,
-) -> Bool {
-  window_bytes = @track.audio.frames_in(fades.window_ms) * @track.audio.format.frame_bytes()
-  var is_complete = true
-  _ = presses.join(joining.pieces_for(heard, @track, limits), release => {
-    invariant are_right(@known, @track, @wide)
-
-    if @known.get(release) is some(answer) { return answer }
-    if @work_left + extra_work <= 0 {
-      is_complete = false
-      return true
-    }
-
-    search = releases.search(@track, @wide.min_gap_ms, release)
-    @work_left -= (search.windows + windows_per_search) * window_bytes
-    @known[release] = search.is_found
-    search.is_found
-  })
-
-  is_complete
-}
-
-fn presses_from_known(
-  heard: [Key?],
-  track: Track,
-  limits: Thresholds,
-  known: Answers,
-) -> List<Press> {
-  proved require are_right(known, track, limits)
-  claim same as joining.presses_for
-
-  presses.join(joining.pieces_for(heard, track, limits), release => {
-    known.get(release) else releases.is_found(track, limits.min_gap_ms, release)
-  })
-}
-
-// A rerun's own blocks hold the keys that the wide thresholds' blocks do.
-proof fn same_keys(track: Track, limits: Thresholds, wide: Thresholds) {
-  require is_within(limits, wide)
-  require measure(track, wide) returns _, measure(track, limits) returns _
-
-  spec under_wide = measure(track, wide)
-  spec own = measure(track, limits)
-  claim under_wide.size == own.size
-  claim every at in 0..own.size {
-    every key: Key {
-      hearing.holds_key(under_wide[at], key, limits) == hearing.holds_key(own[at], key, limits)
-    }
-  }
-
-  claim keys_in(under_wide, limits) == keys_in(own, limits) by {
-    prove every at in 0..own.size {
-      hearing.key_in(under_wide[at], limits) == hearing.key_in(own[at], limits)
-    } by {
-      same_key(under_wide[at], own[at], limits)
-    }
-  }
-}
-
-proof fn same_key(first: Block, second: Block, limits: Thresholds) {
-  require every key: Key {
-    hearing.holds_key(first, key, limits) == hearing.holds_key(second, key, limits)
-  }
-
-  claim hearing.key_in(first, limits) == hearing.key_in(second, limits)
-}
-
-proof fn trial_is_right(
-  track: Track,
-  limits: Thresholds,
-  wide: Thresholds,
-  blocks: [Block],
-  wanted: Press,
-) {
-  require is_within(limits, wide)
-  require measure(track, wide) returns _, blocks == measure(track, wide)
-  require if joining.presses_for(keys_in(blocks, limits), track, limits) returns found {
-    found.size <= 10_000 and has_key_at(found, wanted)
-  }
-
-  claim is_rerun_good(track, limits, wanted)
-
-  if detector.detect(track, limits) returns digits {
-    same_keys(track, limits, wide)
-    found = joining.presses_for(keys_in(blocks, limits), track, limits)
-    prove digits.map(digit => digit.press) == found
-  }
 }

@@ -3,14 +3,18 @@ import ./needs
 import ./sounds { dialed, key_tones, mono_file, silence, tones }
 import ./wav
 
-fn presses_under(track: Track, limits: Thresholds) -> List<Press> {
+fn rerun(track: Track, limits: Thresholds) -> List<Press> {
   joining.presses_in(measure(track, limits), track, limits)
 }
 
-fn trials_of(track: Track, blocks: [Block], own: Thresholds, work: Int = max_work) -> Trials {
+fn trials_of(track: Track, blocks: [Block], own: Thresholds, budget: Budget = Budget {}) -> Trials {
   proved require blocks == measure(track, needs.wide(own))
 
-  Trials(track, needs.wide(own), blocks, presses_under(track, own), work)
+  Trials(track, needs.wide(own), blocks, rerun(track, own), budget)
+}
+
+fn Trials.prepare_for(edit self, limits: Thresholds) -> Bool {
+  @search_ahead(@pieces_under(limits), @budget.tuning)
 }
 
 type Drop = Int where 0 <= it <= 15
@@ -34,7 +38,7 @@ test "each trial finds the presses that a rerun does" (
       min_purity_percent: own.min_purity_percent - 6 * easing,
     }
 
-    expect trials.run(limits) == some(presses_under(track, limits))
+    expect trials.prepare_for(limits) and trials.presses_under(limits) == rerun(track, limits)
   }
 }
 
@@ -53,8 +57,8 @@ test "a single block is reported unless another key's press takes it in" {
   expect levels.map(min_level_db => trials.would_report(wanted, Thresholds { ..own, min_level_db }))
     == [false, true, false, true]
 
-  // Without the work for a trial, only two blocks in a row are certain.
-  var spent = trials_of(track, blocks, own, work: 0)
+  // Without the work for a trial, the guess is that it takes two blocks in a row.
+  var spent = trials_of(track, blocks, own, Budget { tuning: 0 })
   expect levels.map(min_level_db => spent.would_report(wanted, Thresholds { ..own, min_level_db }))
     == [false, false, false, true]
 }
@@ -63,13 +67,14 @@ test "a trial that runs out of work has no answer, and an answer is never search
   (file, own) = (mono_file(dialed("222", db: -46.0)), Thresholds {})
   (track, limits) = (Track(wav.parse(file)), needs.wide(own))
   blocks = measure(track, limits)
-  var short = trials_of(track, blocks, own, work: 1)
-  expect short.run(limits) is none
+  var short = trials_of(track, blocks, own, Budget { tuning: 1 })
+  expect not short.prepare_for(limits)
 
   var trials = trials_of(track, blocks, own)
-  expect trials.run(limits)?.size == 3
-  before = trials.work_left
-  expect trials.run(limits)?.size == 3 and trials.work_left == before
+  expect trials.prepare_for(limits) and trials.presses_under(limits).size == 3
+  before = trials.work_done
+  expect trials.prepare_for(limits) and trials.presses_under(limits).size == 3
+  expect trials.work_done == before
 }
 
 test "a guess that a key is reported isn't confirmed if another is held right through it" {
@@ -78,7 +83,7 @@ test "a guess that a key is reported isn't confirmed if another is held right th
   (file, own) = (mono_file(sounds.with_sound(five, 96 * 5, note)), Thresholds {})
   (track, limits) = (Track(wav.parse(file)), needs.wide(own))
   blocks = measure(track, limits)
-  var spent = trials_of(track, blocks, own, work: 0)
+  var spent = trials_of(track, blocks, own, Budget { tuning: 0 })
   passing = Press { key: two, start: 5, end: 10 }
   expect spent.would_report(passing, limits) and not spent.confirms(passing, limits)
   expect spent.confirms(Press { key: Key { row: 1, column: 1 }, start: 0, end: 15 }, limits)
