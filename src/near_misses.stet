@@ -2,7 +2,6 @@
 import ./blocks { measure }
 import ./detector { Digit }
 import ./differences
-import ./joining
 import ./needs { Needs }
 import ./presses { Press }
 import ./thresholds { Thresholds }
@@ -30,41 +29,60 @@ pub fn find(track: Track, own: Thresholds, expected: [u8], reported: [Digit]) ->
   wide = needs.wide(own)
   blocks = measure(track, wide)
   var reruns = Trials(track, wide, blocks, reported.map(digit => digit.press))
-  widely = joining.presses_in(blocks, track, wide)
-    .filter(press => would_help(press, reported, helpful))
-    .map(press => detector.digit_of(press, blocks, track, wide))
-
-  // The wide thresholds count the edges of a short pause, which can join a repeat to its neighbor.
-  lowered = Thresholds { ..own, min_level_db: wide.min_level_db }
-  by_level = reruns.presses_under(lowered)
-    .filter(
-      press => would_help(press, reported, helpful) and place_among(widely, press) is not none
-    )
-    .map(press => detector.digit_of(press, blocks, track, lowered))
-
-  candidates = widely + by_level
   var found = List<NearMiss>()
-  for digit in candidates
-      .sorted_by(digit => (digit.start_ms - digit.end_ms, digit.start_ms))
-      .first_items(max_near_misses) {
+  for digit in longest(candidates(reruns, own, press => would_help(press, reported, helpful))) {
     invariant reruns.track == track
     invariant every miss in found {
       trials.is_rerun_good(track, miss.needs.over(own), miss.digit.press)
     }
 
-    // It may have none, since a key that's held around it can come in with it.
-    wanted = needs.least(
-      own,
-      limits => trials.is_held_in(blocks, digit.press, limits),
-      limits => reruns.would_report(digit.press, limits),
-    ) else continue
-
-    if reruns.confirms(digit.press, wanted.over(own)) {
+    if needs_of(digit.press, own, edit reruns) is some(wanted) {
       found.push(NearMiss { digit, needs: wanted })
     }
   }
 
   found.sorted_by(miss => miss.digit.start_ms)
+}
+
+// The wanted digits among those that the wide thresholds find, or their level alone.
+fn candidates(reruns: Trials, own: Thresholds, is_wanted: fn(Press) -> Bool) -> List<Digit> {
+  widely = digits_under(reruns.wide, reruns, is_wanted)
+
+  // The wide thresholds count the edges of a short pause, which can join a repeat to its neighbor.
+  lowered = Thresholds { ..own, min_level_db: reruns.wide.min_level_db }
+  by_level = digits_under(lowered, reruns, press => {
+    is_wanted(press) and place_among(widely, press) is not none
+  })
+
+  widely + by_level
+}
+
+fn digits_under(limits: Thresholds, reruns: Trials, is_wanted: fn(Press) -> Bool) -> List<Digit> {
+  reruns.presses_under(limits)
+    .filter(is_wanted)
+    .map(press => detector.digit_of(press, reruns.blocks, reruns.track, limits))
+}
+
+// A tie goes to the earliest.
+fn longest(take digits: List<Digit>) -> List<Digit> {
+  digits.sort_by(digit => (digit.start_ms - digit.end_ms, digit.start_ms))
+  digits.truncate(max_near_misses)
+  digits
+}
+
+// A press may have none, since a key that's held around it can come in with it.
+fn needs_of(press: Press, own: Thresholds, edit reruns: Trials) -> Needs? {
+  claim reruns.track == old reruns.track
+  claim if result is some(found) { trials.is_rerun_good(reruns.track, found.over(own), press) }
+
+  blocks = reruns.blocks
+  wanted = try needs.least(
+    own,
+    limits => trials.is_held_in(blocks, press, limits),
+    limits => reruns.would_report(press, limits),
+  )
+
+  if reruns.confirms(press, wanted.over(own)) { wanted } else { none }
 }
 
 fn would_help(press: Press, reported: [Digit], helpful: [List<u8>]) -> Bool {

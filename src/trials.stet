@@ -32,8 +32,8 @@ type Answers = Map<Release, Bool>
 // they serve for any that are stricter.
 pub type Trials {
   pub readonly track: Track,
-  wide: Thresholds,
-  blocks: [Block],
+  pub readonly wide: Thresholds,
+  pub readonly blocks: [Block],
   // Most trials search for the same releases.
   known: Answers,
   budget: Budget,
