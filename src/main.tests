@@ -11,6 +11,7 @@ import server/scenarios { Reply, TestClient, anonymous, as_user, becomes_true, k
 import server/test_db
 import server/two_worlds
 import ./access
+import ./results { HeardDigit }
 import ./sounds {
   Tone, dialed, key_tones, mono_file, silence, stereo_file, tones, with_dropout, with_size,
 }
@@ -1253,7 +1254,7 @@ fn is_restarted() -> Bool {
 
 fn is_result_taken(heard: Str, digits: [(Str, Int, Int)]) -> Bool {
   expect is_restarted()
-  listed = digits.map(((digit, start_ms, end_ms)) => runs.HeardDigit { digit, start_ms, end_ms })
+  listed = digits.map(((digit, start_ms, end_ms)) => HeardDigit { digit, start_ms, end_ms })
   is_taken("status = 'done', heard = {heard}, digits = {json.AsText(listed)}")
 }
 

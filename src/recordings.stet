@@ -14,7 +14,8 @@ import server/verbs { Verbs }
 import ./access { Recordings, Writer }
 import ./keypad
 import ./lines
-import ./runs { Difference, HeardDigit, NearMiss, Status }
+import ./results { Difference, HeardDigit, NearMiss, Status }
+import ./runs
 import ./thresholds { Thresholds }
 import ./upload
 import ./writes

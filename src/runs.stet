@@ -2,7 +2,6 @@
 // saved with it, so it survives a restart and any copy of the server can take it.
 import cores
 import error
-import format
 import json { Json }
 import sql { Row }
 import tasks
@@ -11,52 +10,10 @@ import server/db { Tx }
 import server/jobs
 import server/jobs_sql
 import ./access { Recordings }
-import ./detector
-import ./differences { Change }
-import ./keypad
-import ./near_misses
-import ./needs { Needs }
-import ./thresholds { Decibels, Thresholds }
-import ./track { Track }
+import ./findings { Explanation, Finding }
+import ./results { HeardDigit, Status }
+import ./thresholds { Thresholds }
 import ./wav { Channel }
-
-// Only a run that's `done` has digits. It keeps them while a corrected label has it `waiting`
-// again.
-pub type Status = waiting | done | too_many_digits | failed
-pub Status is Json
-pub Status is Row
-
-pub data HeardDigit {
-  digit: Text,
-  start_ms: Int,
-  end_ms: Int,
-  // A result from before digits were measured has none of these.
-  low_db: Decibels? = none,
-  high_db: Decibels? = none,
-  purity_percent: Int? = none,
-}
-
-pub HeardDigit is Json {
-  is_saved = true
-  writes_null = true
-}
-
-// `position` is in the expected digits, counted from 1.
-pub data Difference {
-  kind: differences.Kind,
-  position: Int,
-  expected: Text?,
-  heard: Text?,
-  at_ms: Int,
-}
-
-pub Difference is Json {
-  is_saved = true
-  writes_null = true
-}
-
-pub data NearMiss { digit: format.Flat<HeardDigit>, needs: Needs }
-pub NearMiss is Json { is_saved = true }
 
 // A recording's runs are counted from 1.
 data Run { recording_id: Int, number: Int }
@@ -188,15 +145,19 @@ data Source is Row {
   content: List<u8>,
 }
 
-data Explanation { differences: List<Difference>, near_misses: List<NearMiss> }
-type Finding = digits(List<HeardDigit>, Explanation) | too_many_digits | failed
 data Answer { run: Int, expected: Text, finding: Finding }
 
 // Does the recording's latest run, which may be later than the job's. Returns none if it was
 // deleted.
 fn listen(tester: Owner, recording_id: Int) -> Answer? {
-  // The answer is labeled with the run and the expected digits that were examined.
-  claim before examine(given) { last db.one<Source>(_) returned row and row == some(given) }
+  // The answer is labeled with the run and the expected digits that its finding is for.
+  claim before findings.of_file(file, channel, limits, expected) {
+    last db.one<Source>(_) returned some(stored)
+      and file == stored.content
+      and (channel, limits) == (stored.channel, stored.thresholds.value)
+      and expected == stored.expected.bytes
+  }
+
   claim if succeeds {
     any db.one<Source>(_) returned row {
       if row is some(stored) {
@@ -214,7 +175,9 @@ fn listen(tester: Owner, recording_id: Int) -> Answer? {
     where recording.id = {recording_id}
     """)
 
-  finding = cores.compute(() => examine(source)) catch e {
+  finding = cores.compute(() => {
+    findings.of_file(source.content, source.channel, source.thresholds.value, source.expected.bytes)
+  }) catch e {
     fail jobs.give_up(error.other("the stored audio of recording {recording_id} {e.message}"))
   }
 
@@ -223,73 +186,6 @@ fn listen(tester: Owner, recording_id: Int) -> Answer? {
     expected: source.expected,
     finding: finding else fail error.unavailable("it was interrupted"),
   }
-}
-
-fn examine(source: Source) -> Finding {
-  // Only audio that can't be read fails. Up to 10,000 digits are all reported, and more never are.
-  claim if wav.parse(source.content) returns audio {
-    detected = detector.detect(Track(audio, source.channel), source.thresholds.value)
-    succeeds
-      and if detected.size > 10_000 {
-        result is :too_many_digits
-      } else {
-        result is :digits(digits, _)
-          and digits.size == detected.size
-          and every i, digit in digits { reports(digit, detected[i]) }
-      }
-  } else {
-    fails
-  }
-
-  track = Track(wav.parse(source.content), source.channel)
-  found = detector.detect(track, source.thresholds.value)
-  if found.size > keypad.max_digits { return :too_many_digits }
-  :digits(found.map(digit => as_heard(digit)), explain(source, track, found))
-}
-
-fn explain(source: Source, track: Track, found: [detector.Digit]) -> Explanation {
-  proved require found == detector.detect(track, source.thresholds.value)
-
-  expected = source.expected.bytes
-  changes = differences.between(expected, detector.spelled(found))
-  misses = near_misses.find(track, source.thresholds.value, expected, found)
-  Explanation {
-    differences: changes.map(change => as_difference(change, expected, found)),
-    near_misses: misses.map(miss => NearMiss {
-      digit: format.Flat(as_heard(miss.digit)),
-      needs: miss.needs,
-    }),
-  }
-}
-
-fn as_difference(change: Change, expected: [u8], found: [detector.Digit]) -> Difference {
-  (kind, at) = (change.kind, change.heard_at)
-  Difference {
-    kind,
-    position: change.expected_at + 1,
-    expected: if kind is :extra { none } else { "{Char(expected[change.expected_at])}" },
-    heard: if kind is :missing { none } else { "{Char(found[at].key.symbol())}" },
-    at_ms: if kind is :missing { found[..at].last()?.end_ms else 0 } else { found[at].start_ms },
-  }
-}
-
-fn as_heard(digit: detector.Digit) -> HeardDigit {
-  HeardDigit {
-    digit: "{Char(digit.key.symbol())}",
-    start_ms: digit.start_ms,
-    end_ms: digit.end_ms,
-    low_db: digit.measured.low_db,
-    high_db: digit.measured.high_db,
-    purity_percent: digit.measured.purity_percent,
-  }
-}
-
-// Whether it has the detected digit's times, and the standard keypad's symbol for its two tones.
-spec fn reports(heard: HeardDigit, detected: detector.Digit) -> Bool {
-  tones = (keypad.row_hertz[detected.key.row], keypad.column_hertz[detected.key.column])
-  heard.digit.size == 1
-    and keypad.tones_of(heard.digit[0]) == some(tones)
-    and (heard.start_ms, heard.end_ms) == (detected.start_ms, detected.end_ms)
 }
 
 fn save(tester: Owner, edit tx: Tx, job: Run, outcome: jobs_sql.Outcome<Answer?>) {
@@ -320,7 +216,7 @@ fn save(tester: Owner, edit tx: Tx, job: Run, outcome: jobs_sql.Outcome<Answer?>
           and match outcome {
             :answered(found) => found is some(answer)
               and (answer.run, answer.expected) == (latest.run, latest.expected)
-              and explanation == explanation_of(kept.value, answer.finding)
+              and explanation == explanation_if_heard_alike(kept.value, answer.finding)
             :unknown => latest.run == job.number and explanation is none
           }
       })
@@ -362,38 +258,28 @@ fn save(tester: Owner, edit tx: Tx, job: Run, outcome: jobs_sql.Outcome<Answer?>
 
   // A recording that already has its digits was only corrected.
   if latest.digits is some(kept) {
-    return store_explanation(edit tx, tester, latest.id, explanation_of(kept.value, answer.finding))
+    return store_explanation(
+      edit tx,
+      tester,
+      latest.id,
+      explanation_if_heard_alike(kept.value, answer.finding),
+    )
   }
 
   store(edit tx, tester, latest.id, answer.finding)
 }
 
-// A finding explains the digits that were kept only if it has the same ones, at the same times. It
-// may not, if the audio was damaged since, or an earlier version of the detector heard them.
-fn explanation_of(kept: [HeardDigit], finding: Finding) -> Explanation? {
-  claim if finding is :digits(found, explanation) and are_heard_alike(found, kept) {
+// A finding explains the digits that were kept only if it has the same ones.
+fn explanation_if_heard_alike(kept: [HeardDigit], finding: Finding) -> Explanation? {
+  claim if finding is :digits(found, explanation) and findings.are_heard_alike(found, kept) {
     result == some(explanation)
   } else {
     result is none
   }
 
   :digits(found, explanation) = finding else return none
-  if found.size != kept.size { return none }
-  for at, digit in found {
-    if digit.timed() != kept[at].timed() { return none }
-  }
-
-  explanation
+  if findings.are_same_digits(found, kept) { explanation } else { none }
 }
-
-spec fn are_heard_alike(found: [HeardDigit], kept: [HeardDigit]) -> Bool {
-  found.size == kept.size and every i, heard in found {
-    heard.digit == kept[i].digit
-      and (heard.start_ms, heard.end_ms) == (kept[i].start_ms, kept[i].end_ms)
-  }
-}
-
-fn HeardDigit.timed(self) -> (Str, Int, Int) { (@digit, @start_ms, @end_ms) }
 
 data Latest is Row {
   id: Int,
