@@ -1,5 +1,4 @@
-// Turns a recording's audio into what a run reports: its digits, and why they differ from its
-// label.
+// Turns a recording's audio into its digits, and the reasons why they differ from its label.
 import format
 import ./detector { Digit }
 import ./differences { Change }

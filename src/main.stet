@@ -13,7 +13,7 @@ import ./accounts
 import ./database
 import ./lines
 import ./recordings
-import ./runs
+import ./worker
 
 // Only these write rows. Each route here is added by `writes.add`, and a new one has to be as well.
 claim never uses Db.write except [
@@ -25,12 +25,11 @@ claim never uses Db.write except [
   recordings.delete_recording,
   recordings.rerun_recording,
   recordings.rerun_line,
-  runs.save,
+  worker.save,
 ]
 
 // A result is stored only by `save`, which checks that its run and its label are still the latest.
-claim never uses runs.store except [runs.save]
-claim never uses runs.store_explanation except [runs.save]
+claim never uses worker.store except [worker.save]
 
 fn add_routes(edit router: http.Router<Text>) {
   // Any other route takes a tester who's signed in.
@@ -41,7 +40,7 @@ fn add_routes(edit router: http.Router<Text>) {
   accounts.add_routes(edit router)
   lines.add_routes(edit router)
   recordings.add_routes(edit router)
-  router.background(runs.work)
+  router.background(worker.work)
   router.health("/healthz", () => true)
 }
 
