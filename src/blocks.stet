@@ -63,10 +63,9 @@ pub fn keys_in(blocks: [Block], limits: Thresholds) -> List<Key?> {
 }
 
 // Whether the block's own samples meet the thresholds, and the second look's rule lets it stand.
-pub spec fn counts(track: Track, limits: Thresholds, at: Int, key: Key) -> Bool {
+spec fn counts(track: Track, limits: Thresholds, at: Int, key: Key) -> Bool {
   frames = frames_per_block(track.rate())
-  alone = goertzel.Filters(track.audio.format.sample_rate)
-    .measure(track.audio.samples(at * frames, frames, track.channel))
+  alone = goertzel.Filters(track.rate()).measure(track.samples(at * frames, frames))
   hearing.holds_key(alone, key, limits)
     and hearing.holds_key(
       Block { ..alone, second_look: second_look.by_rule(track, frames, at, alone, key) },

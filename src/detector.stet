@@ -1,6 +1,6 @@
 // Finds the digits in a track, and gives each its times. The claims of `detect` sum up what
 // blocks.stet and joining.stet do on the way.
-import ./blocks { counts, frames_per_block, is_alone, measure }
+import ./blocks { frames_per_block, is_alone, lasts, measure }
 import ./hearing { Block }
 import ./joining
 import ./keypad { Key }
@@ -24,7 +24,8 @@ pub fn detect(track: Track, limits: Thresholds) -> List<Digit> {
   }
 
   // The digits are the keys of the presses, with none added or dropped.
-  spec pressed = joining.presses_in(measure(track, limits), track, limits)
+  spec measured = measure(track, limits)
+  spec pressed = joining.presses_in(measured, track, limits)
   claim result.map(digit => digit.key) == pressed.map(press => press.key)
   claim result.map(digit => digit.press) == pressed
 
@@ -33,7 +34,7 @@ pub fn detect(track: Track, limits: Thresholds) -> List<Digit> {
   claim every i, digit in result {
     is_time_of(track, pressed[i].start, digit.start_ms)
       and is_time_of(track, pressed[i].end, digit.end_ms)
-      and joining.has_true_ends(measure(track, limits), pressed[i], limits)
+      and joining.has_true_ends(measured, pressed[i], limits)
       and joining.is_unbroken(track, limits, pressed[i])
   }
 
@@ -46,17 +47,16 @@ pub fn detect(track: Track, limits: Thresholds) -> List<Digit> {
     }
   }
 
-  // A press that meets the thresholds is reported, unless the second look's rule refuses it, or
-  // another key is held right through it.
-  spec block_count = track.audio.frame_count() / frames_per_block(track.rate())
-  claim every start in 0..=block_count - limits.min_blocks {
+  // Blocks that hold a key for long enough are reported, unless another key is held right through
+  // them. The claims of `measure` say just which blocks hold one.
+  claim every start in 0..measured.size {
     every key: Key {
-      if every at in start..start + limits.min_blocks { counts(track, limits, at, key) } {
+      if lasts(measured, start, key, limits) {
         any i in 0..result.size {
           pressed[i].start <= start
             and start + limits.min_blocks <= pressed[i].end
             and (result[i].key == key
-              or is_alone(measure(track, limits), start, key, limits)
+              or is_alone(measured, start, key, limits)
               or joining.sounds_under(track, limits, pressed[i].key, start))
         }
       }

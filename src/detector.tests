@@ -1,4 +1,5 @@
 import random
+import ./blocks { keys_in }
 import ./sounds { Tone, dialed, key_tones, mono_file, silence, tones }
 import ./thresholds { Decibels }
 import ./wav
@@ -523,7 +524,7 @@ test "measuring its tones again never loses a press that's 3 dB inside the limit
   })
 
   expect detect(track, limits).any(digit => digit.key == key)
-    == joining.pieces_in(unmeasured, track, limits).any(piece => piece.key == key)
+    == joining.pieces_in(keys_in(unmeasured, limits), track, limits).any(piece => piece.key == key)
 }
 
 test "a quiet line is heard once its threshold is lowered" {

@@ -56,10 +56,10 @@ pub fn presses_in(blocks: [Block], track: Track, limits: Thresholds) -> List<Pre
   // No press reaches across a pause.
   claim every press in result { is_unbroken(track, limits, press) }
 
-  claim result == join(pieces_in(blocks, track, limits), track, limits)
+  claim result == join(keys_in(blocks, limits), track, limits)
 
-  pieces = pieces_in(blocks, track, limits)
-  spec heard = keys_in(blocks, limits)
+  heard = keys_in(blocks, limits)
+  spec pieces = pieces_in(heard, track, limits)
   prove every start in 0..blocks.size {
     every key: Key {
       if lasts(blocks, start, key, limits) {
@@ -78,7 +78,7 @@ pub fn presses_in(blocks: [Block], track: Track, limits: Thresholds) -> List<Pre
     every at in piece.start..piece.end { is_heard_soon(track, limits, piece, at) }
   }
 
-  joined = join(pieces, track, limits)
+  joined = join(heard, track, limits)
   proof none_is_lost(track, limits, blocks, pieces, joined)
   prove every press in joined { is_unbroken(track, limits, press) } by {
     is_made_whole(track, limits, blocks, pieces, press)
@@ -87,9 +87,8 @@ pub fn presses_in(blocks: [Block], track: Track, limits: Thresholds) -> List<Pre
   joined
 }
 
-pub fn pieces_in(blocks: [Block], track: Track, limits: Thresholds) -> List<Press> {
-  gap = gap_blocks(track.rate(), limits.min_gap_ms)
-  presses.find(keys_in(blocks, limits), limits.min_blocks, gap)
+pub fn pieces_in(heard: [Key?], track: Track, limits: Thresholds) -> List<Press> {
+  presses.find(heard, limits.min_blocks, gap_blocks(track.rate(), limits.min_gap_ms))
 }
 
 // How many blocks have to lack a key before it counts as released. The first and last of them may
@@ -102,9 +101,8 @@ fn gap_blocks(sample_rate: SampleRate, min_gap_ms: Milliseconds) -> Size {
   (min_gap_ms * sample_rate).ceil_div(frames_per_block(sample_rate) * 1_000) + 2
 }
 
-pub fn join(pieces: [Press], track: Track, limits: Thresholds) -> List<Press> {
-  proved require presses.are_in_order(pieces)
-
+pub fn join(heard: [Key?], track: Track, limits: Thresholds) -> List<Press> {
+  spec pieces = pieces_in(heard, track, limits)
   claim every later in 0..result.size {
     every earlier in 0..later {
       if result[earlier].key == result[later].key {
@@ -127,7 +125,10 @@ pub fn join(pieces: [Press], track: Track, limits: Thresholds) -> List<Press> {
     }
   }
 
-  presses.join(pieces, release => releases.is_found(track, limits.min_gap_ms, release))
+  presses.join(
+    pieces_in(heard, track, limits),
+    release => releases.is_found(track, limits.min_gap_ms, release),
+  )
 }
 
 // The press begins with the minimum number of blocks, all of which meet the rule for its key, and

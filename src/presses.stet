@@ -79,7 +79,8 @@ pub fn find(heard: [Key?], min_blocks: Size, gap_blocks: Size) -> List<Press> {
 // dropped. `is_found` is asked about a stop for each of those that's over a block long, and then
 // about a pause.
 pub fn join(pieces: [Press], is_found: fn(Release) -> Bool) -> List<Press> {
-  proved require are_in_order(pieces)
+  proved require every piece in pieces { piece.start < piece.end }
+  proved require every i in 1..pieces.size { pieces[i - 1].end <= pieces[i].start }
 
   // A key is repeated only if it was let go, whatever lies between.
   claim every later in 0..result.size {
@@ -286,11 +287,6 @@ pub spec fn is_sound(heard: [Key?], press: Press, min_blocks: Int) -> Bool {
   press.start < press.start + min_blocks <= press.end <= heard.size
     and is_held(heard, press.key, press.start, press.start + min_blocks)
     and heard[press.end - 1] == some(press.key)
-}
-
-pub spec fn are_in_order(pieces: [Press]) -> Bool {
-  (every piece in pieces { piece.start < piece.end })
-    and every i in 1..pieces.size { pieces[i - 1].end <= pieces[i].start }
 }
 
 pub spec fn are_apart(first: Press, second: Press, gap_blocks: Int) -> Bool {

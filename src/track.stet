@@ -4,7 +4,11 @@ import ./wav { Audio, Channel, SampleRate }
 // With no channel, it's the mix of them all.
 pub data Track { audio: Audio, channel: Channel? } where (channel else 1) <= audio.format.channels
 
-pub fn Track.new(audio: Audio, channel: Channel? = none) -> Track { Track { audio, channel } }
+pub fn Track.new(audio: Audio, channel: Channel? = none) -> Track {
+  claim result.audio == audio and result.channel == channel
+
+  Track { audio, channel }
+}
 
 pub fn Track.rate(self) -> SampleRate { @audio.format.sample_rate }
 

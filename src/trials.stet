@@ -82,17 +82,21 @@ pub fn Trials.new(
 
 // What a rerun would find, however much work that takes. It isn't counted against the budget.
 pub fn Trials.presses_under(self, limits: Thresholds) -> List<Press> {
-  join(@pieces_under(limits), @track, limits, @known)
+  require is_within(limits, @wide)
+
+  join(keys_in(@blocks, limits), @track, limits, @known)
 }
 
 // Whether the press's key would be reported, overlapping it. Once the work has run out, this is
 // only a guess.
 pub fn Trials.would_report(edit self, wanted: Press, limits: Thresholds) -> Bool {
+  require is_within(limits, @wide)
+
   if @work_done < @budget.tuning {
     @work_done += @blocks.size * work_per_block
-    pieces = @pieces_under(limits)
-    if @search_ahead(pieces, @budget.tuning) {
-      return has_key_at(join(pieces, @track, limits, @known), wanted)
+    heard = keys_in(@blocks, limits)
+    if @search_ahead(heard, limits, @budget.tuning) {
+      return has_key_at(join(heard, @track, limits, @known), wanted)
     }
   }
 
@@ -106,32 +110,24 @@ pub fn Trials.confirms(edit self, wanted: Press, limits: Thresholds) -> Bool {
   require is_within(limits, @wide)
   claim if result { is_rerun_good(@track, limits, wanted) }
 
-  pieces = @pieces_under(limits)
-  if not @search_ahead(pieces, @budget.in_all) { return false }
-  found = join(pieces, @track, limits, @known)
+  heard = keys_in(@blocks, limits)
+  if not @search_ahead(heard, limits, @budget.in_all) { return false }
+  found = join(heard, @track, limits, @known)
   if found.size > keypad.max_digits or not has_key_at(found, wanted) { return false }
 
   proof trial_is_right(@track, limits, @wide, @blocks, wanted)
   true
 }
 
-fn Trials.pieces_under(self, limits: Thresholds) -> List<Press> {
-  require is_within(limits, @wide)
-
-  joining.pieces_in(@blocks, @track, limits)
-}
-
-// Makes and counts each search that joining these pieces will take, and keeps its answer. Returns
+// Makes and counts each search that joining these blocks will take, and keeps its answer. Returns
 // false if the work that's been done reaches `max_work` first.
-fn Trials.search_ahead(edit self, pieces: [Press], max_work: Int) -> Bool {
-  proved require presses.are_in_order(pieces)
-
+fn Trials.search_ahead(edit self, heard: [Key?], limits: Thresholds, max_work: Int) -> Bool {
   window_bytes = @track.audio.frames_in(fades.window_ms) * @track.audio.format.frame_bytes()
   var is_complete = true
 
   // Each answer decides what's asked next, so only a join can tell which searches it takes. Its
   // presses aren't used, since nothing is proved of a join whose closure edits something.
-  _ = presses.join(pieces, release => {
+  _ = presses.join(joining.pieces_in(heard, @track, limits), release => {
     invariant are_right(@known, @track, @wide)
 
     if @known.get(release) is some(answer) { return answer }
@@ -149,13 +145,12 @@ fn Trials.search_ahead(edit self, pieces: [Press], max_work: Int) -> Bool {
   is_complete
 }
 
-// Joins the pieces as a rerun would, but skips each search whose answer is known.
-fn join(pieces: [Press], track: Track, limits: Thresholds, known: Answers) -> List<Press> {
-  proved require presses.are_in_order(pieces)
+// Joins the blocks as a rerun would, but skips each search whose answer is known.
+fn join(heard: [Key?], track: Track, limits: Thresholds, known: Answers) -> List<Press> {
   proved require are_right(known, track, limits)
   claim same as joining.join
 
-  presses.join(pieces, release => {
+  presses.join(joining.pieces_in(heard, track, limits), release => {
     known.get(release) else releases.is_found(track, limits.min_gap_ms, release)
   })
 }

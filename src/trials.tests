@@ -14,7 +14,7 @@ fn trials_of(track: Track, blocks: [Block], own: Thresholds, budget: Budget = Bu
 }
 
 fn Trials.prepare_for(edit self, limits: Thresholds) -> Bool {
-  @search_ahead(@pieces_under(limits), @budget.tuning)
+  @search_ahead(keys_in(@blocks, limits), limits, @budget.tuning)
 }
 
 type Drop = Int where 0 <= it <= 15

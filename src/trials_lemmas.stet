@@ -41,7 +41,7 @@ proof fn trial_is_right(
 ) {
   require is_within(limits, wide)
   require measure(track, wide) returns _, blocks == measure(track, wide)
-  require if joining.join(joining.pieces_in(blocks, track, limits), track, limits) returns found {
+  require if joining.join(keys_in(blocks, limits), track, limits) returns found {
     found.size <= 10_000 and has_key_at(found, wanted)
   }
 
@@ -49,7 +49,7 @@ proof fn trial_is_right(
 
   if detector.detect(track, limits) returns digits {
     same_keys(track, limits, wide)
-    found = joining.join(joining.pieces_in(blocks, track, limits), track, limits)
+    found = joining.join(keys_in(blocks, limits), track, limits)
     prove digits.map(digit => digit.press) == found
   }
 }
