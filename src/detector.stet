@@ -57,7 +57,7 @@ pub fn detect(track: Track, limits: Thresholds) -> List<Digit> {
             and start + limits.min_blocks <= pressed[i].end
             and (result[i].key == key
               or is_alone(measured, start, key, limits)
-              or joining.sounds_under(track, limits, pressed[i].key, start))
+              or joining.is_held_under(track, limits, pressed[i], start))
         }
       }
     }

@@ -5,7 +5,7 @@ part joining_lemmas
 import ./blocks { frames_per_block, holds_at, is_alone, keys_in, lasts, measure }
 import ./hearing { Block }
 import ./keypad { Key }
-import ./presses { Press }
+import ./presses { Lapse, Press, Release }
 import ./releases
 import ./thresholds { Milliseconds, Thresholds }
 import ./track { Track }
@@ -26,7 +26,7 @@ pub fn presses_in(blocks: [Block], track: Track, limits: Thresholds) -> List<Pre
             and start + limits.min_blocks <= press.end
             and (press.key == key
               or is_alone(blocks, start, key, limits)
-              or sounds_under(track, limits, press.key, start))
+              or is_held_under(track, limits, press, start))
         }
       }
     }
@@ -69,19 +69,16 @@ pub fn presses_in(blocks: [Block], track: Track, limits: Thresholds) -> List<Pre
     }
   }
 
-  prove every piece in pieces {
-    lasts(blocks, piece.start, piece.key, limits)
-      and holds_at(blocks, piece.end - 1, piece.key, limits)
-  }
-
+  prove every piece in pieces { has_true_ends(blocks, piece, limits) }
   prove every piece in pieces {
     every at in piece.start..piece.end { is_heard_soon(track, limits, piece, at) }
   }
 
+  proof pieces_are_real(blocks, pieces, limits)
   joined = join(heard, track, limits)
-  proof none_is_lost(track, limits, blocks, pieces, joined)
+  proof none_is_lost(track, limits, pieces, joined)
   prove every press in joined { is_unbroken(track, limits, press) } by {
-    is_made_whole(track, limits, blocks, pieces, press)
+    is_made_whole(track, limits, pieces, press)
   }
 
   joined
@@ -102,7 +99,6 @@ fn gap_blocks(sample_rate: SampleRate, min_gap_ms: Milliseconds) -> Size {
 }
 
 pub fn join(heard: [Key?], track: Track, limits: Thresholds) -> List<Press> {
-  spec pieces = pieces_in(heard, track, limits)
   claim every later in 0..result.size {
     every earlier in 0..later {
       if result[earlier].key == result[later].key {
@@ -119,10 +115,10 @@ pub fn join(heard: [Key?], track: Track, limits: Thresholds) -> List<Press> {
     }
   }
 
-  claim every press in result {
-    every at in press.start..press.end {
-      presses.is_in_piece(pieces, press, at) or is_bridged(track, limits, pieces, press, at)
-    }
+  spec pieces = pieces_in(heard, track, limits)
+  claim every press in result { is_joined_without_pause(track, limits, pieces, press) }
+  claim every piece in pieces {
+    any press in result { takes_in(track, limits, pieces, press, piece) }
   }
 
   presses.join(
@@ -143,7 +139,7 @@ pub spec fn has_true_ends(blocks: [Block], press: Press, limits: Thresholds) -> 
 
 pub spec fn is_unbroken(track: Track, limits: Thresholds, press: Press) -> Bool {
   every at in press.start..press.end {
-    is_heard_soon(track, limits, press, at) or is_in_searched_lapse(track, limits, press, at)
+    is_heard_soon(track, limits, press, at) or is_bridged(track, limits, press, at)
   }
 }
 
@@ -155,44 +151,44 @@ spec fn is_heard_soon(track: Track, limits: Thresholds, press: Press, at: Int) -
   }
 }
 
-// Whether the block lies in a stretch of the press that was searched, and had no pause.
-spec fn is_in_searched_lapse(track: Track, limits: Thresholds, press: Press, at: Int) -> Bool {
-  any end in press.start + 1..=at {
-    any next in at + 1..press.end { is_lapse_without_pause(track, limits, press, end, next) }
+// Whether the block lies in a lapse of the press that was searched, and had no pause.
+spec fn is_bridged(track: Track, limits: Thresholds, press: Press, at: Int) -> Bool {
+  any lapse: Lapse {
+    lapse.is_in(press)
+      and is_real(measure(track, limits), lapse, limits)
+      and lapse.press.end <= at < lapse.next_start
+      and not releases.is_found(track, limits.min_gap_ms, :pause(lapse))
   }
-}
-
-// Whether the key is heard just before `end`, and in full from `next`, with no pause found between.
-spec fn is_lapse_without_pause(
-  track: Track,
-  limits: Thresholds,
-  press: Press,
-  end: Size,
-  next: Size,
-) -> Bool {
-  blocks = measure(track, limits)
-  holds_at(blocks, end - 1, press.key, limits)
-    and lasts(blocks, next, press.key, limits)
-    and not releases.is_found(track, limits.min_gap_ms, :pause(presses.Lapse {
-      press: Press { ..press, end },
-      next_start: next,
-    }))
 }
 
 // Whether the press was let go, for a pause or for another key, before some block up to `last`.
 pub spec fn is_over_by(track: Track, limits: Thresholds, press: Press, last: Size) -> Bool {
-  presses.is_over_by(press, last, release => releases.is_found(track, limits.min_gap_ms, release))
+  opaque
+  any release: Release {
+    release.ends(press, last) and releases.is_found(track, limits.min_gap_ms, release)
+  }
 }
 
-// Whether the block is in a press, between two of the key's, for which the key didn't stop.
-pub spec fn sounds_under(track: Track, limits: Thresholds, key: Key, at: Int) -> Bool {
+// Whether the block is in a real press of another key, which lies in a lapse of this press, and for
+// which this key didn't stop.
+pub spec fn is_held_under(track: Track, limits: Thresholds, press: Press, at: Int) -> Bool {
   opaque
-  any piece: Press {
-    piece.start <= at < piece.end
-      and presses.is_held_under(
-        key,
-        piece,
-        release => releases.is_found(track, limits.min_gap_ms, release),
-      )
+  blocks = measure(track, limits)
+  any stop: Release {
+    stop is :stop(lapse, other)
+      and lapse.is_in(press)
+      and is_real(blocks, lapse, limits)
+      and lapse.has(other)
+      and has_true_ends(blocks, other, limits)
+      and other.key != press.key
+      and other.start <= at < other.end
+      and not releases.is_found(track, limits.min_gap_ms, stop)
   }
+}
+
+// Whether a real press ends where the lapse starts, and its key is heard in full where it ends.
+spec fn is_real(blocks: [Block], lapse: Lapse, limits: Thresholds) -> Bool {
+  opaque
+  has_true_ends(blocks, lapse.press, limits)
+    and lasts(blocks, lapse.next_start, lapse.press.key, limits)
 }

@@ -1,41 +1,42 @@
 // The lemmas behind the claims of `presses_in`.
 part of joining
 
-spec fn takes_in(track: Track, limits: Thresholds, press: Press, piece: Press) -> Bool {
-  presses.takes_in(press, piece, release => releases.is_found(track, limits.min_gap_ms, release))
-}
-
-spec fn is_bridged(
+// These two say what `presses.join` claims, with the audio's answers in place of its closure.
+spec fn is_joined_without_pause(
   track: Track,
   limits: Thresholds,
   pieces: [Press],
   press: Press,
-  at: Int,
 ) -> Bool {
-  presses.is_bridged(
-    pieces,
-    press,
-    at,
-    release => releases.is_found(track, limits.min_gap_ms, release),
-  )
+  every at in press.start..press.end {
+    presses.is_in_piece(pieces, press, at) or any lapse: Lapse {
+      lapse.is_at(at, pieces, press)
+        and not releases.is_found(track, limits.min_gap_ms, :pause(lapse))
+    }
+  }
+}
+
+spec fn takes_in(
+  track: Track,
+  limits: Thresholds,
+  pieces: [Press],
+  press: Press,
+  piece: Press,
+) -> Bool {
+  presses.encloses(press, piece)
+    and (press.key == piece.key or piece.is_one_block() or any stop: Release {
+      stop.is_stop_for(piece, pieces, press)
+        and not releases.is_found(track, limits.min_gap_ms, stop)
+    })
 }
 
 // Whatever lies in a piece lies in the press that takes it in.
-proof fn none_is_lost(
-  track: Track,
-  limits: Thresholds,
-  blocks: [Block],
-  pieces: [Press],
-  joined: [Press],
-) {
-  require every piece in pieces {
-    piece.start + limits.min_blocks <= piece.end
-      and not holds_at(blocks, piece.start - 1, piece.key, limits)
-      and not holds_at(blocks, piece.end, piece.key, limits)
-  }
+proof fn none_is_lost(track: Track, limits: Thresholds, pieces: [Press], joined: [Press]) {
+  spec blocks = measure(track, limits)
 
+  require every piece in pieces { has_true_ends(blocks, piece, limits) }
   require every piece in pieces {
-    any press in joined { takes_in(track, limits, press, piece) }
+    any press in joined { takes_in(track, limits, pieces, press, piece) }
   }
 
   claim every piece in pieces {
@@ -45,34 +46,49 @@ proof fn none_is_lost(
           and piece.end <= press.end
           and (press.key == piece.key
             or is_alone(blocks, start, piece.key, limits)
-            or sounds_under(track, limits, press.key, start))
+            or is_held_under(track, limits, press, start))
+      }
+    }
+  }
+
+  pieces_are_real(blocks, pieces, limits)
+  prove every piece in pieces {
+    every press in joined {
+      every start in piece.start..piece.end {
+        every stop: Release {
+          if stop.is_stop_for(piece, pieces, press)
+              and not releases.is_found(track, limits.min_gap_ms, stop) {
+            is_held_under(track, limits, press, start)
+          }
+        }
       }
     }
   }
 }
 
 // A press is unbroken if its pieces are, and the stretches between them are bridged.
-proof fn is_made_whole(
-  track: Track,
-  limits: Thresholds,
-  blocks: [Block],
-  pieces: [Press],
-  press: Press,
-) {
-  require measure(track, limits) returns _, blocks == measure(track, limits)
-  require every piece in pieces {
-    piece.start < piece.end
-      and lasts(blocks, piece.start, piece.key, limits)
-      and holds_at(blocks, piece.end - 1, piece.key, limits)
-  }
+proof fn is_made_whole(track: Track, limits: Thresholds, pieces: [Press], press: Press) {
+  spec blocks = measure(track, limits)
 
+  require every piece in pieces { has_true_ends(blocks, piece, limits) }
   require every piece in pieces {
     every at in piece.start..piece.end { is_heard_soon(track, limits, piece, at) }
   }
 
-  require every at in press.start..press.end {
-    presses.is_in_piece(pieces, press, at) or is_bridged(track, limits, pieces, press, at)
+  require is_joined_without_pause(track, limits, pieces, press)
+
+  claim is_unbroken(track, limits, press) by { pieces_are_real(blocks, pieces, limits) }
+}
+
+// What presses.stet says in terms of pieces is true of the blocks.
+proof fn pieces_are_real(blocks: [Block], pieces: [Press], limits: Thresholds) {
+  require every piece in pieces { has_true_ends(blocks, piece, limits) }
+
+  claim every press: Press {
+    if presses.is_made_of(pieces, press) { has_true_ends(blocks, press, limits) }
   }
 
-  claim is_unbroken(track, limits, press)
+  claim every lapse: Lapse {
+    if presses.is_between(pieces, lapse) { is_real(blocks, lapse, limits) }
+  }
 }

@@ -108,16 +108,7 @@ pub fn join(pieces: [Press], is_found: fn(Release) -> Bool) -> List<Press> {
     }
   }
 
-  // Each press begins with a piece of its key, and ends with one.
-  claim every press in result {
-    any piece in pieces {
-      press.key == piece.key and press.start == piece.start and piece.end <= press.end
-    }
-  }
-
-  claim every press in result {
-    any piece in pieces { is_piece_of(press, piece) and press.end == piece.end }
-  }
+  claim every press in result { is_made_of(pieces, press) }
 
   // Presses are parted only where pieces were.
   claim every i in 1..result.size {
@@ -129,7 +120,7 @@ pub fn join(pieces: [Press], is_found: fn(Release) -> Bool) -> List<Press> {
 
   // No piece is lost, unless it's inside a press of another key, which didn't stop for it.
   claim every piece in pieces {
-    any press in result { takes_in(press, piece, is_found) }
+    any press in result { takes_in(pieces, press, piece, is_found) }
   }
 
   claim result.size <= pieces.size
@@ -145,13 +136,14 @@ pub fn join(pieces: [Press], is_found: fn(Release) -> Bool) -> List<Press> {
     }
 
     invariant every done in 0..at {
-      any press in presses { takes_in(press, pieces[done], is_found) }
+      any press in presses { takes_in(pieces, press, pieces[done], is_found) }
     }
 
     invariant every press in presses {
       any earlier in pieces[..at] { is_piece_of(press, earlier) and press.end == earlier.end }
     }
 
+    invariant every press in presses { is_made_of(pieces, press) }
     invariant every press in presses {
       every block in press.start..press.end {
         is_in_piece(pieces, press, block) or is_bridged(pieces, press, block, is_found)
@@ -189,17 +181,37 @@ pub fn join(pieces: [Press], is_found: fn(Release) -> Bool) -> List<Press> {
         stays_unbroken(pieces, before[i], piece, is_found)
       }
 
+      spec lapse = before[i].until(piece)
+      prove lapse.is_in(presses[i]) and is_between(pieces, lapse)
+      prove every j in i + 1..before.size {
+        is_made_of(pieces, before[j]) and before[j].key != piece.key and lapse.has(before[j])
+      }
+
+      prove every j in i + 1..before.size {
+        if not before[j].is_one_block() { not is_found(:stop(lapse, before[j])) }
+      }
+
+      prove every done in 0..at {
+        if takes_in(pieces, before[i], pieces[done], is_found) {
+          takes_in(pieces, presses[i], pieces[done], is_found)
+        }
+      } by {
+        still_takes_in(pieces, before[i], piece.end, pieces[done], is_found)
+      }
+
       prove every j in i + 1..before.size {
         every done in 0..at {
-          if takes_in(before[j], pieces[done], is_found) {
-            takes_in(presses[i], pieces[done], is_found)
+          if takes_in(pieces, before[j], pieces[done], is_found) {
+            takes_in(pieces, presses[i], pieces[done], is_found)
           }
         }
+      } by {
+        holds_under_each(pieces, presses[i], lapse, before[j], is_found)
       }
 
       prove every done in 0..=at {
-        takes_in(presses[i], pieces[done], is_found)
-          or any j in 0..i { takes_in(presses[j], pieces[done], is_found) }
+        takes_in(pieces, presses[i], pieces[done], is_found)
+          or any j in 0..i { takes_in(pieces, presses[j], pieces[done], is_found) }
       }
     } else {
       // Every press of the key has now been let go, with a pause if only single blocks follow it.
@@ -243,6 +255,9 @@ fn latest_of(key: Key, presses: [Press], pieces: [Press]) -> Size? {
   }
 
   claim if result is some(i) { i < presses.size and presses[i].key == key }
+  claim if result is some(i) {
+    every j in i + 1..presses.size { presses[j].key != key }
+  }
 
   // After any other press of the key comes a piece of it, in a press of its own or in a long one.
   claim every i, press in presses {
@@ -269,11 +284,7 @@ fn stops_for_any(lapse: Lapse, others: [Press], is_found: fn(Release) -> Bool) -
   }
 
   claim every other in others {
-    if not result and lapse.has(other) and not other.is_one_block() {
-      every piece: Press {
-        if encloses(other, piece) { is_held_under(lapse.press.key, piece, is_found) }
-      }
-    }
+    if not result and not other.is_one_block() { not is_found(:stop(lapse, other)) }
   }
 
   for other in others {
@@ -310,21 +321,16 @@ pub spec fn is_in_piece(pieces: [Press], press: Press, at: Int) -> Bool {
   any piece in pieces { is_piece_of(press, piece) and piece.start <= at < piece.end }
 }
 
-// Whether the block lies between two pieces of the press, and the key wasn't let go between them.
-pub spec fn is_bridged(
-  pieces: [Press],
-  press: Press,
-  at: Int,
-  is_found: fn(Release) -> Bool,
-) -> Bool {
-  any earlier in pieces {
-    any later in pieces {
-      is_piece_of(press, earlier)
-        and is_piece_of(press, later)
-        and earlier.end <= at < later.start
-        and not is_found(:pause(Press { ..press, end: earlier.end }.until(later)))
-    }
+// Whether the block lies between two pieces of the press, and the key didn't pause between them.
+spec fn is_bridged(pieces: [Press], press: Press, at: Int, is_found: fn(Release) -> Bool) -> Bool {
+  any lapse: Lapse {
+    lapse.is_at(at, pieces, press) and not is_found(:pause(lapse))
   }
+}
+
+// Whether the lapse has this block, and lies between two pieces of the press.
+pub spec fn Lapse.is_at(self, at: Int, pieces: [Press], press: Press) -> Bool {
+  @press.end <= at < @next_start and @is_in(press) and is_between(pieces, self)
 }
 
 // A press that goes on to a later piece is bridged as far as that.
@@ -337,7 +343,7 @@ proof fn stays_unbroken(
   require pieces.has(later),
     later.key == press.key,
     press.start < press.end <= later.start < later.end
-  require any earlier in pieces { is_piece_of(press, earlier) and press.end == earlier.end }
+  require is_made_of(pieces, press)
   require not is_found(:pause(press.until(later)))
   require every at in press.start..press.end {
     is_in_piece(pieces, press, at) or is_bridged(pieces, press, at, is_found)
@@ -363,6 +369,11 @@ pub spec fn Release.ends(self, press: Press, last: Int) -> Bool {
   }
 }
 
+// Whether the press began as the lapse's did, and goes on after the lapse.
+pub spec fn Lapse.is_in(self, press: Press) -> Bool {
+  (@press.key, @press.start) == (press.key, press.start) and @next_start < press.end
+}
+
 pub spec fn Lapse.has(self, other: Press) -> Bool {
   @press.end <= other.start <= other.end <= @next_start
 }
@@ -374,31 +385,99 @@ spec fn is_over_before(press: Press, piece: Press, is_found: fn(Release) -> Bool
   }
 }
 
-spec fn encloses(press: Press, piece: Press) -> Bool {
+pub spec fn encloses(press: Press, piece: Press) -> Bool {
   press.start <= piece.start < piece.end <= press.end
     and (press.key == piece.key or press.start < piece.start and piece.end < press.end)
 }
 
-pub spec fn takes_in(press: Press, piece: Press, is_found: fn(Release) -> Bool) -> Bool {
+// A press takes in a longer piece of another key only if its own key didn't stop for that.
+spec fn takes_in(
+  pieces: [Press],
+  press: Press,
+  piece: Press,
+  is_found: fn(Release) -> Bool,
+) -> Bool {
   encloses(press, piece)
     and (press.key == piece.key
       or piece.is_one_block()
-      or is_held_under(press.key, piece, is_found))
+      or is_held_under(pieces, press, piece, is_found))
 }
 
-// Whether the piece is part of a press, between two of the key's, for which the key didn't stop.
-pub spec fn is_held_under(key: Key, piece: Press, is_found: fn(Release) -> Bool) -> Bool {
+spec fn is_held_under(
+  pieces: [Press],
+  press: Press,
+  piece: Press,
+  is_found: fn(Release) -> Bool,
+) -> Bool {
   opaque
-  any held: Press {
-    any other: Press {
-      any next: Size {
-        held.key == key
-          and held.end <= other.start <= piece.start
-          and piece.end <= other.end <= next
-          and not is_found(:stop(Lapse { press: held, next_start: next }, other))
-      }
-    }
+  any stop: Release {
+    stop.is_stop_for(piece, pieces, press) and not is_found(stop)
   }
+}
+
+// Whether it's a stop between two pieces of the press, for a real press of another key, of which
+// `piece` is a part.
+pub spec fn Release.is_stop_for(self, piece: Press, pieces: [Press], press: Press) -> Bool {
+  self is :stop(lapse, other)
+    and lapse.is_in(press)
+    and is_between(pieces, lapse)
+    and lapse.has(other)
+    and is_made_of(pieces, other)
+    and other.key != press.key
+    and other.start <= piece.start
+    and piece.end <= other.end
+}
+
+// A press that's made longer takes in all that it did.
+proof fn still_takes_in(
+  pieces: [Press],
+  press: Press,
+  end: Size,
+  piece: Press,
+  is_found: fn(Release) -> Bool,
+) {
+  require takes_in(pieces, press, piece, is_found), press.end <= end
+
+  spec longer = Press { ..press, end }
+  claim takes_in(pieces, longer, piece, is_found) by {
+    unfold is_held_under(pieces, press, piece, is_found)
+    unfold is_held_under(pieces, longer, piece, is_found)
+  }
+}
+
+// If it didn't stop for a press in its lapse, it's held under each piece in that.
+proof fn holds_under_each(
+  pieces: [Press],
+  press: Press,
+  lapse: Lapse,
+  other: Press,
+  is_found: fn(Release) -> Bool,
+) {
+  require lapse.is_in(press), is_between(pieces, lapse)
+  require lapse.has(other), is_made_of(pieces, other), other.key != press.key
+
+  claim every piece: Press {
+    if encloses(other, piece) and not is_found(:stop(lapse, other)) {
+      is_held_under(pieces, press, piece, is_found)
+    }
+  } by {
+    prove Release.stop(lapse, other).is_stop_for(piece, pieces, press)
+    unfold is_held_under(pieces, press, piece, is_found)
+  }
+}
+
+// Whether a piece of its key ends where the lapse starts, and another starts where it ends.
+pub spec fn is_between(pieces: [Press], lapse: Lapse) -> Bool {
+  opaque
+  is_made_of(pieces, lapse.press) and any next in pieces {
+    next.key == lapse.press.key and next.start == lapse.next_start
+  }
+}
+
+// Whether the press begins with a piece of its key, and ends with one.
+pub spec fn is_made_of(pieces: [Press], press: Press) -> Bool {
+  (any first in pieces { is_piece_of(press, first) and press.start == first.start })
+    and any last in pieces { is_piece_of(press, last) and press.end == last.end }
 }
 
 // If one key is held throughout `start..end`, a press of that key includes those blocks.
