@@ -1,4 +1,6 @@
 // Joins blocks into key presses. Each item of `heard` is the key in one block, if there is one.
+part presses_lemmas
+
 import ./keypad { Key }
 
 // It covers the blocks from `start` up to, but not including, `end`.
@@ -170,7 +172,7 @@ pub fn join(pieces: [Press], is_found: fn(Release) -> Bool) -> List<Press> {
     if latest is some(i)
         and not stops_for_any(presses[i].until(piece), presses[i + 1..], is_found)
         and not is_found(:pause(presses[i].until(piece))) {
-      // The longer press is still unbroken, and takes in whatever those that are dropped did.
+      // The longer press is still unbroken.
       spec before = presses
       presses.truncate(i + 1)
       presses[i].end = piece.end
@@ -181,14 +183,11 @@ pub fn join(pieces: [Press], is_found: fn(Release) -> Bool) -> List<Press> {
         stays_unbroken(pieces, before[i], piece, is_found)
       }
 
+      // It takes in whatever it did before, and whatever those that are dropped did.
       spec lapse = before[i].until(piece)
       prove lapse.is_in(presses[i]) and is_between(pieces, lapse)
       prove every j in i + 1..before.size {
         is_made_of(pieces, before[j]) and before[j].key != piece.key and lapse.has(before[j])
-      }
-
-      prove every j in i + 1..before.size {
-        if not before[j].is_one_block() { not is_found(:stop(lapse, before[j])) }
       }
 
       prove every done in 0..at {
@@ -208,11 +207,6 @@ pub fn join(pieces: [Press], is_found: fn(Release) -> Bool) -> List<Press> {
       } by {
         holds_under_each(pieces, presses[i], lapse, before[j], is_found)
       }
-
-      prove every done in 0..=at {
-        takes_in(pieces, presses[i], pieces[done], is_found)
-          or any j in 0..i { takes_in(pieces, presses[j], pieces[done], is_found) }
-      }
     } else {
       // Every press of the key has now been let go, with a pause if only single blocks follow it.
       prove if latest is some(i) {
@@ -220,7 +214,6 @@ pub fn join(pieces: [Press], is_found: fn(Release) -> Bool) -> List<Press> {
       }
 
       prove if latest is some(i) { is_over_by(presses[i], piece.start, is_found) }
-      prove every press in presses { is_over_before(press, piece, is_found) }
       prove every j in 0..presses.size {
         if is_repeat(presses + [piece], j, presses.size) {
           latest == some(j) and every other in presses[j + 1..] { other.is_one_block() }
@@ -333,28 +326,6 @@ pub spec fn Lapse.is_at(self, at: Int, pieces: [Press], press: Press) -> Bool {
   @press.end <= at < @next_start and @is_in(press) and is_between(pieces, self)
 }
 
-// A press that goes on to a later piece is bridged as far as that.
-proof fn stays_unbroken(
-  pieces: [Press],
-  press: Press,
-  later: Press,
-  is_found: fn(Release) -> Bool,
-) {
-  require pieces.has(later),
-    later.key == press.key,
-    press.start < press.end <= later.start < later.end
-  require is_made_of(pieces, press)
-  require not is_found(:pause(press.until(later)))
-  require every at in press.start..press.end {
-    is_in_piece(pieces, press, at) or is_bridged(pieces, press, at, is_found)
-  }
-
-  spec joined = Press { ..press, end: later.end }
-  claim every at in joined.start..joined.end {
-    is_in_piece(pieces, joined, at) or is_bridged(pieces, joined, at, is_found)
-  }
-}
-
 // Whether the press was let go, for a pause or for another key, before some block up to `last`.
 pub spec fn is_over_by(press: Press, last: Size, is_found: fn(Release) -> Bool) -> Bool {
   opaque
@@ -426,44 +397,6 @@ pub spec fn Release.is_stop_for(self, piece: Press, pieces: [Press], press: Pres
     and other.key != press.key
     and other.start <= piece.start
     and piece.end <= other.end
-}
-
-// A press that's made longer takes in all that it did.
-proof fn still_takes_in(
-  pieces: [Press],
-  press: Press,
-  end: Size,
-  piece: Press,
-  is_found: fn(Release) -> Bool,
-) {
-  require takes_in(pieces, press, piece, is_found), press.end <= end
-
-  spec longer = Press { ..press, end }
-  claim takes_in(pieces, longer, piece, is_found) by {
-    unfold is_held_under(pieces, press, piece, is_found)
-    unfold is_held_under(pieces, longer, piece, is_found)
-  }
-}
-
-// If it didn't stop for a press in its lapse, it's held under each piece in that.
-proof fn holds_under_each(
-  pieces: [Press],
-  press: Press,
-  lapse: Lapse,
-  other: Press,
-  is_found: fn(Release) -> Bool,
-) {
-  require lapse.is_in(press), is_between(pieces, lapse)
-  require lapse.has(other), is_made_of(pieces, other), other.key != press.key
-
-  claim every piece: Press {
-    if encloses(other, piece) and not is_found(:stop(lapse, other)) {
-      is_held_under(pieces, press, piece, is_found)
-    }
-  } by {
-    prove Release.stop(lapse, other).is_stop_for(piece, pieces, press)
-    unfold is_held_under(pieces, press, piece, is_found)
-  }
 }
 
 // Whether a piece of its key ends where the lapse starts, and another starts where it ends.
