@@ -1,6 +1,6 @@
 import random
 import ./blocks { keys_in }
-import ./sounds { Tone, dialed, key_tones, mono_file, silence, tones }
+import ./sounds { Tone, dialed, key_tones, mono_file, silence, silent_samples, tone_samples, tones }
 import ./thresholds { Decibels }
 import ./wav
 
@@ -15,7 +15,7 @@ fn heard(samples: [F64], limits: Thresholds = Thresholds {}, rate: Int = 8_000) 
 }
 
 // Returns silence that shifts what follows to each of several places within a block.
-fn any_offset() -> List<F64> { List.filled(each(0..16) * 6, 0.0) }
+fn any_offset() -> List<F64> { silent_samples(each(0..16) * 6) }
 
 test "every key is heard at every common sample rate" {
   rate = each(8_000, 11_025, 16_000, 44_100, 48_000)
@@ -39,9 +39,9 @@ test "a digit's times are within a block of the truth" {
 }
 
 test "a tone that fills the recording lies inside it" {
-  [digit] = digits_in(tones(key_tones('0'), 768)) else panic("there's one digit")
+  [digit] = digits_in(tones(key_tones('0'), 96)) else panic("there's one digit")
   expect (digit.start_ms, digit.end_ms) == (0, 96)
-  expect heard(tones(key_tones('0'), 95), Thresholds { min_blocks: 1 }) == ""
+  expect heard(tone_samples(key_tones('0'), 95), Thresholds { min_blocks: 1 }) == ""
 }
 
 // ITU-T Q.24 has a receiver accept 40 ms of tone or pause, and refuse a tone of 23 ms.
@@ -53,16 +53,16 @@ test "the defaults hear the fastest dialing, and not a blip" {
 }
 
 test "a pause that's shorter than the minimum gap doesn't split a press" {
-  (limits, half) = (Thresholds { min_gap_ms: each(1, 10, 12, 25, 48) }, tones(key_tones('5'), 800))
+  (limits, half) = (Thresholds { min_gap_ms: each(1, 10, 12, 25, 48) }, tones(key_tones('5'), 100))
   first = any_offset() + half
-  expect heard(first + List.filled(limits.min_gap_ms * 8 - 1, 0.0) + half, limits) == "5"
+  expect heard(first + silent_samples(limits.min_gap_ms * 8 - 1) + half, limits) == "5"
   expect heard(first + silence(limits.min_gap_ms + 48) + half, limits) == "55"
 }
 
 // At these rates a block is a little over 12 ms, which adds up over a long gap.
 test "a long minimum gap is as exact as a short one" {
   (rate, min_gap_ms) = each((11_025, 6_000), (8_001, 2_400), (8_001, 60_000))
-  (limits, half) = (Thresholds { min_gap_ms }, tones(key_tones('5'), rate / 10, rate))
+  (limits, half) = (Thresholds { min_gap_ms }, tones(key_tones('5'), 100, rate))
   first = silence(each(0, 4, 8), rate) + half
   expect heard(first + silence(min_gap_ms - 1, rate) + half, limits, rate) == "5"
   expect heard(first + silence(min_gap_ms + 48, rate) + half, limits, rate) == "55"
@@ -92,7 +92,7 @@ fn SteadyPress.tones(self) -> List<Tone> {
   [low, high]
 }
 
-fn SteadyPress.sound(self, ms: Size) -> List<F64> { tones(@tones(), ms * @rate / 1_000, @rate) }
+fn SteadyPress.sound(self, ms: Size) -> List<F64> { tones(@tones(), ms, @rate) }
 
 type Limit = level | twist | margin | purity
 
@@ -130,10 +130,10 @@ type DropoutStart = Int where 0 <= it <= 240
 fn SteadyPress.broken(self, dropout: Dropout, min_gap_ms: MinGap) -> List<F64> {
   count = max((min_gap_ms * @rate).ceil_div(1_000) - 1 - dropout.short_by, 0)
   if count > 0 and dropout.restarts_tones {
-    return @sound(dropout.start_ms) + List.filled(count, 0.0) + @sound(240 - dropout.start_ms)
+    return @sound(dropout.start_ms) + silent_samples(count) + @sound(240 - dropout.start_ms)
   }
 
-  sounds.with_dropout(@sound(240), dropout.start_ms * @rate / 1_000, count)
+  sounds.with_silent_samples(@sound(240), dropout.start_ms * @rate / 1_000, count)
 }
 
 test "a press is never reported twice, at any limit and with any dropout under the minimum gap" (
@@ -189,8 +189,7 @@ test "however loose the thresholds are, a key's low or high tone alone is no key
   press: SteadyPress,
   loosened: Loosened,
 ) {
-  (tone, limits) =
-    (tones([press.tones()[each(0, 1)]], press.rate / 5, press.rate), loosened.limits())
+  (tone, limits) = (tones([press.tones()[each(0, 1)]], 200, press.rate), loosened.limits())
   expect heard(tone, limits, press.rate) == ""
 
   // The click as it starts or stops has every frequency, so that may pass for a key in one block.
@@ -205,7 +204,7 @@ test "a steady press with up to 30 dB of twist is its own key once, or nothing" 
   pair = press.tones()
   (weak, drop) = (each(0, 1), each(20.0, 25.0, 30.0))
   twisted = [Tone { ..pair[1 - weak], db: -6.0 }, Tone { ..pair[weak], db: -6.0 - drop }]
-  found = digits_in(tones(twisted, press.rate / 4, press.rate), loosened.limits(), press.rate)
+  found = digits_in(tones(twisted, 250, press.rate), loosened.limits(), press.rate)
   expect found.size <= 1 and found.all(digit => digit.key == press.key)
 }
 
@@ -221,7 +220,7 @@ test "a repeat is reported as its two presses are alone, at any limit" (
   second = SteadyPress { ..press, db: second_db }.sound(120)
   expect heard(first + second, limits, press.rate)
     == heard(first, limits, press.rate)
-      + heard(List.filled(first.size, 0.0) + second, limits, press.rate)
+      + heard(silent_samples(first.size) + second, limits, press.rate)
 }
 
 test "a press with 8 dB of twist is reported at most once, with its tones up to 1.5% off" {
@@ -240,42 +239,42 @@ test "a press with 8 dB of twist is reported at most once, with its tones up to 
 
 test "a press at a limit is one press at the highest rates" {
   rate = each(96_000, 384_000)
-  samples = tones(key_tones('1', -39.9, -39.9), rate / 2, rate)
-  expect heard(sounds.with_dropout(samples, rate / 4, rate / 100 - 1), rate: rate) == "1"
+  samples = tones(key_tones('1', -39.9, -39.9), 500, rate)
+  expect heard(sounds.with_silent_samples(samples, rate / 4, rate / 100 - 1), rate: rate) == "1"
 }
 
 test "dropouts that come one after another don't add up to a pause" {
-  half = tones(key_tones(all_keys[each(0..16)], -10.0, -18.0), 800)
+  half = tones(key_tones(all_keys[each(0..16)], -10.0, -18.0), 100)
   choppy = List.filled_by(800, at => if at % 120 < 79 { 0.0 } else { half[at] })
   expect heard(any_offset() + half + choppy + half).size == 1
 }
 
 // The tones come back out of step, which can make that block sound like the next row's key.
 test "a short dropout doesn't split a press on a line that takes one block for a digit" {
-  (first, second) = (tones(key_tones('1'), 800 + each(0..96)), tones(key_tones('1'), 800))
+  (first, second) = (tone_samples(key_tones('1'), 800 + each(0..96)), tones(key_tones('1'), 100))
   expect heard(first + silence(1) + second, Thresholds { min_blocks: 1 }) == "1"
 }
 
 // The blocks at the dropout's two edges each have a scrap of the 4, and both sound more like a 1.
 test "a short dropout doesn't split a press on a line with no margin or purity" {
   limits = Thresholds { min_blocks: 2, min_margin_db: 0, min_purity_percent: 0, min_gap_ms: 20 }
-  half = tones(key_tones('4'), 800)
+  half = tones(key_tones('4'), 100)
   expect heard(half + silence(16) + half, limits) == "4"
 }
 
 test "a loud tone's leak isn't a second tone on a line that allows much twist" {
   limits = Thresholds { max_low_twist_db: 30, min_margin_db: 0 }
-  expect heard(tones(key_tones('0', -6.0, -34.0), 8_000), limits) == "0"
-  expect heard(tones([Tone { hertz: 941.0, db: -6.0 }], 1_600), limits) == ""
+  expect heard(tones(key_tones('0', -6.0, -34.0), 1_000), limits) == "0"
+  expect heard(tones([Tone { hertz: 941.0, db: -6.0 }], 200), limits) == ""
 }
 
 test "a key is let go once either tone is over 12 dB below the quieter press" {
   (before, after) = each((-36.0, -36.0), (-12.0, -36.0), (-36.0, -12.0))
   (low_share, high_share) = each((1.0, 1.0), (1.0, 0.0), (0.0, 1.0))
   for (fade, keys) in [(11.0, "5"), (13.0, "55")] {
-    faded = tones(key_tones('5', -36.0 - fade * low_share, -36.0 - fade * high_share), 800)
+    faded = tones(key_tones('5', -36.0 - fade * low_share, -36.0 - fade * high_share), 100)
     expect heard(
-      tones(key_tones('5', before, before), 800) + faded + tones(key_tones('5', after, after), 800)
+      tones(key_tones('5', before, before), 100) + faded + tones(key_tones('5', after, after), 100)
     ) == keys
   }
 }
@@ -284,47 +283,51 @@ test "other sounds in a pause of 40 ms don't hide it" {
   key = all_keys[each(0..16)]
   pair = key_tones(key, -30.0, -36.0)
   dial_tone = [Tone { hertz: 350.0, db: -20.0 }, Tone { hertz: 440.0, db: -20.0 }]
-  between = each(tones(dial_tone, 320), tones(pair[..1], 320), List.filled(320, 0.3))
-  expect heard(any_offset() + tones(pair, 480) + between + tones(pair, 480)).size == 2
+  between = each(tones(dial_tone, 40), tones(pair[..1], 40), List.filled(320, 0.3))
+  expect heard(any_offset() + tones(pair, 60) + between + tones(pair, 60)).size == 2
 }
 
 test "a pause of 40 ms parts presses that swell or die away" {
-  (quiet, loud) = (tones(key_tones('5', -39.0, -39.0), 480), tones(key_tones('5', -7.0, -7.0), 480))
+  (quiet, loud) = (tones(key_tones('5', -39.0, -39.0), 60), tones(key_tones('5', -7.0, -7.0), 60))
   (first, second) = (each(quiet + loud, loud + quiet), each(quiet + loud, loud + quiet))
   expect heard(any_offset() + first + silence(40) + second) == "55"
 }
 
 test "a loud sound over a held key doesn't split it" {
-  (held, shout) = (tones(key_tones('5', -30.0, -30.0), 2_400), tones([Tone { hertz: 400.0 }], 800))
+  (held, shout) = (tones(key_tones('5', -30.0, -30.0), 300), tones([Tone { hertz: 400.0 }], 100))
   expect heard(
     List.filled_by(2_400, at => held[at] + if at / 800 == 1 { shout[at - 800] } else { 0.0 })
   ) == "5"
 }
 
 // The sound has 120 ms of silence at each end.
-fn timed(sound: [F64], limits: Thresholds, rate: Int = 8_000) -> Text {
+fn heard_with_times(sound: [F64], limits: Thresholds, rate: Int = 8_000) -> Text {
   digits_in(silence(120, rate) + sound + silence(120, rate), limits, rate)
     .map(digit => "{Char(digit.key.symbol())} {digit.start_ms}..{digit.end_ms}")
     .join(", ")
 }
 
 test "a note over a held key doesn't split it, though it passes for another key" {
-  note = tones([Tone { hertz: each(698.0, 852.0), db: -14.0 }], each(260, 380) * 8)
-  sound = sounds.with_sound(tones(key_tones('5', -20.0, -20.0), 480 * 8), 200 * 8, note[200 * 8..])
-  expect timed(sound, Thresholds { min_gap_ms: each(10, 500) }) == "5 120..600"
+  note = tones([Tone { hertz: each(698.0, 852.0), db: -14.0 }], 380)
+  sound = sounds.with_sound(
+    tones(key_tones('5', -20.0, -20.0), 480),
+    200,
+    sounds.excerpt(note, 200, each(60, 180)),
+  )
+  expect heard_with_times(sound, Thresholds { min_gap_ms: each(10, 500) }) == "5 120..600"
 }
 
 test "a note over the start of a press adds a key" {
-  note = tones([Tone { hertz: 698.0, db: -14.0 }], 60 * 8)
-  sound = sounds.with_sound(tones(key_tones('5', -20.0, -20.0), 480 * 8), 0, note)
-  expect timed(sound, Thresholds {}) == "2 120..180, 5 180..600"
+  note = tones([Tone { hertz: 698.0, db: -14.0 }], 60)
+  sound = sounds.with_sound(tones(key_tones('5', -20.0, -20.0), 480), 0, note)
+  expect heard_with_times(sound, Thresholds {}) == "2 120..180, 5 180..600"
 }
 
 test "a fast 525 is three keys, whatever the gap" {
-  (limits, five) = (Thresholds { min_gap_ms: each(10, 500) }, tones(key_tones('5'), 960))
-  expect timed(five + tones(key_tones('2'), 480) + five, limits)
+  (limits, five) = (Thresholds { min_gap_ms: each(10, 500) }, tones(key_tones('5'), 120))
+  expect heard_with_times(five + tones(key_tones('2'), 60) + five, limits)
     == "5 120..240, 2 240..300, 5 300..420"
-  expect timed(dialed("525", ms: 120), limits) == "5 120..240, 2 360..480, 5 600..720"
+  expect heard_with_times(dialed("525", ms: 120), limits) == "5 120..240, 2 360..480, 5 600..720"
 }
 
 // Returns a press that the defaults hear with ease, and that has room for much louder sounds.
@@ -365,8 +368,8 @@ fn check_held(press: SteadyPress, intruders: [(Intruder, MinGap); 3], limits: Th
     notes = intruder.beside(press)
       .tones()
       .filter(tone => press.tones().all(own => (own.hertz / tone.hertz - 1.0).abs() > 0.04))
-    burst = tones(notes, intruder.ms * press.rate / 1_000, press.rate)
-    sound = sounds.with_sound(sound, start_ms * press.rate / 1_000, burst)
+    burst = tones(notes, intruder.ms, press.rate)
+    sound = sounds.with_sound(sound, start_ms, burst, press.rate)
     start_ms += intruder.ms + rest_ms
   }
 
@@ -412,46 +415,46 @@ test "a key that stops for another is heard again, whatever the gap" (
 }
 
 test "a key that stops for another is heard again, though the other ends with a burst" {
-  (five, two) = (tones(key_tones('5', -36.0, -36.0), 960), tones(key_tones('2', -36.0, -36.0), 960))
-  sound = five + two + tones(key_tones('2', -7.0, -7.0), 96) + five
+  (five, two) = (tones(key_tones('5', -36.0, -36.0), 120), tones(key_tones('2', -36.0, -36.0), 120))
+  sound = five + two + tones(key_tones('2', -7.0, -7.0), 12) + five
   expect heard(sound, Thresholds { min_gap_ms: 500 }) == "525"
 }
 
 test "a key between two silences is heard, though a note over it keeps up the tone of another" {
-  (five, quiet) = (tones(key_tones('5'), 960), silence(each(30, 120)))
-  two = tones(key_tones('2') + [Tone { hertz: 770.0, db: -20.0 }], 960)
+  (five, quiet) = (tones(key_tones('5'), 120), silence(each(30, 120)))
+  two = tones(key_tones('2') + [Tone { hertz: 770.0, db: -20.0 }], 120)
   expect heard(any_offset() + five + quiet + two + quiet + five, Thresholds { min_gap_ms: 500 })
     == "525"
 }
 
 test "a note and a dropout under the minimum gap don't split a press between them" {
-  note = tones([Tone { hertz: 698.0, db: -14.0 }], 180 * 8)
-  sound = sounds.with_sound(tones(key_tones('5', -20.0, -20.0), 600 * 8), 200 * 8, note)
-  broken = sounds.with_dropout(sound, each(24..84) * 5 * 8, each(20, 60) * 8)
+  note = tones([Tone { hertz: 698.0, db: -14.0 }], 180)
+  sound = sounds.with_sound(tones(key_tones('5', -20.0, -20.0), 600), 200, note)
+  broken = sounds.with_dropout(sound, each(24..84) * 5, each(20, 60))
   expect heard(broken, Thresholds { min_gap_ms: 100 }) == "5"
 }
 
 test "twist within the limits is heard, and twist beyond them isn't" {
   key = all_keys[each(0..16)]
-  expect heard(tones(key_tones(key, -10.0, -16.0), 800)).size == 1
-  expect heard(tones(key_tones(key, -13.0, -10.0), 800)).size == 1
-  expect heard(tones(key_tones(key, -10.0, -22.0), 800)) == ""
-  expect heard(tones(key_tones(key, -18.0, -10.0), 800)) == ""
+  expect heard(tones(key_tones(key, -10.0, -16.0), 100)).size == 1
+  expect heard(tones(key_tones(key, -13.0, -10.0), 100)).size == 1
+  expect heard(tones(key_tones(key, -10.0, -22.0), 100)) == ""
+  expect heard(tones(key_tones(key, -18.0, -10.0), 100)) == ""
 }
 
 test "a high tone that's 5 dB outside the limits isn't heard on a line that allows much twist" {
   twisted = Thresholds { max_low_twist_db: 22 }
   limits =
     each(twisted, Thresholds { ..twisted, min_level_db: -50 }, Thresholds { max_low_twist_db: 30 })
-  expect timed(tones(key_tones('*', -18.0, -45.0), 480 * 8), limits) == ""
-  expect heard(silence(120) + tones(key_tones('*', -18.0, -36.0), 480 * 8) + silence(120), twisted)
+  expect heard_with_times(tones(key_tones('*', -18.0, -45.0), 480), limits) == ""
+  expect heard(silence(120) + tones(key_tones('*', -18.0, -36.0), 480) + silence(120), twisted)
     == "*"
 }
 
 test "no press with 19 dB of twist is heard within limits of 16" {
   limits = Thresholds { max_low_twist_db: 16, max_high_twist_db: 16, min_blocks: 2 }
   (low, high) = each((-10.0, -29.0), (-29.0, -10.0))
-  keys = all_keys.bytes.flat_map(key => tones(key_tones(key, low, high), 960) + silence(60))
+  keys = all_keys.bytes.flat_map(key => tones(key_tones(key, low, high), 120) + silence(60))
   expect heard(any_offset() + keys, limits) == ""
 }
 
@@ -464,9 +467,9 @@ type FineLead = Int where 0 <= it < 24
 // Returns that press of every key, with either tone as the louder.
 fn TwistedPress.of_each_key(self) -> List<F64> {
   weak = -10.0 - F64(@twist_db)
-  List.filled(@lead * @rate / 2_000, 0.0) + all_keys.bytes.flat_map(key => {
+  silent_samples(@lead * @rate / 2_000) + all_keys.bytes.flat_map(key => {
     [key_tones(key, -10.0, weak), key_tones(key, weak, -10.0)][..].flat_map(
-      pair => tones(pair, @ms * @rate / 1_000, @rate) + silence(60, @rate)
+      pair => tones(pair, @ms, @rate) + silence(60, @rate)
     )
   })
 }
@@ -509,8 +512,7 @@ test "measuring its tones again never loses a press that's 3 dB inside the limit
   key: Key,
 ) {
   (low, high) = each((-10, -10 - press.twist_db), (-10 - press.twist_db, -10))
-  sound =
-    tones(key_tones(key.symbol(), F64(low), F64(high)), press.ms * press.rate / 1_000, press.rate)
+  sound = tones(key_tones(key.symbol(), F64(low), F64(high)), press.ms, press.rate)
   quiet = silence(24 + press.lead, press.rate)
   (file, limits) = (
     mono_file(quiet + sound + quiet, press.rate),
@@ -542,7 +544,7 @@ test "a noisy or a twisted line is heard once its thresholds are loosened" {
       Thresholds { min_purity_percent: 25, min_margin_db: 0, max_high_twist_db: 9 },
     ),
     (
-      all_keys.bytes.flat_map(key => tones(key_tones(key, -10.0, -28.0), 800) + silence(60)),
+      all_keys.bytes.flat_map(key => tones(key_tones(key, -10.0, -28.0), 100) + silence(60)),
       Thresholds { max_low_twist_db: 30, min_margin_db: 0 },
     ),
   )
@@ -553,18 +555,18 @@ test "a noisy or a twisted line is heard once its thresholds are loosened" {
 
 test "a doubtful key is checked in a recording of just one or two blocks" {
   limits = Thresholds { max_low_twist_db: 20, min_blocks: 1 }
-  expect heard(tones(key_tones('3', -10.0, -22.0), each(96, 191, 192)), limits) == "3"
+  expect heard(tone_samples(key_tones('3', -10.0, -22.0), each(96, 191, 192)), limits) == "3"
 }
 
 test "tones that are 1.5% off are heard" {
   (key, low, high) = (all_keys[each(0..16)], each(0.985, 1.015), each(0.985, 1.015))
   pair = key_tones(key)
   off = [Tone { hertz: pair[0].hertz * low }, Tone { hertz: pair[1].hertz * high }]
-  expect heard(tones(off, 800)) == "{Char(key)}"
+  expect heard(tones(off, 100)) == "{Char(key)}"
 }
 
 test "a low tone that's 3.5% flat is heard" {
-  flat = tones([Tone { hertz: 743.0 }, Tone { hertz: 1336.0 }], 120 * 8)
+  flat = tones([Tone { hertz: 743.0 }, Tone { hertz: 1336.0 }], 120)
   expect heard(silence(120) + flat + silence(120)) == "5"
 }
 
@@ -576,7 +578,7 @@ test "keys are heard through noise, and through clipping" {
 
 test "one tone is no key, even when it's clipped" {
   tone = key_tones(all_keys[each(0..16)])[each(0, 1)]
-  expect heard(tones([Tone { ..tone, db: each(-12.0, 20.0) }], 1_600)) == ""
+  expect heard(tones([Tone { ..tone, db: each(-12.0, 20.0) }], 200)) == ""
 }
 
 test "two keys of a row or a column that are held at once are no key" {
@@ -584,13 +586,13 @@ test "two keys of a row or a column that are held at once are no key" {
   if first >= second or (first / 4 != second / 4 and first % 4 != second % 4) { return }
   var both = key_tones(all_keys[first])
   for tone in key_tones(all_keys[second]) { both.push_unique(tone) }
-  expect heard(tones(both, 1_600)) == ""
+  expect heard(tones(both, 200)) == ""
 }
 
 test "a chord and noise are no key" {
   var rng = random.new(2)
   expect heard(
-    tones([349.2, 440.0, 523.3, 698.5, 1318.5].map(hertz => Tone { hertz, db: -20.0 }), 4_000)
+    tones([349.2, 440.0, 523.3, 698.5, 1318.5].map(hertz => Tone { hertz, db: -20.0 }), 500)
   ) == ""
   expect heard(List.filled_by(40_000, _ => rng.float() - 0.5)) == ""
 }
@@ -604,11 +606,11 @@ test "a held vowel is no key" {
     Tone { hertz, db: -20.0 - min(distance / 20.0, 12.0) }
   })
 
-  expect heard(tones(harmonics, 1_600)) == ""
+  expect heard(tones(harmonics, 200)) == ""
 }
 
 test "a chosen channel is heard apart from a louder one" {
-  (caller, agent) = (dialed("42"), tones([Tone { hertz: 400.0, db: -1.0 }], 1_920))
+  (caller, agent) = (dialed("42"), tones([Tone { hertz: 400.0, db: -1.0 }], 240))
   file = sounds.stereo_file(agent, caller)
   expect [none, some(1), some(2)].map(
     channel => detect(Track(wav.parse(file), channel), Thresholds {}).size

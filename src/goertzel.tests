@@ -1,4 +1,5 @@
-import ./sounds { Tone, tones }
+import ./blocks { frames_per_block }
+import ./sounds { Tone, tone_samples, tones }
 
 const all_hertz: List<Int> = [697, 770, 852, 941, 1209, 1336, 1477, 1633]
 
@@ -9,7 +10,8 @@ fn levels_in(block: Block) -> List<F64> {
 // A filter's first sidelobe is 13 dB down.
 test "each filter measures its own tone's level, and little of the others" {
   (tone, rate) = (each(0..8), each(8_000, 44_100))
-  samples = tones([Tone { hertz: F64(all_hertz[tone]), db: -20.0 }], rate * 51 / 4_000, rate)
+  samples =
+    tone_samples([Tone { hertz: F64(all_hertz[tone]), db: -20.0 }], frames_per_block(rate), rate)
   block = Filters(rate).measure(samples)
   for at, level in levels_in(block) {
     expect if at == tone { (level + 20.0).abs() < 0.3 } else { level < -33.0 }
@@ -19,18 +21,21 @@ test "each filter measures its own tone's level, and little of the others" {
 }
 
 test "silence has no tones, even with an offset" {
-  block = Filters(8_000).measure(List.filled(102, each(0.0, 0.3, -1.0)))
+  block = Filters(8_000).measure(List.filled(frames_per_block(8_000), each(0.0, 0.3, -1.0)))
   expect block == Block { low: [hearing.silence; 4], high: [hearing.silence; 4], purity_percent: 0 }
 }
 
 test "a third tone lowers the purity" {
-  samples = tones([Tone { hertz: 770.0 }, Tone { hertz: 1336.0 }, Tone { hertz: 2500.0 }], 102)
+  samples = tone_samples(
+    [Tone { hertz: 770.0 }, Tone { hertz: 1336.0 }, Tone { hertz: 2500.0 }],
+    frames_per_block(8_000),
+  )
   expect 63 <= Filters(8_000).measure(samples).purity_percent <= 70
 }
 
 test "a pair filter measures a faint tone beside a loud one, and with an offset" {
   (key, rate) = (Key { row: each(0..4), column: each(0..4) }, each(8_000, 44_100))
-  samples = tones(sounds.key_tones(key.symbol(), -10.0, -40.0), rate * 24 / 1_000, rate)
+  samples = tones(sounds.key_tones(key.symbol(), -10.0, -40.0), 24, rate)
   pair = PairFilter(key, rate, samples.size).measure(samples.map(sample => sample + 0.3))
   expect -10.1 <= pair.low <= -9.9 and -40.5 <= pair.high <= -39.5
 }
@@ -39,12 +44,12 @@ test "a pair filter that ignores another key keeps its own levels, and is 33 dB 
   (key, step, rate) = (Key { row: each(0..4), column: each(0..4) }, each(1, 3), each(8_000, 44_100))
   other = Key { row: (key.row + step) % 4, column: (key.column + step) % 4 }
   filter = PairFilter(key, rate, rate * 24 / 1_000, ignored: other)
-  own = filter.measure(tones(sounds.key_tones(key.symbol()), filter.size(), rate))
+  own = filter.measure(tone_samples(sounds.key_tones(key.symbol()), filter.size(), rate))
   expect -12.1 <= own.low <= -11.9 and -12.1 <= own.high <= -11.9
 
   for off in [0.985, 1.0, 1.015] {
     parts = sounds.key_tones(other.symbol()).map(tone => Tone { ..tone, hertz: tone.hertz * off })
-    leak = filter.measure(tones(parts, filter.size(), rate))
+    leak = filter.measure(tone_samples(parts, filter.size(), rate))
     expect max(leak.low, leak.high) < -45
   }
 }

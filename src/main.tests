@@ -13,7 +13,8 @@ import server/two_worlds
 import ./access
 import ./results { HeardDigit }
 import ./sounds {
-  Tone, dialed, key_tones, mono_file, silence, stereo_file, tones, with_dropout, with_size,
+  Tone, dialed, key_tones, mono_file, one_key, plain_call, quiet_call, quiet_two, silence,
+  stereo_file, tones, with_dropout, with_size,
 }
 import ./thresholds { Thresholds }
 
@@ -277,7 +278,7 @@ test "a file whose header leaves out part of it is refused, and nothing is kept"
       with_size(longer, 40, 13_440),
       with_size(with_size(longer, 40, 13_440), 4, 13_476),
       with_size(longer, 40, 0),
-      plain + mono_file(silence(120) + press('9')),
+      plain + mono_file(silence(120) + one_key('9')),
       plain + List.filled(257, u8(0xff)),
     ] {
       expect is_refusal(
@@ -313,7 +314,7 @@ test "a recording that was kept with a wrong size in its header can still be rer
   with_server(() => {
     ann = sign_up("ann")
     recording = add_recording(ann, add_line(ann), plain_call(), "42#")
-    replace_stored_audio("ann", with_size(mono_file(plain_call() + press('9')), 40, 13_440))
+    replace_stored_audio("ann", with_size(mono_file(plain_call() + one_key('9')), 40, 13_440))
     expect ann.post("{recording}/rerun", "").status() == 202
     expect result_of(ann, recording).text_at("heard") == "42#"
   })
@@ -352,7 +353,7 @@ test "two uploads at once can't both take the last of a tester's room" {
 
 // ## Detection
 
-fn timed(report: Reply, path: Str) -> (Text, Int, Int) {
+fn digit_at(report: Reply, path: Str) -> (Text, Int, Int) {
   (report.text_at("{path}.digit"), report.int_at("{path}.start_ms"), report.int_at("{path}.end_ms"))
 }
 
@@ -365,8 +366,8 @@ test "a recording's digits are reported with their times" {
     report = result_of(ann, path_of(added))
     expect report.text_at("status") == "done" and report.text_at("heard") == "4#"
     expect report.int_at("digits.size") == 2
-    expect timed(report, "digits.0") == ("4", 120, 180)
-      and timed(report, "digits.1") == ("#", 240, 300)
+    expect digit_at(report, "digits.0") == ("4", 120, 180)
+      and digit_at(report, "digits.1") == ("#", 240, 300)
   })
 }
 
@@ -396,18 +397,18 @@ test "a recording is flagged exactly when its digits differ" {
 }
 
 test "a press that's near a limit is reported once, and a real repeat twice" {
-  (star, five) = (tones(key_tones('*', -10.0, -18.0), 1_600), tones(key_tones('5'), 800))
+  (star, five) = (tones(key_tones('*', -10.0, -18.0), 200), tones(key_tones('5'), 100))
   flat_four = [Tone { hertz: 770.0, db: -10.0 }, Tone { hertz: 1194.0, db: -18.0 }]
   dial_tone = [Tone { hertz: 350.0, db: -20.0 }, Tone { hertz: 440.0, db: -20.0 }]
   (samples, keys) = each(
-    (with_dropout(star, 98 * 8, 8 * 8), "*"),
-    (tones(flat_four, 2_400), "4"),
-    (tones(key_tones('1', -39.9, -39.9), 4_000), "1"),
+    (with_dropout(star, 98, 8), "*"),
+    (tones(flat_four, 300), "4"),
+    (tones(key_tones('1', -39.9, -39.9), 500), "1"),
     (star + silence(40) + star, "**"),
-    (five + tones(key_tones('5', -50.0, -50.0), 800) + five, "55"),
-    (five + tones(dial_tone, 480) + five, "55"),
-    (tones(key_tones('5', -10.0, -22.0), 2_400), ""),
-    (tones(key_tones('5', -41.0, -41.0), 2_400), ""),
+    (five + tones(key_tones('5', -50.0, -50.0), 100) + five, "55"),
+    (five + tones(dial_tone, 60) + five, "55"),
+    (tones(key_tones('5', -10.0, -22.0), 300), ""),
+    (tones(key_tones('5', -41.0, -41.0), 300), ""),
   )
 
   with_server(() => {
@@ -443,13 +444,13 @@ test "mixing channels cancels a call that one of them has inverted" {
 }
 
 test "mixing channels weakens a press that only one of them has" {
-  file = stereo_file(silence(120) + press('5', -36.0), silence(360))
+  file = stereo_file(silence(120) + one_key('5', -36.0), silence(360))
   with_server(() => {
     ann = sign_up("ann")
     line = add_line(ann)
     mixed = result_of(ann, path_of(send_file(ann, line, file, "5")))
     expect mixed.json_at("digits") == "[]" and mixed.int_at("near_misses.size") == 1
-    expect timed(mixed, "near_misses.0") == ("5", 120, 240)
+    expect digit_at(mixed, "near_misses.0") == ("5", 120, 240)
     expect mixed.json_at("near_misses.0.needs") == `{"min_level_db":-42.07}`
 
     chosen = result_of(ann, path_of(send_channel(ann, line, file, 1, "5")))
@@ -632,9 +633,6 @@ test "reruns, an upload and a deletion at once leave every recording with its re
 
 // ## Explanations
 
-// A press of 120 ms, and as much silence.
-fn press(key: u8, db: F64 = -12.0) -> List<F64> { dialed("{Char(key)}", ms: 120, db) }
-
 // Returns the report on these presses, after 120 ms of silence, on a new line.
 fn report_on(tester: TestClient, presses: [F64], expected: Str) -> Reply {
   line = add_line(tester, "Line {tester.get("/lines").int_at("items.size")}")
@@ -647,12 +645,10 @@ test "each digit has its levels and its purity" {
     expect report_on(ann, dialed("42#", ms: 120), "42#").json_at("digits.0")
       == `{"digit":"4","start_ms":120,"end_ms":240,"low_db":-12.23,"high_db":-12.09,"purity_percent":98}`
 
-    echoed = report_on(ann, press('4') + press('4', -32.0) + press('2'), "42")
+    echoed = report_on(ann, one_key('4') + one_key('4', -32.0) + one_key('2'), "42")
     expect echoed.text_at("heard") == "442" and echoed.json_at("digits.1.low_db") == "-32.23"
   })
 }
-
-fn quiet_two() -> List<F64> { press('4') + press('2', -46.0) + press('#') }
 
 fn has_empty_lists(report: Reply) -> Bool {
   report.json_at("differences") == "[]" and report.json_at("near_misses") == "[]"
@@ -681,7 +677,7 @@ test "a flagged recording is mended by sending its near miss's needs" {
     expect flagged.json_at("differences")
       == `[{"kind":"missing","position":2,"expected":"2","heard":null,"at_ms":240}]`
     expect flagged.int_at("near_misses.size") == 1
-    expect timed(flagged, "near_misses.0") == ("2", 360, 480)
+    expect digit_at(flagged, "near_misses.0") == ("2", 360, 480)
     expect flagged.json_at("near_misses.0.low_db") == "-46.09"
     expect flagged.json_at("near_misses.0.high_db") == "-46.11"
     needs = flagged.json_at("near_misses.0.needs")
@@ -703,16 +699,16 @@ test "a flagged recording is mended by sending its near miss's needs" {
 }
 
 test "a repeat that's just too quiet is a near miss, and its needs mend it" {
-  repeat = tones(key_tones('5', -39.0, -39.0), 960) + silence(30) + press('5', -41.0)
+  repeat = tones(key_tones('5', -39.0, -39.0), 120) + silence(30) + one_key('5', -41.0)
   with_server(() => {
     ann = sign_up("ann")
     expect has_empty_lists(report_on(ann, repeat, "5"))
 
     flagged = report_on(ann, repeat, "55")
-    expect flagged.text_at("heard") == "5" and timed(flagged, "digits.0") == ("5", 120, 240)
+    expect flagged.text_at("heard") == "5" and digit_at(flagged, "digits.0") == ("5", 120, 240)
     expect differences_in(flagged) == "(missing, 2, 5, null, 240)"
     expect flagged.int_at("near_misses.size") == 1
-    expect timed(flagged, "near_misses.0") == ("5", 276, 384)
+    expect digit_at(flagged, "near_misses.0") == ("5", 276, 384)
     needs = flagged.json_at("near_misses.0.needs")
     expect needs == `{"min_level_db":-41.17}`
 
@@ -729,7 +725,7 @@ test "a repeat that a long gap joins to its neighbor is flagged, and has no near
     line = add_line(ann)
     _ = ann.patch(line, `{"thresholds":{"min_gap_ms":200}}`)
     report = result_of(ann, add_recording(ann, line, silence(120) + dialed("55", ms: 120), "55"))
-    expect report.text_at("heard") == "5" and timed(report, "digits.0") == ("5", 120, 480)
+    expect report.text_at("heard") == "5" and digit_at(report, "digits.0") == ("5", 120, 480)
     expect report.json_at("is_flagged") == "true" and report.json_at("near_misses") == "[]"
   })
 }
@@ -744,9 +740,9 @@ test "each difference has its place, its digits and its time" {
       (quiet_two(), "45#", "(missing, 2, 5, null, 240)", 0),
       (quiet_two(), "4#2", "(missing, 3, 2, null, 720)", 0),
       (quiet_two(), "14#", "(missing, 1, 1, null, 0)", 0),
-      (press('4') + press('2', -60.0) + press('#'), "42#", "(missing, 2, 2, null, 240)", 0),
-      (press('4') + press('4', -32.0) + press('2'), "42", "(extra, 2, null, 4, 360)", 0),
-      (press('1') + press('1', -46.0) + press('1'), "111", "(missing, 3, 1, null, 720)", 1),
+      (one_key('4') + one_key('2', -60.0) + one_key('#'), "42#", "(missing, 2, 2, null, 240)", 0),
+      (one_key('4') + one_key('4', -32.0) + one_key('2'), "42", "(extra, 2, null, 4, 360)", 0),
+      (one_key('1') + one_key('1', -46.0) + one_key('1'), "111", "(missing, 3, 1, null, 720)", 1),
       (swapped, "123", "(wrong, 1, 1, 2, 120) (wrong, 2, 2, 1, 360)", 0),
       (
         swapped,
@@ -766,7 +762,7 @@ test "a near miss is looked for in its upload's channel" {
     ann = sign_up("ann")
     file = stereo_file(dialed("1"), dialed("2", db: -46.0))
     report = result_of(ann, path_of(send_channel(ann, add_line(ann), file, 2, "2")))
-    expect timed(report, "near_misses.0") == ("2", 0, 60)
+    expect digit_at(report, "near_misses.0") == ("2", 0, 60)
   })
 }
 
@@ -781,9 +777,6 @@ fn corrected(tester: TestClient, recording: Str, expected: Str) -> Reply {
   expect correct(tester, recording, expected).status() == 200
   result_of(tester, recording)
 }
-
-fn plain_call() -> List<F64> { silence(120) + dialed("42#", ms: 120) }
-fn quiet_call() -> List<F64> { silence(120) + quiet_two() }
 
 // Whether the reports agree on all that a correction has to leave alone.
 fn is_same_run(before: Reply, after: Reply) -> Bool {
@@ -827,7 +820,7 @@ test "a label that's corrected to nothing makes every digit extra" {
 
 fn has_quiet_two_as_near_miss(report: Reply) -> Bool {
   report.int_at("near_misses.size") == 1
-    and timed(report, "near_misses.0") == ("2", 360, 480)
+    and digit_at(report, "near_misses.0") == ("2", 360, 480)
     and report.json_at("near_misses.0.needs") == `{"min_level_db":-46.32}`
 }
 
@@ -920,7 +913,7 @@ test "a run that ended with no digits only gets its new label" {
     ann = sign_up("ann")
     recording = add_recording(ann, add_line(ann), dialed("7"), "8")
     _ = result_of(ann, recording)
-    expect is_restarted() and is_taken("status = {status}")
+    expect try_restart() and try_update("status = {status}")
 
     report = corrected(ann, recording, "7")
     expect report.text_at("status") == status and report.text_at("expected") == "7"
@@ -936,7 +929,7 @@ test "a correction keeps an earlier version's digits, and explains them if they'
     ann = sign_up("ann")
     recording = add_recording(ann, add_line(ann), dialed("7"), "4")
     _ = result_of(ann, recording)
-    expect is_result_taken(heard, [(heard, 0, end_ms)])
+    expect try_result(heard, [(heard, 0, end_ms)])
     before = ann.get(recording)
     expect corrected(ann, recording, "4").body == before.body
 
@@ -1082,7 +1075,7 @@ test "one tester's queue of writes doesn't hold up another tester" {
 // ## Against a model
 
 type Tester = ann | bob
-type Pick = Int where 0 <= it < 3
+type RecordingIndex = Int where 0 <= it < 3
 
 // The keys that are dialed, and those that are expected.
 table Sequence | text: Str {
@@ -1093,16 +1086,16 @@ table Sequence | text: Str {
 }
 
 // A quiet recording is heard only by a line that's been tuned to be sensitive.
-data Call { dialed: Sequence, expected: Sequence, is_quiet: Bool }
+data LabeledCall { dialed: Sequence, expected: Sequence, is_quiet: Bool }
 
-// A `Pick` may name the other tester's recording.
+// A `RecordingIndex` may name the other tester's recording.
 type Action =
-  | upload(Tester, Call)
+  | upload(Tester, LabeledCall)
   | tune(Tester, is_sensitive: Bool)
-  | rerun(Tester, Pick)
+  | rerun(Tester, RecordingIndex)
   | rerun_line(Tester)
-  | correct(Tester, Pick, Sequence)
-  | delete(Tester, Pick)
+  | correct(Tester, RecordingIndex, Sequence)
+  | delete(Tester, RecordingIndex)
   | crash
   | pause
 
@@ -1111,7 +1104,7 @@ type Actions = List<Action> where it.size <= 12
 data Kept {
   path: Text,
   owner: Tester,
-  call: Call,
+  call: LabeledCall,
   run: Int,
   is_sensitive: Bool,
   // Its label has changed during this run.
@@ -1168,7 +1161,10 @@ fn Kept.check(self, report: Reply) {
   }
 }
 
-test "the server agrees with a plain list of recordings" (first: [Call; 2], actions: Actions) {
+test "the server agrees with a plain list of recordings" (
+  first: [LabeledCall; 2],
+  actions: Actions,
+) {
   set_time_limit(5m)
   with_server(() => {
     clients = [sign_up("ann"), sign_up("bob")]
@@ -1236,7 +1232,7 @@ test "the server agrees with a plain list of recordings" (first: [Call; 2], acti
 // ## The database's rules
 
 // Makes a change to Ann's recordings that no route would, and says whether the database took it.
-fn is_taken(changes: sql.Assign<access.Recordings>) -> Bool {
+fn try_update(changes: sql.Assign<access.Recordings>) -> Bool {
   recordings = access.recordings(test_db.owner(id_of("ann")))
   with db.Pool = db.new_pool(), db.Db = test_db.of_scene() {
     _ = db.must_change("update {recordings} set {changes}") catch _ { return false }
@@ -1246,30 +1242,30 @@ fn is_taken(changes: sql.Assign<access.Recordings>) -> Bool {
 }
 
 // Leaves her recording of 120 ms waiting for a run that has no job.
-fn is_restarted() -> Bool {
-  is_taken("""
+fn try_restart() -> Bool {
+  try_update("""
     run = run + 1, status = 'waiting', heard = null, digits = null, differences = null, near_misses = null
     """)
 }
 
-fn is_result_taken(heard: Str, digits: [(Str, Int, Int)]) -> Bool {
-  expect is_restarted()
+fn try_result(heard: Str, digits: [(Str, Int, Int)]) -> Bool {
+  expect try_restart()
   listed = digits.map(((digit, start_ms, end_ms)) => HeardDigit { digit, start_ms, end_ms })
-  is_taken("status = 'done', heard = {heard}, digits = {json.AsText(listed)}")
+  try_update("status = 'done', heard = {heard}, digits = {json.AsText(listed)}")
 }
 
 test "the database refuses a result that misspells its digits, or has one outside the recording" {
   with_server(() => {
     ann = sign_up("ann")
     _ = result_of(ann, add_recording(ann, add_line(ann), dialed("7"), "7"))
-    expect is_result_taken("*#", [("*", 0, 60), ("#", 60, 120)]) and is_result_taken("", [])
+    expect try_result("*#", [("*", 0, 60), ("#", 60, 120)]) and try_result("", [])
 
-    expect not is_result_taken("7", [("8", 0, 60)])
-    expect not is_result_taken("7", [("7", 0, 30), ("7", 60, 90)])
-    expect not is_result_taken("7", [])
-    expect not is_result_taken("7", [("7", -1, 60)])
-    expect not is_result_taken("7", [("7", 60, 60)])
-    expect not is_result_taken("77", [("7", 0, 30), ("7", 60, 121)])
+    expect not try_result("7", [("8", 0, 60)])
+    expect not try_result("7", [("7", 0, 30), ("7", 60, 90)])
+    expect not try_result("7", [])
+    expect not try_result("7", [("7", -1, 60)])
+    expect not try_result("7", [("7", 60, 60)])
+    expect not try_result("77", [("7", 0, 30), ("7", 60, 121)])
   })
 }
 
@@ -1277,37 +1273,39 @@ test "the database refuses to overwrite a result, to go back a run, or to change
   with_server(() => {
     ann = sign_up("ann")
     _ = result_of(ann, add_recording(ann, add_line(ann), dialed("7"), "8"))
-    expect not is_taken(
+    expect not try_update(
       "status = 'failed', heard = null, digits = null, differences = null, near_misses = null"
     )
-    expect not is_taken("run = run + 1")
+    expect not try_update("run = run + 1")
 
-    expect is_restarted()
-    expect not is_taken("run = run - 1")
-    expect not is_taken("thresholds = {json.AsText(Thresholds { min_blocks: 9 })}")
-    expect not is_taken("channel = 1")
-    expect not is_taken("duration_ms = 121")
-    expect is_taken("status = 'failed'")
+    expect try_restart()
+    expect not try_update("run = run - 1")
+    expect not try_update("thresholds = {json.AsText(Thresholds { min_blocks: 9 })}")
+    expect not try_update("channel = 1")
+    expect not try_update("duration_ms = 121")
+    expect try_update("status = 'failed'")
   })
 }
 
 // Leaves her recording with this label, waiting for an explanation that has no job.
-fn is_relabeled(expected: Str) -> Bool {
-  is_taken("expected = {expected}, status = 'waiting', differences = null, near_misses = null")
+fn try_relabel(expected: Str) -> Bool {
+  try_update("expected = {expected}, status = 'waiting', differences = null, near_misses = null")
 }
 
 test "the database takes a new label only with the same digits, and without the old explanation" {
   with_server(() => {
     ann = sign_up("ann")
     _ = result_of(ann, add_recording(ann, add_line(ann), dialed("7"), "8"))
-    expect not is_taken("expected = '9'") and not is_relabeled("8")
+    expect not try_update("expected = '9'") and not try_relabel("8")
 
-    expect is_relabeled("9")
-    expect not is_taken("expected = '7', heard = null, digits = null")
-    expect not is_taken("expected = '7', thresholds = {json.AsText(Thresholds { min_blocks: 9 })}")
-    expect not is_taken("expected = '7', run = run + 1, heard = null, digits = null")
-    expect not is_taken("expected = '7', status = 'done'")
-    expect is_relabeled("7")
+    expect try_relabel("9")
+    expect not try_update("expected = '7', heard = null, digits = null")
+    expect not try_update(
+      "expected = '7', thresholds = {json.AsText(Thresholds { min_blocks: 9 })}"
+    )
+    expect not try_update("expected = '7', run = run + 1, heard = null, digits = null")
+    expect not try_update("expected = '7', status = 'done'")
+    expect try_relabel("7")
   })
 }
 
@@ -1315,17 +1313,17 @@ test "the database lets only a rerun change the digits of a recording that was c
   with_server(() => {
     ann = sign_up("ann")
     _ = result_of(ann, add_recording(ann, add_line(ann), dialed("7"), "8"))
-    expect is_relabeled("9")
-    expect not is_taken("status = 'done', heard = '', digits = '[]'")
-    expect not is_taken("status = 'done', digits = jsonb_set(digits, array['0', 'low_db'], '-1')")
-    expect not is_taken("status = 'failed', heard = null, digits = null")
-    expect not is_taken("status = 'failed'")
-    expect not is_taken("run = run + 1")
-    expect is_taken("status = 'done'")
+    expect try_relabel("9")
+    expect not try_update("status = 'done', heard = '', digits = '[]'")
+    expect not try_update("status = 'done', digits = jsonb_set(digits, array['0', 'low_db'], '-1')")
+    expect not try_update("status = 'failed', heard = null, digits = null")
+    expect not try_update("status = 'failed'")
+    expect not try_update("run = run + 1")
+    expect try_update("status = 'done'")
 
     // A run's own digits come only as it ends.
-    expect is_restarted()
-    expect not is_taken("heard = '', digits = '[]'") and not is_taken("status = 'done'")
+    expect try_restart()
+    expect not try_update("heard = '', digits = '[]'") and not try_update("status = 'done'")
   })
 }
 
@@ -1333,14 +1331,14 @@ test "the database refuses an explanation that outlasts its run, or disagrees wi
   with_server(() => {
     ann = sign_up("ann")
     _ = result_of(ann, add_recording(ann, add_line(ann), dialed("7"), "7"))
-    expect not is_taken("run = run + 1, status = 'waiting', heard = null, digits = null")
+    expect not try_update("run = run + 1, status = 'waiting', heard = null, digits = null")
 
-    expect is_restarted()
-    expect not is_taken(
+    expect try_restart()
+    expect not try_update(
       "status = 'done', heard = '', digits = '[]', differences = '[]', near_misses = '[]'"
     )
-    expect not is_taken("status = 'done', heard = '', digits = '[]', differences = '[1]'")
-    expect is_taken(
+    expect not try_update("status = 'done', heard = '', digits = '[]', differences = '[1]'")
+    expect try_update(
       "status = 'done', heard = '', digits = '[]', differences = '[1]', near_misses = '[]'"
     )
   })
@@ -1352,7 +1350,8 @@ test "a result from before there were explanations has nulls for them, until it'
     recording = add_recording(ann, add_line(ann), dialed("7"), "8")
     _ = result_of(ann, recording)
     old_digits: Str = `[{"digit":"7","start_ms":0,"end_ms":60}]`
-    expect is_restarted() and is_taken("status = 'done', heard = '7', digits = {old_digits}::jsonb")
+    expect try_restart()
+      and try_update("status = 'done', heard = '7', digits = {old_digits}::jsonb")
 
     report = ann.get(recording)
     expect has_no_lists(report) and report.json_at("is_flagged") == "true"

@@ -1,7 +1,7 @@
 import json
 import ./detector { spelled }
 import ./keypad
-import ./sounds { dialed, key_tones, mono_file, silence, tones }
+import ./sounds { dialed, key_tones, mono_file, one_key, silence, silent_samples, tones }
 import ./wav
 
 fn misses_in(track: Track, expected: Str, own: Thresholds = Thresholds {}) -> List<NearMiss> {
@@ -17,35 +17,31 @@ fn shown(presses: [F64], expected: Str, own: Thresholds = Thresholds {}) -> Text
     .join(", ")
 }
 
-fn press(key: u8, low_db: F64 = -12.0, high_db: F64 = -12.0, ms: Size = 120) -> List<F64> {
-  tones(key_tones(key, low_db, high_db), ms * 8) + silence(120)
-}
-
-fn between_4_and_hash(middle: [F64]) -> List<F64> { press('4') + middle + press('#') }
+fn between_4_and_hash(middle: [F64]) -> List<F64> { one_key('4') + middle + one_key('#') }
 
 test "a near miss names the thresholds that it failed" {
-  expect shown(between_4_and_hash(press('2', -46.0, -46.0)), "42#")
+  expect shown(between_4_and_hash(one_key('2', -46.0)), "42#")
     == `2 360..480 {"min_level_db":-46.32}`
-  expect shown(between_4_and_hash(press('2', -33.0, -45.0)), "42#")
+  expect shown(between_4_and_hash(tones(key_tones('2', -33.0, -45.0), 120) + silence(120)), "42#")
     == `2 360..480 {"min_level_db":-45.73,"max_low_twist_db":12.57}`
-  expect shown(between_4_and_hash(press('2', ms: 24)), "42#") == `2 360..384 {"min_blocks":2}`
-  expect shown(between_4_and_hash(press('2', -60.0, -60.0)), "42#") == ""
+  expect shown(between_4_and_hash(one_key('2', ms: 24)), "42#") == `2 360..384 {"min_blocks":2}`
+  expect shown(between_4_and_hash(one_key('2', -60.0)), "42#") == ""
 }
 
 test "a press is a near miss only where it would leave fewer differences" {
-  expect shown(between_4_and_hash(press('2', -46.0, -46.0)), each("45#", "4#2", "4#")) == ""
-  expect shown(press('1') + press('1', -46.0, -46.0) + press('1'), "111")
+  expect shown(between_4_and_hash(one_key('2', -46.0)), each("45#", "4#2", "4#")) == ""
+  expect shown(one_key('1') + one_key('1', -46.0) + one_key('1'), "111")
     == `1 360..480 {"min_level_db":-46.02}`
 }
 
 test "a press that overlaps a reported digit is no near miss, and one that touches it is" {
-  loud = tones(key_tones('4'), 960)
-  expect shown(loud + press('4', -46.0, -46.0), "44") == ""
-  expect shown(loud + press('2', -46.0, -46.0), "42").starts_with("2 240..360 ")
+  loud = tones(key_tones('4'), 120)
+  expect shown(loud + one_key('4', -46.0), "44") == ""
+  expect shown(loud + one_key('2', -46.0), "42").starts_with("2 240..360 ")
 }
 
 test "a single faint block is a near miss only where one block is enough for a digit" {
-  blip = press('2', -46.0, -46.0, ms: 12)
+  blip = one_key('2', -46.0, ms: 12)
   expect shown(blip, "2") == ""
   expect shown(blip, "2", Thresholds { min_blocks: 1 }).starts_with(`2 120..132 {"min_level_db":`)
 }
@@ -150,8 +146,8 @@ fn check_needs(track: Track, own: Thresholds, miss: NearMiss) {
 }
 
 test "each near miss's needs make a rerun report it, and nothing less would" (
-  call: sounds.Call,
-  line: sounds.Line,
+  call: sounds.FaintCall,
+  line: sounds.LineTiming,
 ) {
   set_time_limit(2m)
   (file, own) = (mono_file(call.samples()), line.limits())
@@ -176,10 +172,10 @@ type Shortfall = Int where 1 <= it <= 12
 fn Repeat.samples(self, min_gap_ms: Size) -> List<F64> {
   quiet = -40.0 - F64(@short_db)
   (first, second) = if @is_first_quiet { (quiet, -38.0) } else { (-38.0, quiet) }
-  List.filled(@lead, 0.0)
-    + tones(key_tones(@key.symbol(), first, first), 960)
+  silent_samples(@lead)
+    + tones(key_tones(@key.symbol(), first, first), 120)
     + silence(min_gap_ms + @pause_ms)
-    + press(@key.symbol(), second, second)
+    + one_key(@key.symbol(), second)
 }
 
 test "a missing repeat has a near miss whenever a rerun at the wide level would hear it" (
@@ -212,10 +208,10 @@ test "where one block is enough for a digit, a near miss may still need two" {
 // The 5 has a single loud block on each side of the note, which the wide thresholds don't count.
 test "a near miss is left out if whatever lets it in lets in a key that's held right through it" {
   (held, swell) =
-    (tones(key_tones('5', -58.0, -58.0), 96 * 15), tones(key_tones('5', -50.0, -50.0), 96 * 15))
-  var sound = sounds.with_sound(held, 96 * 5, tones(key_tones('9', -51.0, -51.0), 96 * 5))
-  for block in [2, 12] {
-    sound = sounds.with_sound(sound, 96 * block, swell[96 * block..96 * block + 96])
+    (tones(key_tones('5', -58.0, -58.0), 180), tones(key_tones('5', -50.0, -50.0), 180))
+  var sound = sounds.with_sound(held, 60, tones(key_tones('9', -51.0, -51.0), 60))
+  for start_ms in [24, 144] {
+    sound = sounds.with_sound(sound, start_ms, sounds.excerpt(swell, start_ms, 12))
   }
 
   expect shown(sound, "9").starts_with("9 180..240 ")

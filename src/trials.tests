@@ -21,8 +21,8 @@ type Drop = Int where 0 <= it <= 15
 type Easing = Int where 0 <= it <= 3
 
 test "each trial finds the presses that a rerun does" (
-  call: sounds.Call,
-  line: sounds.Line,
+  call: sounds.FaintCall,
+  line: sounds.LineTiming,
   tried: [(Drop, Easing); 4],
 ) {
   (file, own) = (mono_file(call.samples()), line.limits())
@@ -46,8 +46,8 @@ const two = Key { row: 0, column: 1 }
 
 // The 2 has one block that's louder than its others, and the 4s are heard only at -50 dB.
 test "a single block is reported unless another key's press takes it in" {
-  (four, weak) = (tones(key_tones('4', -48.0, -48.0), 480), tones(key_tones('2', -53.0, -53.0), 96))
-  file = mono_file(four + weak + tones(key_tones('2', -44.0, -44.0), 96) + weak + four)
+  (four, weak) = (tones(key_tones('4', -48.0, -48.0), 60), tones(key_tones('2', -53.0, -53.0), 12))
+  file = mono_file(four + weak + tones(key_tones('2', -44.0, -44.0), 12) + weak + four)
   (track, own) = (Track(wav.parse(file)), Thresholds { min_blocks: 1, min_gap_ms: 100 })
   blocks = measure(track, needs.wide(own))
   wanted = Press { key: two, start: 5, end: 8 }
@@ -78,9 +78,8 @@ test "a trial that runs out of work has no answer, and an answer is never search
 }
 
 test "a guess that a key is reported isn't confirmed if another is held right through it" {
-  (five, note) =
-    (tones(key_tones('5', -50.0, -50.0), 96 * 15), tones(key_tones('2', -44.0)[..1], 96 * 5))
-  (file, own) = (mono_file(sounds.with_sound(five, 96 * 5, note)), Thresholds {})
+  (five, note) = (tones(key_tones('5', -50.0, -50.0), 180), tones(key_tones('2', -44.0)[..1], 60))
+  (file, own) = (mono_file(sounds.with_sound(five, 60, note)), Thresholds {})
   (track, limits) = (Track(wav.parse(file)), needs.wide(own))
   blocks = measure(track, limits)
   var spent = trials_of(track, blocks, own, Budget { tuning: 0 })
