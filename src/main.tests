@@ -1,182 +1,29 @@
 // These tests run the real server beside an empty database, on a simulated network and clock.
 import json
-import keys { FakeKeys }
 import multipart
-import sql
 import tasks
 import server/access_test { Customer }
 import server/db { Schema }
 import server/request_search
-import server/scenarios { Reply, TestClient, anonymous, as_user, becomes_true, kill, start, wait }
+import server/scenarios { Reply, TestClient, anonymous, becomes_true, kill, start, wait }
 import server/test_db
 import server/two_worlds
 import ./access
-import ./results { HeardDigit }
 import ./sounds {
   Tone, dialed, key_tones, mono_file, one_key, plain_call, quiet_call, quiet_two, silence,
   stereo_file, tones, with_dropout, with_size,
 }
 import ./thresholds { Thresholds }
-
-with scenarios
-
-// The test database accepts any client, so its password is empty.
-with Keys, KeyChecks = FakeKeys.with_keys([("DATABASE_URL", "".bytes)])
-
-fn with_server(scene: fn()) { test_db.run(main, database.Migrations.steps, scene) }
-
-fn credentials(name: Str) -> Text {
-  json.object().put("name", name).put("password", "the password of {name}").finish()
+import ./scenes/steps {
+  add_line, add_quiet_recording, add_recording, correct, differences_in, digit_at, form_of,
+  has_empty_lists, has_no_lists, has_one_job_for_each_waiting, id_of, log_in, lower_threshold,
+  path_of, post_form, replace_stored_audio, result_of, send_channel, send_file, send_form, sign_up,
+  try_restart, try_result, try_update,
 }
 
-fn sign_up(name: Str) -> TestClient {
-  as_user(name).with_login(anonymous().post("/signup", credentials(name)))
-}
+with main
 
-fn log_in(name: Str) -> TestClient {
-  as_user(name).with_login(anonymous().post("/login", credentials(name)))
-}
-
-fn id_of(name: Str) -> Text { anonymous().post("/login", credentials(name)).text_at("id") }
-
-// Returns the line's path.
-fn add_line(tester: TestClient, name: Str = "Support") -> Text {
-  "/lines/{tester.post("/lines", json.object().put("name", name).finish()).int_at("id")}"
-}
-
-fn form_of(parts: [multipart.Part]) -> multipart.EncodedForm {
-  multipart.encode(parts) catch e { panic("the form is well made: {e}") }
-}
-
-fn post_form(tester: TestClient, line: Str, form: multipart.EncodedForm) -> Reply {
-  tester.with_header("content-type", form.content_type)
-    .call_with_bytes("POST", "{line}/recordings", form.body)
-}
-
-fn send_form(tester: TestClient, line: Str, parts: [multipart.Part]) -> Reply {
-  post_form(tester, line, form_of(parts))
-}
-
-fn send_file(tester: TestClient, line: Str, file: [u8], expected: Str) -> Reply {
-  send_form(tester, line, [
-    :file("file", "{tester.name}.wav", "audio/wav", file),
-    :field("expected", expected),
-  ])
-}
-
-fn send_channel(tester: TestClient, line: Str, file: [u8], channel: Int, expected: Str) -> Reply {
-  send_form(tester, line, [
-    :field("channel", "{channel}"),
-    :field("expected", expected),
-    :file("file", "a", "", file),
-  ])
-}
-
-fn path_of(recording: Reply) -> Text { "/recordings/{recording.int_at("id")}" }
-
-// Returns the recording's path.
-fn add_recording(tester: TestClient, line: Str, samples: [F64], expected: Str) -> Text {
-  path_of(send_file(tester, line, mono_file(samples), expected))
-}
-
-// Waits for the recording's run to end, and returns its report.
-fn result_of(tester: TestClient, recording: Str) -> Reply {
-  expect becomes_true(2m, () => tester.get(recording).text_at("status") != "waiting")
-  tester.get(recording)
-}
-
-// ## Accounts
-
-test "a name can be signed up only once" {
-  with_server(() => {
-    expect anonymous().post("/signup", credentials("ann")).text_at("name") == "ann"
-    expect anonymous().post("/signup", credentials("ann")).status() == 409
-  })
-}
-
-test "logging in takes the password, and logging out ends just that session" {
-  with_server(() => {
-    first = sign_up("ann")
-    expect anonymous().post("/login", `{"name":"ann","password":"a wrong guess"}`).status() == 401
-
-    second = log_in("ann")
-    expect second.post("/logout", "").status() == 204
-    expect second.post("/logout", "").status() == 401
-    expect first.post("/logout", "").status() == 204
-  })
-}
-
-// ## Lines
-
-test "tuning a line changes only the thresholds that are sent" {
-  with_server(() => {
-    ann = sign_up("ann")
-    added = ann.post("/lines", `{"name":"Sales","thresholds":{"min_level_db":-52.5}}`)
-    line = "/lines/{added.int_at("id")}"
-    expect ann.patch(line, `{"thresholds":{"min_blocks":5}}`).status() == 200
-
-    tuned = Thresholds { min_level_db: -52.5, min_blocks: 5 }
-    expect ann.get(line).json_at("thresholds") == json.encode(tuned)
-    expect ann.get("/lines").text_at("items.0.name") == "Sales"
-    expect ann.delete(line).status() == 204 and ann.get(line).status() == 404
-  })
-}
-
-test "a threshold that's out of range or misspelled is refused by name" {
-  with_server(() => {
-    ann = sign_up("ann")
-    line = add_line(ann)
-    for (field, value) in [
-      ("min_blocks", 0),
-      ("min_level_db", 1),
-      ("max_low_twist_db", -1),
-      ("min_gap", 9),
-    ] {
-      refused = ann.patch(
-        line,
-        json.object().object("thresholds", json.object().put(field, value)).finish(),
-      )
-      expect refused.status() == 400 and refused.contains(field)
-    }
-
-    expect ann.get(line).json_at("thresholds") == json.encode(Thresholds {})
-  })
-}
-
-test "a body of over 64 KiB is refused, and changes nothing" {
-  body: Str = `{"thresholds":{"min_blocks":5}}`
-  with_server(() => {
-    ann = sign_up("ann")
-    line = add_line(ann)
-    for (size, status, min_blocks) in [(65_537, 413, 3), (65_536, 200, 5)] {
-      expect ann.patch(line, body.pad_end(size)).status() == status
-      expect ann.get(line).int_at("thresholds.min_blocks") == min_blocks
-    }
-  })
-}
-
-test "two changes to a line at once are both kept" {
-  with_server(() => {
-    ann = sign_up("ann")
-    line = add_line(ann)
-    _ = tasks.all(
-      () => ann.patch(line, `{"thresholds":{"min_blocks":5}}`),
-      () => ann.patch(line, `{"thresholds":{"min_gap_ms":30}}`),
-    )
-    expect ann.get(line).json_at("thresholds")
-      == json.encode(Thresholds { min_blocks: 5, min_gap_ms: 30 })
-  })
-}
-
-test "a line's name is unique for its tester" {
-  with_server(() => {
-    ann = sign_up("ann")
-    (_, other) = (add_line(ann, "Sales"), add_line(ann, "Support"))
-    expect ann.post("/lines", `{"name":"Sales"}`).status() == 409
-    expect ann.patch(other, `{"name":"Sales"}`).status() == 409
-    expect sign_up("bob").post("/lines", `{"name":"Sales"}`).status() == 201
-  })
-}
+pub fn with_server(scene: fn()) { test_db.run(main, database.Migrations.steps, scene) }
 
 // ## Uploads
 
@@ -353,10 +200,6 @@ test "two uploads at once can't both take the last of a tester's room" {
 
 // ## Detection
 
-fn digit_at(report: Reply, path: Str) -> (Text, Int, Int) {
-  (report.text_at("{path}.digit"), report.int_at("{path}.start_ms"), report.int_at("{path}.end_ms"))
-}
-
 test "a recording's digits are reported with their times" {
   with_server(() => {
     ann = sign_up("ann")
@@ -482,14 +325,6 @@ test "whatever fails, an upload that's retried is kept once and gets its result"
   })
 }
 
-fn replace_stored_audio(name: Str, content: [u8]) {
-  with db.Pool = db.new_pool(), db.Db = test_db.of_scene() {
-    _ = db.must_change(
-      "update {access.audio_files(test_db.owner(id_of(name)))} set content = {content}"
-    )
-  }
-}
-
 test "a recording whose run is given up is flagged as failed, until a rerun works" {
   with_server(() => {
     ann = sign_up("ann")
@@ -507,23 +342,6 @@ test "a recording whose run is given up is flagged as failed, until a rerun work
 }
 
 // ## Reruns
-
-const lower_threshold: Str = `{"thresholds":{"min_level_db":-55}}`
-
-// The default thresholds miss its digit.
-fn add_quiet_recording(tester: TestClient, line: Str) -> Text {
-  add_recording(tester, line, dialed("9", db: -50.0), "9")
-}
-
-// A recording that has its result has no job.
-fn has_one_job_for_each_waiting() -> Bool {
-  test_db.rows("""
-    select id from recording
-    where (status = 'waiting')::int
-      <> (select count(*) from st_jobs where (value::jsonb ->> 'recording_id')::bigint = recording.id)
-    """)
-    .is_empty()
-}
 
 test "tuning changes an old result only once that recording is rerun" {
   with_server(() => {
@@ -650,23 +468,6 @@ test "each digit has its levels and its purity" {
   })
 }
 
-fn has_empty_lists(report: Reply) -> Bool {
-  report.json_at("differences") == "[]" and report.json_at("near_misses") == "[]"
-}
-
-fn has_no_lists(report: Reply) -> Bool {
-  report.json_at("differences") == "null" and report.json_at("near_misses") == "null"
-}
-
-fn differences_in(report: Reply) -> Text {
-  List
-    .filled_by(report.int_at("differences.size"), at => {
-      fields = ["kind", "position", "expected", "heard", "at_ms"]
-      "({fields[..].map(field => report.json_at("differences.{at}.{field}").replace("\"", "")).join(", ")})"
-    })
-    .join(" ")
-}
-
 test "a flagged recording is mended by sending its near miss's needs" {
   with_server(() => {
     ann = sign_up("ann")
@@ -767,10 +568,6 @@ test "a near miss is looked for in its upload's channel" {
 }
 
 // ## Corrections
-
-fn correct(tester: TestClient, recording: Str, expected: Str) -> Reply {
-  tester.patch(recording, json.object().put("expected", expected).finish())
-}
 
 // Returns the report, once the new label has been explained.
 fn corrected(tester: TestClient, recording: Str, expected: Str) -> Reply {
@@ -1230,29 +1027,6 @@ test "the server agrees with a plain list of recordings" (
 }
 
 // ## The database's rules
-
-// Makes a change to Ann's recordings that no route would, and says whether the database took it.
-fn try_update(changes: sql.Assign<access.Recordings>) -> Bool {
-  recordings = access.recordings(test_db.owner(id_of("ann")))
-  with db.Pool = db.new_pool(), db.Db = test_db.of_scene() {
-    _ = db.must_change("update {recordings} set {changes}") catch _ { return false }
-  }
-
-  true
-}
-
-// Leaves her recording of 120 ms waiting for a run that has no job.
-fn try_restart() -> Bool {
-  try_update("""
-    run = run + 1, status = 'waiting', heard = null, digits = null, differences = null, near_misses = null
-    """)
-}
-
-fn try_result(heard: Str, digits: [(Str, Int, Int)]) -> Bool {
-  expect try_restart()
-  listed = digits.map(((digit, start_ms, end_ms)) => HeardDigit { digit, start_ms, end_ms })
-  try_update("status = 'done', heard = {heard}, digits = {json.AsText(listed)}")
-}
 
 test "the database refuses a result that misspells its digits, or has one outside the recording" {
   with_server(() => {
