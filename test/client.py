@@ -1,12 +1,13 @@
-"""Starts the built server and calls it, for the scripts beside this file."""
-import io
+"""Starts the built server and calls it, for the scripts here and in slow/."""
 import json
 import os
 import subprocess
 import time
 import urllib.error
 import urllib.request
-import wave
+from contextlib import contextmanager
+
+from sounds import wav_file
 
 URL = os.environ["URL"]
 token = None
@@ -45,8 +46,23 @@ def is_up():
         return False
 
 
-def start():
-    return subprocess.Popen([os.environ["PROGRAM"]])
+@contextmanager
+def running_server():
+    """Gives the server's process once it's up, and stops it afterward."""
+    server = subprocess.Popen([os.environ["PROGRAM"]])
+    try:
+        wait_for("the server", is_up)
+        yield server
+    finally:
+        server.terminate()
+        server.wait()
+
+
+@contextmanager
+def timing(what):
+    began = time.monotonic()
+    yield
+    print(f"{what} took {time.monotonic() - began:.1f} s")
 
 
 def sign_up(name):
@@ -57,12 +73,8 @@ def sign_up(name):
     return f"/lines/{must(201, call('POST', '/lines', {'name': 'Support'}))['id']}"
 
 
-def upload(line, samples, expected):
-    file = io.BytesIO()
-    with wave.open(file, "wb") as writer:
-        writer.setparams((1, 1, 8000, 0, "NONE", ""))
-        writer.writeframes(samples)
-    return upload_file(line, file.getvalue(), expected)
+def upload(line, frames, expected):
+    return upload_file(line, wav_file(frames), expected)
 
 
 def upload_file(line, file, expected):

@@ -1,41 +1,29 @@
 #!/usr/bin/env python3
 """Corrects the longest labels of the longest recordings, through the built server."""
-import time
-
-from client import call, is_up, must, result_of, sign_up, start, upload, wait_for
-from sounds import KEYS, MAX_FORM_BYTES, SILENCE, dialed, press
+from client import call, must, result_of, running_server, sign_up, timing, upload
+from sounds import MOST_DIGITS, longest_call
 
 
 def corrected(report, expected):
-    began = time.monotonic()
-    must(200, call("PATCH", f"/recordings/{report['id']}", {"expected": expected}))
-    after = result_of(report)
-    print(f"the correction took {time.monotonic() - began:.1f} s")
+    with timing("the correction"):
+        must(200, call("PATCH", f"/recordings/{report['id']}", {"expected": expected}))
+        after = result_of(report)
     assert all(after[field] == report[field] for field in ("run", "thresholds", "heard", "digits"))
     return after
 
 
-server = start()
-try:
-    wait_for("the server", is_up)
+with running_server():
     line = sign_up("ann")
-    most = (KEYS * 625)[:10_000]
-    lead = SILENCE * ((MAX_FORM_BYTES - 11_000 - len(dialed(most))) // 96 * 96)
 
     # With the most digits, a correction and back gives just what the upload did.
-    mistyped = result_of(must(201, upload(line, lead + dialed(most), most[::-1])))
+    mistyped = result_of(must(201, upload(line, longest_call(), MOST_DIGITS[::-1])))
     assert len(mistyped["digits"]) == 10_000 and len(mistyped["differences"]) > 5_000
-    mended = corrected(mistyped, most)
+    mended = corrected(mistyped, MOST_DIGITS)
     assert (mended["is_flagged"], mended["differences"], mended["near_misses"]) == (False, [], [])
-    assert corrected(mended, most[::-1]) == mistyped
+    assert corrected(mended, MOST_DIGITS[::-1]) == mistyped
 
     # All but the first digit are too faint, and only the new label expects them.
-    faint = {key: press(key, 20) for key in KEYS}
     must(200, call("PATCH", line, {"thresholds": {"min_level_db": -13}}))
-    samples = lead + dialed(most[0]) + b"".join(faint[key] for key in most[1:])
-    report = corrected(result_of(must(201, upload(line, samples, most[0]))), most)
+    report = corrected(result_of(must(201, upload(line, longest_call(later_amplitude=20), MOST_DIGITS[0]))), MOST_DIGITS)
     assert (report["is_flagged"], len(report["differences"])) == (True, 9_999)
-    assert "".join(miss["digit"] for miss in report["near_misses"]) == most[1:101]
-finally:
-    server.terminate()
-    server.wait()
+    assert "".join(miss["digit"] for miss in report["near_misses"]) == MOST_DIGITS[1:101]

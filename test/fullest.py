@@ -4,12 +4,12 @@ import os
 import shutil
 import subprocess
 import sys
-import time
 
-from client import call, is_up, must, result_of, sign_up, start, upload, wait_for
+from client import call, must, result_of, running_server, sign_up, timing, upload
+from sounds import BLOCK_SAMPLES, SILENCE
 
 MAX_RECORDINGS = 100_000
-SILENCE = b"\x80" * 96
+ONE_BLOCK = SILENCE * BLOCK_SAMPLES
 
 if not shutil.which("psql"):
     with open(os.environ["SKIP_FILE"], "w") as reason:
@@ -32,20 +32,17 @@ def copy_the_recording(times):
         analyze recording, audio_file""")
 
 
-server = start()
-try:
-    wait_for("the server", is_up)
+with running_server():
     line = sign_up("ann")
-    result_of(must(201, upload(line, SILENCE, "")))
+    result_of(must(201, upload(line, ONE_BLOCK, "")))
     copy_the_recording(MAX_RECORDINGS - 2)
-    result_of(must(201, upload(line, SILENCE, "")))
-    assert must(409, upload(line, SILENCE, ""))["code"] == "over_quota"
+    result_of(must(201, upload(line, ONE_BLOCK, "")))
+    assert must(409, upload(line, ONE_BLOCK, ""))["code"] == "over_quota"
 
     # The second rerun finds a few recordings done, and most still waiting.
     for _ in range(2):
-        began = time.monotonic()
-        assert must(202, call("POST", f"{line}/rerun", {})) == {"recordings": MAX_RECORDINGS}
-        print(f"the rerun was accepted in {time.monotonic() - began:.1f} s")
+        with timing("accepting the rerun"):
+            assert must(202, call("POST", f"{line}/rerun", {})) == {"recordings": MAX_RECORDINGS}
 
     # Each recording that's waiting has exactly one job, and no other has any.
     assert sql("""
@@ -53,8 +50,5 @@ try:
           = array(select (value::jsonb ->> 'recording_id')::bigint from st_jobs order by 1)""") == "t"
 
     # Another tester doesn't wait behind them.
-    assert result_of(must(201, upload(sign_up("bob"), SILENCE, "")))["status"] == "done"
+    assert result_of(must(201, upload(sign_up("bob"), ONE_BLOCK, "")))["status"] == "done"
     assert sql("select count(*) > 0 from recording where status = 'waiting'") == "t"
-finally:
-    server.terminate()
-    server.wait()
