@@ -172,10 +172,13 @@ pub fn Audio.samples(self, start: Size, count: Size, channel: Channel?) -> List<
   claim result.size == count
   claim every at in 0..count { identical(result[at], @sample(start + at, channel)) }
 
-  // A file of one byte a frame has the most samples, so it gets a faster loop of its own.
+  // A file of one byte a frame has the most samples, so it gets a faster loop of its own. A `map`
+  // would check the list's room at each sample.
   if @format.frame_bytes() == 1 {
     values = byte_values(@format.encoding)
-    return @frames[start..start + count].map(byte => values[byte])
+    var samples = List.filled(count, 0.0)
+    for at, byte in @frames[start..start + count] { samples[at] = values[byte] }
+    return samples
   }
 
   List.filled_by(count, at => @sample(start + at, channel))
