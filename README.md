@@ -1,61 +1,35 @@
 # Touch-Tone Recording Checker
 
-An HTTP service on Postgres that finds the keys that were dialed in call recordings. A tester uploads a WAV file with the digits that they expected. In the background, the service cuts it into blocks of 12 ms, measures the eight keypad tones in each with Goertzel filters, reports the digits with their times, flags the recording if they differ, and says why.
+This is an HTTP service for people who test phone menus or audit calls, and need to know which keys a caller really pressed. A tester uploads a WAV file with the digits that they expected. The service reports the digits that it heard and their times. If those differ from the expected ones, it flags the recording and says why.
+
+Each recording belongs to a *line*, which has the thresholds that suit its sound quality. A *run* is one detection of a recording's digits, which is done in the background. It cuts the audio into blocks of 12 ms, and measures the eight keypad tones in each with Goertzel filters.
+
+The main rules for turning those measurements into digits are proved. The measuring itself, and how well the rules suit real sound, are only tested, and only on synthetic audio. The last section has the details.
 
 ## Running it
-It needs Postgres 14 or later, and makes its own tables.
+You need Stet, and Postgres 14 or later installed. These commands build the service, and start it on a development database:
 
     stet build
-    DATABASE_URL=postgres://localhost/touchtone tmp/main
+    kit/bin/with-database tmp/main
 
-It listens on 127.0.0.1:8080, unless you set `HOST` or `PORT`. Set `HOSTS` to its public names. Any number of copies can share the database.
+To use your own database, set `DATABASE_URL` and run `tmp/main`, which makes its own tables. It listens on 127.0.0.1:8080, unless you set `HOST` or `PORT`. Set `HOSTS` to its public names. Any number of copies can share a database, but **they all have to be of one version.**
 
-Here call.wav is a recording in which someone dials `42#`:
+## Checking a recording
+In example/call.wav, someone dials `42#`, but the `2` is very quiet. Run these commands in a second terminal, from this folder. They need curl and jq. They sign up, add a line, upload the call, and fetch its report:
 
-    curl 127.0.0.1:8080/signup --json '{"name": "ann", "password": "a long password"}'
-    auth="Authorization: Bearer $TOKEN"   # the token from that reply
+    api=127.0.0.1:8080
+    token=$(curl -s $api/signup --json '{"name": "ann", "password": "a long password"}' | jq -r .token)
+    auth="Authorization: Bearer $token"
 
-    curl -H "$auth" 127.0.0.1:8080/lines --json '{"name": "Support"}'
-    curl -H "$auth" 127.0.0.1:8080/lines/1/recordings -F file=@call.wav -F 'expected=42#'
-    curl -H "$auth" 127.0.0.1:8080/recordings/1
+    line=$(curl -s -H "$auth" $api/lines --json '{"name": "Support"}' | jq .id)
+    id=$(curl -s -H "$auth" $api/lines/$line/recordings -F file=@example/call.wav -F 'expected=42#' | jq .id)
+    sleep 1
+    curl -s -H "$auth" $api/recordings/$id | jq
 
-Once its `status` is `done`, that reply has `heard`, `is_flagged`, the `thresholds` that were used, its `digits` with their times, and an explanation (see "Mending a flagged recording"). To tune the line, rerun its recordings and list those that are still flagged:
+If its `status` is still `waiting`, fetch it again. Once that's `done`, the report includes these fields:
 
-    curl -H "$auth" 127.0.0.1:8080/lines/1 -X PATCH --json '{"thresholds": {"min_level_db": -50}}'
-    curl -H "$auth" 127.0.0.1:8080/lines/1/rerun -X POST
-    curl -H "$auth" '127.0.0.1:8080/recordings?is_flagged=true'
-
-| Route | |
-|-|-|
-| `POST /signup`, `/login`, `/logout` | The first two take `name` and `password`, and return a `token` |
-| `GET`, `POST /lines` | A line has a `name` and `thresholds` |
-| `GET`, `PATCH`, `DELETE /lines/:id` | |
-| `POST /lines/:id/recordings` | A form with `file`, which needs a file name, `expected` and optionally `channel`, counted from 1. Without that, the channels are mixed |
-| `GET /recordings` | Newest first. Filter by `line_id`, `status` or `is_flagged` |
-| `GET`, `DELETE /recordings/:id` | |
-| `PATCH /recordings/:id` | Corrects its label, with `{"expected": "42#"}`, and returns it as a list shows it. It isn't a rerun |
-| `POST /recordings/:id/rerun`, `/lines/:id/rerun` | Detects again, with the line's current thresholds |
-| `GET /healthz` | Whether the server is up. It doesn't ask the database |
-
-A list has up to 100 `items`. For more, pass its `next` as `after`.
-
-A file is refused with 400 if its header's size leaves out part of it, as when a recorder stopped before it had updated that. After the audio that the header gives, a file may have whole chunks, such as tags, whose names are four printable ASCII characters other than `RIFF` and `data`. After those it may have at most 256 bytes, not counting zeros at its end. A streamed file, whose size is a placeholder such as 0xFFFFFFFF, is read to its end. A recording that's already kept is never failed for this.
-
-| Threshold | Default | Range | |
-|-|-|-|-|
-| `min_level_db` | -40 | -120 to 0 | How loud both tones have to be. 0 is a full-scale sine wave |
-| `max_low_twist_db` | 9 | 0 to 120 | How much louder the low tone may be than the high one |
-| `max_high_twist_db` | 5 | 0 to 120 | How much louder the high tone may be than the low one |
-| `min_margin_db` | 3 | 0 to 120 | How far each tone has to be above the other three of its group |
-| `min_purity_percent` | 60 | 0 to 100 | The two tones' share of the block's power. Raise it if speech or music is taken for digits |
-| `min_blocks` | 3 | 1 to 5,000 | How many blocks in a row have to hold the pair |
-| `min_gap_ms` | 10 | 0 to 60,000 | A shorter pause never splits a press |
-
-There's no limit on how far off frequency a tone may be. It counts whenever its filter's level meets the thresholds, so a low tone that's 3.5% flat is usually heard, though a telephone exchange would refuse it.
-
-## Mending a flagged recording
-Say that you expected `42#`, but recording 1 is flagged, and `heard` is `4#`. `GET /recordings/1` also has:
-
+    "heard": "4#",
+    "is_flagged": true,
     "digits": [
       {"digit":"4","start_ms":120,"end_ms":240,"low_db":-12.23,"high_db":-12.09,"purity_percent":98},
       …],
@@ -64,32 +38,91 @@ Say that you expected `42#`, but recording 1 is flagged, and `heard` is `4#`. `G
       {"digit":"2","start_ms":360,"end_ms":480,"low_db":-46.09,"high_db":-46.11,…,
        "needs":{"min_level_db":-46.32}}]
 
-1. Read `differences`. The second digit is missing, some time after 240 ms.
-2. Look in `near_misses`. A `2` was pressed at 360 ms, but at -46 dB it's below the line's level of -40.
-3. Send its `needs` as the line's `thresholds`, and rerun. If the line has been tuned since this run, send the recording's own `thresholds` first.
+## Mending a flagged recording
+That report's `differences` say that the second digit is missing, some time after 240 ms. Its `near_misses` say that a `2` was pressed at 360 ms, but that at -46 dB it's below the line's level of -40. So send the near miss's `needs` as the line's `thresholds`, and rerun:
 
-       curl -H "$auth" 127.0.0.1:8080/lines/1 -X PATCH --json '{"thresholds": {"min_level_db":-46.32}}'
-       curl -H "$auth" 127.0.0.1:8080/recordings/1/rerun -X POST
+    curl -s -H "$auth" $api/lines/$line -X PATCH --json '{"thresholds": {"min_level_db": -46.32}}' | jq
+    curl -s -H "$auth" $api/recordings/$id/rerun -X POST | jq
+    sleep 1
+    curl -s -H "$auth" $api/recordings/$id | jq
 
-4. Once it's `done` again, it's heard as `42#`, it isn't flagged, and both lists are empty.
-
-If the differences show that the call was right and you mistyped its label, correct that instead:
-
-    curl -H "$auth" 127.0.0.1:8080/recordings/1 -X PATCH --json '{"expected": "4#"}'
-
-It keeps its `run`, its `thresholds` and its digits, even if the line has been tuned since. It's `waiting` until its flag and both lists have been worked out for the new label, which later reruns use too.
+Now it's heard as `42#`, it isn't flagged, and both lists are empty. If a line has been tuned since a recording's run, send that recording's own `thresholds` before its `needs`.
 
 A near miss's `needs` is only just enough for its press, so leave some room if other calls on the line may be quieter. If a missing digit has no near miss, its key wasn't pressed, or was far from your thresholds, or else it's joined to another press. **A repeat that's still joined to its neighbor, as by a long `min_gap_ms`, may go unlisted,** and so may a key that another is held right through. For an `extra` digit, compare its measurements with the others'. An echo at -32 dB among presses at -12 goes away with a `min_level_db` between the two.
 
+If the call was right and you mistyped its label, correct the label instead. This request sets it to `42#`:
+
+    curl -s -H "$auth" $api/recordings/$id -X PATCH --json '{"expected": "42#"}' | jq
+
+A correction isn't a rerun. The recording keeps its `run`, its `thresholds` and its digits, even if the line has been tuned since. It gets the flag and the two lists that an upload with the new label would have had, and later reruns use that label too.
+
+## Routes
+| Route | What it does |
+|-|-|
+| `POST /signup`, `/login`, `/logout` | The first two take a `name` and a `password`, and return a `token`. The last ends that session. |
+| `GET`, `POST /lines` | These list your lines and add one. A line has a `name` and `thresholds`. |
+| `GET`, `PATCH`, `DELETE /lines/:id` | These show, tune and delete a line. Tuning changes no result by itself. |
+| `POST /lines/:id/recordings` | This takes a form with a `file`, its `expected` digits and an optional `channel`. |
+| `GET /recordings` | This lists your recordings, newest first. You can filter by `line_id`, `status` or `is_flagged`. |
+| `GET`, `DELETE /recordings/:id` | These show a recording's report and delete the recording. |
+| `PATCH /recordings/:id` | This corrects its label, and returns the recording as a list shows it. |
+| `POST /recordings/:id/rerun`, `/lines/:id/rerun` | These detect again, in one recording or in all of a line's. |
+| `GET /healthz` | This says whether the server is up. It doesn't ask the database. |
+
+A list has up to 100 `items`. For more, pass its `next` as `after`.
+
+A run uses the thresholds that its line had when the upload or the rerun was asked for. **A rerun takes no filter and no thresholds,** and ignores any that you send. It clears the old result at once, since a recording keeps only its latest run.
+
+To retry an upload safely, send it with an `idempotency-key` header. **Any upload under a key that you've already used gets 409 `already_done`, and isn't kept,** even if its file is different.
+
+## Accepted files
+A file has to be a WAV of 8, 16, 24 or 32-bit integer PCM, A-law or mu-law, at 8,000 to 384,000 Hz, and has to be sent with a file name. Any other gets 400, as does one that has no sound or is shorter than its header says. A streamed file, whose size is a placeholder such as 0xFFFFFFFF, is read to its end.
+
+A file also gets 400 if its header's size leaves out part of it, as when a recorder stopped before it had updated that. After the audio that the header gives, a file may have whole chunks, such as tags, whose names are four printable ASCII characters other than `RIFF` and `data`. After those it may have at most 256 bytes, not counting zeros at its end. A recording that's already kept is never failed for this.
+
+The form's `channel` chooses one of the file's channels, counted from 1. Without it, the channels are mixed. **Mixing can cancel, repeat or weaken a press, so choosing a `channel` is safer.**
+
+The label, `expected`, may have only 0 to 9, `*`, `#` and A to D, and has to match the heard digits exactly. If it's empty, no digits are expected.
+
+## Statuses
+| `status` | What it means |
+|-|-|
+| `waiting` | A run or a correction is under way, and `is_flagged` is null. During a correction, the recording still shows `heard` and `digits`. |
+| `done` | The recording has its digits, and is flagged if they differ from its label. |
+| `too_many_digits` | The run heard over 10,000 digits. The recording is flagged, and has none. |
+| `failed` | The run was given up after ten tries, or the stored audio is damaged. The recording is flagged, and has no digits. |
+
+Both `differences` and `near_misses` are null unless the `status` is `done`.
+
+## Limits
+- An upload may be 64 MiB, with a file name of 255 characters and 10,000 expected digits. Any other request's body may be 64 KiB. A larger body gets 413.
+- A tester may keep 1,000 lines, 100,000 recordings and 10 GiB of audio, and past that gets 409 `over_quota`.
+- Anyone who can reach the service may sign up, and testers share nothing. Neither accounts nor reruns are capped, so there's no limit on what all testers use together.
+- A run may use a minute of CPU time. What the hardest recordings take depends on the machine, and has been as much as 37 s.
+
+## Thresholds
+| Threshold | Default | Range | What it means |
+|-|-|-|-|
+| `min_level_db` | -40 | -120 to 0 | Both tones have to be this loud, where 0 is a full-scale sine wave. |
+| `max_low_twist_db` | 9 | 0 to 120 | The low tone may be this much louder than the high one. That difference is called *twist*. |
+| `max_high_twist_db` | 5 | 0 to 120 | The high tone may be this much louder than the low one. |
+| `min_margin_db` | 3 | 0 to 120 | Each tone has to be this far above the other three of its group. |
+| `min_purity_percent` | 60 | 0 to 100 | The two tones have to hold this share of the block's power. Raise it if speech or music is taken for digits. |
+| `min_blocks` | 3 | 1 to 5,000 | This many blocks in a row have to hold the pair. |
+| `min_gap_ms` | 10 | 0 to 60,000 | A shorter pause never splits a press. |
+
+There's no limit on how far off frequency a tone may be. It counts whenever its filter's level meets the thresholds, so a low tone that's 3.5% flat is usually heard, though a telephone exchange would refuse it.
+
+## How a result is explained
 **Measurements.** A digit's `low_db`, `high_db` and `purity_percent` are medians over its blocks that held its key. Of two middle values, each is the lower. The two tones leak into each other's filters, so a purity can be a little over 100, and **at high twist the weaker tone's level can be far off.** It can read about 3 dB too high at 16 dB of twist, 5 dB at 22, 10 dB at 30 and 12 dB past that, or up to 4 dB too low.
 
 **`differences`** are the fewest single-digit changes that turn `expected` into `heard`, in order. On a tie, reading from the start, a match is preferred, then `wrong`, then `missing`, then `extra`. `position` is in `expected`, counted from 1, and an extra digit has the one that it comes before. `at_ms` is the heard digit's start. For a missing digit, it's the end of the heard one before it, or 0.
 
 **`near_misses`** are found with the *wide thresholds*. Those are the run's own, with the level 15 dB lower, both twist limits 6 dB higher, no margin, the purity 20 points lower and `min_blocks` 2, each within its range. A near miss is a digit that they find, which overlaps no reported digit, and which alone would leave fewer differences. So is such a digit that's found with only the level at its wide value, if it overlaps no other near miss. The 100 longest are listed, in order of time, less any whose `needs` would make a rerun hear over 10,000 digits.
 
-**`needs`** names as few thresholds as will do, each no looser than it has to be, and never looser than its wide value. On a tie it prefers the level, then the low twist, the high twist, `min_blocks`, the margin and the purity. NOTES.md has two rare exceptions.
+**`needs`** names as few thresholds as will do, each no looser than it has to be, and never looser than its wide value. On a tie it prefers the level, then the low twist, the high twist, `min_blocks`, the margin and the purity. NOTES.md has the rare exceptions.
 
-Both lists are null unless the `status` is `done`. A result from before there were explanations has null for them and for the measurements, until it's rerun. A correction gives it the lists, but no measurements. If the audio no longer yields a corrected recording's digits, as when an earlier version heard them differently, it keeps them, and both lists are null until it's rerun.
+A result from before there were explanations has null for both lists and for the measurements, until it's rerun. A correction gives it the lists, but no measurements. If the audio no longer yields a corrected recording's digits, because it was damaged or an earlier version heard it differently, the recording keeps them. It's `done` and flagged by its new label, and both lists are null until it's rerun.
 
 ## One press or two
 The thresholds decide whether a key is reported, but not when it's let go. A key is let go once either of its tones has stayed **more than 12 dB below its level in the quieter of the two presses** for a little longer than the minimum gap. A smaller fade leaves it one press, as does any stretch that still meets the thresholds. Those levels are averaged over 24 ms, so a run of dropouts that leaves less than a third of the sound can count as a fade.
@@ -120,7 +153,7 @@ The proofs about digits and explanations hold for any audio and any thresholds, 
 - Blocks of 12 ms, rounded up to a whole sample, lie end to end from the recording's start. Each is measured from its own samples.
 - A block *holds* a key exactly when the key's two tones meet the level, twist, margin and purity thresholds, and the second look doesn't refuse it. The second look follows the rule under "Loose thresholds", so it never refuses a block that meets the default twist, margin and purity. Choosing and cutting the window in which tones are measured again is only tested.
 - A digit starts with `min_blocks` blocks in a row that hold its key, and ends with a block that holds it. Its times are those blocks', to the millisecond, and lie inside the recording.
-- Whenever `min_blocks` blocks in a row hold a key, they're part of a digit of that key. Or else they lie inside a digit of another key, which was found not to stop for them. With a `min_blocks` of 1, a lone block may also be taken into another key's press.
+- Whenever `min_blocks` blocks in a row hold a key, they're part of a digit of that key. Or else they lie inside a digit of another key, between two real presses of that key, and a search of the audio between those found no stop for them. That this search finds a real stop is only tested. With a `min_blocks` of 1, a lone block may also be taken into another key's press.
 - Digits are in order and don't overlap.
 - The same digit comes twice in a row only with a pause, and at least `min_gap_ms`, between the two. It also takes a pause if just single blocks of other keys lie between them.
 - Whatever lies between them, a key is reported twice only if one of its tones faded by over 12 dB somewhere between the two. How long it has to fade for another key, and where, is only tested.
@@ -153,6 +186,7 @@ These proofs see which functions are called, and with what. What their SQL does,
 - A result is otherwise changed only by a new label, which drops the old explanation.
 
 ### Only tested
+Tests cover each of these, but no proof does:
 - Decoding WAV files, mixing channels, and measuring the levels, which are compared with a plain Fourier transform. That detection never panics.
 - That an upload is accepted exactly when no more follows its audio than is allowed.
 - That the rule for a pause suits real sound: a steady press on its own, at any limit, with up to 16 dB of twist, is reported at most once, even with a silence shorter than `min_gap_ms`, and real repeats stay apart.
@@ -167,7 +201,7 @@ These proofs see which functions are called, and with what. What their SQL does,
 - That a correction gives the flag and the lists that an upload with its label would, and that one that's refused changes nothing.
 - That accepted uploads, reruns and corrections get their results through simulated faults, and that each waiting recording has exactly one job, even on a line of 100,000.
 - That one tester's queue of writes, of any kind, doesn't hold up another tester.
-- That the largest recording, made to take the most work to detect or to explain, needs less than half of the minute of CPU time that a run may use. That's in slow/hardest.py, which is run by hand.
+- That the largest recording, made to take the most work to detect or to explain, fits in the minute of CPU time that a run may use. That's in slow/hardest.py, which is run by hand. It asks for under 30 s, which a slow machine can miss.
 - That 10,000 expected digits against 10,000 others are explained, and that a result with no explanation can still be read.
 - Signing in, quotas, and that no generated request gets a 500.
 - That testers can't reach each other's data, and that no reply to one depends on what another keeps. The exception is the id of a new line or recording, which shows how many there have been in all. How long a reply takes isn't tested.
